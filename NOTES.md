@@ -14,3 +14,4 @@
 6. A value with more digits than its type declares never gets into a calculation.
 
 ## Other rules
+- Reading text never rounds. A number with more places or whole digits than its type is refused, though zeros at either end don't count.

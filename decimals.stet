@@ -10,3 +10,4 @@ pub const max_precision = decimal_type.max_precision
 
 pub type DecimalType = decimal_type.DecimalType
 pub type InvalidType = decimal_type.InvalidType
+pub type InvalidText = decimal_type.InvalidText

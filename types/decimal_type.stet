@@ -1,6 +1,8 @@
 // The declared type of an amount. A value is an i128 that counts units of the last place, so 12.50
 // is 1250 in a type whose scale is 2.
 
+part text
+
 // An i128 holds every number of 38 digits, but not every number of 39.
 pub const max_precision = 38
 

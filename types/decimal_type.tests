@@ -19,3 +19,28 @@ test "a type and a refusal read well" {
   expect "{InvalidType { precision: 2, scale: 3 }}"
     == "there is no decimal(2, 3): the precision must be from 1 to 38, and the scale from 0 to the precision"
 }
+
+test "text is read exactly, or refused" {
+  money = DecimalType(5, 2)
+  expect money.parse("12.5") == 1250
+  expect money.parse("-999.99") == -99_999
+  expect money.parse("+0001.2300") == 123
+  expect money.parse("1.2e2") == 12_000
+  expect money.parse("-0e99") == 0
+  expect money.parse(each("0.001", "1e-99999999999999999999")) fails :too_many_places
+  expect money.parse(each("1000", "-1e3", "1e99999999999999999999")) fails :too_large
+  expect money.parse(each("", ".", "1,000", " 1", "nan")) fails :not_a_number
+}
+
+test "a value is written with all of its places" {
+  expect DecimalType(5, 2).format(1250) == "12.50"
+  expect DecimalType(5, 2).format(-5) == "-0.05"
+  expect DecimalType(5, 2).format(0) == "0.00"
+  expect DecimalType(5, 0).format(-120) == "-120"
+  expect DecimalType(38, 38).format(1) == "0.{"0".repeat(37)}1"
+}
+
+test "what is written reads back" (declared: DecimalType, seed: i128) {
+  units = each(seed % (declared.largest() + 1), declared.largest(), -declared.largest())
+  expect declared.parse(declared.format(units)) == units
+}
