@@ -2,6 +2,7 @@
 
 pub module
 
+import ./planning/result_type as derivation
 import ./types/decimal_type
 
 pub type Digits = decimal_type.Digits
@@ -11,3 +12,9 @@ pub const max_precision = decimal_type.max_precision
 pub type DecimalType = decimal_type.DecimalType
 pub type InvalidType = decimal_type.InvalidType
 pub type InvalidText = decimal_type.InvalidText
+pub type Operation = derivation.Operation
+
+// The type that an operation's results get, unless the caller declares another.
+pub fn result_type(operation: Operation, left: DecimalType, right: DecimalType) -> DecimalType {
+  derivation.result_type(operation, left, right)
+}

@@ -1,0 +1,50 @@
+// Works out the type of an operation's result from the types of its operands.
+
+import ../types/decimal_type { DecimalType, max_precision }
+
+// A remainder has the sign of the dividend, as in SQL.
+pub type Operation = add | subtract | multiply | divide | remainder
+
+// No scale makes every quotient exact, so this and the rule that uses it follow SQL Server.
+const least_quotient_scale = 6
+
+// How many digits an answer would get on each side of the point, if precision had no limit.
+data Wanted { whole: Int, fractional: Int }
+
+fn wanted_digits(operation: Operation, left: DecimalType, right: DecimalType) -> Wanted {
+  match operation {
+    :add | :subtract => Wanted {
+      whole: max(left.whole_digits(), right.whole_digits()) + 1,
+      fractional: max(left.scale, right.scale),
+    }
+    :multiply => Wanted {
+      whole: left.whole_digits() + right.whole_digits(),
+      fractional: left.scale + right.scale,
+    }
+    // Dividing by the smallest divisor moves the point right by that divisor's scale.
+    :divide => Wanted {
+      whole: left.whole_digits() + right.scale,
+      fractional: max(least_quotient_scale, left.scale + right.precision + 1),
+    }
+    :remainder => Wanted {
+      whole: min(left.whole_digits(), right.whole_digits()),
+      fractional: max(left.scale, right.scale),
+    }
+  }
+}
+
+// Gives the answer all the whole digits that it could need, as far as 38 allow, and then as many
+// of its fractional digits as there is room for.
+pub fn result_type(operation: Operation, left: DecimalType, right: DecimalType) -> DecimalType {
+  spec wanted = wanted_digits(operation, left, right)
+
+  claim never panics
+  claim result.whole_digits() <= wanted.whole and result.scale <= wanted.fractional
+  claim if result.scale < wanted.fractional { result.precision == 38 }
+  claim if result.whole_digits() < wanted.whole { result.precision == 38 and result.scale == 0 }
+
+  digits = wanted_digits(operation, left, right)
+  whole = min(digits.whole, max_precision)
+  scale = min(digits.fractional, max_precision - whole)
+  DecimalType { precision: whole + scale, scale }
+}
