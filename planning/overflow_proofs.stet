@@ -1,0 +1,109 @@
+// Why it's enough for `can_overflow` to look at the largest answer.
+
+part of overflow
+
+spec fn largest_fits(
+  operation: Operation,
+  left: DecimalType,
+  right: DecimalType,
+  target: DecimalType,
+) -> Bool {
+  common = pow10(left.scale) * pow10(right.scale)
+  x = largest_of(left) * pow10(right.scale)
+  y = largest_of(right) * pow10(left.scale)
+  match operation {
+    :add | :subtract => is_at_most(x + y, common, target)
+    :multiply => is_at_most(largest_of(left) * largest_of(right), common, target)
+    :divide => is_at_most(x, pow10(left.scale), target)
+    :remainder => is_at_most(x, common, target) or is_at_most(y, common, target)
+  }
+}
+
+proof fn all_fit_if_the_largest_does(
+  operation: Operation,
+  left: DecimalType,
+  right: DecimalType,
+  target: DecimalType,
+) {
+  require largest_fits(operation, left, right, target)
+  claim always_fits(operation, left, right, target)
+
+  prove every a in -largest_of(left)..=largest_of(left) {
+    every b in -largest_of(right)..=largest_of(right) {
+      if has_answer(operation, b) {
+        is_within(exact_answer(operation, left, a, right, b), target)
+      }
+    }
+  } by {
+    one_fits(operation, left, a, right, b, target)
+  }
+}
+
+proof fn one_fits(
+  operation: Operation,
+  left: DecimalType,
+  a: Int,
+  right: DecimalType,
+  b: Int,
+  target: DecimalType,
+) {
+  require largest_fits(operation, left, right, target)
+  require size_of(a) <= largest_of(left), size_of(b) <= largest_of(right)
+  claim if has_answer(operation, b) {
+    is_within(exact_answer(operation, left, a, right, b), target)
+  }
+
+  answer = exact_answer(operation, left, a, right, b)
+  common = pow10(left.scale) * pow10(right.scale)
+  x = largest_of(left) * pow10(right.scale)
+  y = largest_of(right) * pow10(left.scale)
+  product_is_bounded(a, largest_of(left), pow10(right.scale), pow10(right.scale))
+  product_is_bounded(b, largest_of(right), pow10(left.scale), pow10(left.scale))
+  mul_nonnegative(pow10(left.scale), pow10(right.scale))
+  match operation {
+    :add | :subtract => smaller_fits(answer, x + y, common, target)
+    :multiply => {
+      product_is_bounded(a, largest_of(left), b, largest_of(right))
+      smaller_fits(answer, largest_of(left) * largest_of(right), common, target)
+    }
+    :divide => if b != 0 {
+      multiple_is_no_smaller(b, pow10(left.scale))
+      smaller_fits(answer, x, pow10(left.scale), target)
+    }
+    :remainder => if b != 0 {
+      multiple_is_no_smaller(b, pow10(left.scale))
+      remainder_is_bounded(a * pow10(right.scale), b * pow10(left.scale))
+      smaller_fits(answer, if is_at_most(x, common, target) { x } else { y }, common, target)
+    }
+  }
+}
+
+proof fn smaller_fits(answer: Ratio, numerator: Int, denominator: Int, target: DecimalType) {
+  require is_at_most(numerator, denominator, target)
+  require size_of(answer.numerator) <= numerator, denominator <= size_of(answer.denominator)
+  claim is_within(answer, target)
+
+  mul_monotonic(size_of(answer.numerator), numerator, pow10(target.scale))
+  mul_monotonic(denominator, size_of(answer.denominator), largest_of(target))
+}
+
+proof fn product_is_bounded(a: Int, a_limit: Int, b: Int, b_limit: Int) {
+  require size_of(a) <= a_limit, size_of(b) <= b_limit
+  claim size_of(a * b) <= a_limit * b_limit
+
+  mul_nonnegative(size_of(a), size_of(b))
+  mul_monotonic(size_of(a), a_limit, size_of(b))
+  mul_monotonic(size_of(b), b_limit, a_limit)
+}
+
+proof fn multiple_is_no_smaller(times: Int, n: Int) {
+  require times != 0, n >= 0
+  claim size_of(times * n) >= n
+
+  mul_monotonic(1, size_of(times), n)
+}
+
+proof fn remainder_is_bounded(x: Int, y: Int) {
+  require y != 0
+  claim size_of(x % y) <= size_of(x) and size_of(x % y) <= size_of(y)
+}
