@@ -2,7 +2,7 @@
 
 part of overflow
 
-spec fn largest_fits(
+internal spec fn largest_fits(
   operation: Operation,
   left: DecimalType,
   right: DecimalType,
@@ -19,7 +19,7 @@ spec fn largest_fits(
   }
 }
 
-proof fn all_fit_if_the_largest_does(
+internal proof fn all_fit_if_the_largest_does(
   operation: Operation,
   left: DecimalType,
   right: DecimalType,
