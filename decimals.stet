@@ -2,6 +2,7 @@
 
 pub module
 
+import ./kernels/column
 import ./planning/result_type as derivation
 import ./types/decimal_type
 
@@ -13,6 +14,8 @@ pub type DecimalType = decimal_type.DecimalType
 pub type InvalidType = decimal_type.InvalidType
 pub type InvalidText = decimal_type.InvalidText
 pub type Operation = derivation.Operation
+pub type Column = column.Column
+pub type OutOfRange = column.OutOfRange
 
 // The type that an operation's results get, unless the caller declares another.
 pub fn result_type(operation: Operation, left: DecimalType, right: DecimalType) -> DecimalType {

@@ -1,0 +1,14 @@
+test "a column takes the values that its type holds" {
+  values: List<i128> = [999, -999, 0, 5]
+  column = Column(DecimalType(3, 1), values)
+  expect column.values == values
+  expect column.rows(1, 3).values == [-999, 0]
+  expect column.rows(4, 4).values.is_empty()
+}
+
+test "a column names the first value that is too long" {
+  values: List<i128> = [1, each(1000, -1000, i128.min_value(), i128.max_value()), 1000]
+  expect Column(DecimalType(3, 1), values) fails OutOfRange { position: 1, .. }
+  expect "{OutOfRange { position: 1, declared: DecimalType(3, 1) }}"
+    == "the value at position 1 doesn't fit in a decimal(3, 1)"
+}
