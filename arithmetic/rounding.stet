@@ -1,0 +1,96 @@
+// Decides whether a quotient's magnitude is rounded up. Signs and remainders are as good as random,
+// so all seven modes are turned into one comparison, which needs no branch.
+
+import u128 { U128 }
+import ./wide { SignMask, is_zero }
+
+const all_ones = u64.max_value()
+
+// A rounding mode as masks, which `cutoff` combines with a divisor.
+pub type Rule {
+  to_nearest: u64 = 0,
+  ties_away: u64 = 0,
+  ties_to_even: u64 = 0,
+  keeps_positive: u64 = 0,
+  flips_for_negative: u64 = 0,
+}
+
+pub table rule_for(rounding: Round) -> Rule {
+  :up        => Rule {}
+  :down      => Rule { keeps_positive: all_ones }
+  :ceiling   => Rule { flips_for_negative: all_ones }
+  :floor     => Rule { keeps_positive: all_ones, flips_for_negative: all_ones }
+  :half_up   => Rule { to_nearest: all_ones, ties_away: 1 }
+  :half_down => Rule { to_nearest: all_ones }
+  :half_even => Rule { to_nearest: all_ones, ties_to_even: 1 }
+}
+
+// For one divisor, `limit` is the largest remainder at which a positive quotient stays as it is.
+pub type Cutoff { limit: u64, flips_for_negative: u64, ties_to_even: u64 }
+
+pub inline fn Rule.cutoff(self, divisor: u64) -> Cutoff {
+  Cutoff {
+    limit: (((divisor -% @ties_away) >> 1) & @to_nearest) | @keeps_positive,
+    flips_for_negative: @flips_for_negative,
+    ties_to_even: @ties_to_even & ~divisor,  // An odd divisor can't leave a tie.
+  }
+}
+
+// Returns what to add to the quotient's magnitude, which is 0 or 1. It needs only the quotient's
+// low word.
+pub inline fn Cutoff.carry(self, quotient: u64, remainder: u64, sign: SignMask) -> u64 {
+  limit = @limit ^ (@flips_for_negative & u64.wrap(sign))
+  u64(remainder +% (quotient & @ties_to_even) > limit)
+}
+
+// Stands in for a remainder of two words, as a remainder of division by 4 that rounds the same way.
+pub inline fn quarters(remainder: U128, divisor: U128) -> u64 {
+  rest = divisor.wrapping_sub(remainder)
+  u64(not is_zero(remainder)) + u64(not remainder.less(rest)) + u64(rest.less(remainder))
+}
+
+// What each mode means.
+spec fn goes_up(
+  rounding: Round,
+  is_negative: Bool,
+  quotient: Int,
+  remainder: Int,
+  divisor: Int,
+) -> Bool {
+  match rounding {
+    :up => remainder > 0
+    :down => false
+    :ceiling => remainder > 0 and not is_negative
+    :floor => remainder > 0 and is_negative
+    :half_up => 2 * remainder >= divisor
+    :half_down => 2 * remainder > divisor
+    :half_even => 2 * remainder > divisor or (2 * remainder == divisor and quotient % 2 == 1)
+  }
+}
+
+pub proof fn masks_follow_the_mode(
+  rounding: Round,
+  sign: SignMask,
+  quotient: u64,
+  remainder: u64,
+  divisor: u64,
+) {
+  require remainder < divisor, sign == 0 or sign == -1
+  claim rule_for(rounding).cutoff(divisor).carry(quotient, remainder, sign)
+      == if goes_up(rounding, sign < 0, quotient, remainder, divisor) { 1 } else { 0 } by {
+    cases rounding
+  }
+}
+
+pub proof fn quarters_round_the_same(
+  rounding: Round,
+  is_negative: Bool,
+  quotient: u64,
+  remainder: U128,
+  divisor: U128,
+) {
+  require remainder.value() < divisor.value()
+  claim quarters(remainder, divisor) < 4
+  claim goes_up(rounding, is_negative, quotient, quarters(remainder, divisor), 4)
+    == goes_up(rounding, is_negative, quotient, remainder.value(), divisor.value())
+}
