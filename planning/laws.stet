@@ -1,7 +1,11 @@
-// What a derived type means for its user. This file is only here for its proofs.
+// What a derived type and a chosen width mean for their user. This file only holds proofs.
 
 import ../types/decimal_type { DecimalType }
-import ./overflow { always_fits, all_fit_if_the_largest_does, largest_fits, largest_of }
+import ./overflow {
+  always_fits, all_fit_if_the_largest_does, largest_fits, largest_of, product_is_bounded,
+  remainder_is_bounded, size_of,
+}
+import ./recipe { Steps, peak }
 import ./result_type { Operation, result_type }
 
 // Nobody loses a row to overflow while the result has a fractional digit, or an unused one, that
@@ -96,4 +100,48 @@ proof fn operand_has_room(operand: DecimalType, other: DecimalType, target: Deci
     largest_of(target) * pow10(operand.scale),
     pow10(other.scale),
   )
+}
+
+// No values of the declared types lead to a number that's larger than the one that set the width.
+pub proof fn peak_bounds_every_step(
+  operation: Operation,
+  left: DecimalType,
+  a: i128,
+  right: DecimalType,
+  b: i128,
+  steps: Steps,
+) {
+  require left.holds(a), right.holds(b)
+
+  spec limit = peak(operation, left, right, steps)
+  spec x = a * pow10(steps.left_zeros)
+  spec y = b * pow10(steps.right_zeros)
+  claim size_of(x) <= limit and size_of(y) <= limit and pow10(steps.dropped) <= limit
+  claim size_of(combined(operation, x, y) * pow10(steps.padded)) <= limit
+
+  largest_x = largest_of(left) * pow10(steps.left_zeros)
+  largest_y = largest_of(right) * pow10(steps.right_zeros)
+  factor = pow10(steps.padded)
+  product_is_bounded(a, largest_of(left), pow10(steps.left_zeros), pow10(steps.left_zeros))
+  product_is_bounded(b, largest_of(right), pow10(steps.right_zeros), pow10(steps.right_zeros))
+  product_is_bounded(x, largest_x, y, largest_y)
+  if y != 0 { remainder_is_bounded(x, y) }
+  bound = match operation {
+    :add | :subtract => largest_x + largest_y
+    :multiply => largest_x * largest_y
+    :divide => largest_x
+    :remainder => min(largest_x, largest_y)
+  }
+
+  product_is_bounded(combined(operation, x, y), bound, factor, factor)
+}
+
+spec fn combined(operation: Operation, x: Int, y: Int) -> Int {
+  match operation {
+    :add => x + y
+    :subtract => x - y
+    :multiply => x * y
+    :divide => if y == 0 { 0 } else { x / y }
+    :remainder => if y == 0 { 0 } else { x % y }
+  }
 }

@@ -99,13 +99,13 @@ fn exceeds(numerator: Integer, denominator: Integer, target: DecimalType) -> Boo
   numerator.mul(big_power(target.scale)).compare(big_largest(target).mul(denominator)) > 0
 }
 
-fn big_largest(declared: DecimalType) -> Integer {
+internal fn big_largest(declared: DecimalType) -> Integer {
   claim result.value() == largest_of(declared)
 
   Integer.from_i128(declared.largest())
 }
 
-fn big_power(exponent: Digits) -> Integer {
+internal fn big_power(exponent: Digits) -> Integer {
   claim result.value() == pow10(exponent)
 
   Integer.from_i128(power_of_ten(exponent))

@@ -87,7 +87,7 @@ proof fn smaller_fits(answer: Ratio, numerator: Int, denominator: Int, target: D
   mul_monotonic(denominator, size_of(answer.denominator), largest_of(target))
 }
 
-proof fn product_is_bounded(a: Int, a_limit: Int, b: Int, b_limit: Int) {
+internal proof fn product_is_bounded(a: Int, a_limit: Int, b: Int, b_limit: Int) {
   require size_of(a) <= a_limit, size_of(b) <= b_limit
   claim size_of(a * b) <= a_limit * b_limit
 
@@ -103,7 +103,7 @@ proof fn multiple_is_no_smaller(times: Int, n: Int) {
   mul_monotonic(1, size_of(times), n)
 }
 
-proof fn remainder_is_bounded(x: Int, y: Int) {
+internal proof fn remainder_is_bounded(x: Int, y: Int) {
   require y != 0
   claim size_of(x % y) <= size_of(x) and size_of(x % y) <= size_of(y)
 }
