@@ -1,21 +1,29 @@
-// Decimals of up to 38 digits, with a declared precision and scale.
+// Decimals of up to 38 digits, with a declared precision and scale. Make a Plan for two types and
+// an operation, and then run it over Columns of values.
 
 pub module
 
 import ./kernels/column
+import ./kernels/plan
+import ./kernels/results
+import ./planning/recipe
 import ./planning/result_type as derivation
 import ./types/decimal_type
-
-pub type Digits = decimal_type.Digits
 
 pub const max_precision = decimal_type.max_precision
 
 pub type DecimalType = decimal_type.DecimalType
+pub type Digits = decimal_type.Digits
+pub type Column = column.Column
+pub type Operation = derivation.Operation
+pub type Plan = plan.Plan
+pub type Width = recipe.Width
+pub type Results = results.Results
+
 pub type InvalidType = decimal_type.InvalidType
 pub type InvalidText = decimal_type.InvalidText
-pub type Operation = derivation.Operation
-pub type Column = column.Column
 pub type OutOfRange = column.OutOfRange
+pub type Mismatch = plan.Mismatch
 
 // The type that an operation's results get, unless the caller declares another.
 pub fn result_type(operation: Operation, left: DecimalType, right: DecimalType) -> DecimalType {

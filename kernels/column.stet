@@ -34,3 +34,10 @@ pub fn Column.rows(self, start: Size, end: Size) -> Column {
 
   Column { declared: @declared, values: @values[start..end] }
 }
+
+// For a plan's own results, which fit their type without being checked again.
+internal fn of_results(declared: DecimalType, values: [i128]) -> Column {
+  from values
+
+  Column { declared, values }
+}

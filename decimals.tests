@@ -1,0 +1,95 @@
+// Runs a plan on one pair of numbers, and returns the result as text.
+fn calculate(plan: Plan, left: Str, right: Str) -> Text {
+  (a, b) = ([plan.left.parse(left)], [plan.right.parse(right)])
+  found = plan.run(Column(plan.left, a), Column(plan.right, b))
+  if not found.overflowed.is_empty() { return "overflow" }
+  found.declared.format(found.values[0])
+}
+
+const money = DecimalType { precision: 12, scale: 2 }
+const rate = DecimalType { precision: 6, scale: 4 }
+const widest = DecimalType { precision: 38, scale: 0 }
+const fraction = DecimalType { precision: 38, scale: 38 }
+const nines = "99999999999999999999999999999999999999"
+
+test "sums and products are exact while there is room" {
+  expect calculate(Plan(:add, money, rate, :down), "19.99", "0.0825") == "20.0725"
+  expect calculate(Plan(:subtract, rate, money, :down), "0.0825", "19.99") == "-19.9075"
+  expect calculate(Plan(:multiply, money, rate, :down), "-19.99", "0.0825") == "-1.649175"
+}
+
+test "each mode rounds a tie its own way" {
+  (mode, positive, negative) = each(
+    (Round.up, "0.13", "-0.13"),
+    (Round.down, "0.12", "-0.12"),
+    (Round.ceiling, "0.13", "-0.12"),
+    (Round.floor, "0.12", "-0.13"),
+    (Round.half_up, "0.13", "-0.13"),
+    (Round.half_down, "0.12", "-0.12"),
+    (Round.half_even, "0.12", "-0.12"),
+  )
+
+  plan = Plan(:multiply, money, rate, mode, into: money)
+  expect calculate(plan, "0.25", "0.5") == positive
+  expect calculate(plan, "0.25", "-0.5") == negative
+}
+
+test "a sum is rounded after it's made, and not operand by operand" {
+  plan = Plan(:add, rate, rate, :half_up, into: money)
+  expect calculate(plan, "0.0025", "0.0025") == "0.01"
+  expect calculate(plan, "0.005", "0.005") == "0.01"
+}
+
+test "the 76th place of a product breaks a tie" {
+  plan = Plan(:multiply, fraction, fraction, :half_up, into: DecimalType(2, 2))
+
+  // These make 0.245, and 0.245 less 2e-76.
+  expect calculate(plan, "0.35", "0.7") == "0.25"
+  expect calculate(plan, "0.35{"0".repeat(35)}1", "0.6{"9".repeat(36)}8") == "0.24"
+}
+
+test "rounding alone can overflow" {
+  expect calculate(Plan(:add, widest, rate, :half_up), nines, "0.4999") == nines
+  expect calculate(Plan(:add, widest, rate, :half_up), nines, "0.5") == "overflow"
+}
+
+test "overflows are listed by position, and the other rows keep their results" {
+  plan = Plan(:multiply, widest, widest, :half_even)
+  huge = widest.largest()
+  left: List<i128> = [huge, 6, 1 << 62, -huge, huge]
+  right: List<i128> = [2, 7, huge, 1, -huge]
+  found = plan.run(Column(widest, left), Column(widest, right))
+  expect found.values == [0, 42, 0, -huge, 0]
+  expect found.overflowed == [0, 2, 4]
+}
+
+test "results can be reused, and fed to another plan" {
+  digit = DecimalType(1, 0)
+  values: List<i128> = [9, 2, 3]
+  digits = Column(digit, values)
+  var out = Plan(:multiply, digit, digit, :down, into: digit).run(digits, digits)
+  expect out.overflowed == [0]
+
+  plan = Plan(:add, digit, digit, :down)
+  plan.run_into(digits.rows(0, 2), digits.rows(1, 3), edit out)
+  expect out.values == [11, 5] and out.overflowed.is_empty()
+  next = Plan(:multiply, out.declared, digit, :down)
+  expect next.run(out.column(), digits.rows(0, 2)).values == [99, 10]
+
+  plan.run_into(digits.rows(0, 0), digits.rows(0, 0), edit out)
+  expect out.values.is_empty()
+}
+
+test "a plan refuses columns that it wasn't made for" {
+  values: List<i128> = [1, 2]
+  (amounts, rates) = (Column(money, values), Column(rate, values))
+  plan = Plan(:add, money, rate, :down)
+  var out = plan.run(amounts, rates)
+  expect plan.run_into(rates, rates, edit out) fails Mismatch.wrong_type(money, rate)
+  expect plan.run_into(amounts, amounts, edit out) fails Mismatch.wrong_type(rate, money)
+  expect plan.run_into(amounts, rates.rows(0, 1), edit out) fails :different_sizes(2, 1)
+  expect out.values == [101, 202]
+  expect "{Mismatch.wrong_type(money, rate)}"
+    == "the plan is for a decimal(12, 2), but the column is a decimal(6, 4)"
+  expect "{Mismatch.different_sizes(2, 1)}" == "the columns have different sizes, 2 and 1"
+}

@@ -1,0 +1,101 @@
+// Kernels that compute in 256 bits, which is enough for any types. An exact answer is held as a
+// magnitude and a sign.
+
+import u128 { U128 }
+import ../arithmetic/shortener { Shortener }
+import ../arithmetic/wide { SignMask, U256, is_zero, magnitude_of, multiply, sign_of, with_sign }
+import ../planning/recipe { Recipe }
+import ../planning/result_type { Operation }
+import ../types/decimal_type { Digits, max_precision, power_of_ten }
+import ./results { Results }
+
+data Exact { magnitude: U256, sign: SignMask }
+
+internal fn run(
+  operation: Operation,
+  recipe: Recipe,
+  left: [i128],
+  right: [i128],
+  edit out: Results,
+) {
+  match operation {
+    :add => sums(recipe, left, right, 0, edit out)
+    :subtract => sums(recipe, left, right, -1, edit out)
+    :multiply => products(recipe, left, right, edit out)
+    :divide | :remainder => panic("no kernel divides yet")
+  }
+}
+
+fn sums(recipe: Recipe, left: [i128], right: [i128], right_sign: SignMask, edit out: Results) {
+  left_factor = factor(recipe.steps.left_zeros)
+  right_factor = factor(recipe.steps.right_zeros)
+  rescale_each(recipe, left, right, edit out, (a, b) => {
+    sum = scaled(a, left_factor).wrapping_add(scaled(with_sign(b, right_sign), right_factor))
+    Exact { magnitude: sum.with_sign(sum.sign()), sign: sum.sign() }
+  })
+}
+
+fn products(recipe: Recipe, left: [i128], right: [i128], edit out: Results) {
+  rescale_each(recipe, left, right, edit out, (a, b) => Exact {
+    magnitude: multiply(magnitude_of(a), magnitude_of(b)),
+    sign: sign_of(a ^ b),
+  })
+}
+
+// Brings each row's exact answer to the target's scale, and stores it.
+inline fn rescale_each(
+  recipe: Recipe,
+  left: [i128],
+  right: [i128],
+  edit out: Results,
+  exact: fn(i128, i128) -> Exact,
+) {
+  dropped = recipe.steps.dropped
+  if dropped > max_precision {
+    first = Shortener(max_precision, :down)
+    second = Shortener(dropped - max_precision, recipe.rounding)
+    out.fill(recipe, left, right, (a, b) => shortened_twice(exact(a, b), first, second))
+  } else if dropped > 0 {
+    shortener = Shortener(dropped, recipe.rounding)
+    out.fill(recipe, left, right, (a, b) => {
+      answer = exact(a, b)
+      signed(try shortener.four_words(answer.magnitude, answer.sign), answer.sign)
+    })
+  } else if recipe.steps.padded > 0 {
+    padding = factor(recipe.steps.padded)
+    out.fill(recipe, left, right, (a, b) => {
+      answer = exact(a, b)
+      signed(try narrowed(multiply(try narrowed(answer.magnitude), padding)), answer.sign)
+    })
+  } else {
+    out.fill(recipe, left, right, (a, b) => {
+      answer = exact(a, b)
+      signed(try narrowed(answer.magnitude), answer.sign)
+    })
+  }
+}
+
+// Drops more digits than one Shortener can, and still rounds only once. A last digit of 0 or 5 is
+// the only kind that can look exact or like a tie, so it's raised by one if anything came after it.
+fn shortened_twice(answer: Exact, first: Shortener, second: Shortener) -> i128? {
+  (quotient, remainder) = try first.divide(answer.magnitude)
+  kept = try signed(quotient, 0)
+  second.two_words(with_sign(kept + i128(not is_zero(remainder) and kept % 5 == 0), answer.sign))
+}
+
+// Multiplies in two's complement. Read as unsigned, a negative `n` is 2^128 too large.
+inline fn scaled(n: i128, by: U128) -> U256 {
+  product = multiply(u128.wrap(n), by)
+  U256 { ..product, high: product.high.wrapping_sub(by.bit_and(u128.wrap(sign_of(n)))) }
+}
+
+inline fn narrowed(n: U256) -> U128? {
+  if is_zero(n.high) { n.low } else { none }
+}
+
+inline fn signed(magnitude: U128, sign: SignMask) -> i128? {
+  units = magnitude.wrap_to_i128()
+  if units >= 0 { with_sign(units, sign) } else { none }
+}
+
+fn factor(zeros: Digits) -> U128 { u128.wrap(power_of_ten(zeros)) }

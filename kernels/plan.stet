@@ -1,0 +1,81 @@
+// A plan is made once for a pair of types, and then runs over any number of rows.
+
+import ../planning/recipe { Recipe, Width }
+import ../planning/result_type { Operation, result_type }
+import ../types/decimal_type { DecimalType }
+import ./column { Column }
+import ./four_words
+import ./results { Results }
+
+pub type Plan {
+  pub readonly operation: Operation,
+  pub readonly left: DecimalType,
+  pub readonly right: DecimalType,
+  recipe: Recipe,
+}
+
+// Why a plan can't run on the columns that it was given.
+pub type Mismatch =
+  | wrong_type(DecimalType, DecimalType)  // The type that was planned for, and the column's.
+  | different_sizes(Int, Int)
+
+pub Mismatch is Shown {
+  fn text(self) -> Text {
+    match self {
+      :wrong_type(planned, given) => "the plan is for a {planned}, but the column is a {given}"
+      :different_sizes(left, right) => "the columns have different sizes, {left} and {right}"
+    }
+  }
+}
+
+// The results get the type that `result_type` derives, unless `into` declares another. Either way,
+// each is rounded only once, straight from the exact answer.
+pub fn Plan.new(
+  operation: Operation,
+  left: DecimalType,
+  right: DecimalType,
+  rounding: Round,
+  into: DecimalType? = none,
+) -> Plan {
+  claim result.operation == operation and result.left == left and result.right == right
+  claim result.result_type() == (into else result_type(operation, left, right))
+
+  target = into else result_type(operation, left, right)
+  Plan {
+    operation,
+    left,
+    right,
+    recipe: recipe.for_operation(operation, left, right, target, rounding),
+  }
+}
+
+pub fn Plan.result_type(self) -> DecimalType { @recipe.target }
+
+pub fn Plan.width(self) -> Width { @recipe.width }
+
+// This is false only if no values of the operands' types can overflow the result's.
+pub fn Plan.checks_overflow(self) -> Bool { @recipe.checks_overflow }
+
+// Applies the operation to each pair of values that have the same position.
+pub fn Plan.run(self, left: Column, right: Column) -> Results fails Mismatch {
+  var out = Results(@recipe.target)
+  @run_into(left, right, edit out)
+  out
+}
+
+// Like `run`, but it replaces what's in `out` and reuses its memory. If it fails, `out` is as it
+// was.
+pub fn Plan.run_into(self, left: Column, right: Column, edit out: Results) fails Mismatch {
+  expect_type(@left, left)
+  expect_type(@right, right)
+  if left.values.size != right.values.size {
+    fail :different_sizes(left.values.size, right.values.size)
+  }
+
+  out.reset(@recipe.target, left.values.size)
+  four_words.run(@operation, @recipe, left.values, right.values, edit out)
+}
+
+fn expect_type(planned: DecimalType, given: Column) fails Mismatch {
+  if given.declared != planned { fail :wrong_type(planned, given.declared) }
+}
