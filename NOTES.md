@@ -16,3 +16,4 @@
 ## Other rules
 - Reading text never rounds. A number with more places or whole digits than its type is refused, though zeros at either end don't count.
 - A row that has no result holds 0. A plan that's run on those results sees an ordinary 0, so the caller carries the positions forward.
+- Dividing by zero isn't an overflow. Those rows have a list of their own, for remainders too.

@@ -3,6 +3,7 @@ fn calculate(plan: Plan, left: Str, right: Str) -> Text {
   (a, b) = ([plan.left.parse(left)], [plan.right.parse(right)])
   found = plan.run(Column(plan.left, a), Column(plan.right, b))
   if not found.overflowed.is_empty() { return "overflow" }
+  if not found.divided_by_zero.is_empty() { return "division by zero" }
   found.declared.format(found.values[0])
 }
 
@@ -61,6 +62,45 @@ test "overflows are listed by position, and the other rows keep their results" {
   found = plan.run(Column(widest, left), Column(widest, right))
   expect found.values == [0, 42, 0, -huge, 0]
   expect found.overflowed == [0, 2, 4]
+}
+
+test "a quotient is rounded once, to a derived or a declared scale" {
+  expect calculate(Plan(:divide, money, rate, :half_even), "2", "-3") == "-0.666666667"
+
+  // This is 0.00499999999975, which would be 0.01 if it were rounded to nine places first.
+  plan = Plan(:divide, money, money, :half_up, into: money)
+  expect calculate(plan, "1000000", "200000000.01") == "0.00"
+  expect calculate(plan, "1000000", "200000000.00") == "0.01"
+}
+
+test "a quotient can need 76 zeros, or a divisor of four words" {
+  expect calculate(Plan(:divide, widest, fraction, :up, into: fraction), "0", "0.5")
+    == fraction.format(0)
+  expect calculate(Plan(:divide, widest, fraction, :up, into: fraction), nines, "0.5") == "overflow"
+  expect calculate(Plan(:divide, fraction, widest, :floor, into: widest), "-0.1", nines) == "-1"
+  expect calculate(Plan(:divide, fraction, widest, :half_up, into: widest), "0.9", "4") == "0"
+}
+
+test "a remainder has the dividend's sign" {
+  plan = Plan(:remainder, money, rate, :half_even)
+  expect calculate(plan, "10", each("3.0001", "-3.0001")) == "0.9997"
+  expect calculate(plan, "-10", "3.0001") == "-0.9997"
+  expect calculate(Plan(:remainder, widest, fraction, :down), nines, "0.7") == "0.3{"0".repeat(37)}"
+}
+
+test "a divisor of zero is listed apart from an overflow" {
+  digit = DecimalType(1, 0)
+  left: List<i128> = [1, 50, 0, 7]
+  right: List<i128> = [0, 1, 0, 4]
+  var found = Plan(:divide, widest, widest, :down, into: digit)
+    .run(Column(widest, left), Column(widest, right))
+  expect found.values == [0, 0, 0, 1]
+    and found.overflowed == [1]
+    and found.divided_by_zero == [0, 2]
+
+  Plan(:add, widest, widest, :down, into: digit)
+    .run_into(Column(widest, left[1..2]), Column(widest, right[..1]), edit found)
+  expect found.overflowed == [0] and found.divided_by_zero.is_empty()
 }
 
 test "results can be reused, and fed to another plan" {

@@ -2,7 +2,7 @@
 // so all seven modes are turned into one comparison, which needs no branch.
 
 import u128 { U128 }
-import ./wide { SignMask, is_zero }
+import ./wide { SignMask, is_zero, word }
 
 const all_ones = u64.max_value()
 
@@ -47,6 +47,23 @@ pub inline fn Cutoff.carry(self, quotient: u64, remainder: u64, sign: SignMask) 
 pub inline fn quarters(remainder: U128, divisor: U128) -> u64 {
   rest = divisor.wrapping_sub(remainder)
   u64(not is_zero(remainder)) + u64(not remainder.less(rest)) + u64(rest.less(remainder))
+}
+
+// Rounds the magnitude of a quotient whose divisor changes from row to row.
+pub inline fn Rule.rounded(
+  self,
+  quotient: U128,
+  remainder: U128,
+  divisor: U128,
+  sign: SignMask,
+) -> U128 {
+  carry = if divisor.high == 0 {
+    @cutoff(divisor.low).carry(quotient.low, remainder.low, sign)
+  } else {
+    @cutoff(4).carry(quotient.low, quarters(remainder, divisor), sign)
+  }
+
+  quotient.wrapping_add(word(carry))
 }
 
 // What each mode means.

@@ -2,8 +2,11 @@
 // magnitude and a sign.
 
 import u128 { U128 }
+import ../arithmetic/rounding { rule_for }
 import ../arithmetic/shortener { Shortener }
-import ../arithmetic/wide { SignMask, U256, is_zero, magnitude_of, multiply, sign_of, with_sign }
+import ../arithmetic/wide {
+  SignMask, U256, is_zero, magnitude_of, multiply, sign_of, with_sign, word,
+}
 import ../planning/recipe { Recipe }
 import ../planning/result_type { Operation }
 import ../types/decimal_type { Digits, max_precision, power_of_ten }
@@ -22,7 +25,8 @@ internal fn run(
     :add => sums(recipe, left, right, 0, edit out)
     :subtract => sums(recipe, left, right, -1, edit out)
     :multiply => products(recipe, left, right, edit out)
-    :divide | :remainder => panic("no kernel divides yet")
+    :divide => quotients(recipe, left, right, edit out)
+    :remainder => remainders(recipe, left, right, edit out)
   }
 }
 
@@ -42,34 +46,86 @@ fn products(recipe: Recipe, left: [i128], right: [i128], edit out: Results) {
   })
 }
 
+fn quotients(recipe: Recipe, left: [i128], right: [i128], edit out: Results) {
+  // A dividend can need up to 76 zeros, which it gets in two goes.
+  early_zeros = max(recipe.steps.left_zeros - max_precision, 0)
+  early_factor = factor(early_zeros)
+  left_factor = factor(recipe.steps.left_zeros - early_zeros)
+  right_factor = factor(recipe.steps.right_zeros)
+  rule = rule_for(recipe.rounding)
+  out.fill(recipe, left, right, (a, b) => {
+    if b == 0 { return none }
+    sign = sign_of(a ^ b)
+    var magnitude = magnitude_of(a)
+
+    // If this outgrows two words, 38 more zeros make it too large for any divisor to bring back.
+    if early_zeros > 0 { magnitude = try narrowed(multiply(magnitude, early_factor)) }
+    dividend = multiply(magnitude, left_factor)
+    divisor = narrowed(multiply(magnitude_of(b), right_factor)) else {
+      // Only one side gets zeros, so the dividend is less than half of this divisor.
+      return with_sign(i128(rule.cutoff(4).carry(0, u64(a != 0), sign)), sign)
+    }
+
+    if not dividend.high.less(divisor) { return none }
+    (quotient, remainder) = dividend.divide(divisor)
+
+    // Rounding up mustn't wrap a quotient that's already too large.
+    if quotient.high >= 1 << 63 { return none }
+    signed(rule.rounded(quotient, remainder, divisor, sign), sign)
+  })
+}
+
+fn remainders(recipe: Recipe, left: [i128], right: [i128], edit out: Results) {
+  left_factor = factor(recipe.steps.left_zeros)
+  right_factor = factor(recipe.steps.right_zeros)
+  rescale_each(recipe, left, right, edit out, (a, b) => {
+    if b == 0 { return none }
+    magnitude =
+      remainder_of(multiply(magnitude_of(a), left_factor), multiply(magnitude_of(b), right_factor))
+    Exact { magnitude, sign: sign_of(a) }
+  })
+}
+
+// Only one side gets zeros, so a divisor of more than two words is larger than the dividend.
+fn remainder_of(dividend: U256, long_divisor: U256) -> U256 {
+  divisor = narrowed(long_divisor) else return dividend
+  high = if dividend.high.less(divisor) {
+    dividend.high
+  } else {
+    U256 { low: dividend.high }.divide(divisor).1
+  }
+
+  U256 { low: U256 { high, low: dividend.low }.divide(divisor).1 }
+}
+
 // Brings each row's exact answer to the target's scale, and stores it.
 inline fn rescale_each(
   recipe: Recipe,
   left: [i128],
   right: [i128],
   edit out: Results,
-  exact: fn(i128, i128) -> Exact,
+  exact: fn(i128, i128) -> Exact?,
 ) {
   dropped = recipe.steps.dropped
   if dropped > max_precision {
     first = Shortener(max_precision, :down)
     second = Shortener(dropped - max_precision, recipe.rounding)
-    out.fill(recipe, left, right, (a, b) => shortened_twice(exact(a, b), first, second))
+    out.fill(recipe, left, right, (a, b) => shortened_twice(try exact(a, b), first, second))
   } else if dropped > 0 {
     shortener = Shortener(dropped, recipe.rounding)
     out.fill(recipe, left, right, (a, b) => {
-      answer = exact(a, b)
+      answer = try exact(a, b)
       signed(try shortener.four_words(answer.magnitude, answer.sign), answer.sign)
     })
   } else if recipe.steps.padded > 0 {
     padding = factor(recipe.steps.padded)
     out.fill(recipe, left, right, (a, b) => {
-      answer = exact(a, b)
+      answer = try exact(a, b)
       signed(try narrowed(multiply(try narrowed(answer.magnitude), padding)), answer.sign)
     })
   } else {
     out.fill(recipe, left, right, (a, b) => {
-      answer = exact(a, b)
+      answer = try exact(a, b)
       signed(try narrowed(answer.magnitude), answer.sign)
     })
   }

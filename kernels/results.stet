@@ -11,6 +11,7 @@ pub type Results {
   pub readonly declared: DecimalType,
   pub readonly values: List<i128> = [],
   pub readonly overflowed: List<Int> = [],
+  pub readonly divided_by_zero: List<Int> = [],
 }
 
 // Results with no rows yet, for `run_into` to fill.
@@ -25,10 +26,12 @@ internal fn Results.reset(edit self, declared: DecimalType, size: Size) {
   @values.truncate(size)
   @values.grow_to(size, 0)
   @overflowed.clear()
+  @divided_by_zero.clear()
 }
 
-// Stores each row's answer. A kernel answers none for a number that's too large to return. This is
-// inlined, so that each kernel gets one loop with the overflow check and one without.
+// Stores each row's answer. A kernel answers none for a divisor of 0, or a number that's too large
+// to return. This is inlined, so that each kernel gets one loop with the overflow check and one
+// without.
 internal inline fn Results.fill(
   edit self,
   recipe: Recipe,
@@ -41,14 +44,15 @@ internal inline fn Results.fill(
     span = u128.wrap(largest +% largest)
 
     // Adding `largest` takes the type's range to 0..=span, so one comparison tests both ends.
-    @store_each(left, right, answer, units => not span.less(u128.wrap(units +% largest)))
+    @store_each(recipe, left, right, answer, units => not span.less(u128.wrap(units +% largest)))
   } else {
-    @store_each(left, right, answer, _ => true)
+    @store_each(recipe, left, right, answer, _ => true)
   }
 }
 
 inline fn Results.store_each(
   edit self,
+  recipe: Recipe,
   left: [i128],
   right: [i128],
   answer: fn(i128, i128) -> i128?,
@@ -59,7 +63,7 @@ inline fn Results.store_each(
     at = store_run(left, right, edit @values, at, answer, fits)
     if at == left.size { return }
     @values[at] = 0
-    @overflowed.push(at)
+    if recipe.divides and right[at] == 0 { @divided_by_zero.push(at) } else { @overflowed.push(at) }
     at += 1
   }
 }

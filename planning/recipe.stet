@@ -31,6 +31,7 @@ pub data Recipe {
   rounding: Round,
   width: Width,
   checks_overflow: Bool,
+  divides: Bool = false,
 }
 
 pub fn for_operation(
@@ -51,6 +52,7 @@ pub fn for_operation(
     rounding,
     width: width_for(largest_number(operation, left, right, steps)),
     checks_overflow: can_overflow(operation, left, right, target),
+    divides: operation is :divide | :remainder,
   }
 }
 
