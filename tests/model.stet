@@ -1,0 +1,47 @@
+// The plain version, written from SPEC.md: take the exact answer as a fraction of big integers,
+// round it once, and count its digits. It uses none of the package's arithmetic.
+
+import big { Integer }
+import decimals { DecimalType, Operation }
+
+pub type Answer = units(i128) | overflowed | divided_by_zero
+
+data Fraction { top: Integer, bottom: Integer }
+
+pub fn answer(
+  operation: Operation,
+  left: DecimalType,
+  a: i128,
+  right: DecimalType,
+  b: i128,
+  target: DecimalType,
+  rounding: Round,
+) -> Answer {
+  (x, y) = (fraction(left, a), fraction(right, b))
+  (x_top, y_top, bottom) = (x.top.mul(y.bottom), y.top.mul(x.bottom), x.bottom.mul(y.bottom))
+  exact = match operation {
+    :add => Fraction { top: x_top.add(y_top), bottom }
+    :subtract => Fraction { top: x_top.sub(y_top), bottom }
+    :multiply => Fraction { top: x.top.mul(y.top), bottom }
+    :divide => Fraction { top: x_top, bottom: y_top }
+    :remainder => {
+      division = x_top.div_rem_truncated(y_top) else return :divided_by_zero
+      Fraction { top: division.remainder, bottom }
+    }
+  }
+
+  rounded(exact, target, rounding)
+}
+
+fn rounded(exact: Fraction, target: DecimalType, rounding: Round) -> Answer {
+  units = exact.top.mul(ten_to(target.scale)).div_rounded(exact.bottom, rounding)
+    else return :divided_by_zero
+  if units.abs().compare(ten_to(target.precision)) >= 0 { return :overflowed }
+  :units(units.to_i128() else panic("38 digits fit in an i128"))
+}
+
+fn fraction(declared: DecimalType, units: i128) -> Fraction {
+  Fraction { top: Integer.from_i128(units), bottom: ten_to(declared.scale) }
+}
+
+fn ten_to(exponent: Size) -> Integer { Integer.from_int(10).pow(exponent) }

@@ -1,0 +1,49 @@
+import decimals { DecimalType, Operation, Plan }
+import random
+import ./compare { disagreement, draw_type, draw_values }
+
+test "plans of any types agree with the model" (seed: u32, rounding: Round) {
+  var rng = random.new(seed)
+  (left, right) = (draw_type(edit rng), draw_type(edit rng))
+  (lefts, rights) = (draw_values(edit rng, left, 4), draw_values(edit rng, right, 4))
+  for operation in Operation.all {
+    for into in [none, some(draw_type(edit rng))] {
+      expect disagreement(Plan(operation, left, right, rounding, into), rounding, lefts, rights)
+        is none
+    }
+  }
+}
+
+test "plans at the edges of each width agree with the model" {
+  set_time_limit(120s)
+  operation = each(Operation.all)
+  var rng = random.new(1), types = List<DecimalType>()
+  for precision in [1, 9, 18, 19, 20, 37, 38] {
+    for scale in [0, 1, precision] { types.push_unique(DecimalType(precision, scale)) }
+  }
+
+  for left in types {
+    for right in types {
+      (lefts, rights) = (draw_values(edit rng, left, 2), draw_values(edit rng, right, 2))
+      rounding = Round.all[rng.below(7)]
+      for into in [none, some(types[rng.below(types.size)])] {
+        expect disagreement(Plan(operation, left, right, rounding, into), rounding, lefts, rights)
+          is none
+      }
+    }
+  }
+}
+
+test "every one-digit calculation agrees with the model" {
+  (operation, rounding) = (each(Operation.all), each(Round.all))
+  digits = List.filled_by(19, at => i128(at - 9))
+  types = [DecimalType(1, 0), DecimalType(1, 1)]
+  for left in types {
+    for right in types {
+      for into in types {
+        expect disagreement(Plan(operation, left, right, rounding, into), rounding, digits, digits)
+          is none
+      }
+    }
+  }
+}
