@@ -17,6 +17,7 @@ pub type Digits = decimal_type.Digits
 pub type Column = column.Column
 pub type Operation = derivation.Operation
 pub type Plan = plan.Plan
+pub type Conversion = plan.Conversion
 pub type Width = recipe.Width
 pub type Results = results.Results
 

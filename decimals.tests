@@ -133,3 +133,17 @@ test "a plan refuses columns that it wasn't made for" {
     == "the plan is for a decimal(12, 2), but the column is a decimal(6, 4)"
   expect "{Mismatch.different_sizes(2, 1)}" == "the columns have different sizes, 2 and 1"
 }
+
+test "a conversion rounds, pads and lists what doesn't fit" {
+  values: List<i128> = [12_350, -12_250, 999_950]
+  rates = Column(rate, values)
+  shorter = Conversion(rate, DecimalType(4, 2), :half_even)
+  found = shorter.run(rates)
+  expect found.values == [124, -122, 0] and found.overflowed == [2]
+  expect shorter.checks_overflow() and shorter.width() == :one_word
+
+  longer = Conversion(rate, DecimalType(22, 20), :half_even)
+  expect longer.result_type().format(longer.run(rates).values[1]) == "-1.22500000000000000000"
+  expect not longer.checks_overflow() and longer.width() == :two_words
+  expect longer.run(Column(money, values)) fails Mismatch.wrong_type(rate, money)
+}

@@ -30,6 +30,13 @@ internal fn run(
   }
 }
 
+internal fn convert(recipe: Recipe, values: [i128], edit out: Results) {
+  rescale_each(recipe, values, values, edit out, (a, _) => Exact {
+    magnitude: U256 { low: magnitude_of(a) },
+    sign: sign_of(a),
+  })
+}
+
 fn sums(recipe: Recipe, left: [i128], right: [i128], right_sign: SignMask, edit out: Results) {
   left_factor = factor(recipe.steps.left_zeros)
   right_factor = factor(recipe.steps.right_zeros)

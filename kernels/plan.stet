@@ -76,6 +76,34 @@ pub fn Plan.run_into(self, left: Column, right: Column, edit out: Results) fails
   four_words.run(@operation, @recipe, left.values, right.values, edit out)
 }
 
+// A plan with one operand, which brings values of one type to another, like SQL's CAST.
+pub type Conversion { pub readonly source: DecimalType, recipe: Recipe }
+
+pub fn Conversion.new(source: DecimalType, into: DecimalType, rounding: Round) -> Conversion {
+  Conversion { source, recipe: recipe.for_conversion(source, into, rounding) }
+}
+
+pub fn Conversion.result_type(self) -> DecimalType { @recipe.target }
+
+pub fn Conversion.width(self) -> Width { @recipe.width }
+
+// This is false only if no value of the source's type can overflow the result's.
+pub fn Conversion.checks_overflow(self) -> Bool { @recipe.checks_overflow }
+
+pub fn Conversion.run(self, source: Column) -> Results fails Mismatch {
+  var out = Results(@recipe.target)
+  @run_into(source, edit out)
+  out
+}
+
+// Like `run`, but it replaces what's in `out` and reuses its memory. If it fails, `out` is as it
+// was.
+pub fn Conversion.run_into(self, source: Column, edit out: Results) fails Mismatch {
+  expect_type(@source, source)
+  out.reset(@recipe.target, source.values.size)
+  four_words.convert(@recipe, source.values, edit out)
+}
+
 fn expect_type(planned: DecimalType, given: Column) fails Mismatch {
   if given.declared != planned { fail :wrong_type(planned, given.declared) }
 }

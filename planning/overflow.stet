@@ -92,6 +92,19 @@ pub fn can_overflow(
   is_too_large
 }
 
+pub spec fn always_converts(source: DecimalType, target: DecimalType) -> Bool {
+  every a in -largest_of(source)..=largest_of(source) {
+    is_within(Ratio { numerator: a, denominator: pow10(source.scale) }, target)
+  }
+}
+
+// Returns false only if no value of the source is beyond the target's range.
+pub fn conversion_can_overflow(source: DecimalType, target: DecimalType) -> Bool {
+  claim if not result { always_converts(source, target) }
+
+  exceeds(big_largest(source), big_power(source.scale), target)
+}
+
 // Whether a fraction is larger than the largest value of a type.
 fn exceeds(numerator: Integer, denominator: Integer, target: DecimalType) -> Bool {
   claim result == not is_at_most(numerator.value(), denominator.value(), target)

@@ -2,7 +2,10 @@
 
 import big { Integer }
 import ../types/decimal_type { DecimalType, Digits, max_precision }
-import ./overflow { always_fits, big_largest, big_power, can_overflow, largest_of }
+import ./overflow {
+  always_converts, always_fits, big_largest, big_power, can_overflow, conversion_can_overflow,
+  largest_of,
+}
 import ./result_type { Operation }
 
 // The size of the signed integers that a plan computes with.
@@ -53,6 +56,26 @@ pub fn for_operation(
     width: width_for(largest_number(operation, left, right, steps)),
     checks_overflow: can_overflow(operation, left, right, target),
     divides: operation is :divide | :remainder,
+  }
+}
+
+pub fn for_conversion(source: DecimalType, target: DecimalType, rounding: Round) -> Recipe {
+  claim result.target == target and result.rounding == rounding
+  claim if not result.checks_overflow { always_converts(source, target) }
+  claim is_narrowest(
+    result.width,
+    max(largest_of(source) * pow10(result.steps.padded), pow10(result.steps.dropped)),
+  )
+
+  steps = rescaling(source.scale, target)
+  Recipe {
+    steps,
+    target,
+    rounding,
+    width: width_for(
+      larger(big_largest(source).mul(long_power(steps.padded)), long_power(steps.dropped))
+    ),
+    checks_overflow: conversion_can_overflow(source, target),
   }
 }
 

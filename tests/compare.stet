@@ -1,6 +1,6 @@
 // Draws awkward types and values, and compares a plan's results with the model's.
 
-import decimals { Column, DecimalType, Plan, Results }
+import decimals { Column, Conversion, DecimalType, Plan, Results }
 import random { Rng }
 import ./model { Answer }
 
@@ -55,7 +55,21 @@ pub fn disagreement(plan: Plan, rounding: Round, lefts: [i128], rights: [i128]) 
   none
 }
 
-pub fn answers_of(found: Results) -> List<Answer> {
+pub fn conversion_disagreement(conversion: Conversion, rounding: Round, values: [i128]) -> Text? {
+  found = answers_of(conversion.run(Column(conversion.source, values)))
+  target = conversion.result_type()
+  for at, units in values {
+    expected = model.converted(conversion.source, units, target, rounding)
+    if found[at] != expected or (expected is :overflowed and not conversion.checks_overflow()) {
+      return "convert {units} of {conversion.source} into {target} by {rounding} in "
+        + "{conversion.width()}: found {found[at]}, expected {expected}"
+    }
+  }
+
+  none
+}
+
+fn answers_of(found: Results) -> List<Answer> {
   var answers = found.values.map(units => Answer.units(units))
   for (positions, answer) in [
     (found.overflowed, Answer.overflowed),

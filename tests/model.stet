@@ -33,6 +33,10 @@ pub fn answer(
   rounded(exact, target, rounding)
 }
 
+pub fn converted(source: DecimalType, a: i128, target: DecimalType, rounding: Round) -> Answer {
+  rounded(fraction(source, a), target, rounding)
+}
+
 fn rounded(exact: Fraction, target: DecimalType, rounding: Round) -> Answer {
   units = exact.top.mul(ten_to(target.scale)).div_rounded(exact.bottom, rounding)
     else return :divided_by_zero

@@ -1,6 +1,6 @@
-import decimals { DecimalType, Operation, Plan }
+import decimals { Conversion, DecimalType, Operation, Plan }
 import random
-import ./compare { disagreement, draw_type, draw_values }
+import ./compare { conversion_disagreement, disagreement, draw_type, draw_values }
 
 test "plans of any types agree with the model" (seed: u32, rounding: Round) {
   var rng = random.new(seed)
@@ -45,5 +45,14 @@ test "every one-digit calculation agrees with the model" {
           is none
       }
     }
+  }
+}
+
+test "conversions agree with the model" (seed: u32, rounding: Round) {
+  var rng = random.new(seed)
+  source = draw_type(edit rng)
+  values = draw_values(edit rng, source, 20)
+  for target in [source, draw_type(edit rng), draw_type(edit rng)] {
+    expect conversion_disagreement(Conversion(source, target, rounding), rounding, values) is none
   }
 }
