@@ -1,0 +1,107 @@
+// Times plans of each width, beside the plain version that the tests use. Rows have random digits
+// and signs, and go through in batches that stay in the cache, as they would in an engine.
+
+import decimals { Column, DecimalType, Operation, Plan, Results }
+import random { Rng }
+import ../tests/model
+
+const batch_size = 4096
+const batches = 500
+
+// `digits` is how long the values really are, which is often less than their types allow.
+data Case {
+  operation: Operation,
+  left: (Int, Int),
+  right: (Int, Int),
+  into: (Int, Int)? = none,
+  digits: Int = 38,
+}
+
+const cases: List<Case> = [
+  Case { operation: :add, left: (12, 2), right: (12, 2) },
+  Case { operation: :add, left: (12, 2), right: (6, 4) },
+  Case { operation: :multiply, left: (12, 2), right: (6, 4) },
+  Case { operation: :multiply, left: (12, 2), right: (6, 4), into: (14, 2) },
+  Case { operation: :multiply, left: (12, 2), right: (6, 6), into: (12, 2) },
+  Case { operation: :divide, left: (9, 2), right: (5, 0) },
+  Case { operation: :remainder, left: (12, 2), right: (6, 4) },
+  Case { operation: :add, left: (30, 2), right: (30, 2) },
+  Case { operation: :add, left: (30, 2), right: (20, 6) },
+  Case { operation: :multiply, left: (18, 2), right: (18, 6) },
+  Case { operation: :multiply, left: (18, 2), right: (18, 6), into: (30, 2) },
+  Case { operation: :divide, left: (18, 2), right: (10, 4) },
+  Case { operation: :add, left: (38, 2), right: (38, 2) },
+  Case { operation: :multiply, left: (30, 12), right: (20, 10) },
+  Case { operation: :multiply, left: (38, 10), right: (38, 10), into: (38, 10), digits: 16 },
+  Case { operation: :divide, left: (38, 10), right: (38, 10), into: (38, 10), digits: 16 },
+  Case { operation: :divide, left: (38, 10), right: (38, 10), into: (38, 20) },
+]
+
+fn draw_batch(edit rng: Rng, digits: Int) -> List<i128> {
+  List.filled_by(batch_size, _ => {
+    var units: i128 = 0
+    for _ in 0..digits { units = units * 10 + rng.below(10) }
+    if rng.below(2) == 0 { units } else { -units }
+  })
+}
+
+// The time for each row in the best of five rounds, in nanoseconds.
+fn time_per_row<E>(rows: Int, work: fn() fails E) -> Text fails E {
+  var best = 1h
+  for _ in 0..5 {
+    start = Clock.monotonic()
+    work()
+    best = min(best, Clock.monotonic() - start)
+  }
+
+  (best.float_seconds() * 1e9 / F64(rows)).to_fixed(1).pad_start(8)
+}
+
+fn time_case(edit rng: Rng, case: Case) {
+  (left, right) = (DecimalType(case.left.0, case.left.1), DecimalType(case.right.0, case.right.1))
+  into = case.into.map(((precision, scale)) => DecimalType { precision, scale })
+  plan = Plan(case.operation, left, right, :half_even, into)
+  target = plan.result_type()
+  a = draw_batch(edit rng, min(case.digits, left.precision))
+  b = draw_batch(edit rng, min(case.digits, right.precision))
+  (lefts, rights) = (Column(left, a), Column(right, b))
+
+  var out = Results(target), answers = List<model.Answer>()
+  planned = time_per_row(batch_size * batches, () => {
+    for _ in 0..batches { plan.run_into(lefts, rights, edit out) }
+  })
+
+  plain = time_per_row(batch_size, () => {
+    answers = List.filled_by(
+      batch_size,
+      at => model.answer(case.operation, left, a[at], right, b[at], target, :half_even),
+    )
+  })
+
+  for at, answer in answers {
+    if answer is :units(units) and units != out.values[at] { panic("row {at} is wrong") }
+  }
+
+  name = "{case.operation} {left}, {right} -> {target}".replace("decimal", "")
+  check = if plan.checks_overflow() { "yes" } else { " no" }
+  Console.print("{name.pad_end(42)}{plan.width().words}    {check}{planned}{plain}")
+}
+
+fn main() {
+  var rng = random.new(1)
+  Console.print("{"ns for each row".pad_end(38)}words  check    plan   plain")
+  for case in cases { time_case(edit rng, case) }
+
+  declared = DecimalType(38, 10)
+  values = draw_batch(edit rng, 38)
+  checking = time_per_row(batch_size * batches, () => {
+    for _ in 0..batches { _ = Column(declared, values) }
+  })
+
+  Console.print("{"checking a column".pad_end(50)}{checking}")
+  planning = time_per_row(batches, () => {
+    for _ in 0..batches { _ = Plan(:multiply, declared, declared, :half_even) }
+  })
+
+  Console.print("{"making a plan, once".pad_end(50)}{planning}")
+}
