@@ -6,6 +6,7 @@ import ../types/decimal_type { DecimalType }
 import ./column { Column }
 import ./four_words
 import ./results { Results }
+import ./two_words
 
 pub type Plan {
   pub readonly operation: Operation,
@@ -73,7 +74,11 @@ pub fn Plan.run_into(self, left: Column, right: Column, edit out: Results) fails
   }
 
   out.reset(@recipe.target, left.values.size)
-  four_words.run(@operation, @recipe, left.values, right.values, edit out)
+  match @recipe.width {
+    :one_word | :two_words =>
+      two_words.run(@operation, @recipe, left.values, right.values, edit out)
+    :four_words => four_words.run(@operation, @recipe, left.values, right.values, edit out)
+  }
 }
 
 // A plan with one operand, which brings values of one type to another, like SQL's CAST.
@@ -101,7 +106,10 @@ pub fn Conversion.run(self, source: Column) -> Results fails Mismatch {
 pub fn Conversion.run_into(self, source: Column, edit out: Results) fails Mismatch {
   expect_type(@source, source)
   out.reset(@recipe.target, source.values.size)
-  four_words.convert(@recipe, source.values, edit out)
+  match @recipe.width {
+    :one_word | :two_words => two_words.convert(@recipe, source.values, edit out)
+    :four_words => four_words.convert(@recipe, source.values, edit out)
+  }
 }
 
 fn expect_type(planned: DecimalType, given: Column) fails Mismatch {

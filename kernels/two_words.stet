@@ -1,0 +1,99 @@
+// Kernels that compute in 128 bits. The recipe's width says that every number here fits, so the
+// wrapping operators never wrap. They only leave out the checks that the types have made needless.
+
+import ../arithmetic/rounding { rule_for }
+import ../arithmetic/shortener { Shortener }
+import ../arithmetic/wide { U256, magnitude_of, sign_of, with_sign }
+import ../planning/recipe { Recipe }
+import ../planning/result_type { Operation }
+import ../types/decimal_type { power_of_ten }
+import ./results { Results }
+
+internal fn run(
+  operation: Operation,
+  recipe: Recipe,
+  left: [i128],
+  right: [i128],
+  edit out: Results,
+) {
+  match operation {
+    :add => sums(recipe, left, right, 1, edit out)
+    :subtract => sums(recipe, left, right, -1, edit out)
+    :multiply => products(recipe, left, right, edit out)
+    :divide => quotients(recipe, left, right, edit out)
+    :remainder => remainders(recipe, left, right, edit out)
+  }
+}
+
+internal fn convert(recipe: Recipe, values: [i128], edit out: Results) {
+  rescale_each(recipe, values, values, edit out, (a, _) => a)
+}
+
+// `direction` is 1 to add and -1 to subtract. A two-word multiplication takes three of the
+// machine's, so operands that have the same scale get loops without any.
+fn sums(recipe: Recipe, left: [i128], right: [i128], direction: Int, edit out: Results) {
+  left_factor = power_of_ten(recipe.steps.left_zeros)
+  right_factor = power_of_ten(recipe.steps.right_zeros) * direction
+  if left_factor != 1 {
+    rescale_each(
+      recipe,
+      left,
+      right,
+      edit out,
+      (a, b) => a *% left_factor +% with_sign(b, direction >> 1),
+    )
+  } else if right_factor == 1 {
+    rescale_each(recipe, left, right, edit out, (a, b) => a +% b)
+  } else if right_factor == -1 {
+    rescale_each(recipe, left, right, edit out, (a, b) => a -% b)
+  } else {
+    rescale_each(recipe, left, right, edit out, (a, b) => a +% b *% right_factor)
+  }
+}
+
+fn products(recipe: Recipe, left: [i128], right: [i128], edit out: Results) {
+  rescale_each(recipe, left, right, edit out, (a, b) => a *% b)
+}
+
+fn quotients(recipe: Recipe, left: [i128], right: [i128], edit out: Results) {
+  left_factor = power_of_ten(recipe.steps.left_zeros)
+  right_factor = power_of_ten(recipe.steps.right_zeros)
+  rule = rule_for(recipe.rounding)
+  out.fill(recipe, left, right, (a, b) => {
+    if b == 0 { return none }
+    sign = sign_of(a ^ b)
+    divisor = magnitude_of(b *% right_factor)
+    (quotient, remainder) = U256 { low: magnitude_of(a *% left_factor) }.divide(divisor)
+    with_sign(rule.rounded(quotient, remainder, divisor, sign).wrap_to_i128(), sign)
+  })
+}
+
+fn remainders(recipe: Recipe, left: [i128], right: [i128], edit out: Results) {
+  left_factor = power_of_ten(recipe.steps.left_zeros)
+  right_factor = power_of_ten(recipe.steps.right_zeros)
+  rescale_each(recipe, left, right, edit out, (a, b) => {
+    if b == 0 { return none }
+    (_, remainder) =
+      U256 { low: magnitude_of(a *% left_factor) }.divide(magnitude_of(b *% right_factor))
+    with_sign(remainder.wrap_to_i128(), sign_of(a))
+  })
+}
+
+// Brings each row's exact answer to the target's scale, and stores it.
+inline fn rescale_each(
+  recipe: Recipe,
+  left: [i128],
+  right: [i128],
+  edit out: Results,
+  exact: fn(i128, i128) -> i128?,
+) {
+  if recipe.steps.dropped > 0 {
+    shortener = Shortener(recipe.steps.dropped, recipe.rounding)
+    out.fill(recipe, left, right, (a, b) => shortener.two_words(try exact(a, b)))
+  } else if recipe.steps.padded > 0 {
+    padding = power_of_ten(recipe.steps.padded)
+    out.fill(recipe, left, right, (a, b) => (try exact(a, b)) *% padding)
+  } else {
+    out.fill(recipe, left, right, exact)
+  }
+}
