@@ -5,6 +5,7 @@ import ../planning/result_type { Operation, result_type }
 import ../types/decimal_type { DecimalType }
 import ./column { Column }
 import ./four_words
+import ./one_word
 import ./results { Results }
 import ./two_words
 
@@ -75,8 +76,8 @@ pub fn Plan.run_into(self, left: Column, right: Column, edit out: Results) fails
 
   out.reset(@recipe.target, left.values.size)
   match @recipe.width {
-    :one_word | :two_words =>
-      two_words.run(@operation, @recipe, left.values, right.values, edit out)
+    :one_word => one_word.run(@operation, @recipe, left.values, right.values, edit out)
+    :two_words => two_words.run(@operation, @recipe, left.values, right.values, edit out)
     :four_words => four_words.run(@operation, @recipe, left.values, right.values, edit out)
   }
 }
@@ -107,7 +108,8 @@ pub fn Conversion.run_into(self, source: Column, edit out: Results) fails Mismat
   expect_type(@source, source)
   out.reset(@recipe.target, source.values.size)
   match @recipe.width {
-    :one_word | :two_words => two_words.convert(@recipe, source.values, edit out)
+    :one_word => one_word.convert(@recipe, source.values, edit out)
+    :two_words => two_words.convert(@recipe, source.values, edit out)
     :four_words => four_words.convert(@recipe, source.values, edit out)
   }
 }
