@@ -46,6 +46,25 @@ test "four words divide exactly, for every power" (drawn: U128) {
   }
 }
 
+test "four words are rounded exactly by each method, around its limits" {
+  (mode, is_negative) = (each(Round.all), each(false, true))
+  for digits in 1..=38 {
+    shortener = Shortener(digits, mode)
+    divisor = shortener.divisor
+    for quotient in edge_pairs() {
+      for remainder in [word(0), divisor.shr(1), divisor.wrapping_sub(word(1))] {
+        n = multiply(quotient, divisor).wrapping_add(U256 { low: remainder })
+        exact = Integer.from_sign_and_magnitude(is_negative, wide_nat(n))
+        expected = try exact.div_rounded(nat(divisor).to_integer(), mode)
+        match shortener.four_words(n, -Int(is_negative)) {
+          some(found) => expect nat(found) == expected.magnitude
+          none => expect quotient.high >= 1 << 63
+        }
+      }
+    }
+  }
+}
+
 test "four words are rounded exactly" (n: U256, digits: Dropped, mode: Round, is_negative: Bool) {
   shortener = Shortener(digits, mode)
   magnitude = U256 { high: n.high.shr(128 - shortener.shift), low: n.low }

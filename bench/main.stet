@@ -29,8 +29,10 @@ const cases: List<Case> = [
   Case { operation: :add, left: (30, 2), right: (20, 6) },
   Case { operation: :multiply, left: (18, 2), right: (18, 6) },
   Case { operation: :multiply, left: (18, 2), right: (18, 6), into: (30, 2) },
+  Case { operation: :multiply, left: (18, 2), right: (18, 6), into: (30, 2), digits: 8 },
   Case { operation: :divide, left: (18, 2), right: (10, 4) },
   Case { operation: :add, left: (38, 2), right: (38, 2) },
+  Case { operation: :add, left: (38, 2), right: (38, 2), digits: 16 },
   Case { operation: :multiply, left: (30, 12), right: (20, 10) },
   Case { operation: :multiply, left: (38, 10), right: (38, 10), into: (38, 10), digits: 16 },
   Case { operation: :divide, left: (38, 10), right: (38, 10), into: (38, 10), digits: 16 },
@@ -83,13 +85,16 @@ fn time_case(edit rng: Rng, case: Case) {
   }
 
   name = "{case.operation} {left}, {right} -> {target}".replace("decimal", "")
+  lengths = if case.digits < 38 { "{case.digits}" } else { "all" }
   check = if plan.checks_overflow() { "yes" } else { " no" }
-  Console.print("{name.pad_end(42)}{plan.width().words}    {check}{planned}{plain}")
+  Console.print(
+    "{name.pad_end(42)}{lengths.pad_start(3)}      {plan.width().words}    {check}{planned}{plain}"
+  )
 }
 
 fn main() {
   var rng = random.new(1)
-  Console.print("{"ns for each row".pad_end(38)}words  check    plan   plain")
+  Console.print("{"ns for each row".pad_end(39)}digits  words  check    plan   plain")
   for case in cases { time_case(edit rng, case) }
 
   declared = DecimalType(38, 10)
@@ -98,10 +103,10 @@ fn main() {
     for _ in 0..batches { _ = Column(declared, values) }
   })
 
-  Console.print("{"checking a column".pad_end(50)}{checking}")
+  Console.print("{"checking a column".pad_end(59)}{checking}")
   planning = time_per_row(batches, () => {
     for _ in 0..batches { _ = Plan(:multiply, declared, declared, :half_even) }
   })
 
-  Console.print("{"making a plan, once".pad_end(50)}{planning}")
+  Console.print("{"making a plan, once".pad_end(59)}{planning}")
 }
