@@ -49,6 +49,13 @@ test "the 76th place of a product breaks a tie" {
   expect calculate(plan, "0.35{"0".repeat(35)}1", "0.6{"9".repeat(36)}8") == "0.24"
 }
 
+test "a sum that is too large for an i128 is still exact" {
+  cents = DecimalType(38, 2)
+  most = cents.format(cents.largest())
+  expect calculate(Plan(:add, cents, cents, :down), most, most) == "1{"9".repeat(36)}.9"
+  expect calculate(Plan(:subtract, cents, cents, :up), "-{most}", most) == "-2{"0".repeat(36)}.0"
+}
+
 test "rounding alone can overflow" {
   expect calculate(Plan(:add, widest, rate, :half_up), nines, "0.4999") == nines
   expect calculate(Plan(:add, widest, rate, :half_up), nines, "0.5") == "overflow"

@@ -38,12 +38,25 @@ internal fn convert(recipe: Recipe, values: [i128], edit out: Results) {
 }
 
 fn sums(recipe: Recipe, left: [i128], right: [i128], right_sign: SignMask, edit out: Results) {
+  if recipe.steps.left_zeros == 0 and recipe.steps.right_zeros == 0 {
+    rescale_each(recipe, left, right, edit out, (a, b) => plain_sum(a, with_sign(b, right_sign)))
+    return
+  }
+
   left_factor = factor(recipe.steps.left_zeros)
   right_factor = factor(recipe.steps.right_zeros)
   rescale_each(recipe, left, right, edit out, (a, b) => {
     sum = scaled(a, left_factor).wrapping_add(scaled(with_sign(b, right_sign), right_factor))
     Exact { magnitude: sum.with_sign(sum.sign()), sign: sum.sign() }
   })
+}
+
+// The sum can be too large for an i128, but its magnitude fits in two words. Its sign is the
+// operands' if they agree, and otherwise it can't have wrapped.
+inline fn plain_sum(a: i128, b: i128) -> Exact {
+  sum = a +% b
+  sign = sign_of((a & b) | ((a ^ b) & sum))
+  Exact { magnitude: U256 { low: u128.wrap(with_sign(sum, sign)) }, sign }
 }
 
 fn products(recipe: Recipe, left: [i128], right: [i128], edit out: Results) {
