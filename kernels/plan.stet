@@ -1,6 +1,7 @@
 // A plan is made once for a pair of types, and then runs over any number of rows.
 
-import ../planning/recipe { Recipe, Width }
+import ../planning/overflow { always_converts, always_fits }
+import ../planning/recipe { Recipe, Width, is_narrowest, peak }
 import ../planning/result_type { Operation, result_type }
 import ../types/decimal_type { DecimalType }
 import ./column { Column }
@@ -41,6 +42,11 @@ pub fn Plan.new(
 ) -> Plan {
   claim result.operation == operation and result.left == left and result.right == right
   claim result.result_type() == (into else result_type(operation, left, right))
+  claim if not result.checks_overflow() {
+    always_fits(operation, left, right, result.result_type())
+  }
+
+  claim is_narrowest(result.width(), peak(operation, left, right, result.recipe.steps))
 
   target = into else result_type(operation, left, right)
   Plan {
@@ -68,6 +74,12 @@ pub fn Plan.run(self, left: Column, right: Column) -> Results fails Mismatch {
 // Like `run`, but it replaces what's in `out` and reuses its memory. If it fails, `out` is as it
 // was.
 pub fn Plan.run_into(self, left: Column, right: Column, edit out: Results) fails Mismatch {
+  claim succeeds
+    == (left.declared == @left
+      and right.declared == @right
+      and left.values.size == right.values.size)
+  claim if fails { identical(out, old out) }
+
   expect_type(@left, left)
   expect_type(@right, right)
   if left.values.size != right.values.size {
@@ -86,6 +98,9 @@ pub fn Plan.run_into(self, left: Column, right: Column, edit out: Results) fails
 pub type Conversion { pub readonly source: DecimalType, recipe: Recipe }
 
 pub fn Conversion.new(source: DecimalType, into: DecimalType, rounding: Round) -> Conversion {
+  claim result.source == source and result.result_type() == into
+  claim if not result.checks_overflow() { always_converts(source, into) }
+
   Conversion { source, recipe: recipe.for_conversion(source, into, rounding) }
 }
 
@@ -105,6 +120,9 @@ pub fn Conversion.run(self, source: Column) -> Results fails Mismatch {
 // Like `run`, but it replaces what's in `out` and reuses its memory. If it fails, `out` is as it
 // was.
 pub fn Conversion.run_into(self, source: Column, edit out: Results) fails Mismatch {
+  claim succeeds == (source.declared == @source)
+  claim if fails { identical(out, old out) }
+
   expect_type(@source, source)
   out.reset(@recipe.target, source.values.size)
   match @recipe.width {
