@@ -14,6 +14,7 @@ const fraction = DecimalType { precision: 38, scale: 38 }
 const nines = "99999999999999999999999999999999999999"
 
 test "sums and products are exact while there is room" {
+  expect result_type(:multiply, money, rate) == DecimalType(18, 6)
   expect calculate(Plan(:add, money, rate, :down), "19.99", "0.0825") == "20.0725"
   expect calculate(Plan(:subtract, rate, money, :down), "0.0825", "19.99") == "-19.9075"
   expect calculate(Plan(:multiply, money, rate, :down), "-19.99", "0.0825") == "-1.649175"

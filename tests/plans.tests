@@ -1,6 +1,7 @@
 import decimals { Conversion, DecimalType, Operation, Plan }
 import random
 import ./compare { conversion_disagreement, disagreement, draw_type, draw_values }
+import ./model
 
 test "plans of any types agree with the model" (seed: u32, rounding: Round) {
   var rng = random.new(seed)
@@ -54,5 +55,17 @@ test "conversions agree with the model" (seed: u32, rounding: Round) {
   values = draw_values(edit rng, source, 20)
   for target in [source, draw_type(edit rng), draw_type(edit rng)] {
     expect conversion_disagreement(Conversion(source, target, rounding), rounding, values) is none
+  }
+}
+
+// A remainder's largest answer is only estimated, so its check may stay where it isn't needed.
+test "a plan keeps its check only if some values can overflow" (seed: u32) {
+  var rng = random.new(seed)
+  (left, right, into) = (draw_type(edit rng), draw_type(edit rng), draw_type(edit rng))
+  for operation in [Operation.add, :subtract, :multiply, :divide] {
+    can_overflow = [right.largest(), -right.largest(), 1].any(
+      b => model.answer(operation, left, left.largest(), right, b, into, :up) is :overflowed
+    )
+    expect Plan(operation, left, right, :up, into).checks_overflow() == can_overflow
   }
 }

@@ -30,6 +30,7 @@ test "text is read exactly, or refused" {
   expect money.parse(each("0.001", "1e-99999999999999999999")) fails :too_many_places
   expect money.parse(each("1000", "-1e3", "1e99999999999999999999")) fails :too_large
   expect money.parse(each("", ".", "1,000", " 1", "nan")) fails :not_a_number
+  expect "{InvalidText.too_large}" == "that number has more whole digits than its type allows"
 }
 
 test "a value is written with all of its places" {
