@@ -17,3 +17,7 @@
 - Reading text never rounds. A number with more places or whole digits than its type is refused, though zeros at either end don't count.
 - A row that has no result holds 0. A plan that's run on those results sees an ordinary 0, so the caller carries the positions forward.
 - Dividing by zero isn't an overflow. Those rows have a list of their own, for remainders too.
+- An overflow is judged after rounding. A value that rounds back into its type's range is a result, and one that rounds out of it is an overflow.
+- Whether a plan keeps its overflow check depends on the types and not on the rounding. A remainder with a declared result type may keep one that it never needs.
+- Words are signed, so one holds magnitudes below 2^63, and two those below 2^127. A declared result type that's wider than the answer needs doesn't widen the plan.
+- There are no negative scales, and no scale is larger than its precision.
