@@ -1,7 +1,6 @@
 // Arithmetic on numbers of two and four words. The wrapping operators here work on the parts of a
 // longer number, and each carry is passed on by hand.
 
-import hint
 import u128 { U128, mul_wide }
 
 pub data U256 { high: U128 = u128.zero, low: U128 = u128.zero }
@@ -93,7 +92,6 @@ inline fn divide_step(top: U128, next: u64, divisor: U128) -> (u64, U128) {
   var guess = if top.high < divisor.high {
     top.high.div_wide(top.low, divisor.high).0
   } else {
-    hint.cold_path()
     u64.max_value()
   }
 
