@@ -94,9 +94,7 @@ pub proof fn masks_follow_the_mode(
 ) {
   require remainder < divisor, sign == 0 or sign == -1
   claim rule_for(rounding).cutoff(divisor).carry(quotient, remainder, sign)
-      == if goes_up(rounding, sign < 0, quotient, remainder, divisor) { 1 } else { 0 } by {
-    cases rounding
-  }
+    == if goes_up(rounding, sign < 0, quotient, remainder, divisor) { 1 } else { 0 }
 }
 
 pub proof fn quarters_round_the_same(

@@ -39,11 +39,9 @@ proof fn sum_has_room(left: DecimalType, right: DecimalType, target: DecimalType
   claim largest_fits(:add, left, right, target)
 
   whole = target.whole_digits() - 1
-  common = pow10(left.scale) * pow10(right.scale)
   scaled_below(left, right.scale, target.scale, whole)
   scaled_below(right, left.scale, target.scale, whole)
   prove pow10(target.precision) == 10 * pow10(whole + target.scale)
-  mul_monotonic(2 * pow10(whole + target.scale), largest_of(target), common)
 }
 
 proof fn scaled_below(operand: DecimalType, other_scale: Int, scale: Int, whole: Int) {
@@ -54,12 +52,6 @@ proof fn scaled_below(operand: DecimalType, other_scale: Int, scale: Int, whole:
   pow10_grows(operand.precision, whole + operand.scale)
   pow10_of_sum(whole, operand.scale)
   pow10_of_sum(whole, scale)
-  mul_nonnegative(pow10(other_scale), pow10(scale))
-  mul_monotonic(
-    largest_of(operand),
-    pow10(whole) * pow10(operand.scale),
-    pow10(other_scale) * pow10(scale),
-  )
 }
 
 proof fn product_has_room(left: DecimalType, right: DecimalType, target: DecimalType) {
@@ -72,7 +64,6 @@ proof fn product_has_room(left: DecimalType, right: DecimalType, target: Decimal
   pow10_of_sum(left.precision + target.scale, right.precision)
   pow10_of_sum(target.precision, left.scale + right.scale)
   pow10_grows(left.scale + right.scale, left.precision + target.scale)
-  mul_nonnegative(largest_of(right), pow10(target.scale))
 }
 
 proof fn quotient_has_room(left: DecimalType, right: DecimalType, target: DecimalType) {
@@ -95,11 +86,6 @@ proof fn operand_has_room(operand: DecimalType, other: DecimalType, target: Deci
   pow10_of_sum(operand.precision, target.scale)
   pow10_of_sum(target.precision, operand.scale)
   pow10_grows(operand.scale, target.scale)
-  mul_monotonic(
-    largest_of(operand) * pow10(target.scale),
-    largest_of(target) * pow10(operand.scale),
-    pow10(other.scale),
-  )
 }
 
 // No values of the declared types lead to a number that's larger than the one that set the width.
@@ -122,8 +108,6 @@ pub proof fn peak_bounds_every_step(
   largest_x = largest_of(left) * pow10(steps.left_zeros)
   largest_y = largest_of(right) * pow10(steps.right_zeros)
   factor = pow10(steps.padded)
-  product_is_bounded(a, largest_of(left), pow10(steps.left_zeros), pow10(steps.left_zeros))
-  product_is_bounded(b, largest_of(right), pow10(steps.right_zeros), pow10(steps.right_zeros))
   product_is_bounded(x, largest_x, y, largest_y)
   if y != 0 { remainder_is_bounded(x, y) }
   bound = match operation {

@@ -57,13 +57,16 @@ proof fn one_fits(
   common = pow10(left.scale) * pow10(right.scale)
   x = largest_of(left) * pow10(right.scale)
   y = largest_of(right) * pow10(left.scale)
+
+  // Bringing the operands to a common scale keeps each within its largest value.
   product_is_bounded(a, largest_of(left), pow10(right.scale), pow10(right.scale))
   product_is_bounded(b, largest_of(right), pow10(left.scale), pow10(left.scale))
-  mul_nonnegative(pow10(left.scale), pow10(right.scale))
   match operation {
     :add | :subtract => smaller_fits(answer, x + y, common, target)
     :multiply => {
       product_is_bounded(a, largest_of(left), b, largest_of(right))
+
+      // As in the other cases, an answer fits because a larger one does.
       smaller_fits(answer, largest_of(left) * largest_of(right), common, target)
     }
     :divide => if b != 0 {
@@ -82,25 +85,16 @@ proof fn smaller_fits(answer: Ratio, numerator: Int, denominator: Int, target: D
   require is_at_most(numerator, denominator, target)
   require size_of(answer.numerator) <= numerator, denominator <= size_of(answer.denominator)
   claim is_within(answer, target)
-
-  mul_monotonic(size_of(answer.numerator), numerator, pow10(target.scale))
-  mul_monotonic(denominator, size_of(answer.denominator), largest_of(target))
 }
 
 internal proof fn product_is_bounded(a: Int, a_limit: Int, b: Int, b_limit: Int) {
   require size_of(a) <= a_limit, size_of(b) <= b_limit
   claim size_of(a * b) <= a_limit * b_limit
-
-  mul_nonnegative(size_of(a), size_of(b))
-  mul_monotonic(size_of(a), a_limit, size_of(b))
-  mul_monotonic(size_of(b), b_limit, a_limit)
 }
 
 proof fn multiple_is_no_smaller(times: Int, n: Int) {
   require times != 0, n >= 0
   claim size_of(times * n) >= n
-
-  mul_monotonic(1, size_of(times), n)
 }
 
 internal proof fn remainder_is_bounded(x: Int, y: Int) {

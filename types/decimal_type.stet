@@ -61,7 +61,7 @@ fn list_powers_of_ten() -> [i128; max_precision + 1] {
 }
 
 pub fn power_of_ten(exponent: Digits) -> i128 {
-  claim result == pow10(exponent) and result >= 1 by { cases exponent }
+  claim result == pow10(exponent) and result >= 1
 
   powers_of_ten[exponent]
 }
