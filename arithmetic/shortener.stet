@@ -2,7 +2,7 @@
 // dividing by it is done by multiplying by its reciprocal, which is several times as fast.
 
 import u128 { U128 }
-import ../types/decimal_type { Digits, power_of_ten }
+import ../types/decimal_type { Digits, max_precision, power_of_ten }
 import ./rounding { Cutoff, quarters, rule_for }
 import ./wide { SignMask, U256, is_zero, magnitude_of, multiply, sign_of, with_sign, word }
 
@@ -15,14 +15,26 @@ pub type Shortener { divisor: U128, is_short: Bool, reciprocal: U128, shift: Shi
 
 type Shift = Int where 1 <= it <= 126
 
-pub fn Shortener.new(digits: Dropped, mode: Round) -> Shortener {
+const reciprocals: [U128; max_precision + 1] = list_reciprocals()
+
+fn list_reciprocals() -> [U128; max_precision + 1] {
+  var found = [u128.zero; max_precision + 1]
+  for digits in 1..=max_precision {
+    divisor = u128.wrap(power_of_ten(digits))
+    found[digits] = U256 { high: word(1).shl(divisor.bit_width() - 1) }.divide(divisor).0
+  }
+
+  found
+}
+
+pub inline fn Shortener.new(digits: Dropped, mode: Round) -> Shortener {
   divisor = u128.wrap(power_of_ten(digits))
   shift = divisor.bit_width() - 1
   is_short = shift < 63
   Shortener {
     divisor,
     is_short,
-    reciprocal: U256 { high: word(1).shl(shift) }.divide(divisor).0,
+    reciprocal: reciprocals[digits],
     shift,
     cutoff: rule_for(mode).cutoff(if is_short { divisor.low } else { 4 }),
   }

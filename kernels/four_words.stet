@@ -10,42 +10,49 @@ import ../arithmetic/wide {
 import ../planning/recipe { Recipe }
 import ../planning/result_type { Operation }
 import ../types/decimal_type { Digits, max_precision, power_of_ten }
-import ./results { Results }
+import ./rows { Gaps, Rows }
 
 data Exact { magnitude: U256, sign: SignMask }
 
 internal fn run(
-  operation: Operation,
+  operation: Operation?,
   recipe: Recipe,
-  left: [i128],
-  right: [i128],
-  edit out: Results,
+  rows: Rows,
+  edit out: [i128],
+  edit gaps: Gaps,
 ) {
   match operation {
-    :add => sums(recipe, left, right, 0, edit out)
-    :subtract => sums(recipe, left, right, -1, edit out)
-    :multiply => products(recipe, left, right, edit out)
-    :divide => quotients(recipe, left, right, edit out)
-    :remainder => remainders(recipe, left, right, edit out)
+    some(:add) => sums(recipe, rows, 0, edit out, edit gaps)
+    some(:subtract) => sums(recipe, rows, -1, edit out, edit gaps)
+    some(:multiply) => products(recipe, rows, edit out, edit gaps)
+    some(:divide) => quotients(recipe, rows, edit out, edit gaps)
+    some(:remainder) => remainders(recipe, rows, edit out, edit gaps)
+    none => convert(recipe, rows, edit out, edit gaps)
   }
 }
 
-internal fn convert(recipe: Recipe, values: [i128], edit out: Results) {
-  rescale_each(recipe, values, values, edit out, (a, _) => Exact {
+fn convert(recipe: Recipe, rows: Rows, edit out: [i128], edit gaps: Gaps) {
+  rescale_each(recipe, rows, edit out, edit gaps, (a, _) => Exact {
     magnitude: U256 { low: magnitude_of(a) },
     sign: sign_of(a),
   })
 }
 
-fn sums(recipe: Recipe, left: [i128], right: [i128], right_sign: SignMask, edit out: Results) {
+fn sums(recipe: Recipe, rows: Rows, right_sign: SignMask, edit out: [i128], edit gaps: Gaps) {
   if recipe.steps.left_zeros == 0 and recipe.steps.right_zeros == 0 {
-    rescale_each(recipe, left, right, edit out, (a, b) => plain_sum(a, with_sign(b, right_sign)))
+    rescale_each(
+      recipe,
+      rows,
+      edit out,
+      edit gaps,
+      (a, b) => plain_sum(a, with_sign(b, right_sign)),
+    )
     return
   }
 
   left_factor = factor(recipe.steps.left_zeros)
   right_factor = factor(recipe.steps.right_zeros)
-  rescale_each(recipe, left, right, edit out, (a, b) => {
+  rescale_each(recipe, rows, edit out, edit gaps, (a, b) => {
     sum = scaled(a, left_factor).wrapping_add(scaled(with_sign(b, right_sign), right_factor))
     Exact { magnitude: sum.with_sign(sum.sign()), sign: sum.sign() }
   })
@@ -59,21 +66,21 @@ inline fn plain_sum(a: i128, b: i128) -> Exact {
   Exact { magnitude: U256 { low: u128.wrap(with_sign(sum, sign)) }, sign }
 }
 
-fn products(recipe: Recipe, left: [i128], right: [i128], edit out: Results) {
-  rescale_each(recipe, left, right, edit out, (a, b) => Exact {
+fn products(recipe: Recipe, rows: Rows, edit out: [i128], edit gaps: Gaps) {
+  rescale_each(recipe, rows, edit out, edit gaps, (a, b) => Exact {
     magnitude: multiply(magnitude_of(a), magnitude_of(b)),
     sign: sign_of(a ^ b),
   })
 }
 
-fn quotients(recipe: Recipe, left: [i128], right: [i128], edit out: Results) {
+fn quotients(recipe: Recipe, rows: Rows, edit out: [i128], edit gaps: Gaps) {
   // A dividend can need up to 76 zeros, which it gets in two goes.
   early_zeros = max(recipe.steps.left_zeros - max_precision, 0)
   early_factor = factor(early_zeros)
   left_factor = factor(recipe.steps.left_zeros - early_zeros)
   right_factor = factor(recipe.steps.right_zeros)
   rule = rule_for(recipe.rounding)
-  out.fill(recipe, left, right, (a, b) => {
+  rows.fill(recipe, edit out, edit gaps, (a, b) => {
     if b == 0 { return none }
     sign = sign_of(a ^ b)
     var magnitude = magnitude_of(a)
@@ -95,10 +102,10 @@ fn quotients(recipe: Recipe, left: [i128], right: [i128], edit out: Results) {
   })
 }
 
-fn remainders(recipe: Recipe, left: [i128], right: [i128], edit out: Results) {
+fn remainders(recipe: Recipe, rows: Rows, edit out: [i128], edit gaps: Gaps) {
   left_factor = factor(recipe.steps.left_zeros)
   right_factor = factor(recipe.steps.right_zeros)
-  rescale_each(recipe, left, right, edit out, (a, b) => {
+  rescale_each(recipe, rows, edit out, edit gaps, (a, b) => {
     if b == 0 { return none }
     magnitude =
       remainder_of(multiply(magnitude_of(a), left_factor), multiply(magnitude_of(b), right_factor))
@@ -121,30 +128,35 @@ fn remainder_of(dividend: U256, long_divisor: U256) -> U256 {
 // Brings each row's exact answer to the target's scale, and stores it.
 inline fn rescale_each(
   recipe: Recipe,
-  left: [i128],
-  right: [i128],
-  edit out: Results,
+  rows: Rows,
+  edit out: [i128],
+  edit gaps: Gaps,
   exact: fn(i128, i128) -> Exact?,
 ) {
   dropped = recipe.steps.dropped
   if dropped > max_precision {
     first = Shortener(max_precision, :down)
     second = Shortener(dropped - max_precision, recipe.rounding)
-    out.fill(recipe, left, right, (a, b) => shortened_twice(try exact(a, b), first, second))
+    rows.fill(
+      recipe,
+      edit out,
+      edit gaps,
+      (a, b) => shortened_twice(try exact(a, b), first, second),
+    )
   } else if dropped > 0 {
     shortener = Shortener(dropped, recipe.rounding)
-    out.fill(recipe, left, right, (a, b) => {
+    rows.fill(recipe, edit out, edit gaps, (a, b) => {
       answer = try exact(a, b)
       signed(try shortener.four_words(answer.magnitude, answer.sign), answer.sign)
     })
   } else if recipe.steps.padded > 0 {
     padding = factor(recipe.steps.padded)
-    out.fill(recipe, left, right, (a, b) => {
+    rows.fill(recipe, edit out, edit gaps, (a, b) => {
       answer = try exact(a, b)
       signed(try narrowed(multiply(try narrowed(answer.magnitude), padding)), answer.sign)
     })
   } else {
-    out.fill(recipe, left, right, (a, b) => {
+    rows.fill(recipe, edit out, edit gaps, (a, b) => {
       answer = try exact(a, b)
       signed(try narrowed(answer.magnitude), answer.sign)
     })

@@ -6,44 +6,45 @@ import ../arithmetic/shortener { Shortener }
 import ../planning/recipe { Recipe }
 import ../planning/result_type { Operation }
 import ../types/decimal_type { Digits, power_of_ten }
-import ./results { Results }
+import ./rows { Gaps, Rows }
 
 internal fn run(
-  operation: Operation,
+  operation: Operation?,
   recipe: Recipe,
-  left: [i128],
-  right: [i128],
-  edit out: Results,
+  rows: Rows,
+  edit out: [i128],
+  edit gaps: Gaps,
 ) {
   match operation {
-    :add => sums(recipe, left, right, 1, edit out)
-    :subtract => sums(recipe, left, right, -1, edit out)
-    :multiply => products(recipe, left, right, edit out)
-    :divide => quotients(recipe, left, right, edit out)
-    :remainder => remainders(recipe, left, right, edit out)
+    some(:add) => sums(recipe, rows, 1, edit out, edit gaps)
+    some(:subtract) => sums(recipe, rows, -1, edit out, edit gaps)
+    some(:multiply) => products(recipe, rows, edit out, edit gaps)
+    some(:divide) => quotients(recipe, rows, edit out, edit gaps)
+    some(:remainder) => remainders(recipe, rows, edit out, edit gaps)
+    none => convert(recipe, rows, edit out, edit gaps)
   }
 }
 
-internal fn convert(recipe: Recipe, values: [i128], edit out: Results) {
-  rescale_each(recipe, values, values, edit out, (a, _) => a)
+fn convert(recipe: Recipe, rows: Rows, edit out: [i128], edit gaps: Gaps) {
+  rescale_each(recipe, rows, edit out, edit gaps, (a, _) => a)
 }
 
 // `direction` is 1 to add and -1 to subtract.
-fn sums(recipe: Recipe, left: [i128], right: [i128], direction: Int, edit out: Results) {
+fn sums(recipe: Recipe, rows: Rows, direction: Int, edit out: [i128], edit gaps: Gaps) {
   left_factor = factor(recipe.steps.left_zeros)
   right_factor = factor(recipe.steps.right_zeros) * direction
-  rescale_each(recipe, left, right, edit out, (a, b) => a *% left_factor +% b *% right_factor)
+  rescale_each(recipe, rows, edit out, edit gaps, (a, b) => a *% left_factor +% b *% right_factor)
 }
 
-fn products(recipe: Recipe, left: [i128], right: [i128], edit out: Results) {
-  rescale_each(recipe, left, right, edit out, (a, b) => a *% b)
+fn products(recipe: Recipe, rows: Rows, edit out: [i128], edit gaps: Gaps) {
+  rescale_each(recipe, rows, edit out, edit gaps, (a, b) => a *% b)
 }
 
-fn quotients(recipe: Recipe, left: [i128], right: [i128], edit out: Results) {
+fn quotients(recipe: Recipe, rows: Rows, edit out: [i128], edit gaps: Gaps) {
   left_factor = factor(recipe.steps.left_zeros)
   right_factor = factor(recipe.steps.right_zeros)
   rule = rule_for(recipe.rounding)
-  fill(recipe, left, right, edit out, (a, b) => {
+  fill(recipe, rows, edit out, edit gaps, (a, b) => {
     (dividend, divisor) = (magnitude(a *% left_factor), magnitude(b *% right_factor))
     if divisor == 0 { return none }
     sign = (a ^ b) >> 63
@@ -53,10 +54,10 @@ fn quotients(recipe: Recipe, left: [i128], right: [i128], edit out: Results) {
   })
 }
 
-fn remainders(recipe: Recipe, left: [i128], right: [i128], edit out: Results) {
+fn remainders(recipe: Recipe, rows: Rows, edit out: [i128], edit gaps: Gaps) {
   left_factor = factor(recipe.steps.left_zeros)
   right_factor = factor(recipe.steps.right_zeros)
-  rescale_each(recipe, left, right, edit out, (a, b) => {
+  rescale_each(recipe, rows, edit out, edit gaps, (a, b) => {
     if b == 0 { return none }
     (a *% left_factor) % (b *% right_factor)
   })
@@ -65,30 +66,30 @@ fn remainders(recipe: Recipe, left: [i128], right: [i128], edit out: Results) {
 // Brings each row's exact answer to the target's scale, and stores it.
 inline fn rescale_each(
   recipe: Recipe,
-  left: [i128],
-  right: [i128],
-  edit out: Results,
+  rows: Rows,
+  edit out: [i128],
+  edit gaps: Gaps,
   exact: fn(Int, Int) -> Int?,
 ) {
   if recipe.steps.dropped > 0 {
     shortener = Shortener(recipe.steps.dropped, recipe.rounding)
-    fill(recipe, left, right, edit out, (a, b) => shortener.one_word(try exact(a, b)))
+    fill(recipe, rows, edit out, edit gaps, (a, b) => shortener.one_word(try exact(a, b)))
   } else if recipe.steps.padded > 0 {
     padding = factor(recipe.steps.padded)
-    fill(recipe, left, right, edit out, (a, b) => (try exact(a, b)) *% padding)
+    fill(recipe, rows, edit out, edit gaps, (a, b) => (try exact(a, b)) *% padding)
   } else {
-    fill(recipe, left, right, edit out, exact)
+    fill(recipe, rows, edit out, edit gaps, exact)
   }
 }
 
 inline fn fill(
   recipe: Recipe,
-  left: [i128],
-  right: [i128],
-  edit out: Results,
+  rows: Rows,
+  edit out: [i128],
+  edit gaps: Gaps,
   answer: fn(Int, Int) -> Int?,
 ) {
-  out.fill(recipe, left, right, (a, b) => i128(try answer(Int.wrap(a), Int.wrap(b))))
+  rows.fill(recipe, edit out, edit gaps, (a, b) => i128(try answer(Int.wrap(a), Int.wrap(b))))
 }
 
 inline fn magnitude(n: Int) -> u64 { u64.wrap((n ^ (n >> 63)) -% (n >> 63)) }

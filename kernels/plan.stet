@@ -5,10 +5,9 @@ import ../planning/recipe { Recipe, Width, is_narrowest, peak }
 import ../planning/result_type { Operation, result_type }
 import ../types/decimal_type { DecimalType }
 import ./column { Column }
-import ./four_words
-import ./one_word
+import ./full_width
 import ./results { Results }
-import ./two_words
+import ./rows { Rows }
 
 pub type Plan {
   pub readonly operation: Operation,
@@ -86,12 +85,13 @@ pub fn Plan.run_into(self, left: Column, right: Column, edit out: Results) fails
     fail :different_sizes(left.values.size, right.values.size)
   }
 
-  out.reset(@recipe.target, left.values.size)
-  match @recipe.width {
-    :one_word => one_word.run(@operation, @recipe, left.values, right.values, edit out)
-    :two_words => two_words.run(@operation, @recipe, left.values, right.values, edit out)
-    :four_words => four_words.run(@operation, @recipe, left.values, right.values, edit out)
-  }
+  out.fill(
+    @recipe.target,
+    Rows { left: left.values, right: right.values },
+    (rows, edit values, edit gaps) => {
+      full_width.run(@operation, @recipe, rows, edit values, edit gaps)
+    },
+  )
 }
 
 // A plan with one operand, which brings values of one type to another, like SQL's CAST.
@@ -124,12 +124,13 @@ pub fn Conversion.run_into(self, source: Column, edit out: Results) fails Mismat
   claim if fails { identical(out, old out) }
 
   expect_type(@source, source)
-  out.reset(@recipe.target, source.values.size)
-  match @recipe.width {
-    :one_word => one_word.convert(@recipe, source.values, edit out)
-    :two_words => two_words.convert(@recipe, source.values, edit out)
-    :four_words => four_words.convert(@recipe, source.values, edit out)
-  }
+  out.fill(
+    @recipe.target,
+    Rows { left: source.values, right: source.values },
+    (rows, edit values, edit gaps) => {
+      full_width.run(none, @recipe, rows, edit values, edit gaps)
+    },
+  )
 }
 
 fn expect_type(planned: DecimalType, given: Column) fails Mismatch {

@@ -7,59 +7,60 @@ import ../arithmetic/wide { U256, magnitude_of, sign_of, with_sign }
 import ../planning/recipe { Recipe }
 import ../planning/result_type { Operation }
 import ../types/decimal_type { power_of_ten }
-import ./results { Results }
+import ./rows { Gaps, Rows }
 
 internal fn run(
-  operation: Operation,
+  operation: Operation?,
   recipe: Recipe,
-  left: [i128],
-  right: [i128],
-  edit out: Results,
+  rows: Rows,
+  edit out: [i128],
+  edit gaps: Gaps,
 ) {
   match operation {
-    :add => sums(recipe, left, right, 1, edit out)
-    :subtract => sums(recipe, left, right, -1, edit out)
-    :multiply => products(recipe, left, right, edit out)
-    :divide => quotients(recipe, left, right, edit out)
-    :remainder => remainders(recipe, left, right, edit out)
+    some(:add) => sums(recipe, rows, 1, edit out, edit gaps)
+    some(:subtract) => sums(recipe, rows, -1, edit out, edit gaps)
+    some(:multiply) => products(recipe, rows, edit out, edit gaps)
+    some(:divide) => quotients(recipe, rows, edit out, edit gaps)
+    some(:remainder) => remainders(recipe, rows, edit out, edit gaps)
+    none => convert(recipe, rows, edit out, edit gaps)
   }
 }
 
-internal fn convert(recipe: Recipe, values: [i128], edit out: Results) {
-  rescale_each(recipe, values, values, edit out, (a, _) => a)
+fn convert(recipe: Recipe, rows: Rows, edit out: [i128], edit gaps: Gaps) {
+  rescale_each(recipe, rows, edit out, edit gaps, (a, _) => a)
 }
 
 // `direction` is 1 to add and -1 to subtract. A two-word multiplication takes three of the
 // machine's, so operands that have the same scale get loops without any.
-fn sums(recipe: Recipe, left: [i128], right: [i128], direction: Int, edit out: Results) {
+fn sums(recipe: Recipe, rows: Rows, direction: Int, edit out: [i128], edit gaps: Gaps) {
   left_factor = power_of_ten(recipe.steps.left_zeros)
   right_factor = power_of_ten(recipe.steps.right_zeros) * direction
   if left_factor != 1 {
     rescale_each(
       recipe,
-      left,
-      right,
+      rows,
       edit out,
+      edit gaps,
       (a, b) => a *% left_factor +% with_sign(b, direction >> 1),
     )
   } else if right_factor == 1 {
-    rescale_each(recipe, left, right, edit out, (a, b) => a +% b)
+    rescale_each(recipe, rows, edit out, edit gaps, (a, b) => a +% b)
   } else if right_factor == -1 {
-    rescale_each(recipe, left, right, edit out, (a, b) => a -% b)
+    rescale_each(recipe, rows, edit out, edit gaps, (a, b) => a -% b)
   } else {
-    rescale_each(recipe, left, right, edit out, (a, b) => a +% b *% right_factor)
+    rescale_each(recipe, rows, edit out, edit gaps, (a, b) => a +% b *% right_factor)
   }
 }
 
-fn products(recipe: Recipe, left: [i128], right: [i128], edit out: Results) {
-  rescale_each(recipe, left, right, edit out, (a, b) => a *% b)
+fn products(recipe: Recipe, rows: Rows, edit out: [i128], edit gaps: Gaps) {
+  rescale_each(recipe, rows, edit out, edit gaps, (a, b) => a *% b)
 }
 
-fn quotients(recipe: Recipe, left: [i128], right: [i128], edit out: Results) {
+fn quotients(recipe: Recipe, rows: Rows, edit out: [i128], edit gaps: Gaps) {
   left_factor = power_of_ten(recipe.steps.left_zeros)
   right_factor = power_of_ten(recipe.steps.right_zeros)
   rule = rule_for(recipe.rounding)
-  out.fill(recipe, left, right, (a, b) => {
+  rows.fill(recipe, edit out, edit gaps, (a, b) => {
     if b == 0 { return none }
     sign = sign_of(a ^ b)
     divisor = magnitude_of(b *% right_factor)
@@ -68,10 +69,10 @@ fn quotients(recipe: Recipe, left: [i128], right: [i128], edit out: Results) {
   })
 }
 
-fn remainders(recipe: Recipe, left: [i128], right: [i128], edit out: Results) {
+fn remainders(recipe: Recipe, rows: Rows, edit out: [i128], edit gaps: Gaps) {
   left_factor = power_of_ten(recipe.steps.left_zeros)
   right_factor = power_of_ten(recipe.steps.right_zeros)
-  rescale_each(recipe, left, right, edit out, (a, b) => {
+  rescale_each(recipe, rows, edit out, edit gaps, (a, b) => {
     if b == 0 { return none }
     (_, remainder) =
       U256 { low: magnitude_of(a *% left_factor) }.divide(magnitude_of(b *% right_factor))
@@ -82,18 +83,18 @@ fn remainders(recipe: Recipe, left: [i128], right: [i128], edit out: Results) {
 // Brings each row's exact answer to the target's scale, and stores it.
 inline fn rescale_each(
   recipe: Recipe,
-  left: [i128],
-  right: [i128],
-  edit out: Results,
+  rows: Rows,
+  edit out: [i128],
+  edit gaps: Gaps,
   exact: fn(i128, i128) -> i128?,
 ) {
   if recipe.steps.dropped > 0 {
     shortener = Shortener(recipe.steps.dropped, recipe.rounding)
-    out.fill(recipe, left, right, (a, b) => shortener.two_words(try exact(a, b)))
+    rows.fill(recipe, edit out, edit gaps, (a, b) => shortener.two_words(try exact(a, b)))
   } else if recipe.steps.padded > 0 {
     padding = power_of_ten(recipe.steps.padded)
-    out.fill(recipe, left, right, (a, b) => (try exact(a, b)) *% padding)
+    rows.fill(recipe, edit out, edit gaps, (a, b) => (try exact(a, b)) *% padding)
   } else {
-    out.fill(recipe, left, right, exact)
+    rows.fill(recipe, edit out, edit gaps, exact)
   }
 }
