@@ -11,9 +11,15 @@ pub type Dropped = Digits where it >= 1
 // The divisor lies between 2^shift and 2^(shift + 1). The reciprocal is 2^(128 + shift) / divisor,
 // rounded down, so it fills two words. A short divisor is one that fits in an Int. With any other,
 // the cutoff is for a remainder in `quarters`.
-pub type Shortener { divisor: U128, is_short: Bool, reciprocal: U128, shift: Shift, cutoff: Cutoff }
+pub type Shortener {
+  divisor: U128,
+  is_short: Bool,
+  pub readonly reciprocal: U128,
+  pub readonly shift: Shift,
+  cutoff: Cutoff,
+}
 
-type Shift = Int where 1 <= it <= 126
+pub type Shift = Int where 1 <= it <= 126
 
 const reciprocals: [U128; max_precision + 1] = list_reciprocals()
 

@@ -111,3 +111,23 @@ inline fn divide_step(top: U128, next: u64, divisor: U128) -> (u64, U128) {
 
   (guess, U128 { high: upper.low, low: lower })
 }
+
+// The number, if it fits in one word.
+pub inline fn as_word(n: i128) -> Int? {
+  low = Int.wrap(n)
+  if Int.wrap(n >> 64) == low >> 63 { low } else { none }
+}
+
+pub inline fn from_words(high: Int, low: Int) -> i128 {
+  U128 { high: u64.wrap(high), low: u64.wrap(low) }.wrap_to_i128()
+}
+
+// For a number of up to 38 digits. It returns none if the product doesn't fit in two words, and may
+// if it's beyond 2^126.
+pub inline fn times_word(n: i128, by: Int) -> i128? {
+  // Reading the low word as signed borrows from the high one.
+  low = Int.wrap(n)
+  upper = try (Int.wrap(n >> 64) -% (low >> 63)).checked_mul(by)
+  lower = i128(low) * by
+  from_words(try upper.checked_add(Int.wrap(lower >> 64)), Int.wrap(lower))
+}

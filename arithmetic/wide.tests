@@ -39,3 +39,18 @@ test "long division is right for divisors of any length" (dividend: U256, bits: 
     expect_division(U256 { high: dividend.high.shr(shift + 1), low: dividend.low }, divisor)
   }
 }
+
+test "a product with a word is exact, or else is too long" (drawn: i128, drawn_word: Int) {
+  for shift in 1..128 by 9 {
+    n = drawn >> shift
+    for by in [drawn_word, drawn_word >> 31, Int.min_value(), Int.max_value(), -1] {
+      exact = n.checked_mul(by)
+      match times_word(n, by) {
+        some(found) => expect found == exact
+        none => expect exact is none or (exact is some(long) and long >> 126 != long >> 127)
+      }
+    }
+
+    expect as_word(n) == Int.of(n)
+  }
+}

@@ -5,15 +5,16 @@ import ../planning/recipe { Recipe, Width, is_narrowest, peak }
 import ../planning/result_type { Operation, result_type }
 import ../types/decimal_type { DecimalType }
 import ./column { Column }
-import ./full_width
+import ./kernel { Kernel }
 import ./results { Results }
 import ./rows { Rows }
+import ./shortcut { Shape }
 
 pub type Plan {
   pub readonly operation: Operation,
   pub readonly left: DecimalType,
   pub readonly right: DecimalType,
-  recipe: Recipe,
+  kernel: Kernel,
 }
 
 // Why a plan can't run on the columns that it was given.
@@ -45,27 +46,30 @@ pub fn Plan.new(
     always_fits(operation, left, right, result.result_type())
   }
 
-  claim is_narrowest(result.width(), peak(operation, left, right, result.recipe.steps))
+  claim is_narrowest(result.width(), peak(operation, left, right, result.kernel.recipe.steps))
 
   target = into else result_type(operation, left, right)
   Plan {
     operation,
     left,
     right,
-    recipe: recipe.for_operation(operation, left, right, target, rounding),
+    kernel: Kernel(
+      Shape { operation, left, right },
+      recipe.for_operation(operation, left, right, target, rounding),
+    ),
   }
 }
 
-pub fn Plan.result_type(self) -> DecimalType { @recipe.target }
+pub fn Plan.result_type(self) -> DecimalType { @kernel.recipe.target }
 
-pub fn Plan.width(self) -> Width { @recipe.width }
+pub fn Plan.width(self) -> Width { @kernel.recipe.width }
 
 // This is false only if no values of the operands' types can overflow the result's.
-pub fn Plan.checks_overflow(self) -> Bool { @recipe.checks_overflow }
+pub fn Plan.checks_overflow(self) -> Bool { @kernel.recipe.checks_overflow }
 
 // Applies the operation to each pair of values that have the same position.
 pub fn Plan.run(self, left: Column, right: Column) -> Results fails Mismatch {
-  var out = Results(@recipe.target)
+  var out = Results(@kernel.recipe.target)
   @run_into(left, right, edit out)
   out
 }
@@ -86,33 +90,37 @@ pub fn Plan.run_into(self, left: Column, right: Column, edit out: Results) fails
   }
 
   out.fill(
-    @recipe.target,
+    @kernel.recipe.target,
     Rows { left: left.values, right: right.values },
-    (rows, edit values, edit gaps) => {
-      full_width.run(@operation, @recipe, rows, edit values, edit gaps)
-    },
+    (rows, edit values, edit gaps) => { @kernel.run(rows, edit values, edit gaps) },
   )
 }
 
 // A plan with one operand, which brings values of one type to another, like SQL's CAST.
-pub type Conversion { pub readonly source: DecimalType, recipe: Recipe }
+pub type Conversion { pub readonly source: DecimalType, kernel: Kernel }
 
 pub fn Conversion.new(source: DecimalType, into: DecimalType, rounding: Round) -> Conversion {
   claim result.source == source and result.result_type() == into
   claim if not result.checks_overflow() { always_converts(source, into) }
 
-  Conversion { source, recipe: recipe.for_conversion(source, into, rounding) }
+  Conversion {
+    source,
+    kernel: Kernel(
+      Shape { operation: none, left: source, right: source },
+      recipe.for_conversion(source, into, rounding),
+    ),
+  }
 }
 
-pub fn Conversion.result_type(self) -> DecimalType { @recipe.target }
+pub fn Conversion.result_type(self) -> DecimalType { @kernel.recipe.target }
 
-pub fn Conversion.width(self) -> Width { @recipe.width }
+pub fn Conversion.width(self) -> Width { @kernel.recipe.width }
 
 // This is false only if no value of the source's type can overflow the result's.
-pub fn Conversion.checks_overflow(self) -> Bool { @recipe.checks_overflow }
+pub fn Conversion.checks_overflow(self) -> Bool { @kernel.recipe.checks_overflow }
 
 pub fn Conversion.run(self, source: Column) -> Results fails Mismatch {
-  var out = Results(@recipe.target)
+  var out = Results(@kernel.recipe.target)
   @run_into(source, edit out)
   out
 }
@@ -125,11 +133,9 @@ pub fn Conversion.run_into(self, source: Column, edit out: Results) fails Mismat
 
   expect_type(@source, source)
   out.fill(
-    @recipe.target,
+    @kernel.recipe.target,
     Rows { left: source.values, right: source.values },
-    (rows, edit values, edit gaps) => {
-      full_width.run(none, @recipe, rows, edit values, edit gaps)
-    },
+    (rows, edit values, edit gaps) => { @kernel.run(rows, edit values, edit gaps) },
   )
 }
 

@@ -1,7 +1,9 @@
 import ../planning/recipe { Recipe }
 
+// The plan with no shortcuts, so that every row is answered at this width.
 fn at_width(plan: Plan, width: Width) -> Plan {
-  Plan { ..plan, recipe: Recipe { ..plan.recipe, width } }
+  recipe = Recipe { ..plan.kernel.recipe, width }
+  Plan { ..plan, kernel: Kernel { operation: plan.operation, recipe } }
 }
 
 // Short types would never reach the wider kernels by themselves, and they make ties common.

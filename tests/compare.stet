@@ -38,10 +38,30 @@ pub fn draw_values(edit rng: Rng, declared: DecimalType, count: Size) -> List<i1
   values
 }
 
+// Runs of values that are shorter than their type allows, each run with its own length and its own
+// share of longer ones. So shortcuts miss rows, and give up at any point.
+pub fn draw_column(edit rng: Rng, declared: DecimalType, size: Size) -> List<i128> {
+  var values = List<i128>()
+  while values.size < size {
+    usual = DecimalType { precision: 1 + rng.below(1 + rng.below(declared.precision)), scale: 0 }
+    rarity = [3, 30, 300][rng.below(3)]
+    for _ in 0..min(1 + rng.below(size), size - values.size) {
+      values.push(draw_value(edit rng, if rng.below(rarity) == 0 { declared } else { usual }))
+    }
+  }
+
+  values
+}
+
 // Runs a plan on every pair of the values, and describes the first row that the model disputes.
 pub fn disagreement(plan: Plan, rounding: Round, lefts: [i128], rights: [i128]) -> Text? {
   a = lefts.flat_map(units => List.filled(rights.size, units))
   b = lefts.flat_map(_ => copy rights)
+  row_disagreement(plan, rounding, a, b)
+}
+
+// The same, for the values that have the same position.
+pub fn row_disagreement(plan: Plan, rounding: Round, a: [i128], b: [i128]) -> Text? {
   found = answers_of(plan.run(Column(plan.left, a), Column(plan.right, b)))
   target = plan.result_type()
   for at in 0..a.size {

@@ -1,6 +1,8 @@
 import decimals { Conversion, DecimalType, Operation, Plan }
 import random
-import ./compare { conversion_disagreement, disagreement, draw_type, draw_values }
+import ./compare {
+  conversion_disagreement, disagreement, draw_column, draw_type, draw_values, row_disagreement,
+}
 import ./model
 
 test "plans of any types agree with the model" (seed: u32, rounding: Round) {
@@ -13,6 +15,15 @@ test "plans of any types agree with the model" (seed: u32, rounding: Round) {
         is none
     }
   }
+}
+
+test "columns of mixed lengths agree with the model" (seed: u32, rounding: Round, size: u8) {
+  var rng = random.new(seed)
+  (left, right, into) = (draw_type(edit rng), draw_type(edit rng), draw_type(edit rng))
+  (a, b) = (draw_column(edit rng, left, size), draw_column(edit rng, right, size))
+  operation = Operation.all[rng.below(Operation.all.size)]
+  expect row_disagreement(Plan(operation, left, right, rounding, into), rounding, a, b) is none
+  expect conversion_disagreement(Conversion(left, into, rounding), rounding, a) is none
 }
 
 test "plans at the edges of each width agree with the model" {

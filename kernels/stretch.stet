@@ -1,0 +1,38 @@
+// Shortcuts work on a stretch of rows at a time, so the choice among them follows the values as
+// they change. They mark the rows that they miss, and leave those for the plan's full width.
+
+internal const stretch_size = 1024
+
+// One shortcut hands over to the next at the start of a group.
+internal const group_size = 16
+
+// A bit for each row of a stretch.
+internal type Missed { bits: [u8; stretch_size / 8] = [0; stretch_size / 8] }
+
+internal inline fn Missed.new() -> Missed { Missed {} }
+
+internal inline fn Missed.add(edit self, row: Size) { @bits[row / 8] |= u8(1) << (row % 8) }
+
+internal inline fn Missed.set_group(edit self, group: Size, rows: u16) {
+  @bits.store_le16(group * 2, rows)
+}
+
+// Visits the missed rows before `end`, in order.
+internal inline fn Missed.each(self, end: Size, visit: fn(Size)) {
+  for first in 0..end by 64 {
+    var bits = @bits.load_le64(first / 8)
+    while bits != 0 {
+      row = first + bits.trailing_zeros()
+      if row >= end { return }
+      visit(row)
+      bits &= bits - 1
+    }
+  }
+}
+
+// A shortcut gives up once it's missing more than one row in this many, apart from a few at first.
+internal type Patience = Int where 1 <= it <= stretch_size
+
+internal inline fn has_run_out(patience: Patience, misses: Int, rows: Int) -> Bool {
+  (misses - 3) * patience > rows
+}

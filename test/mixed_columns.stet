@@ -1,0 +1,26 @@
+// Compares the built program's vector code with the model, on columns of several stretches whose
+// values have mixed lengths.
+
+import decimals { Conversion, Operation, Plan }
+import random
+import ../tests/compare { conversion_disagreement, draw_column, draw_type, row_disagreement }
+
+fn main() -> u8 {
+  var rng = random.new(1)
+  for _ in 0..6000 {
+    rounding = Round.all[rng.below(Round.all.size)]
+    operation = Operation.all[rng.below(Operation.all.size)]
+    (left, right, target) = (draw_type(edit rng), draw_type(edit rng), draw_type(edit rng))
+    into = if rng.below(3) > 0 { some(target) } else { none }
+    size = rng.below(2500)
+    (a, b) = (draw_column(edit rng, left, size), draw_column(edit rng, right, size))
+    problem = row_disagreement(Plan(operation, left, right, rounding, into), rounding, a, b)
+      else conversion_disagreement(Conversion(left, target, rounding), rounding, a)
+    if problem is some(text) {
+      Console.print(text)
+      return 1
+    }
+  }
+
+  0
+}
