@@ -2,6 +2,7 @@
 // only because nothing else gets in.
 
 import ../types/decimal_type { DecimalType }
+import ../types/range { Range }
 
 // It borrows its values, so making one copies nothing.
 pub type Column { pub readonly declared: DecimalType, pub readonly values: [i128] }
@@ -17,14 +18,34 @@ pub OutOfRange is Shown {
 // Checks each value once, however many plans then read it. It fails at the first that doesn't fit.
 pub fn Column.new(declared: DecimalType, values: [i128]) -> Column fails OutOfRange {
   from values
-  claim succeeds == values.all(units => declared.holds(units))
+  tested claim succeeds == values.all(units => declared.holds(units))
   claim if succeeds { result.declared == declared and result.values == values }
 
-  if values.find_where(units => not declared.holds(units)) is some(position) {
-    fail OutOfRange { position, declared }
+  position = first_misfit(declared, values)
+  if position < values.size { fail OutOfRange { position, declared } }
+  Column { declared, values }
+}
+
+// New values usually have to come from memory, which is twice as fast if they're asked for a page
+// ahead.
+const rows_ahead = 256
+
+// The position of the first value that the type doesn't hold, or else the size.
+fn first_misfit(declared: DecimalType, values: [i128]) -> Size {
+  tested claim result <= values.size and values[..result].all(units => declared.holds(units))
+  tested claim result == values.size or not declared.holds(values[result])
+
+  range = Range(declared)
+  var at: Size = 0
+  while at + 4 <= values.size {
+    values.prefetch(at + rows_ahead)
+    if not (range.has(values[at]) and range.has(values[at + 1])) { break }
+    if not (range.has(values[at + 2]) and range.has(values[at + 3])) { break }
+    at += 4
   }
 
-  Column { declared, values }
+  while at < values.size and range.has(values[at]) { at += 1 }
+  at
 }
 
 // The rows from `start` up to `end`, without checking them again.

@@ -12,3 +12,14 @@ test "a column names the first value that is too long" {
   expect "{OutOfRange { position: 1, declared: DecimalType(3, 1) }}"
     == "the value at position 1 doesn't fit in a decimal(3, 1)"
 }
+
+test "a value that is too long is found at any position" {
+  declared = DecimalType(each(1, 19, 38), 0)
+  for position in 0..11 {
+    var values = List.filled_by(11, at => declared.largest() * [1, -1][at % 2])
+    expect Column(declared, values).values.size == 11
+    values[position] += values[position].sign()
+    values[10] = i128.min_value()
+    expect Column(declared, values) fails OutOfRange { position, declared }
+  }
+}

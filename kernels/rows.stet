@@ -1,7 +1,7 @@
 // A stretch of a plan's operands, and the loop that its kernels use to answer each row.
 
-import u128
 import ../planning/recipe { Recipe }
+import ../types/range { Range }
 
 // `first` is the position of these rows in their columns. A conversion's one column is on both
 // sides.
@@ -25,17 +25,8 @@ internal inline fn Rows.fill(
   answer: fn(i128, i128) -> i128?,
 ) {
   if recipe.checks_overflow {
-    largest = recipe.target.largest()
-    span = u128.wrap(largest +% largest)
-
-    // Adding `largest` takes the type's range to 0..=span, so one comparison tests both ends.
-    @store_each(
-      recipe,
-      edit out,
-      edit gaps,
-      answer,
-      units => not span.less(u128.wrap(units +% largest)),
-    )
+    range = Range(recipe.target)
+    @store_each(recipe, edit out, edit gaps, answer, units => range.has(units))
   } else {
     @store_each(recipe, edit out, edit gaps, answer, _ => true)
   }
