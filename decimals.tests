@@ -128,6 +128,22 @@ test "results can be reused, and fed to another plan" {
   expect out.values.is_empty()
 }
 
+test "a column of several parts has its gaps listed in order, however often it's run" {
+  (size, digit) = (each(2047, 2048, 3100), DecimalType(1, 0))
+  dividends = List.filled_by(size, at => i128(if at % 101 == 0 { 1000 } else { at % 10 }))
+  divisors = List.filled_by(size, at => i128(if at % 67 == 0 { 0 } else { 1 }))
+  plan = Plan(:divide, widest, digit, :down, into: digit)
+  positions = List.filled_by(size, at => at)
+  var out = Results(digit)
+  for _ in 0..2 {
+    plan.run_into(Column(widest, dividends), Column(digit, divisors), edit out)
+    expect out.divided_by_zero == positions.filter(at => at % 67 == 0)
+    expect out.overflowed == positions.filter(at => at % 101 == 0 and at % 67 != 0)
+    expect out.values
+      == positions.map(at => i128(if at % 101 == 0 or at % 67 == 0 { 0 } else { at % 10 }))
+  }
+}
+
 test "a plan refuses columns that it wasn't made for" {
   values: List<i128> = [1, 2]
   (amounts, rates) = (Column(money, values), Column(rate, values))

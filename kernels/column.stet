@@ -1,8 +1,10 @@
 // A slice of values that are known to fit their declared type. A plan can skip its overflow check
 // only because nothing else gets in.
 
+import parallel
 import ../types/decimal_type { DecimalType }
 import ../types/range { Range }
+import ./parts
 
 // It borrows its values, so making one copies nothing.
 pub type Column { pub readonly declared: DecimalType, pub readonly values: [i128] }
@@ -21,9 +23,24 @@ pub fn Column.new(declared: DecimalType, values: [i128]) -> Column fails OutOfRa
   tested claim succeeds == values.all(units => declared.holds(units))
   claim if succeeds { result.declared == declared and result.values == values }
 
-  position = first_misfit(declared, values)
+  position = first_misfit_in_parts(declared, values)
   if position < values.size { fail OutOfRange { position, declared } }
   Column { declared, values }
+}
+
+fn first_misfit_in_parts(declared: DecimalType, values: [i128]) -> Size {
+  tested claim same as first_misfit
+
+  split = parts.split(values.size) else return first_misfit(declared, values)
+  found = parallel.filled_by(split.count(), k => {
+    split.start(k) + first_misfit(declared, values[split.start(k)..split.end(k)])
+  })
+
+  for k, position in found {
+    if position < split.end(k) { return position }
+  }
+
+  values.size
 }
 
 // New values usually have to come from memory, which is twice as fast if they're asked for a page

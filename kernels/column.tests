@@ -23,3 +23,13 @@ test "a value that is too long is found at any position" {
     expect Column(declared, values) fails OutOfRange { position, declared }
   }
 }
+
+test "a column of several parts names the first value that is too long" {
+  declared = DecimalType(3, 1)
+  var values = List.filled(3000, i128(-999))
+  expect Column(declared, values).values.size == 3000
+  for position in [2999, 2048, 2047, 1024, 1023, 0] {
+    values[position] = 1000
+    expect Column(declared, values) fails OutOfRange { position, declared }
+  }
+}

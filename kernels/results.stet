@@ -1,7 +1,9 @@
 // The results of a plan, and how a run fills them.
 
+import parallel
 import ../types/decimal_type { DecimalType }
 import ./column { Column }
+import ./parts { Parts }
 import ./rows { Gaps, Rows }
 
 // There's a value for each row. A row that has no result holds 0, and its position is in one of the
@@ -33,7 +35,32 @@ internal fn Results.fill(
   var gaps = Gaps { overflowed: @overflowed.take(), divided_by_zero: @divided_by_zero.take() }
   gaps.overflowed.clear()
   gaps.divided_by_zero.clear()
-  work(rows, edit @values, edit gaps)
+  match parts.split(rows.left.size) {
+    none => work(rows, edit @values, edit gaps)
+    some(split) => fill_parts(split, rows, edit @values, edit gaps, work)
+  }
+
   @overflowed = take gaps.overflowed
   @divided_by_zero = take gaps.divided_by_zero
+}
+
+fn fill_parts(
+  split: Parts,
+  rows: Rows,
+  edit values: [i128],
+  edit gaps: Gaps,
+  work: pure fn(Rows, edit [i128], edit Gaps),
+) {
+  var found = List.filled(split.count(), Gaps {})
+  parallel.each_index(found.size, k => {
+    part = rows.between(split.start(k), split.end(k))
+    work(part, edit values.chunk_up_to(k, split.part_size), edit found[k])
+  })
+
+  gaps.overflowed.reserve(found.sum(part => part.overflowed.size))
+  gaps.divided_by_zero.reserve(found.sum(part => part.divided_by_zero.size))
+  for part in take found {
+    gaps.overflowed.extend(part.overflowed)
+    gaps.divided_by_zero.extend(part.divided_by_zero)
+  }
 }

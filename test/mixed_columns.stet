@@ -1,4 +1,4 @@
-// Compares the built program's vector code with the model, on columns of several stretches whose
+// Compares the built program's vector code with the model, on columns of several parts whose
 // values have mixed lengths.
 
 import decimals { Conversion, Operation, Plan }
@@ -7,12 +7,12 @@ import ../tests/compare { conversion_disagreement, draw_column, draw_type, row_d
 
 fn main() -> u8 {
   var rng = random.new(1)
-  for _ in 0..6000 {
+  for _ in 0..2500 {
     rounding = Round.all[rng.below(Round.all.size)]
     operation = Operation.all[rng.below(Operation.all.size)]
     (left, right, target) = (draw_type(edit rng), draw_type(edit rng), draw_type(edit rng))
     into = if rng.below(3) > 0 { some(target) } else { none }
-    size = rng.below(2500)
+    size = rng.below(6000)
     (a, b) = (draw_column(edit rng, left, size), draw_column(edit rng, right, size))
     problem = row_disagreement(Plan(operation, left, right, rounding, into), rounding, a, b)
       else conversion_disagreement(Conversion(left, target, rounding), rounding, a)
