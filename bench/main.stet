@@ -37,6 +37,10 @@ const cases: List<Case> = [
   Case { operation: :multiply, left: (38, 10), right: (38, 10), into: (38, 10), digits: 16 },
   Case { operation: :divide, left: (38, 10), right: (38, 10), into: (38, 10), digits: 16 },
   Case { operation: :divide, left: (38, 10), right: (38, 10), into: (38, 20) },
+
+  // In these, most of the rows overflow, and then nearly all.
+  Case { operation: :multiply, left: (9, 2), right: (5, 4), into: (9, 2) },
+  Case { operation: :multiply, left: (20, 2), right: (9, 4), into: (9, 2) },
 ]
 
 fn draw_batch(edit rng: Rng, digits: Int) -> List<i128> {
@@ -104,6 +108,22 @@ fn main() {
   })
 
   Console.print("{"checking a column".pad_end(59)}{checking}")
+  plan = Plan(:multiply, declared, declared, :half_even, into: declared)
+  short = draw_batch(edit rng, 12)
+  var out = Results(declared)
+  for size in [1, 20, 200] {
+    tiny = time_per_row(batch_size, () => {
+      for at in 0..batch_size {
+        column = Column(declared, short[at % 1024..][..size])
+        plan.run_into(column, column, edit out)
+      }
+    })
+
+    Console.print(
+      "{"checking and multiplying {size.with_noun("row", "rows")}, in all".pad_end(59)}{tiny}"
+    )
+  }
+
   planning = time_per_row(batches, () => {
     for _ in 0..batches { _ = Plan(:multiply, declared, declared, :half_even) }
   })

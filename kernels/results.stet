@@ -53,8 +53,11 @@ fn fill_parts(
 ) {
   var found = List.filled(split.count(), Gaps {})
   parallel.each_index(found.size, k => {
+    // The parts' lists share cache lines, so each is written once at most.
+    var own = Gaps {}
     part = rows.between(split.start(k), split.end(k))
-    work(part, edit values.chunk_up_to(k, split.part_size), edit found[k])
+    work(part, edit values.chunk_up_to(k, split.part_size), edit own)
+    if not (own.overflowed.is_empty() and own.divided_by_zero.is_empty()) { found[k] = own }
   })
 
   gaps.overflowed.reserve(found.sum(part => part.overflowed.size))
