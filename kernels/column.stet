@@ -20,7 +20,7 @@ pub OutOfRange is Shown {
 // Checks each value once, however many plans then read it. It fails at the first that doesn't fit.
 pub fn Column.new(declared: DecimalType, values: [i128]) -> Column fails OutOfRange {
   from values
-  tested claim succeeds == values.all(units => declared.holds(units))
+  claim succeeds == values.all(units => declared.holds(units))
   claim if succeeds { result.declared == declared and result.values == values }
 
   position = first_misfit_in_parts(declared, values)
@@ -29,7 +29,7 @@ pub fn Column.new(declared: DecimalType, values: [i128]) -> Column fails OutOfRa
 }
 
 fn first_misfit_in_parts(declared: DecimalType, values: [i128]) -> Size {
-  tested claim same as first_misfit
+  claim same as first_misfit
 
   split = parts.split(values.size) else return first_misfit(declared, values)
   found = parallel.filled_by(split.count(), k => {
@@ -49,8 +49,8 @@ const rows_ahead = 256
 
 // The position of the first value that the type doesn't hold, or else the size.
 fn first_misfit(declared: DecimalType, values: [i128]) -> Size {
-  tested claim result <= values.size and values[..result].all(units => declared.holds(units))
-  tested claim result == values.size or not declared.holds(values[result])
+  claim result <= values.size and values[..result].all(units => declared.holds(units))
+  claim result == values.size or not declared.holds(values[result])
 
   range = Range(declared)
   var at: Size = 0
