@@ -4,14 +4,16 @@
 - **Should a long result keep a few fractional digits?** SPEC.md says that fractional digits are given up before whole ones, and names no floor. So `decimal(38, 10)` times `decimal(38, 10)` is a `decimal(38, 0)`, and `decimal(38, 2)` plus `decimal(38, 2)` is a `decimal(38, 1)`. SQL Server and Spark keep six places of a product or a quotient, at the cost of whole digits. We follow SPEC.md, and a caller who wants the places can declare the result's type.
 - **Which operations?** SPEC.md names none. There are add, subtract, multiply, divide and remainder, and converting from one type to another.
 - **How many places has a quotient?** SPEC.md doesn't say, and no number is enough for 1/3. We use SQL Server's rule: the dividend's scale plus the divisor's precision plus one, and at least six.
+- **Must every row be computed at the plan's width?** SPEC.md has a plan pick one, two or four words from its types, and it still does. We read that as the width that any values can fall back on, so rows with short values are answered by cheaper shortcuts, some of them in floats. The results are the same.
 
 ## Rules that must always hold
 1. Each result is the exact answer, rounded once to the result's scale in the way that I asked for.
 2. I'm told the position of every result that doesn't fit its type, and of no other. I never get a wrapped or clamped number.
 3. An overflow check is skipped only when no values of the declared types could overflow.
 4. A result type gives up a whole digit only when it has no fractional digit left to give.
-5. A plan uses the narrowest of one, two and four words that holds every number along the way.
+5. A plan's width is the narrowest of one, two and four words that holds every number along the way.
 6. A value with more digits than its type declares never gets into a calculation.
+7. My results don't depend on the other rows, the processor or the number of cores.
 
 ## Other rules
 - Reading text never rounds. A number with more places or whole digits than its type is refused, though zeros at either end don't count.

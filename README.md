@@ -50,22 +50,32 @@ With p for an operand's precision, s for its scale and w = p - s, a result asks 
 If that's more than 38, fractional digits go first, all of them if need be. So `decimal(38, 10)` times itself is a `decimal(38, 0)`. To keep the places and be told of overflows instead, pass `into`.
 
 ## Speed
-Nanoseconds for each row on one core of a 2.1 GHz Xeon, in batches of 4,096 with random signs. bench/main.stet measures them.
+A plan's width holds any values of its types, but most values are far shorter. So a plan that rounds, divides or needs four words first tries shortcuts: one or two words, or vectors of floats that hold integers of up to 29 digits exactly. A row that a shortcut isn't sure of is answered at the plan's width, and the results are the same either way.
 
-| Words | Add or multiply | The same, rounded | Divide |
+A column of 2,048 rows or more is checked and run on all idle cores. In batches of 4,096, four cores take about 60% of one core's time and are all kept busy, so set `STET_CORES=1` if CPU time matters more. `run_into` saves allocating, which is about half the time of `run` on a long column.
+
+bench/report.stet takes ten million order lines through five checks and eleven plans. These are nanoseconds for each line, on a shared 2.1 GHz Xeon whose times vary by half:
+
+| | Four cores | One core | One core, without AVX-512 |
 |-|-|-|-|
-| One | 1.3 | 3 | 5 |
-| Two | 1.3 to 2.3 | 7 to 9 | 16 |
-| Four | | 7 to 14 | 17 to 49 |
+| In batches of 4,096 | 26 | 43 | 59 |
+| As whole columns | 52 | 120 | 133 |
 
-The plain version in big integers takes 200 to 400. Checking a column takes 0.7 for each value, and making a plan about 500, once.
+bench/main.stet times single plans. These are nanoseconds for each row on one core, at quiet moments:
+
+| Values | Add or multiply | The same, rounded | Divide |
+|-|-|-|-|
+| Short enough for a shortcut | 0.8 to 2 | 1.5 to 3 | 2.5 to 3 |
+| As long as a long type allows | 1 to 2 | 7 to 12 | up to 40 |
+
+The plain version in big integers takes 150 to 400. Checking a column takes 0.8 for each value, and making a plan about 500, once. The vectors need a fused multiply-add, so they'll be slower than this in Wasm, in JavaScript and on x86 processors from before AVX2.
 
 ## What's proved
 - A plan or a conversion says that it needs no overflow check only if every exact answer for its declared types is within the result's range.
 - A derived type loses a fractional digit only at 38 digits, and a whole digit only when no fractional one is left. While it has a fractional digit or fewer than 38 in all, no answer can overflow it.
 - A plan's width is the narrowest signed integer that holds its bound on the scaled operands, the exact answer and the power of ten that's divided by, and no values of its types pass that bound.
 - `Column(type, values)` accepts exactly the slices whose values all fit, and `run_into` accepts exactly the columns that match its plan. If it refuses them, the results are unchanged.
-- Given a quotient and a remainder, the choice of whether to round up follows each mode's definition.
+- At a plan's own width, given a quotient and a remainder, the choice of whether to round up follows each mode's definition. The shortcuts round in other ways, which are only tested.
 
 ## What's only tested
-That each result is the exact answer rounded once, and that the listed positions are exactly those with no result. That covers the number of zeros that a plan adds or drops, all the arithmetic on rows, and that the loops follow the plan's width and check. They're compared with a plain version in big integers (tests/model.stet), on awkward values, for all 606,841 pairs of types with an operation drawn for each. That `results.column()` fits its type rests on those tests. Reading and writing text is only tested too.
+That each result is the exact answer rounded once, and that the listed positions are exactly those with no result. That covers the number of zeros that a plan adds or drops, all the arithmetic on rows, the shortcuts and their bounds on a float's error, how a run is shared among cores, and that the loops follow the plan's width and check. They're compared with a plain version in big integers (tests/model.stet), on awkward values, for all 606,841 pairs of types with an operation drawn for each, and on columns of thousands of rows of mixed lengths. Each shortcut is also compared with the plan's own width. That `results.column()` fits its type rests on those tests. Reading and writing text is only tested too.
