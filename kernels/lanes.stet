@@ -140,6 +140,7 @@ inline fn Job.run(
   var lefts = Ring {}, rights = Ring {}, answers = Ring {}
   var group = @first, end: Size = out.size / group_size, misses = 0
   while group < end + 2 {
+    // This is why no row of a group needs a bounds check.
     invariant @first <= group and end * group_size <= out.size
 
     if group < end {

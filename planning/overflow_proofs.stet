@@ -64,6 +64,7 @@ proof fn one_fits(
   match operation {
     :add | :subtract => smaller_fits(answer, x + y, common, target)
     :multiply => {
+      // No product is larger than that of the largest operands.
       product_is_bounded(a, largest_of(left), b, largest_of(right))
 
       // As in the other cases, an answer fits because a larger one does.
