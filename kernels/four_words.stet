@@ -8,20 +8,13 @@ import ../arithmetic/wide {
   SignMask, U256, is_zero, magnitude_of, multiply, sign_of, with_sign, word,
 }
 import ../planning/recipe { Recipe }
-import ../planning/result_type { Operation }
 import ../types/decimal_type { Digits, max_precision, power_of_ten }
 import ./rows { Gaps, Rows }
 
 data Exact { magnitude: U256, sign: SignMask }
 
-internal fn run(
-  operation: Operation?,
-  recipe: Recipe,
-  rows: Rows,
-  edit out: [i128],
-  edit gaps: Gaps,
-) {
-  match operation {
+internal fn run(recipe: Recipe, rows: Rows, edit out: [i128], edit gaps: Gaps) {
+  match recipe.operation {
     some(:add) => sums(recipe, rows, 0, edit out, edit gaps)
     some(:subtract) => sums(recipe, rows, -1, edit out, edit gaps)
     some(:multiply) => products(recipe, rows, edit out, edit gaps)

@@ -2,7 +2,6 @@
 // else at the plan's full width. The results are the same either way.
 
 import ../planning/recipe { Recipe }
-import ../planning/result_type { Operation }
 import ./full_width
 import ./rows { Gaps, Rows }
 import ./shortcut { Shape, Shortcut }
@@ -13,23 +12,18 @@ import ./stretch { Missed, Patience, group_size, stretch_size }
 const last_resort: Patience = 4
 const small_saving: Patience = 16
 
-internal data Kernel {
-  operation: Operation?,
-  recipe: Recipe,
-  shortcuts: List<Shortcut> = [],
-  swaps_sides: Bool = false,
-}
+internal data Kernel { recipe: Recipe, shortcuts: List<Shortcut> = [], swaps_sides: Bool = false }
 
 internal fn Kernel.new(shape: Shape, recipe: Recipe) -> Kernel {
   // Shortcuts look for a product's shorter factor on the right.
   swaps_sides = shape.operation == :multiply and shape.left.precision < shape.right.precision
   seen = if swaps_sides { Shape { ..shape, left: shape.right, right: shape.left } } else { shape }
-  Kernel { operation: shape.operation, recipe, shortcuts: shortcut.list(seen, recipe), swaps_sides }
+  Kernel { recipe, shortcuts: shortcut.list(seen, recipe), swaps_sides }
 }
 
 internal fn Kernel.run(self, given: Rows, edit out: [i128], edit gaps: Gaps) {
   if @shortcuts.is_empty() or out.size < group_size {
-    return full_width.run(@operation, @recipe, given, edit out, edit gaps)
+    return full_width.run(@recipe, given, edit out, edit gaps)
   }
 
   rows = if @swaps_sides { Rows { ..given, left: given.right, right: given.left } } else { given }
@@ -62,5 +56,5 @@ inline fn Kernel.run_at_full_width(
   edit out: [i128],
   edit gaps: Gaps,
 ) {
-  full_width.run(@operation, @recipe, rows.between(start, end), edit out[start..end], edit gaps)
+  full_width.run(@recipe, rows.between(start, end), edit out[start..end], edit gaps)
 }

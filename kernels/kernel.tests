@@ -1,5 +1,6 @@
 import random
 import ../planning/recipe
+import ../planning/result_type { Operation }
 import ../tests/compare { draw_column, draw_type }
 import ../types/decimal_type { DecimalType }
 
@@ -16,7 +17,7 @@ fn count_misses(kernel: Kernel, method: Shortcut, rows: Rows) -> Int {
   size = rows.left.size
   var expected = List.filled(size, i128(0)), found = List.filled(size, i128(0))
   var gaps = Gaps {}, missed = Missed(), misses = List<Int>()
-  full_width.run(kernel.operation, kernel.recipe, rows, edit expected, edit gaps)
+  full_width.run(kernel.recipe, rows, edit expected, edit gaps)
   expect method.run(rows, 0, 1, edit found, edit missed) == size
   missed.each(size, row => misses.push(row))
   for row in misses { found[row] = expected[row] }

@@ -4,18 +4,11 @@
 import ../arithmetic/rounding { rule_for }
 import ../arithmetic/shortener { Shortener }
 import ../planning/recipe { Recipe }
-import ../planning/result_type { Operation }
 import ../types/decimal_type { Digits, power_of_ten }
 import ./rows { Gaps, Rows }
 
-internal fn run(
-  operation: Operation?,
-  recipe: Recipe,
-  rows: Rows,
-  edit out: [i128],
-  edit gaps: Gaps,
-) {
-  match operation {
+internal fn run(recipe: Recipe, rows: Rows, edit out: [i128], edit gaps: Gaps) {
+  match recipe.operation {
     some(:add) => sums(recipe, rows, 1, edit out, edit gaps)
     some(:subtract) => sums(recipe, rows, -1, edit out, edit gaps)
     some(:multiply) => products(recipe, rows, edit out, edit gaps)

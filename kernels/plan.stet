@@ -1,7 +1,7 @@
 // A plan is made once for a pair of types, and then runs over any number of rows.
 
 import ../planning/overflow { always_converts, always_fits }
-import ../planning/recipe { Recipe, Width, is_narrowest, peak }
+import ../planning/recipe { Recipe, Width, conversion_peak, is_narrowest, peak }
 import ../planning/result_type { Operation, result_type }
 import ../types/decimal_type { DecimalType }
 import ./column { Column }
@@ -16,6 +16,7 @@ pub type Plan {
   pub readonly right: DecimalType,
   kernel: Kernel,
 }
+  claim @kernel.recipe.calculates(@operation, @left, @right)
 
 // Why a plan can't run on the columns that it was given.
 pub type Mismatch =
@@ -41,6 +42,7 @@ pub fn Plan.new(
   into: DecimalType? = none,
 ) -> Plan {
   claim result.operation == operation and result.left == left and result.right == right
+  claim result.rounding() == rounding
   claim result.result_type() == (into else result_type(operation, left, right))
   claim if not result.checks_overflow() {
     always_fits(operation, left, right, result.result_type())
@@ -61,6 +63,8 @@ pub fn Plan.new(
 }
 
 pub fn Plan.result_type(self) -> DecimalType { @kernel.recipe.target }
+
+pub spec fn Plan.rounding(self) -> Round { @kernel.recipe.rounding }
 
 pub fn Plan.width(self) -> Width { @kernel.recipe.width }
 
@@ -98,9 +102,11 @@ pub fn Plan.run_into(self, left: Column, right: Column, edit out: Results) fails
 
 // A plan with one operand, which brings values of one type to another, like SQL's CAST.
 pub type Conversion { pub readonly source: DecimalType, kernel: Kernel }
+  claim @kernel.recipe.converts(@source)
 
 pub fn Conversion.new(source: DecimalType, into: DecimalType, rounding: Round) -> Conversion {
-  claim result.source == source and result.result_type() == into
+  claim result.source == source and result.result_type() == into and result.rounding() == rounding
+  claim is_narrowest(result.width(), conversion_peak(source, result.kernel.recipe.steps))
   claim if not result.checks_overflow() { always_converts(source, into) }
 
   Conversion {
@@ -113,6 +119,8 @@ pub fn Conversion.new(source: DecimalType, into: DecimalType, rounding: Round) -
 }
 
 pub fn Conversion.result_type(self) -> DecimalType { @kernel.recipe.target }
+
+pub spec fn Conversion.rounding(self) -> Round { @kernel.recipe.rounding }
 
 pub fn Conversion.width(self) -> Width { @kernel.recipe.width }
 

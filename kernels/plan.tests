@@ -3,7 +3,7 @@ import ../planning/recipe { Recipe }
 // The plan with no shortcuts, so that every row is answered at this width.
 fn at_width(plan: Plan, width: Width) -> Plan {
   recipe = Recipe { ..plan.kernel.recipe, width }
-  Plan { ..plan, kernel: Kernel { operation: plan.operation, recipe } }
+  Plan { ..plan, kernel: Kernel { recipe } }
 }
 
 // Short types would never reach the wider kernels by themselves, and they make ties common.

@@ -45,7 +45,7 @@ inline fn Rows.store_each(
     at = store_run(@left, @right, edit out, at, answer, fits)
     if at == out.size { return }
     out[at] = 0
-    if recipe.divides and @right[at] == 0 {
+    if recipe.divides() and @right[at] == 0 {
       gaps.divided_by_zero.push(@first + at)
     } else {
       gaps.overflowed.push(@first + at)

@@ -1,11 +1,12 @@
-// What a derived type and a chosen width mean for their user. This file only holds proofs.
+// What a derived type and a width of four words mean for their user. This file only holds proofs.
 
+import ../arithmetic/exact { product_is_bounded, rounding_keeps_bounds, size_of }
 import ../types/decimal_type { DecimalType }
 import ./overflow {
-  always_fits, all_fit_if_the_largest_does, largest_fits, largest_of, product_is_bounded,
-  remainder_is_bounded, size_of,
+  always_fits, all_fit_if_the_largest_does, beyond_38_digits, has_38_digits_at_most, largest_fits,
+  largest_of,
 }
-import ./recipe { Steps, peak }
+import ./recipe { Recipe }
 import ./result_type { Operation, result_type }
 
 // Nobody loses a row to overflow while the result has a fractional digit, or an unused one, that
@@ -88,44 +89,35 @@ proof fn operand_has_room(operand: DecimalType, other: DecimalType, target: Deci
   pow10_grows(operand.scale, target.scale)
 }
 
-// No values of the declared types lead to a number that's larger than the one that set the width.
-pub proof fn peak_bounds_every_step(
-  operation: Operation,
-  left: DecimalType,
-  a: i128,
-  right: DecimalType,
-  b: i128,
-  steps: Steps,
-) {
-  require left.holds(a), right.holds(b)
+// A padded product or a dividend can have up to 114 digits, which is more than four words hold. No
+// result is lost for that, since such a row overflows its type anyway.
+pub proof fn four_words_hold_every_result(recipe: Recipe, a: Int, b: Int) {
+  require recipe.admits(a, b), recipe.outcome(a, b) is :units(_)
+  claim recipe.stays_below(1 << 255, a, b)
 
-  spec limit = peak(operation, left, right, steps)
-  spec x = a * pow10(steps.left_zeros)
-  spec y = b * pow10(steps.right_zeros)
-  claim size_of(x) <= limit and size_of(y) <= limit and pow10(steps.dropped) <= limit
-  claim size_of(combined(operation, x, y) * pow10(steps.padded)) <= limit
-
-  largest_x = largest_of(left) * pow10(steps.left_zeros)
-  largest_y = largest_of(right) * pow10(steps.right_zeros)
-  factor = pow10(steps.padded)
-  product_is_bounded(x, largest_x, y, largest_y)
-  if y != 0 { remainder_is_bounded(x, y) }
-  bound = match operation {
-    :add | :subtract => largest_x + largest_y
-    :multiply => largest_x * largest_y
-    :divide => largest_x
-    :remainder => min(largest_x, largest_y)
+  unfold recipe.admits(a, b)
+  unfold recipe.outcome(a, b)
+  (x, y, steps) = (recipe.left_term(a), recipe.right_term(b), recipe.steps)
+  limit = Int(beyond_38_digits)
+  has_38_digits_at_most(recipe.target)
+  pow10_grows(steps.dropped, 76)
+  pow10_grows(steps.right_zeros, 38)
+  prove pow10(38) == limit and pow10(76) == limit * limit by { pow10_of_sum(38, 38) }
+  product_is_bounded(b, limit, pow10(steps.right_zeros), limit)
+  if steps.left_zeros <= 38 {
+    pow10_grows(steps.left_zeros, 38)
+    product_is_bounded(a, limit, pow10(steps.left_zeros), limit)
+  } else {
+    rounding_keeps_bounds(x, y, recipe.rounding, limit)
   }
 
-  product_is_bounded(combined(operation, x, y), bound, factor, factor)
-}
-
-spec fn combined(operation: Operation, x: Int, y: Int) -> Int {
-  match operation {
-    :add => x + y
-    :subtract => x - y
-    :multiply => x * y
-    :divide => if y == 0 { 0 } else { x / y }
-    :remainder => if y == 0 { 0 } else { x % y }
+  prove size_of(x) <= limit * limit
+  if recipe.operation is some(:divide) {
+    prove size_of(x / y) <= size_of(x)
+  } else if steps.dropped == 0 {
+    rounding_keeps_bounds(recipe.exact(a, b) * pow10(steps.padded), 1, recipe.rounding, limit)
+  } else {
+    product_is_bounded(a, limit, b, limit)
+    prove size_of(recipe.exact(a, b)) <= 2 * limit * limit
   }
 }

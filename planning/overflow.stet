@@ -4,15 +4,14 @@
 part overflow_proofs
 
 import big { Integer }
+import ../arithmetic/exact { product_is_bounded, size_of }
 import ../types/decimal_type { DecimalType, Digits, power_of_ten }
 import ./result_type { Operation }
 
+pub const beyond_38_digits: i128 = 100_000_000_000_000_000_000_000_000_000_000_000_000
+
 // An exact answer, as a claim sees it.
 pub spec data Ratio { numerator: Int, denominator: Int }
-
-pub spec fn size_of(n: Int) -> Int {
-  if n < 0 { -n } else { n }
-}
 
 // The answer of school arithmetic, for `a` units of the left type and `b` of the right.
 pub spec fn exact_answer(
@@ -49,6 +48,12 @@ spec fn is_at_most(numerator: Int, denominator: Int, declared: DecimalType) -> B
 }
 
 pub spec fn largest_of(declared: DecimalType) -> Int { pow10(declared.precision) - 1 }
+
+pub proof fn has_38_digits_at_most(declared: DecimalType) {
+  claim largest_of(declared) < beyond_38_digits
+
+  pow10_grows(declared.precision, 38)
+}
 
 // Whether every answer fits the target, for all the values that the operands' types allow.
 pub spec fn always_fits(

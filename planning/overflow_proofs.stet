@@ -88,11 +88,6 @@ proof fn smaller_fits(answer: Ratio, numerator: Int, denominator: Int, target: D
   claim is_within(answer, target)
 }
 
-internal proof fn product_is_bounded(a: Int, a_limit: Int, b: Int, b_limit: Int) {
-  require size_of(a) <= a_limit, size_of(b) <= b_limit
-  claim size_of(a * b) <= a_limit * b_limit
-}
-
 proof fn multiple_is_no_smaller(times: Int, n: Int) {
   require times != 0, n >= 0
   claim size_of(times * n) >= n

@@ -1,10 +1,18 @@
 // Works out the steps that take two operands to a result, and how many words those steps need.
 
+part recipe_proofs
+
 import big { Integer }
+import ../arithmetic/exact {
+  factors_cancel, keeps_order, product_is_bounded, remainder_follows_the_dividend, rounded,
+  rounding_keeps_bounds, size_of, size_of_product,
+}
 import ../types/decimal_type { DecimalType, Digits, max_precision }
+import ./outcome { Outcome, calculated, converted, fitted, in_units }
 import ./overflow {
-  always_converts, always_fits, big_largest, big_power, can_overflow, conversion_can_overflow,
-  largest_of,
+  Ratio, always_converts, always_fits, beyond_38_digits, big_largest, big_power, can_overflow,
+  conversion_can_overflow, exact_answer, has_38_digits_at_most, has_answer, is_within, largest_of,
+  remainder_is_bounded,
 }
 import ./result_type { Operation }
 
@@ -28,14 +36,17 @@ pub data Steps {
   dropped: Places = 0,
 }
 
+// A conversion has no operation.
 pub data Recipe {
+  operation: Operation?,
   steps: Steps,
   target: DecimalType,
   rounding: Round,
   width: Width,
   checks_overflow: Bool,
-  divides: Bool = false,
 }
+
+pub inline fn Recipe.divides(self) -> Bool { @operation is some(:divide | :remainder) }
 
 pub fn for_operation(
   operation: Operation,
@@ -44,31 +55,43 @@ pub fn for_operation(
   target: DecimalType,
   rounding: Round,
 ) -> Recipe {
+  claim result.operation == some(operation)
   claim result.target == target and result.rounding == rounding
   claim if not result.checks_overflow { always_fits(operation, left, right, target) }
   claim is_narrowest(result.width, peak(operation, left, right, result.steps))
+  claim result.calculates(operation, left, right)
 
   steps = steps_for(operation, left, right, target)
-  Recipe {
+  recipe = Recipe {
+    operation,
     steps,
     target,
     rounding,
     width: width_for(largest_number(operation, left, right, steps)),
     checks_overflow: can_overflow(operation, left, right, target),
-    divides: operation is :divide | :remainder,
   }
+
+  prove every a in -largest_of(left)..=largest_of(left) {
+    every b in -largest_of(right)..=largest_of(right) {
+      recipe.admits(a, b)
+        and recipe.outcome(a, b) == calculated(operation, left, a, right, b, target, rounding)
+    }
+  } by {
+    operation_is_served(recipe, operation, left, a, right, b)
+  }
+
+  recipe
 }
 
 pub fn for_conversion(source: DecimalType, target: DecimalType, rounding: Round) -> Recipe {
-  claim result.target == target and result.rounding == rounding
+  claim result.operation is none and result.target == target and result.rounding == rounding
   claim if not result.checks_overflow { always_converts(source, target) }
-  claim is_narrowest(
-    result.width,
-    max(largest_of(source) * pow10(result.steps.padded), pow10(result.steps.dropped)),
-  )
+  claim is_narrowest(result.width, conversion_peak(source, result.steps))
+  claim result.converts(source)
 
   steps = rescaling(source.scale, target)
-  Recipe {
+  recipe = Recipe {
+    operation: none,
     steps,
     target,
     rounding,
@@ -77,6 +100,111 @@ pub fn for_conversion(source: DecimalType, target: DecimalType, rounding: Round)
     ),
     checks_overflow: conversion_can_overflow(source, target),
   }
+
+  prove every a in -largest_of(source)..=largest_of(source) {
+    recipe.admits(a, a) and recipe.outcome(a, a) == converted(source, a, target, rounding)
+  } by {
+    conversion_is_served(recipe, source, a)
+  }
+
+  recipe
+}
+
+// For any values of these types, a kernel can take the steps, and they lead to the right outcome.
+pub spec fn Recipe.calculates(
+  self,
+  operation: Operation,
+  left: DecimalType,
+  right: DecimalType,
+) -> Bool {
+  every a in -largest_of(left)..=largest_of(left) {
+    every b in -largest_of(right)..=largest_of(right) {
+      @admits(a, b)
+        and @outcome(a, b) == calculated(operation, left, a, right, b, @target, @rounding)
+    }
+  }
+}
+
+pub spec fn Recipe.converts(self, source: DecimalType) -> Bool {
+  every a in -largest_of(source)..=largest_of(source) {
+    @admits(a, a) and @outcome(a, a) == converted(source, a, @target, @rounding)
+  }
+}
+
+// Where the steps lead, if they're taken with no limit on any number.
+pub spec fn Recipe.outcome(self, a: Int, b: Int) -> Outcome {
+  opaque
+
+  if @divides() and b == 0 { :divided_by_zero } else { fitted(@units(a, b), @target) }
+}
+
+pub spec fn Recipe.units(self, a: Int, b: Int) -> Int {
+  if @operation is some(:divide) {
+    rounded(@left_term(a), @right_term(b), @rounding)
+  } else {
+    @rescaled(@exact(a, b))
+  }
+}
+
+pub spec fn Recipe.left_term(self, a: Int) -> Int { a * pow10(@steps.left_zeros) }
+
+pub spec fn Recipe.right_term(self, b: Int) -> Int { b * pow10(@steps.right_zeros) }
+
+pub spec fn Recipe.exact(self, a: Int, b: Int) -> Int {
+  match @operation {
+    some(operation) => combined(operation, @left_term(a), @right_term(b))
+    none => a
+  }
+}
+
+pub spec fn Recipe.rescaled(self, exact: Int) -> Int {
+  rounded(exact * pow10(@steps.padded), pow10(@steps.dropped), @rounding)
+}
+
+pub spec fn combined(operation: Operation, x: Int, y: Int) -> Int {
+  match operation {
+    :add => x + y
+    :subtract => x - y
+    :multiply => x * y
+    :divide => if y == 0 { 0 } else { x / y }
+    :remainder => if y == 0 { 0 } else { x % y }
+  }
+}
+
+// All that a kernel may take for granted about a row.
+pub spec fn Recipe.admits(self, a: Int, b: Int) -> Bool {
+  opaque
+
+  @has_plain_steps()
+    and @has_room_for(a, b)
+    and (@checks_overflow or @outcome(a, b) is not :overflowed)
+}
+
+// No step undoes another, and an operation only has the steps that it needs.
+pub spec fn Recipe.has_plain_steps(self) -> Bool {
+  Steps { left_zeros, right_zeros, padded, dropped } = @steps
+  (left_zeros == 0 or right_zeros == 0) and (padded == 0 or dropped == 0) and match @operation {
+    none | some(:multiply) => left_zeros == 0 and right_zeros == 0
+    some(:divide) => padded == 0 and dropped == 0
+    some(:add | :subtract | :remainder) => left_zeros <= max_precision
+  }
+}
+
+// The kernels of four words test for the numbers that they can't hold, so they ask for no more
+// than operands of 38 digits.
+pub spec fn Recipe.has_room_for(self, a: Int, b: Int) -> Bool {
+  size_of(a) < beyond_38_digits and size_of(b) < beyond_38_digits and match @width {
+    :one_word => @stays_below(1 << 63, a, b)
+    :two_words => @stays_below(1 << 127, a, b)
+    :four_words => true
+  }
+}
+
+pub spec fn Recipe.stays_below(self, limit: Int, a: Int, b: Int) -> Bool {
+  size_of(@left_term(a)) < limit
+    and size_of(@right_term(b)) < limit
+    and size_of(@exact(a, b) * pow10(@steps.padded)) < limit
+    and pow10(@steps.dropped) < limit
 }
 
 fn steps_for(
@@ -124,6 +252,10 @@ pub spec fn peak(operation: Operation, left: DecimalType, right: DecimalType, st
   max(max(x, y), max(combined * pow10(steps.padded), pow10(steps.dropped)))
 }
 
+pub spec fn conversion_peak(source: DecimalType, steps: Steps) -> Int {
+  max(largest_of(source) * pow10(steps.padded), pow10(steps.dropped))
+}
+
 fn largest_number(
   operation: Operation,
   left: DecimalType,
@@ -144,6 +276,7 @@ fn largest_number(
   larger(larger(x, y), larger(combined.mul(long_power(steps.padded)), long_power(steps.dropped)))
 }
 
+// Four words have no upper limit here. See `four_words_hold_every_result` for that.
 pub spec fn is_narrowest(width: Width, magnitude: Int) -> Bool {
   match width {
     :one_word => magnitude < 1 << 63

@@ -1,0 +1,45 @@
+// What a row should get, in the words of SPEC.md: the exact answer, rounded once to the declared
+// scale, unless that doesn't fit. The claims on a run are stated in these terms.
+
+import ../arithmetic/exact { rounded, size_of }
+import ../types/decimal_type { DecimalType }
+import ./overflow { Ratio, exact_answer, has_answer, largest_of }
+import ./result_type { Operation }
+
+pub spec type Outcome = units(Int) | overflowed | divided_by_zero
+
+pub spec fn calculated(
+  operation: Operation,
+  left: DecimalType,
+  a: Int,
+  right: DecimalType,
+  b: Int,
+  target: DecimalType,
+  rounding: Round,
+) -> Outcome {
+  if not has_answer(operation, b) { return :divided_by_zero }
+  fitted(in_units(exact_answer(operation, left, a, right, b), target, rounding), target)
+}
+
+pub spec fn converted(
+  source: DecimalType,
+  a: Int,
+  target: DecimalType,
+  rounding: Round,
+) -> Outcome {
+  answer = Ratio { numerator: a, denominator: pow10(source.scale) }
+  fitted(in_units(answer, target, rounding), target)
+}
+
+pub spec fn in_units(answer: Ratio, target: DecimalType, rounding: Round) -> Int {
+  rounded(answer.numerator * pow10(target.scale), answer.denominator, rounding)
+}
+
+pub spec fn fitted(units: Int, target: DecimalType) -> Outcome {
+  if size_of(units) <= largest_of(target) { :units(units) } else { :overflowed }
+}
+
+// A row that has no result holds 0.
+pub spec fn Outcome.value(self) -> Int {
+  if self is :units(units) { units } else { 0 }
+}
