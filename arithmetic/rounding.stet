@@ -2,7 +2,8 @@
 // so all seven modes are turned into one comparison, which needs no branch.
 
 import u128 { U128 }
-import ./wide { SignMask, is_zero, word }
+import ./exact { is_rounded, rounded, rounds_to }
+import ./wide { SignMask, is_division, is_sign, is_zero, signed_by, word }
 
 const all_ones = u64.max_value()
 
@@ -45,8 +46,17 @@ pub inline fn Cutoff.carry(self, quotient: u64, remainder: u64, sign: SignMask) 
 
 // Stands in for a remainder of two words, as a remainder of division by 4 that rounds the same way.
 pub inline fn quarters(remainder: U128, divisor: U128) -> u64 {
+  claim if remainder.value() < divisor.value() {
+    result == quarters_of(remainder.value(), divisor.value())
+  }
+
   rest = divisor.wrapping_sub(remainder)
   u64(not is_zero(remainder)) + u64(not remainder.less(rest)) + u64(rest.less(remainder))
+}
+
+pub spec fn quarters_of(remainder: Int, divisor: Int) -> Int {
+  if remainder == 0 { return 0 }
+  if 2 * remainder < divisor { 1 } else if 2 * remainder == divisor { 2 } else { 3 }
 }
 
 // Rounds the magnitude of a quotient whose divisor changes from row to row.
@@ -66,8 +76,8 @@ pub inline fn Rule.rounded(
   quotient.wrapping_add(word(carry))
 }
 
-// What each mode means.
-spec fn goes_up(
+// When each mode raises a magnitude. `raising_rounds` ties this to what the modes mean.
+pub spec fn goes_up(
   rounding: Round,
   is_negative: Bool,
   quotient: Int,
@@ -108,4 +118,117 @@ pub proof fn quarters_round_the_same(
   claim quarters(remainder, divisor) < 4
   claim goes_up(rounding, is_negative, quotient, quarters(remainder, divisor), 4)
     == goes_up(rounding, is_negative, quotient, remainder.value(), divisor.value())
+}
+
+// Whether `magnitude` is that of the fraction, once it has been given this sign and rounded.
+pub spec fn is_rounded_magnitude(
+  magnitude: Int,
+  sign: Int,
+  dividend: Int,
+  divisor: Int,
+  rounding: Round,
+) -> Bool {
+  signed_by(sign, magnitude) == rounded(signed_by(sign, dividend), divisor, rounding)
+}
+
+// `last_word` is the part of the quotient that's looked at.
+proof fn raising_rounds(
+  rounding: Round,
+  sign: Int,
+  quotient: Int,
+  last_word: Int,
+  remainder: Int,
+  divisor: Int,
+) {
+  require 0 <= remainder < divisor, quotient >= 0, last_word % 2 == quotient % 2
+
+  spec carry = if goes_up(rounding, sign < 0, last_word, remainder, divisor) { 1 } else { 0 }
+  claim is_rounded_magnitude(
+    quotient + carry,
+    sign,
+    quotient * divisor + remainder,
+    divisor,
+    rounding,
+  )
+
+  found = signed_by(sign, quotient + carry)
+  dividend = signed_by(sign, quotient * divisor + remainder)
+  mul_nonnegative(quotient, divisor)
+  prove is_rounded(found, dividend, divisor, rounding) by { cases rounding, sign < 0, carry == 1 }
+  rounds_to(found, dividend, divisor, rounding)
+}
+
+pub proof fn carry_rounds(
+  rounding: Round,
+  sign: SignMask,
+  dividend: Int,
+  divisor: u64,
+  quotient: U128,
+  remainder: u64,
+) {
+  require is_sign(sign), is_division(dividend, divisor, quotient.value(), remainder)
+
+  spec carry = rule_for(rounding).cutoff(divisor).carry(quotient.low, remainder, sign)
+  claim carry <= 1 and (remainder > 0 or carry == 0)
+  claim is_rounded_magnitude(quotient.value() + carry, sign, dividend, divisor, rounding)
+
+  masks_follow_the_mode(rounding, sign, quotient.low, remainder, divisor)
+  raising_rounds(rounding, sign, quotient.value(), quotient.low, remainder, divisor)
+}
+
+// `in_quarters` stands in for the remainder.
+pub proof fn carry_by_quarters_rounds(
+  rounding: Round,
+  sign: SignMask,
+  dividend: Int,
+  divisor: Int,
+  quotient: U128,
+  remainder: Int,
+  in_quarters: u64,
+) {
+  require is_sign(sign), is_division(dividend, divisor, quotient.value(), remainder)
+  require in_quarters == quarters_of(remainder, divisor)
+
+  spec carry = rule_for(rounding).cutoff(4).carry(quotient.low, in_quarters, sign)
+  claim carry <= 1 and (remainder > 0 or carry == 0)
+  claim is_rounded_magnitude(quotient.value() + carry, sign, dividend, divisor, rounding)
+
+  masks_follow_the_mode(rounding, sign, quotient.low, in_quarters, 4)
+  prove goes_up(rounding, sign < 0, quotient.low, in_quarters, 4)
+      == goes_up(rounding, sign < 0, quotient.low, remainder, divisor) by {
+    cases rounding
+  }
+
+  raising_rounds(rounding, sign, quotient.value(), quotient.low, remainder, divisor)
+}
+
+// What `Rule.rounded` returns. It wraps if the quotient is the largest that two words hold.
+pub proof fn rule_rounds(
+  rounding: Round,
+  sign: SignMask,
+  dividend: Int,
+  divisor: U128,
+  quotient: U128,
+  remainder: U128,
+) {
+  require is_sign(sign), is_division(dividend, divisor.value(), quotient.value(), remainder.value())
+  require quotient.value() < 1 << 127
+
+  spec found = rule_for(rounding).rounded(quotient, remainder, divisor, sign).value()
+  claim is_rounded_magnitude(found, sign, dividend, divisor.value(), rounding)
+
+  if divisor.high == 0 {
+    carry_rounds(rounding, sign, dividend, divisor.low, quotient, remainder.low)
+  } else {
+    rest = quarters(remainder, divisor)
+    carry_by_quarters_rounds(
+      rounding,
+      sign,
+      dividend,
+      divisor.value(),
+      quotient,
+      remainder.value(),
+      rest,
+    )
+  }
 }

@@ -5,7 +5,7 @@ import u128 { U128 }
 import ../arithmetic/rounding { rule_for }
 import ../arithmetic/shortener { Shortener }
 import ../arithmetic/wide {
-  SignMask, U256, is_zero, magnitude_of, multiply, sign_of, with_sign, word,
+  SignMask, U256, is_zero, joint_sign, magnitude_of, multiply, sign_of, with_sign, word,
 }
 import ../planning/recipe { Recipe }
 import ../types/decimal_type { Digits, max_precision, power_of_ten }
@@ -55,14 +55,14 @@ fn sums(recipe: Recipe, rows: Rows, right_sign: SignMask, edit out: [i128], edit
 // operands' if they agree, and otherwise it can't have wrapped.
 inline fn plain_sum(a: i128, b: i128) -> Exact {
   sum = a +% b
-  sign = sign_of((a & b) | ((a ^ b) & sum))
+  sign = (sign_of(a) & sign_of(b)) | (joint_sign(a, b) & sign_of(sum))
   Exact { magnitude: U256 { low: u128.wrap(with_sign(sum, sign)) }, sign }
 }
 
 fn products(recipe: Recipe, rows: Rows, edit out: [i128], edit gaps: Gaps) {
   rescale_each(recipe, rows, edit out, edit gaps, (a, b) => Exact {
     magnitude: multiply(magnitude_of(a), magnitude_of(b)),
-    sign: sign_of(a ^ b),
+    sign: joint_sign(a, b),
   })
 }
 
@@ -75,7 +75,7 @@ fn quotients(recipe: Recipe, rows: Rows, edit out: [i128], edit gaps: Gaps) {
   rule = rule_for(recipe.rounding)
   rows.fill(recipe, edit out, edit gaps, (a, b) => {
     if b == 0 { return none }
-    sign = sign_of(a ^ b)
+    sign = joint_sign(a, b)
     var magnitude = magnitude_of(a)
 
     // If this outgrows two words, 38 more zeros make it too large for any divisor to bring back.

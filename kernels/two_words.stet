@@ -3,7 +3,7 @@
 
 import ../arithmetic/rounding { rule_for }
 import ../arithmetic/shortener { Shortener }
-import ../arithmetic/wide { U256, magnitude_of, sign_of, with_sign }
+import ../arithmetic/wide { U256, joint_sign, magnitude_of, sign_of, with_sign }
 import ../planning/recipe { Recipe }
 import ../types/decimal_type { power_of_ten }
 import ./rows { Gaps, Rows }
@@ -55,7 +55,7 @@ fn quotients(recipe: Recipe, rows: Rows, edit out: [i128], edit gaps: Gaps) {
   rule = rule_for(recipe.rounding)
   rows.fill(recipe, edit out, edit gaps, (a, b) => {
     if b == 0 { return none }
-    sign = sign_of(a ^ b)
+    sign = joint_sign(a, b)
     divisor = magnitude_of(b *% right_factor)
     (quotient, remainder) = U256 { low: magnitude_of(a *% left_factor) }.divide(divisor)
     with_sign(rule.rounded(quotient, remainder, divisor, sign).wrap_to_i128(), sign)
