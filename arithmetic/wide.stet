@@ -108,9 +108,10 @@ pub spec fn is_division(dividend: Int, divisor: Int, quotient: Int, remainder: I
 // Returns the quotient and the remainder. The high half has to be less than the divisor, so that
 // the quotient fits in two words.
 pub inline fn U256.divide(self, divisor: U128) -> (U128, U128) {
-  claim if @high.value() < divisor.value() {
-    is_division(@value(), divisor.value(), result.0.value(), result.1.value())
-  }
+  require @high.less(divisor)
+  claim never panics
+  claim terminates
+  claim is_division(@value(), divisor.value(), result.0.value(), result.1.value())
 
   if divisor.high == 0 { return divide_by_word(@high.low, @low, divisor.low) }
 
@@ -123,6 +124,7 @@ pub inline fn U256.divide(self, divisor: U128) -> (U128, U128) {
   }
 
   next = shift_in(@low.high, @low.low, shift)
+  proof shifting_scales_both(self, divisor, shift)
   (high, carried) = if top.high == 0 and top.low < by.high {
     (u64(0), U128 { high: top.low, low: next })
   } else {
@@ -130,8 +132,7 @@ pub inline fn U256.divide(self, divisor: U128) -> (U128, U128) {
   }
 
   (low, rest) = divide_step(carried, @low.low <<% shift, by)
-  proof if @high.value() < divisor.value() {
-    shifting_scales_both(self, divisor, shift)
+  proof {
     steps_join(top, next, @low.low <<% shift, by, high, carried, low, rest)
     quotient = U128 { high, low }.value()
     powers_of_two_agree(shift)
@@ -163,9 +164,10 @@ inline fn divide_by_word(top: u64, rest: U128, divisor: u64) -> (U128, U128) {
 // Divides three words by two. The divisor's top bit is set, and `top` is less than it.
 inline fn divide_step(top: U128, next: u64, divisor: U128) -> (u64, U128) {
   spec dividend = top.value() * (1 << 64) + next
-  claim if top.value() < divisor.value() {
-    is_division(dividend, divisor.value(), result.0, result.1.value())
-  }
+  proved require top.value() < divisor.value(), divisor.high != 0
+  claim never panics
+  claim terminates
+  claim is_division(dividend, divisor.value(), result.0, result.1.value())
 
   // A guess from the leading words is never too small, and at most 2 too large.
   var guess = if top.high < divisor.high {
@@ -174,10 +176,7 @@ inline fn divide_step(top: U128, next: u64, divisor: U128) -> (u64, U128) {
     u64.max_value()
   }
 
-  prove if top.value() < divisor.value() {
-    guess * divisor.high <= top.value() and dividend - guess * divisor.value() < divisor.value()
-  }
-
+  prove guess * divisor.high <= top.value() and dividend - guess * divisor.value() < divisor.value()
   taken = mul_wide(guess, divisor.low)
   var upper = top
     .wrapping_sub(mul_wide(guess, divisor.high))
@@ -189,10 +188,9 @@ inline fn divide_step(top: U128, next: u64, divisor: U128) -> (u64, U128) {
   while upper.high != 0 {
     spec rest = dividend - guess * divisor.value()
 
-    invariant if top.value() < divisor.value() {
-      -(1 << 128) <= rest < divisor.value()
-        and upper.value() * (1 << 64) + lower == if rest < 0 { rest + (1 << 192) } else { rest }
-    }
+    invariant -(1 << 128) <= rest < divisor.value()
+    invariant upper.value() * (1 << 64) + lower == if rest < 0 { rest + (1 << 192) } else { rest }
+    decreases guess
 
     guess -= 1
     lower = lower +% divisor.low

@@ -7,6 +7,8 @@ import ./rows { Gaps, Rows }
 import ./two_words
 
 internal fn run(recipe: Recipe, rows: Rows, edit out: [i128], edit gaps: Gaps) {
+  claim rows.are_answered(recipe, out, old gaps, gaps)
+
   match recipe.width {
     :one_word => one_word.run(recipe, rows, edit out, edit gaps)
     :two_words => two_words.run(recipe, rows, edit out, edit gaps)

@@ -1,13 +1,18 @@
 // Kernels that compute in 64 bits. The recipe's width says that every number here fits, so nothing
 // wraps, and only the low word of each operand is read.
 
-import ../arithmetic/rounding { rule_for }
+import ../arithmetic/exact { rounding_keeps_bounds, size_of }
+import ../arithmetic/rounding { Rule, carry_rounds, rule_for }
 import ../arithmetic/shortener { Shortener }
-import ../planning/recipe { Recipe }
+import ../arithmetic/wide { word }
+import ../planning/recipe { Recipe, terms_keep_their_signs }
 import ../types/decimal_type { Digits, power_of_ten }
-import ./rows { Gaps, Rows }
+import ./rows { Gaps, Rows, is_answer, is_exact }
 
 internal fn run(recipe: Recipe, rows: Rows, edit out: [i128], edit gaps: Gaps) {
+  proved require recipe.width == :one_word
+  claim rows.are_answered(recipe, out, old gaps, gaps)
+
   match recipe.operation {
     some(:add) => sums(recipe, rows, 1, edit out, edit gaps)
     some(:subtract) => sums(recipe, rows, -1, edit out, edit gaps)
@@ -19,35 +24,82 @@ internal fn run(recipe: Recipe, rows: Rows, edit out: [i128], edit gaps: Gaps) {
 }
 
 fn convert(recipe: Recipe, rows: Rows, edit out: [i128], edit gaps: Gaps) {
+  proved require recipe.width == :one_word, recipe.operation is none
+  claim rows.are_answered(recipe, out, old gaps, gaps)
+
   rescale_each(recipe, rows, edit out, edit gaps, (a, _) => a)
 }
 
 // `direction` is 1 to add and -1 to subtract.
 fn sums(recipe: Recipe, rows: Rows, direction: Int, edit out: [i128], edit gaps: Gaps) {
+  proved require recipe.width == :one_word, direction == 1 or direction == -1
+  proved require recipe.operation == some(if direction == 1 { :add } else { :subtract })
+  claim rows.are_answered(recipe, out, old gaps, gaps)
+
   left_factor = factor(recipe.steps.left_zeros)
   right_factor = factor(recipe.steps.right_zeros) * direction
   rescale_each(recipe, rows, edit out, edit gaps, (a, b) => a *% left_factor +% b *% right_factor)
 }
 
 fn products(recipe: Recipe, rows: Rows, edit out: [i128], edit gaps: Gaps) {
+  proved require recipe.width == :one_word, recipe.operation is some(:multiply)
+  claim rows.are_answered(recipe, out, old gaps, gaps)
+
   rescale_each(recipe, rows, edit out, edit gaps, (a, b) => a *% b)
 }
 
 fn quotients(recipe: Recipe, rows: Rows, edit out: [i128], edit gaps: Gaps) {
+  proved require recipe.width == :one_word, recipe.operation is some(:divide)
+  claim rows.are_answered(recipe, out, old gaps, gaps)
+
   left_factor = factor(recipe.steps.left_zeros)
   right_factor = factor(recipe.steps.right_zeros)
   rule = rule_for(recipe.rounding)
-  fill(recipe, rows, edit out, edit gaps, (a, b) => {
-    (dividend, divisor) = (magnitude(a *% left_factor), magnitude(b *% right_factor))
-    if divisor == 0 { return none }
-    sign = (a ^ b) >> 63
-    quotient = dividend / divisor
-    carry = rule.cutoff(divisor).carry(quotient, dividend -% quotient *% divisor, sign)
-    (Int.wrap(quotient +% carry) ^ sign) -% sign
-  })
+  fill(
+    recipe,
+    rows,
+    edit out,
+    edit gaps,
+    (a, b) => quotient_of(recipe, a, left_factor, b, right_factor, rule),
+  )
+}
+
+inline fn quotient_of(
+  recipe: Recipe,
+  a: Int,
+  left_factor: Int,
+  b: Int,
+  right_factor: Int,
+  rule: Rule,
+) -> Int? {
+  spec is_served = recipe.width == :one_word
+    and recipe.operation is some(:divide)
+    and recipe.scales_by(left_factor, right_factor)
+    and rule == rule_for(recipe.rounding)
+  claim if is_served { is_answer(recipe, a, b, result) }
+
+  (dividend, divisor) = (magnitude(a *% left_factor), magnitude(b *% right_factor))
+  spec (x, y) = (recipe.left_term(a), recipe.right_term(b))
+  proof terms_keep_their_signs(recipe, a, b)
+  prove if is_served and recipe.admits(a, b) { dividend == size_of(x) and divisor == size_of(y) }
+  if divisor == 0 { return none }
+  sign = (a ^ b) >> 63
+  quotient = dividend / divisor
+  carry = rule.cutoff(divisor).carry(quotient, dividend -% quotient *% divisor, sign)
+  proof if is_served and recipe.admits(a, b) {
+    prove sign == if (a < 0) != (b < 0) { -1 } else { 0 }
+    prove dividend -% quotient *% divisor == dividend % divisor
+    carry_rounds(recipe.rounding, sign, dividend, divisor, word(quotient), dividend % divisor)
+    rounding_keeps_bounds(x, y, recipe.rounding, size_of(x))
+  }
+
+  (Int.wrap(quotient +% carry) ^ sign) -% sign
 }
 
 fn remainders(recipe: Recipe, rows: Rows, edit out: [i128], edit gaps: Gaps) {
+  proved require recipe.width == :one_word, recipe.operation is some(:remainder)
+  claim rows.are_answered(recipe, out, old gaps, gaps)
+
   left_factor = factor(recipe.steps.left_zeros)
   right_factor = factor(recipe.steps.right_zeros)
   rescale_each(recipe, rows, edit out, edit gaps, (a, b) => {
@@ -64,6 +116,13 @@ inline fn rescale_each(
   edit gaps: Gaps,
   exact: fn(Int, Int) -> Int?,
 ) {
+  proved require recipe.width == :one_word
+  proved require every a: Int {
+    every b: Int { is_exact(recipe, a, b, exact(a, b)) }
+  }
+
+  claim rows.are_answered(recipe, out, old gaps, gaps)
+
   if recipe.steps.dropped > 0 {
     shortener = Shortener(recipe.steps.dropped, recipe.rounding)
     fill(recipe, rows, edit out, edit gaps, (a, b) => shortener.one_word(try exact(a, b)))
@@ -82,9 +141,44 @@ inline fn fill(
   edit gaps: Gaps,
   answer: fn(Int, Int) -> Int?,
 ) {
+  proved require recipe.width == :one_word
+  proved require every a: Int {
+    every b: Int { is_answer(recipe, a, b, answer(a, b)) }
+  }
+
+  claim rows.are_answered(recipe, out, old gaps, gaps)
+
+  prove every a: i128 {
+    every b: i128 { is_answer(recipe, a, b, answer(Int.wrap(a), Int.wrap(b))) }
+  } by {
+    low_words_are_enough(recipe, a, b, answer(Int.wrap(a), Int.wrap(b)))
+  }
+
   rows.fill(recipe, edit out, edit gaps, (a, b) => i128(try answer(Int.wrap(a), Int.wrap(b))))
 }
 
-inline fn magnitude(n: Int) -> u64 { u64.wrap((n ^ (n >> 63)) -% (n >> 63)) }
+proof fn low_words_are_enough(recipe: Recipe, a: i128, b: i128, answer: Int?) {
+  require recipe.width == :one_word, is_answer(recipe, Int.wrap(a), Int.wrap(b), answer)
+  claim is_answer(recipe, a, b, answer)
 
-fn factor(zeros: Digits) -> Int { Int(power_of_ten(zeros)) }
+  if recipe.admits(a, b) {
+    terms_keep_their_signs(recipe, a, b)
+    mul_monotonic(1, pow10(recipe.steps.left_zeros), size_of(a))
+    mul_monotonic(1, pow10(recipe.steps.right_zeros), size_of(b))
+    prove Int.wrap(a) == a and Int.wrap(b) == b
+  }
+
+  unfold is_answer(recipe, a, b, answer)
+}
+
+inline fn magnitude(n: Int) -> u64 {
+  claim result == size_of(n)
+
+  u64.wrap((n ^ (n >> 63)) -% (n >> 63))
+}
+
+fn factor(zeros: Digits) -> Int {
+  claim result == pow10(zeros)
+
+  Int(power_of_ten(zeros))
+}

@@ -98,7 +98,7 @@ pub proof fn four_words_hold_every_result(recipe: Recipe, a: Int, b: Int) {
   unfold recipe.admits(a, b)
   unfold recipe.outcome(a, b)
   (x, y, steps) = (recipe.left_term(a), recipe.right_term(b), recipe.steps)
-  limit = Int(beyond_38_digits)
+  limit = beyond_38_digits()
   has_38_digits_at_most(recipe.target)
   pow10_grows(steps.dropped, 76)
   pow10_grows(steps.right_zeros, 38)

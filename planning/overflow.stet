@@ -8,7 +8,9 @@ import ../arithmetic/exact { product_is_bounded, size_of }
 import ../types/decimal_type { DecimalType, Digits, power_of_ten }
 import ./result_type { Operation }
 
-pub const beyond_38_digits: i128 = 100_000_000_000_000_000_000_000_000_000_000_000_000
+pub inline spec fn beyond_38_digits() -> Int {
+  10_000_000_000_000_000 * 10_000_000_000_000_000 * 1_000_000
+}
 
 // An exact answer, as a claim sees it.
 pub spec data Ratio { numerator: Int, denominator: Int }
@@ -50,7 +52,7 @@ spec fn is_at_most(numerator: Int, denominator: Int, declared: DecimalType) -> B
 pub spec fn largest_of(declared: DecimalType) -> Int { pow10(declared.precision) - 1 }
 
 pub proof fn has_38_digits_at_most(declared: DecimalType) {
-  claim largest_of(declared) < beyond_38_digits
+  claim largest_of(declared) < beyond_38_digits()
 
   pow10_grows(declared.precision, 38)
 }

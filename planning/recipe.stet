@@ -5,7 +5,7 @@ part recipe_proofs
 import big { Integer }
 import ../arithmetic/exact {
   factors_cancel, keeps_order, product_is_bounded, remainder_follows_the_dividend, rounded,
-  rounding_keeps_bounds, size_of, size_of_product,
+  rounding_keeps_bounds, signs_cancel, size_of, size_of_product,
 }
 import ../types/decimal_type { DecimalType, Digits, max_precision }
 import ./outcome { Outcome, calculated, converted, fitted, in_units }
@@ -150,6 +150,10 @@ pub spec fn Recipe.left_term(self, a: Int) -> Int { a * pow10(@steps.left_zeros)
 
 pub spec fn Recipe.right_term(self, b: Int) -> Int { b * pow10(@steps.right_zeros) }
 
+pub spec fn Recipe.scales_by(self, left_factor: Int, right_factor: Int) -> Bool {
+  left_factor == pow10(@steps.left_zeros) and right_factor == pow10(@steps.right_zeros)
+}
+
 pub spec fn Recipe.exact(self, a: Int, b: Int) -> Int {
   match @operation {
     some(operation) => combined(operation, @left_term(a), @right_term(b))
@@ -184,18 +188,28 @@ pub spec fn Recipe.admits(self, a: Int, b: Int) -> Bool {
 pub spec fn Recipe.has_plain_steps(self) -> Bool {
   Steps { left_zeros, right_zeros, padded, dropped } = @steps
   (left_zeros == 0 or right_zeros == 0) and (padded == 0 or dropped == 0) and match @operation {
-    none | some(:multiply) => left_zeros == 0 and right_zeros == 0
+    none => left_zeros == 0 and right_zeros == 0 and dropped <= max_precision
+    some(:multiply) => left_zeros == 0 and right_zeros == 0
     some(:divide) => padded == 0 and dropped == 0
-    some(:add | :subtract | :remainder) => left_zeros <= max_precision
+    some(:add | :subtract | :remainder) => left_zeros <= max_precision and dropped <= max_precision
   }
 }
 
 // The kernels of four words test for the numbers that they can't hold, so they ask for no more
 // than operands of 38 digits.
 pub spec fn Recipe.has_room_for(self, a: Int, b: Int) -> Bool {
-  size_of(a) < beyond_38_digits and size_of(b) < beyond_38_digits and match @width {
+  size_of(a) < beyond_38_digits() and size_of(b) < beyond_38_digits() and match @width {
     :one_word => @stays_below(1 << 63, a, b)
     :two_words => @stays_below(1 << 127, a, b)
+    :four_words => true
+  }
+}
+
+pub spec fn Recipe.has_room_to_rescale(self, exact: Int) -> Bool {
+  largest = max(max(size_of(exact), size_of(exact * pow10(@steps.padded))), pow10(@steps.dropped))
+  match @width {
+    :one_word => largest < 1 << 63
+    :two_words => largest < 1 << 127
     :four_words => true
   }
 }

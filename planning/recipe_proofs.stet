@@ -176,3 +176,42 @@ pub proof fn peak_bounds_every_step(
 
   product_is_bounded(combined(operation, x, y), bound, factor, factor)
 }
+
+// What a kernel knows about a row. The prover uses this wherever a recipe admits one.
+pub proof fn admitted_row(recipe: Recipe, a: Int, b: Int) {
+  about recipe.admits(a, b)
+
+  require recipe.admits(a, b)
+
+  spec is_by_zero = recipe.divides() and b == 0
+  claim recipe.has_plain_steps() and recipe.has_room_for(a, b)
+  claim (recipe.outcome(a, b) is :divided_by_zero) == is_by_zero
+  claim if size_of(recipe.units(a, b)) >= beyond_38_digits() {
+    recipe.outcome(a, b) is not :units(_)
+  }
+
+  unfold recipe.admits(a, b)
+  unfold recipe.outcome(a, b)
+  has_38_digits_at_most(recipe.target)
+}
+
+// Kernels divide magnitudes, and keep the sign apart.
+pub proof fn terms_keep_their_signs(recipe: Recipe, a: Int, b: Int) {
+  spec (x, y) = (recipe.left_term(a), recipe.right_term(b))
+  claim (x < 0) == (a < 0) and (x == 0) == (a == 0) and (y < 0) == (b < 0) and (y == 0) == (b == 0)
+  claim size_of(x) == size_of(a) * pow10(recipe.steps.left_zeros)
+  claim size_of(y) == size_of(b) * pow10(recipe.steps.right_zeros)
+  claim if b != 0 {
+    x % y == (if a < 0 { -(size_of(x) % size_of(y)) } else { size_of(x) % size_of(y) })
+      and rounded(x, y, recipe.rounding) == rounded(
+        if (a < 0) != (b < 0) { -size_of(x) } else { size_of(x) },
+        size_of(y),
+        recipe.rounding,
+      )
+  }
+
+  keeps_order(a, 0, pow10(recipe.steps.left_zeros))
+  keeps_order(b, 0, pow10(recipe.steps.right_zeros))
+  signs_cancel(x, y, recipe.rounding)
+  if b != 0 { remainder_follows_the_dividend(x, y) }
+}
