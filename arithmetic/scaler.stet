@@ -3,7 +3,8 @@
 // The same offset does the rounding, and leaves one comparison to test both ends of the range.
 
 import ../types/decimal_type { power_of_ten }
-import ./shortener { Dropped, Shortener }
+import ./exact { is_rounded, keeps_order, rounded, rounds_to, size_of }
+import ./shortener { Dropped, Shortener, one_word_divides }
 
 // Its power of ten fits in an Int.
 pub type FewDropped = Dropped where it <= 18
@@ -37,10 +38,33 @@ pub type Scaler {
   bit: Bit,
   reciprocal: u64,
   shift: Bit,
+  digits: ProofOnly<FewDropped>,
+  rounding: ProofOnly<Round>,
 }
+  claim @reach >= 0 and @span == (2 * @reach + 1) * pow10(@digits) - 1 and @span < 1 << 63
+  claim @offset == @reach * pow10(@digits) + bias_for(@rounding, @digits).base
+  claim @step == bias_for(@rounding, @digits).step and @bit == bias_for(@rounding, @digits).bit
+  claim divides_by(@reciprocal, @shift, pow10(@digits))
+
+spec fn divides_by(reciprocal: u64, shift: Bit, divisor: Int) -> Bool {
+  every n: u64 {
+    if n < 1 << 63 {
+      0 <= n - (n.mul_high(reciprocal) >> shift) * divisor < divisor
+    }
+  }
+}
+
+pub spec fn Scaler.power(self) -> Int { pow10(@digits) }
+
+pub spec fn Scaler.mode(self) -> Round { @rounding }
+
+pub spec fn Scaler.largest(self) -> Int { @reach }
 
 pub fn Scaler.new(digits: FewDropped, rounding: Round, largest: i128) -> Scaler {
   require largest >= 0
+  claim result.power() == pow10(digits)
+    and result.mode() == rounding
+    and result.largest() <= largest
 
   divisor = Int(power_of_ten(digits))
   bias = bias_for(rounding, digits)
@@ -48,6 +72,19 @@ pub fn Scaler.new(digits: FewDropped, rounding: Round, largest: i128) -> Scaler 
 
   // The span has a bit to spare, so a reciprocal that's rounded up gives the exact quotient.
   reach = Int(min(largest, i128((1 << 62) / divisor - 1)))
+  proof {
+    pow10_grows(digits, 18)
+    mul_monotonic(reach + 1, (1 << 62) / divisor, divisor)
+    prove shortener.shift < 63 by { pow2_grows(min(shortener.shift, 63), shortener.shift) }
+    prove every n: u64 {
+      if n < 1 << 63 {
+        0 <= n - (n.mul_high(shortener.reciprocal.high + 1) >> shortener.shift) * divisor < divisor
+      }
+    } by {
+      one_word_divides(n, shortener.reciprocal, shortener.shift, divisor)
+    }
+  }
+
   Scaler {
     reach,
     offset: reach * divisor + bias.base,
@@ -56,13 +93,62 @@ pub fn Scaler.new(digits: FewDropped, rounding: Round, largest: i128) -> Scaler 
     bit: bias.bit,
     reciprocal: shortener.reciprocal.high + 1,
     shift: shortener.shift,
+    digits: proof_only(digits),
+    rounding: proof_only(rounding),
   }
 }
 
 // Returns none if the answer is beyond `largest`, or the number is close to 2^62 or beyond it. A
 // sum that wraps here is beyond the span too.
 pub inline fn Scaler.round(self, n: Int) -> Int? {
+  claim if result is some(units) {
+    units == rounded(n, @power(), @mode()) and size_of(units) <= @largest()
+  }
+
   raised = u64.wrap(n +% @offset +% ((n >> @bit) & @step))
   if raised > @span { return none }
+  proof {
+    (bias, divisor) = (bias_for(@rounding, @digits), pow10(@digits))
+    push_is_short(n, @rounding, @digits)
+    mul_nonnegative(@reach, divisor)
+    prove raised == n + @reach * divisor + bias.push(n)
+    quotient = raised.mul_high(@reciprocal) >> @shift
+    prove 0 <= raised - quotient * divisor < divisor
+    keeps_order(quotient, 2 * @reach + 1, divisor)
+    mul_monotonic(1, divisor, quotient)
+    pushed_floor_rounds(n, quotient - @reach, @rounding, @digits)
+  }
+
   Int.wrap(raised.mul_high(@reciprocal) >> @shift) -% @reach
+}
+
+spec fn Bias.push(self, n: Int) -> Int { @base + ((n >> @bit) & @step) }
+
+proof fn push_is_short(n: Int, rounding: Round, digits: FewDropped) {
+  require Int.min_value() <= n <= Int.max_value()
+  claim 0 <= bias_for(rounding, digits).push(n) < pow10(digits)
+
+  prove pow10(digits) == 10 * pow10(digits - 1)
+
+  cases rounding, n < 0
+}
+
+proof fn pushed_floor_rounds(n: Int, floor: Int, rounding: Round, digits: FewDropped) {
+  require Int.min_value() <= n <= Int.max_value()
+  require 0 <= n + bias_for(rounding, digits).push(n) - floor * pow10(digits) < pow10(digits)
+  claim floor == rounded(n, pow10(digits), rounding)
+
+  divisor = pow10(digits)
+  prove divisor == 10 * pow10(digits - 1)
+  if 2 * (n - floor * divisor) == divisor { tie_shows_its_parity(n, floor, digits) }
+  if 2 * (floor * divisor - n) == divisor { tie_shows_its_parity(n, floor - 1, digits) }
+  prove is_rounded(floor, n, divisor, rounding) by { cases rounding, n < 0 }
+  rounds_to(floor, n, divisor, rounding)
+}
+
+proof fn tie_shows_its_parity(n: Int, below: Int, digits: FewDropped) {
+  require Int.min_value() <= n <= Int.max_value(), 2 * n == (2 * below + 1) * pow10(digits)
+  claim (n >> digits) & 1 == if below % 2 == 0 { 0 } else { 1 }
+
+  cases digits
 }

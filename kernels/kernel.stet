@@ -3,8 +3,9 @@
 
 import ../planning/recipe { Recipe }
 import ./full_width
+import ./goal { Goal, Shape }
 import ./rows { Gaps, Rows }
-import ./shortcut { Shape, Shortcut }
+import ./shortcut { Shortcut }
 import ./stretch { Missed, Patience, group_size, stretch_size }
 
 // A missed row costs about four times as much as one in a run at full width, and about 16 times
@@ -12,13 +13,22 @@ import ./stretch { Missed, Patience, group_size, stretch_size }
 const last_resort: Patience = 4
 const small_saving: Patience = 16
 
-internal data Kernel { recipe: Recipe, shortcuts: List<Shortcut> = [], swaps_sides: Bool = false }
+// The shape is the one that the shortcuts see, after any swap.
+internal type Kernel {
+  internal readonly recipe: Recipe,
+  shape: ProofOnly<Shape>,
+  shortcuts: List<Shortcut> = [],
+  swaps_sides: Bool = false,
+}
+  claim every method in @shortcuts { method.suits(Goal { recipe: @recipe, shape: @shape }) }
+
+spec fn Kernel.goal(self) -> Goal { Goal { recipe: @recipe, shape: @shape } }
 
 internal fn Kernel.new(shape: Shape, recipe: Recipe) -> Kernel {
   // Shortcuts look for a product's shorter factor on the right.
-  swaps_sides = shape.operation == :multiply and shape.left.precision < shape.right.precision
-  seen = if swaps_sides { Shape { ..shape, left: shape.right, right: shape.left } } else { shape }
-  Kernel { recipe, shortcuts: shortcut.list(seen, recipe), swaps_sides }
+  swaps_sides = recipe.operation == :multiply and shape.left.precision < shape.right.precision
+  seen = if swaps_sides { Shape { left: shape.right, right: shape.left } } else { shape }
+  Kernel { recipe, shape: proof_only(seen), shortcuts: shortcut.list(seen, recipe), swaps_sides }
 }
 
 internal fn Kernel.run(self, given: Rows, edit out: [i128], edit gaps: Gaps) {
@@ -39,7 +49,7 @@ fn Kernel.run_stretch(self, rows: Rows, edit out: [i128], edit gaps: Gaps) {
     if out.size - done < group_size { break }
     is_last_resort = rank == @shortcuts.size - 1 and @recipe.width != :one_word
     patience = if is_last_resort { last_resort } else { small_saving }
-    done = method.run(rows, done, patience, edit out, edit missed)
+    done = method.run(rows, done, patience, edit out, edit missed, proof_only(@goal()))
   }
 
   missed.each(done, row => @run_at_full_width(rows, row, row + 1, edit out, edit gaps))

@@ -4,9 +4,14 @@ import ../planning/result_type { Operation }
 import ../tests/compare { draw_column, draw_type }
 import ../types/decimal_type { DecimalType }
 
-fn kernel_for(shape: Shape, target: DecimalType, rounding: Round) -> Kernel {
-  Kernel(shape, match shape.operation {
-    some(operation) => recipe.for_operation(operation, shape.left, shape.right, target, rounding)
+// A kernel with no shortcuts, so that every row is answered at the recipe's width.
+pub fn without_shortcuts(shape: Shape, recipe: Recipe) -> Kernel {
+  Kernel { recipe, shape: proof_only(shape) }
+}
+
+fn kernel_for(operation: Operation?, shape: Shape, target: DecimalType, rounding: Round) -> Kernel {
+  Kernel(shape, match operation {
+    some(known) => recipe.for_operation(known, shape.left, shape.right, target, rounding)
     none => recipe.for_conversion(shape.left, target, rounding)
   })
 }
@@ -18,7 +23,7 @@ fn count_misses(kernel: Kernel, method: Shortcut, rows: Rows) -> Int {
   var expected = List.filled(size, i128(0)), found = List.filled(size, i128(0))
   var gaps = Gaps {}, missed = Missed(), misses = List<Int>()
   full_width.run(kernel.recipe, rows, edit expected, edit gaps)
-  expect method.run(rows, 0, 1, edit found, edit missed) == size
+  expect method.run(rows, 0, 1, edit found, edit missed, proof_only(kernel.goal())) == size
   missed.each(size, row => misses.push(row))
   for row in misses { found[row] = expected[row] }
   expect found == expected
@@ -32,7 +37,7 @@ test "each shortcut gives the full width's answer, or misses the row" (seed: u32
   (left, right) = (types[0], types[1])
   (a, b) = (draw_column(edit rng, left, 96), draw_column(edit rng, right, 96))
   for operation in Operation.all.map(known => some(known)) + [none] {
-    kernel = kernel_for(Shape { operation, left, right }, draw_type(edit rng), rounding)
+    kernel = kernel_for(operation, Shape { left, right }, draw_type(edit rng), rounding)
     for method in kernel.shortcuts { _ = count_misses(kernel, method, Rows { left: a, right: b }) }
   }
 }
@@ -55,7 +60,7 @@ test "shortcuts answer short values themselves" {
 
   a = List.filled_by(32, at => i128(at * 7919 - 100_000))
   b = List.filled_by(32, at => i128(at * 2 - 10_001))
-  kernel = kernel_for(Shape { operation, left, right }, target, :half_even)
+  kernel = kernel_for(operation, Shape { left, right }, target, :half_even)
   expect not kernel.shortcuts.is_empty()
   for method in kernel.shortcuts {
     expect count_misses(kernel, method, Rows { left: a, right: b }) == 0

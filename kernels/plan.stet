@@ -5,10 +5,10 @@ import ../planning/recipe { Recipe, Width, conversion_peak, is_narrowest, peak }
 import ../planning/result_type { Operation, result_type }
 import ../types/decimal_type { DecimalType }
 import ./column { Column }
+import ./goal { Shape }
 import ./kernel { Kernel }
 import ./results { Results }
 import ./rows { Rows }
-import ./shortcut { Shape }
 
 pub type Plan {
   pub readonly operation: Operation,
@@ -56,7 +56,7 @@ pub fn Plan.new(
     left,
     right,
     kernel: Kernel(
-      Shape { operation, left, right },
+      Shape { left, right },
       recipe.for_operation(operation, left, right, target, rounding),
     ),
   }
@@ -112,7 +112,7 @@ pub fn Conversion.new(source: DecimalType, into: DecimalType, rounding: Round) -
   Conversion {
     source,
     kernel: Kernel(
-      Shape { operation: none, left: source, right: source },
+      Shape { left: source, right: source },
       recipe.for_conversion(source, into, rounding),
     ),
   }

@@ -3,7 +3,10 @@ import ../planning/recipe { Recipe }
 // The plan with no shortcuts, so that every row is answered at this width.
 fn at_width(plan: Plan, width: Width) -> Plan {
   recipe = Recipe { ..plan.kernel.recipe, width }
-  Plan { ..plan, kernel: Kernel { recipe } }
+  Plan {
+    ..plan,
+    kernel: kernel.without_shortcuts(Shape { left: plan.left, right: plan.right }, recipe),
+  }
 }
 
 // Short types would never reach the wider kernels by themselves, and they make ties common.

@@ -221,31 +221,3 @@ inline fn Rows.store_run(
 spec fn passes(recipe: Recipe, units: i128) -> Bool {
   not recipe.checks_overflow or recipe.target.holds(units)
 }
-
-// Like `store_run`, for answers that are so cheap that the loop itself would count. It's unrolled
-// by hand, since the compiler won't unroll one that can stop. Four rows fill a cache line.
-internal inline fn Rows.store_by_fours(
-  self,
-  edit out: [i128],
-  start: Size,
-  answer: fn(i128, i128) -> i128?,
-) -> Size {
-  require out.size == @left.size, start <= out.size
-
-  (left, right) = (@left, @right)
-  var at = start
-  while at + 4 <= out.size {
-    out.prefetch(at + 32)
-    left.prefetch(at + 32)
-    right.prefetch(at + 32)
-    out[at] = answer(left[at], right[at]) else break
-    out[at + 1] = answer(left[at + 1], right[at + 1]) else break
-    out[at + 2] = answer(left[at + 2], right[at + 2]) else break
-    out[at + 3] = answer(left[at + 3], right[at + 3]) else break
-    at += 4
-  }
-
-  // This does the last few rows, or finds which of four had no answer.
-  for row in at..out.size { out[row] = answer(left[row], right[row]) else return row }
-  out.size
-}

@@ -3,27 +3,33 @@
 // includes every row that has no result.
 
 import ../arithmetic/scaler { FewDropped, Scaler }
-import ../planning/recipe { Recipe, Steps }
-import ../planning/result_type { Operation }
-import ../types/decimal_type { DecimalType, max_precision, power_of_ten }
+import ../planning/recipe { Recipe }
+import ../types/decimal_type { max_precision, power_of_ten }
+import ./goal { Goal, Shape, is_word, word_digits }
 import ./lanes { Lanes }
 import ./rows { Rows }
 import ./stretch { Missed, Patience }
 import ./words
-
-// Every number of this many digits fits in a word.
-const word_digits = 18
 
 internal type Shortcut =
   | rounded(words.Formula, Scaler)
   | kept(words.Formula, u64)  // With the high word of the result type's largest value.
   | in_lanes(Lanes)
 
-// A conversion has no operation.
-internal data Shape { operation: Operation?, left: DecimalType, right: DecimalType }
+internal spec fn Shortcut.suits(self, goal: Goal) -> Bool {
+  opaque
+
+  match self {
+    :rounded(formula, scaler) => formula.suits(goal) and words.is_scaler_for(scaler, goal.recipe)
+    :kept(formula, reach) => formula.suits(goal) and words.is_reach_for(reach, goal.recipe)
+    :in_lanes(_) => true
+  }
+}
 
 // The shortcuts that could beat a plan's full width, from the cheapest to the most able.
 internal fn list(shape: Shape, recipe: Recipe) -> List<Shortcut> {
+  claim every method in result { method.suits(Goal { recipe, shape }) }
+
   var found = List<Shortcut>()
   if in_words(shape, recipe) is some(first) { found.push(first) }
   for formula in lane_formulas(shape, recipe) { found.push(:in_lanes(Lanes(formula, recipe))) }
@@ -39,8 +45,12 @@ internal fn Shortcut.run(
   patience: Patience,
   edit out: [i128],
   edit missed: Missed,
+  goal: ProofOnly<Goal>,
 ) -> Size {
-  job = words.Job { rows, patience }
+  proved require @suits(goal)
+  claim if self is not :in_lanes(_) { goal.is_met(rows, result, out, missed) }
+
+  job = words.Job { rows, patience, goal }
   match self {
     :rounded(formula, scaler) => words.round(formula, scaler, job, edit out, edit missed)
     :kept(formula, reach) => words.keep(formula, reach, job, edit out, edit missed)
@@ -49,7 +59,9 @@ internal fn Shortcut.run(
 }
 
 fn in_words(shape: Shape, recipe: Recipe) -> Shortcut? {
-  formula = try word_formula(shape, recipe.steps)
+  claim if result is some(method) { method.suits(Goal { recipe, shape }) }
+
+  formula = try word_formula(shape, recipe)
   largest = recipe.target.largest()
   if recipe.steps.dropped > 0 {
     return :rounded(
@@ -65,11 +77,14 @@ fn in_words(shape: Shape, recipe: Recipe) -> Shortcut? {
   if saves_work and reach > 0 { :kept(formula, reach) } else { none }
 }
 
-fn word_formula(shape: Shape, steps: Steps) -> words.Formula? {
+fn word_formula(shape: Shape, recipe: Recipe) -> words.Formula? {
+  claim if result is some(formula) { formula.suits(Goal { recipe, shape }) }
+
+  steps = recipe.steps
   left_factor = try word_factor(steps.left_zeros + steps.padded)
   right_factor = try word_factor(steps.right_zeros + steps.padded)
   is_plain = left_factor == 1 and right_factor == 1
-  match shape.operation {
+  match recipe.operation {
     none => if is_plain { :itself } else { :multiple(left_factor) }
     some(:add) => if is_plain { :plain_sum } else { :sum(left_factor, right_factor) }
     some(:subtract) => if is_plain { :plain_difference } else { :sum(left_factor, -right_factor) }
@@ -90,7 +105,7 @@ fn lane_formulas(shape: Shape, recipe: Recipe) -> List<lanes.Formula> {
   are_words = is_word(shape.left) and is_word(shape.right)
   rounds_long_numbers = steps.dropped > 0 and recipe.width != :one_word
   is_plain = steps.left_zeros == 0 and steps.right_zeros == 0
-  match shape.operation {
+  match recipe.operation {
     none if rounds_long_numbers => [:itself]
     some(:add) if rounds_long_numbers and is_plain => [:plain_sum]
     some(:subtract) if rounds_long_numbers and is_plain => [:plain_difference]
@@ -105,8 +120,6 @@ fn lane_formulas(shape: Shape, recipe: Recipe) -> List<lanes.Formula> {
     else => []
   }
 }
-
-fn is_word(declared: DecimalType) -> Bool { declared.precision <= word_digits }
 
 fn word_factor(zeros: Size) -> Int? {
   if zeros <= word_digits { Int(power_of_ten(zeros)) } else { none }

@@ -9,9 +9,20 @@ internal const group_size = 16
 // A bit for each row of a stretch.
 internal type Missed { bits: [u8; stretch_size / 8] = [0; stretch_size / 8] }
 
+internal spec fn Missed.has(self, row: Int) -> Bool {
+  opaque
+
+  0 <= row < stretch_size and has_bit(@bits[row / 8], row % 8)
+}
+
 internal inline fn Missed.new() -> Missed { Missed {} }
 
-internal inline fn Missed.add(edit self, row: Size) { @bits[row / 8] |= u8(1) << (row % 8) }
+internal inline fn Missed.add(edit self, row: Size) {
+  claim every other in 0..stretch_size { @has(other) == (other == row or (old self).has(other)) }
+  claim row < stretch_size
+
+  @bits[row / 8] |= u8(1) << (row % 8)
+}
 
 internal inline fn Missed.set_group(edit self, group: Size, rows: u16) {
   @bits.store_le16(group * 2, rows)

@@ -1,7 +1,13 @@
 // Shortcuts that answer one row at a time, in one or two words.
 
+part words_proofs
+
+import ../arithmetic/exact { rounded, size_of, whole_stays_whole }
 import ../arithmetic/scaler { Scaler }
 import ../arithmetic/wide { as_word, times_word }
+import ../planning/overflow { beyond_38_digits, has_38_digits_at_most, largest_of }
+import ../planning/recipe { Recipe }
+import ./goal { Goal, is_word, word_is_short }
 import ./rows { Rows }
 import ./stretch { Missed, Patience, group_size, has_run_out }
 
@@ -17,6 +23,37 @@ internal type Formula =
   | any_times_word
   | any_times_any
 
+// Whether the formula makes the goal's exact answer, with any padding.
+internal spec fn Formula.suits(self, goal: Goal) -> Bool {
+  (steps, operation) = (goal.recipe.steps, goal.recipe.operation)
+  left = pow10(steps.left_zeros + steps.padded)
+  right = pow10(steps.right_zeros + steps.padded)
+  is_plain = left == 1 and right == 1
+  is_product = operation is some(:multiply) and is_plain
+  match self {
+    :itself => operation is none and is_plain
+    :multiple(by) => operation is none and by == left
+    :plain_sum => operation is some(:add) and is_plain
+    :plain_difference => operation is some(:subtract) and is_plain
+    :sum(left_factor, right_factor) => left_factor == left
+      and ((operation is some(:add) and right_factor == right)
+        or (operation is some(:subtract) and right_factor == -right))
+    :word_times_word => is_product and is_word(goal.shape.left) and is_word(goal.shape.right)
+    :any_times_word => is_product and is_word(goal.shape.right)
+    :any_times_any => is_product
+  }
+}
+
+internal spec fn is_scaler_for(scaler: Scaler, recipe: Recipe) -> Bool {
+  scaler.power() == pow10(recipe.steps.dropped)
+    and scaler.mode() == recipe.rounding
+    and scaler.largest() <= largest_of(recipe.target)
+}
+
+internal spec fn is_reach_for(reach: u64, recipe: Recipe) -> Bool {
+  recipe.steps.dropped == 0 and reach * (1 << 64) <= largest_of(recipe.target)
+}
+
 // Rounds the answers that fit in one word. Like `keep`, it returns the row where it stopped.
 internal fn round(
   formula: Formula,
@@ -25,6 +62,10 @@ internal fn round(
   edit out: [i128],
   edit missed: Missed,
 ) -> Size {
+  proved require formula.suits(job.goal), is_scaler_for(scaler, job.goal.recipe)
+  claim job.goal.is_met(job.rows, result, out, missed)
+
+  prove every n: Int { finishes(job.goal.recipe, n, scaler.round(n)) }
   match formula {
     :word_times_word => job.run(edit out, edit missed, (a, b) => {
       i128(try scaler.round(try Int.wrap(a).checked_mul(Int.wrap(b))))
@@ -47,15 +88,27 @@ internal fn keep(
   edit out: [i128],
   edit missed: Missed,
 ) -> Size {
+  proved require formula.suits(job.goal), is_reach_for(reach, job.goal.recipe)
+  claim job.goal.is_met(job.rows, result, out, missed)
+
   span = 2 * reach
-  job.run_formula(formula, edit out, edit missed, n => if u64.wrap(n >> 64) +% reach < span {
-    n
-  } else {
-    none
-  })
+  prove every n: i128 { finishes(job.goal.recipe, n, within(reach, span, n)) } by {
+    whole_stays_whole(n, job.goal.recipe.rounding)
+    has_38_digits_at_most(job.goal.recipe.target)
+  }
+
+  job.run_formula(formula, edit out, edit missed, n => within(reach, span, n))
 }
 
-internal data Job { rows: Rows, patience: Patience }
+inline fn within(reach: u64, span: u64, n: i128) -> i128? {
+  claim if span == 2 * reach and result is some(kept) {
+    kept == n and size_of(n) <= reach * (1 << 64)
+  }
+
+  if u64.wrap(n >> 64) +% reach < span { n } else { none }
+}
+
+internal data Job { rows: Rows, patience: Patience, goal: ProofOnly<Goal> }
 
 // Works out each exact answer in two words, and stores what `finish` makes of it. A plain sum can
 // wrap, but only to a magnitude of over 10^38, which `finish` refuses.
@@ -66,6 +119,10 @@ inline fn Job.run_formula(
   edit missed: Missed,
   finish: fn(i128) -> i128?,
 ) -> Size {
+  proved require formula.suits(@goal)
+  proved require every n: i128 { finishes(@goal.recipe, n, finish(n)) }
+  claim @goal.is_met(@rows, result, out, missed)
+
   match formula {
     :itself => @run(edit out, edit missed, (a, _) => finish(a))
     :multiple(by) => @run(edit out, edit missed, (a, _) => finish(try times_word(a, by)))
@@ -92,13 +149,68 @@ inline fn Job.run(
   edit missed: Missed,
   answer: fn(i128, i128) -> i128?,
 ) -> Size {
+  require out.size == @rows.left.size
+  proved require every a: i128 {
+    every b: i128 { @goal.allows(a, b, answer(a, b)) }
+  }
+
+  claim @goal.is_met(@rows, result, out, missed)
+
   var at: Size = 0, misses = 0
   loop {
-    at = @rows.store_by_fours(edit out, at, answer)
+    invariant @goal.is_met(@rows, at, out, missed)
+
+    at = @store_by_fours(edit out, at, answer)
     if at == out.size { return at }
     misses += 1
     if has_run_out(@patience, misses, at) { return at - at % group_size }
     missed.add(at)
     at += 1
   }
+}
+
+// Stores rows until one has no answer, and returns where it stopped. The answers are so cheap that
+// the loop itself would count, so it's unrolled by hand, since the compiler won't unroll one that
+// can stop. Four rows fill a cache line.
+inline fn Job.store_by_fours(
+  self,
+  edit out: [i128],
+  start: Size,
+  answer: fn(i128, i128) -> i128?,
+) -> Size {
+  require out.size == @rows.left.size, start <= out.size
+  proved require every a: i128 {
+    every b: i128 { @goal.allows(a, b, answer(a, b)) }
+  }
+
+  claim start <= result <= out.size
+  claim every row in 0..start { out[row] == (old out)[row] }
+  claim every row in start..result { @goal.allows(@rows.left[row], @rows.right[row], out[row]) }
+
+  (left, right) = (@rows.left, @rows.right)
+  var at = start
+  while at + 4 <= out.size {
+    invariant start <= at <= out.size
+    invariant every row in 0..start { out[row] == (old out)[row] }
+    invariant every row in start..at { @goal.allows(left[row], right[row], out[row]) }
+
+    out.prefetch(at + 32)
+    left.prefetch(at + 32)
+    right.prefetch(at + 32)
+    out[at] = answer(left[at], right[at]) else break
+    out[at + 1] = answer(left[at + 1], right[at + 1]) else break
+    out[at + 2] = answer(left[at + 2], right[at + 2]) else break
+    out[at + 3] = answer(left[at + 3], right[at + 3]) else break
+    at += 4
+  }
+
+  // This does the last few rows, or finds which of four had no answer.
+  for last in at..out.size {
+    invariant every row in 0..start { out[row] == (old out)[row] }
+    invariant every row in start..last { @goal.allows(left[row], right[row], out[row]) }
+
+    out[last] = answer(left[last], right[last]) else return last
+  }
+
+  out.size
 }
