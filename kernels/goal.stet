@@ -1,6 +1,7 @@
 // What a shortcut has to do, as the claims see it. It may miss any row, but it can't be wrong.
 
 import ../arithmetic/exact { size_of }
+import ../arithmetic/ieee { floats_follow_ieee }
 import ../planning/overflow { largest_of }
 import ../planning/recipe { Recipe }
 import ../types/decimal_type { DecimalType }
@@ -18,7 +19,8 @@ internal fn is_word(declared: DecimalType) -> Bool { declared.precision <= word_
 internal spec data Goal { recipe: Recipe, shape: Shape }
 
 internal spec fn Goal.covers(self, a: Int, b: Int) -> Bool {
-  @recipe.admits(a, b)
+  floats_follow_ieee()
+    and @recipe.admits(a, b)
     and size_of(a) <= largest_of(@shape.left)
     and size_of(b) <= largest_of(@shape.right)
 }

@@ -44,8 +44,12 @@ internal fn Kernel.run(self, given: Rows, edit out: [i128], edit gaps: Gaps) {
 }
 
 fn Kernel.run_stretch(self, rows: Rows, edit out: [i128], edit gaps: Gaps) {
+  require out.size == rows.left.size
+
   var missed = Missed(), done: Size = 0
   for rank, method in @shortcuts {
+    invariant @goal().is_met(rows, done, out, missed)
+
     if out.size - done < group_size { break }
     is_last_resort = rank == @shortcuts.size - 1 and @recipe.width != :one_word
     patience = if is_last_resort { last_resort } else { small_saving }

@@ -22,7 +22,7 @@ internal spec fn Shortcut.suits(self, goal: Goal) -> Bool {
   match self {
     :rounded(formula, scaler) => formula.suits(goal) and words.is_scaler_for(scaler, goal.recipe)
     :kept(formula, reach) => formula.suits(goal) and words.is_reach_for(reach, goal.recipe)
-    :in_lanes(_) => true
+    :in_lanes(method) => method.suits(goal)
   }
 }
 
@@ -47,14 +47,14 @@ internal fn Shortcut.run(
   edit missed: Missed,
   goal: ProofOnly<Goal>,
 ) -> Size {
-  proved require @suits(goal)
-  claim if self is not :in_lanes(_) { goal.is_met(rows, result, out, missed) }
+  proved require @suits(goal), goal.is_met(rows, start, out, missed)
+  claim goal.is_met(rows, result, out, missed)
 
   job = words.Job { rows, patience, goal }
   match self {
     :rounded(formula, scaler) => words.round(formula, scaler, job, edit out, edit missed)
     :kept(formula, reach) => words.keep(formula, reach, job, edit out, edit missed)
-    :in_lanes(method) => method.run(rows, start, patience, edit out, edit missed)
+    :in_lanes(method) => method.run(rows, start, patience, edit out, edit missed, goal)
   }
 }
 
@@ -100,6 +100,8 @@ table product_formula(is_left_a_word: Bool, is_right_a_word: Bool) -> words.Form
 }
 
 fn lane_formulas(shape: Shape, recipe: Recipe) -> List<lanes.Formula> {
+  claim every formula in result { formula.suits(Goal { recipe, shape }) }
+
   steps = recipe.steps
   if max(steps.left_zeros, steps.dropped) > max_precision { return [] }
   are_words = is_word(shape.left) and is_word(shape.right)

@@ -25,6 +25,17 @@ internal inline fn Missed.add(edit self, row: Size) {
 }
 
 internal inline fn Missed.set_group(edit self, group: Size, rows: u16) {
+  claim every row in 0..stretch_size {
+    @has(row)
+      == if row / group_size == group {
+        has_bit(rows, row % group_size)
+      } else {
+        (old self).has(row)
+      }
+  }
+
+  claim group < stretch_size / group_size
+
   @bits.store_le16(group * 2, rows)
 }
 
