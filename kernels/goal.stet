@@ -25,6 +25,10 @@ internal spec fn Goal.covers(self, a: Int, b: Int) -> Bool {
     and size_of(b) <= largest_of(@shape.right)
 }
 
+internal spec fn Goal.covers_all(self, rows: Rows) -> Bool {
+  every at in 0..rows.left.size { @covers(rows.left[at], rows.right[at]) }
+}
+
 // An answer of none misses the row.
 internal spec fn Goal.allows(self, a: Int, b: Int, answer: Int?) -> Bool {
   opaque
@@ -47,4 +51,9 @@ internal proof fn word_is_short(declared: DecimalType) {
   claim if is_word(declared) { largest_of(declared) < 1_000_000_000_000_000_000 }
 
   if is_word(declared) { pow10_grows(declared.precision, word_digits) }
+}
+
+internal proof fn part_is_covered(goal: Goal, rows: Rows, part: Rows, start: Size, end: Size) {
+  require part.is_part_of(rows, start, end), goal.covers_all(rows)
+  claim goal.covers_all(part) and rows.are_admitted(goal.recipe)
 }

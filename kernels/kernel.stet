@@ -1,10 +1,13 @@
 // Chooses how each row is answered: by the cheapest shortcut that suits the values around it, or
 // else at the plan's full width. The results are the same either way.
 
+part kernel_proofs
+
+import ../planning/outcome { Outcome }
 import ../planning/recipe { Recipe }
 import ./full_width
-import ./goal { Goal, Shape }
-import ./rows { Gaps, Rows }
+import ./goal { Goal, Shape, part_is_covered }
+import ./rows { Gaps, Rows, none_listed_yet, part_is_done, results_are_not_listed }
 import ./shortcut { Shortcut }
 import ./stretch { Missed, Patience, group_size, stretch_size }
 
@@ -13,38 +16,83 @@ import ./stretch { Missed, Patience, group_size, stretch_size }
 const last_resort: Patience = 4
 const small_saving: Patience = 16
 
-// The shape is the one that the shortcuts see, after any swap.
 internal type Kernel {
   internal readonly recipe: Recipe,
   shape: ProofOnly<Shape>,
   shortcuts: List<Shortcut> = [],
   swaps_sides: Bool = false,
 }
-  claim every method in @shortcuts { method.suits(Goal { recipe: @recipe, shape: @shape }) }
+  claim every method in @shortcuts { method.suits(goal_of(@recipe, @shape, @swaps_sides)) }
+  claim not @swaps_sides or @recipe.operation is some(:multiply)
 
-spec fn Kernel.goal(self) -> Goal { Goal { recipe: @recipe, shape: @shape } }
+spec fn goal_of(recipe: Recipe, shape: Shape, swaps_sides: Bool) -> Goal {
+  Goal {
+    recipe,
+    shape: if swaps_sides { Shape { left: shape.right, right: shape.left } } else { shape },
+  }
+}
+
+// The goal as the shortcuts see it, after any swap.
+spec fn Kernel.goal(self) -> Goal { goal_of(@recipe, @shape, @swaps_sides) }
+
+// The goal as the plan sees it.
+internal spec fn Kernel.given_goal(self) -> Goal { goal_of(@recipe, @shape, false) }
 
 internal fn Kernel.new(shape: Shape, recipe: Recipe) -> Kernel {
+  claim result.recipe == recipe and result.given_goal() == Goal { recipe, shape }
+
   // Shortcuts look for a product's shorter factor on the right.
   swaps_sides = recipe.operation == :multiply and shape.left.precision < shape.right.precision
   seen = if swaps_sides { Shape { left: shape.right, right: shape.left } } else { shape }
-  Kernel { recipe, shape: proof_only(seen), shortcuts: shortcut.list(seen, recipe), swaps_sides }
+  Kernel { recipe, shape: proof_only(shape), shortcuts: shortcut.list(seen, recipe), swaps_sides }
 }
 
 internal fn Kernel.run(self, given: Rows, edit out: [i128], edit gaps: Gaps) {
+  require out.size == given.left.size
+  spec is_served = @given_goal().covers_all(given)
+  claim if is_served { given.are_answered(@recipe, out, old gaps, gaps) }
+
   if @shortcuts.is_empty() or out.size < group_size {
     return full_width.run(@recipe, given, edit out, edit gaps)
   }
 
   rows = if @swaps_sides { Rows { ..given, left: given.right, right: given.left } } else { given }
-  for start in 0..out.size by stretch_size {
-    end = min(start + stretch_size, out.size)
-    @run_stretch(rows.between(start, end), edit out[start..end], edit gaps)
+  @run_stretches(rows, edit out, edit gaps)
+  proof if is_served and @swaps_sides {
+    sides_can_be_swapped(self, given, rows, out, old gaps, gaps)
   }
 }
 
+inline fn Kernel.run_stretches(self, rows: Rows, edit out: [i128], edit gaps: Gaps) {
+  require out.size == rows.left.size
+  spec is_served = @goal().covers_all(rows)
+  claim if is_served { rows.are_answered(@recipe, out, old gaps, gaps) }
+
+  var start: Size = 0
+  proof none_listed_yet(rows, @recipe, gaps)
+  while start < out.size {
+    invariant start <= out.size
+    invariant if is_served { rows.are_done(@recipe, start, out, old gaps, gaps) }
+
+    end = min(start + stretch_size, out.size)
+    spec (earlier, before) = (out, gaps)
+    stretch = rows.between(start, end)
+    @run_stretch(stretch, edit out[start..end], edit gaps)
+    proof if is_served {
+      part_is_covered(@goal(), rows, stretch, start, end)
+      part_is_done(rows, stretch, @recipe, start, end, earlier, out, old gaps, before, gaps)
+    }
+
+    start = end
+  }
+}
+
+// The shortcuts take the rows in turn, and the full width then gets those that they missed or
+// didn't reach.
 fn Kernel.run_stretch(self, rows: Rows, edit out: [i128], edit gaps: Gaps) {
   require out.size == rows.left.size
+  spec is_served = @goal().covers_all(rows)
+  claim if is_served { rows.are_answered(@recipe, out, old gaps, gaps) }
 
   var missed = Missed(), done: Size = 0
   for rank, method in @shortcuts {
@@ -56,12 +104,31 @@ fn Kernel.run_stretch(self, rows: Rows, edit out: [i128], edit gaps: Gaps) {
     done = method.run(rows, done, patience, edit out, edit missed, proof_only(@goal()))
   }
 
-  missed.each(done, row => @run_at_full_width(rows, row, row + 1, edit out, edit gaps))
-  if done < out.size {
-    @run_at_full_width(rows, done, out.size, edit out, edit gaps)
+  var next: Size = 0
+  spec guessed = out
+  proof none_listed_yet(rows, @recipe, gaps)
+  while next < out.size {
+    invariant next <= out.size and (next <= done or next == out.size)
+    invariant every at in next..done { out[at] == guessed[at] }
+    invariant if is_served { rows.are_done(@recipe, next, out, old gaps, gaps) }
+
+    start = missed.next(next, done)
+    proof if is_served {
+      prove every at in next..start { rows.outcome(@recipe, at) == :units(out[at]) } by {
+        unfold @goal().allows(rows.left[at], rows.right[at], guessed[at])
+      }
+
+      results_are_not_listed(rows, @recipe, next, start, old gaps, gaps)
+    }
+
+    next = if start < done { start + 1 } else { out.size }
+    if start < next {
+      @run_at_full_width(rows, start, next, edit out, edit gaps, proof_only(old gaps))
+    }
   }
 }
 
+// `first` is what the gaps were before any of these rows were answered.
 inline fn Kernel.run_at_full_width(
   self,
   rows: Rows,
@@ -69,6 +136,16 @@ inline fn Kernel.run_at_full_width(
   end: Size,
   edit out: [i128],
   edit gaps: Gaps,
+  first: ProofOnly<Gaps>,
 ) {
-  full_width.run(@recipe, rows.between(start, end), edit out[start..end], edit gaps)
+  spec is_served =
+    rows.are_admitted(@recipe) and rows.are_done(@recipe, start, old out, first, old gaps)
+  claim every at in end..out.size { out[at] == (old out)[at] }
+  claim if is_served { rows.are_done(@recipe, end, out, first, gaps) }
+
+  part = rows.between(start, end)
+  full_width.run(@recipe, part, edit out[start..end], edit gaps)
+  proof if is_served {
+    part_is_done(rows, part, @recipe, start, end, old out, out, first, old gaps, gaps)
+  }
 }

@@ -24,7 +24,10 @@ fn count_misses(kernel: Kernel, method: Shortcut, rows: Rows) -> Int {
   var gaps = Gaps {}, missed = Missed(), misses = List<Int>()
   full_width.run(kernel.recipe, rows, edit expected, edit gaps)
   expect method.run(rows, 0, 1, edit found, edit missed, proof_only(kernel.goal())) == size
-  missed.each(size, row => misses.push(row))
+  for row in 0..size {
+    if missed.next(row, size) == row { misses.push(row) }
+  }
+
   for row in misses { found[row] = expected[row] }
   expect found == expected
   expect (gaps.overflowed + gaps.divided_by_zero).all(row => misses.has(row))

@@ -18,7 +18,16 @@ internal data Rows { left: [i128], right: [i128], first: Size = 0 } where left.s
 internal data Gaps { overflowed: List<Int> = [], divided_by_zero: List<Int> = [] }
 
 internal inline fn Rows.between(self, start: Size, end: Size) -> Rows {
+  claim result.is_part_of(self, start, end)
+
   Rows { left: @left[start..end], right: @right[start..end], first: @first + start }
+}
+
+internal spec fn Rows.is_part_of(self, whole: Rows, start: Int, end: Int) -> Bool {
+  0 <= start <= end <= whole.left.size
+    and @first == whole.first + start
+    and @left == whole.left[start..end]
+    and @right == whole.right[start..end]
 }
 
 internal spec fn Rows.outcome(self, recipe: Recipe, at: Int) -> Outcome {
@@ -69,6 +78,18 @@ internal spec fn Rows.are_stored(self, recipe: Recipe, end: Int, out: [i128]) ->
     and every at in 0..end { out[at] == @outcome(recipe, at).value() }
 }
 
+// How far a run has got: the rows before `end` have their values, and their gaps are listed.
+internal spec fn Rows.are_done(
+  self,
+  recipe: Recipe,
+  end: Int,
+  out: [i128],
+  before: Gaps,
+  after: Gaps,
+) -> Bool {
+  @are_stored(recipe, end, out) and @are_listed(recipe, end, before, after)
+}
+
 // What each kernel promises: every row has its value, and those with no result have been listed.
 internal spec fn Rows.are_answered(
   self,
@@ -79,11 +100,7 @@ internal spec fn Rows.are_answered(
 ) -> Bool {
   opaque
 
-  if @are_admitted(recipe) {
-    @are_stored(recipe, @left.size, out) and @are_listed(recipe, @left.size, before, after)
-  } else {
-    true
-  }
+  if @are_admitted(recipe) { @are_done(recipe, @left.size, out, before, after) } else { true }
 }
 
 // What a kernel's arithmetic owes for one row. It may leave the overflow check to the loop.

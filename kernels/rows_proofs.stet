@@ -95,3 +95,94 @@ proof fn overflow_is_listed(
   require after.overflowed == before.overflowed + [rows.first + at]
   claim rows.are_listed(recipe, at + 1, first, after)
 }
+
+// A part's gaps follow on from those of the rows before it.
+internal proof fn positions_join(
+  rows: Rows,
+  part: Rows,
+  recipe: Recipe,
+  outcome: Outcome,
+  start: Size,
+  end: Size,
+  count: Size,
+) {
+  require part.is_part_of(rows, start, end), count <= end - start
+  decreases count
+  claim rows.positions(recipe, outcome, 0, start + count)
+    == rows.positions(recipe, outcome, 0, start) + part.positions(recipe, outcome, 0, count)
+
+  if count > 0 {
+    positions_join(rows, part, recipe, outcome, start, end, count - 1)
+    prove part.outcome(recipe, count - 1) == rows.outcome(recipe, start + count - 1)
+  }
+}
+
+internal proof fn part_is_admitted(rows: Rows, part: Rows, recipe: Recipe, start: Size, end: Size) {
+  require part.is_part_of(rows, start, end), rows.are_admitted(recipe)
+  claim part.are_admitted(recipe)
+}
+
+internal proof fn part_is_stored(
+  rows: Rows,
+  part: Rows,
+  recipe: Recipe,
+  start: Size,
+  end: Size,
+  earlier: [i128],
+  out: [i128],
+) {
+  require part.is_part_of(rows, start, end), rows.are_stored(recipe, start, earlier)
+  require out.size == earlier.size, every at in 0..start { out[at] == earlier[at] }
+  require part.are_stored(recipe, end - start, out[start..end])
+  claim rows.are_stored(recipe, end, out)
+
+  prove every at in start..end { out[at] == rows.outcome(recipe, at).value() } by {
+    prove out[start..end][at - start] == part.outcome(recipe, at - start).value()
+  }
+}
+
+internal proof fn part_is_listed(
+  rows: Rows,
+  part: Rows,
+  recipe: Recipe,
+  start: Size,
+  end: Size,
+  first: Gaps,
+  before: Gaps,
+  after: Gaps,
+) {
+  require part.is_part_of(rows, start, end), rows.are_listed(recipe, start, first, before)
+  require part.are_listed(recipe, end - start, before, after)
+  claim rows.are_listed(recipe, end, first, after)
+
+  positions_join(rows, part, recipe, :overflowed, start, end, end - start)
+  positions_join(rows, part, recipe, :divided_by_zero, start, end, end - start)
+  unfold rows.are_listed(recipe, start, first, before)
+  unfold part.are_listed(recipe, end - start, before, after)
+  unfold rows.are_listed(recipe, end, first, after)
+}
+
+// Answering the next part takes a run that much further.
+internal proof fn part_is_done(
+  rows: Rows,
+  part: Rows,
+  recipe: Recipe,
+  start: Size,
+  end: Size,
+  earlier: [i128],
+  out: [i128],
+  first: Gaps,
+  before: Gaps,
+  after: Gaps,
+) {
+  require part.is_part_of(rows, start, end), rows.are_admitted(recipe)
+  require rows.are_done(recipe, start, earlier, first, before)
+  require out.size == earlier.size, every at in 0..start { out[at] == earlier[at] }
+  require part.are_answered(recipe, out[start..end], before, after)
+  claim rows.are_done(recipe, end, out, first, after)
+
+  part_is_admitted(rows, part, recipe, start, end)
+  unfold part.are_answered(recipe, out[start..end], before, after)
+  part_is_stored(rows, part, recipe, start, end, earlier, out)
+  part_is_listed(rows, part, recipe, start, end, first, before, after)
+}

@@ -39,17 +39,59 @@ internal inline fn Missed.set_group(edit self, group: Size, rows: u16) {
   @bits.store_le16(group * 2, rows)
 }
 
-// Visits the missed rows before `end`, in order.
-internal inline fn Missed.each(self, end: Size, visit: fn(Size)) {
-  for first in 0..end by 64 {
-    var bits = @bits.load_le64(first / 8)
-    while bits != 0 {
-      row = first + bits.trailing_zeros()
-      if row >= end { return }
-      visit(row)
-      bits &= bits - 1
+// The first missed row from `start` on, or `end` if there's none before that.
+internal inline fn Missed.next(self, start: Size, end: Size) -> Size {
+  require start <= end <= stretch_size
+  claim start <= result <= end and (result == end or @has(result))
+  claim every row in start..result { not @has(row) }
+
+  var at = start
+  while at < end {
+    invariant start <= at and every row in start..at { not @has(row) }
+
+    first = at - at % 64
+    bits = @bits.load_le64(first / 8) >> (at % 64)
+    prove every row in at..first + 64 { @has(row) == has_bit(bits, row - at) } by {
+      word_has_the_row(self, at, row)
     }
+
+    proof zeros_are_clear(bits)
+    prove bits == 0 or bits.trailing_zeros() < 64 - at % 64 by bits
+    if bits != 0 { return min(at + bits.trailing_zeros(), end) }
+    at = first + 64
   }
+
+  end
+}
+
+proof fn word_has_the_row(missed: Missed, at: Size, row: Size) {
+  spec first = at - at % 64
+
+  require at <= row < first + 64, at < stretch_size
+
+  spec word = missed.bits.load_le64(first / 8)
+  claim missed.has(row) == has_bit(word >> (at % 64), row - at)
+
+  bytes_make_a_word(missed.bits, first / 8, row - first)
+  shift_moves_bits(word, at % 64, row - at)
+  unfold missed.has(row)
+}
+
+proof fn bytes_make_a_word(bytes: [u8; stretch_size / 8], at: Size, bit: Size) {
+  require at + 8 <= bytes.size, bit < 64
+  claim has_bit(bytes.load_le64(at), bit) == has_bit(bytes[at + bit / 8], bit % 8)
+
+  cases bit
+}
+
+proof fn shift_moves_bits(word: u64, shift: Size, bit: Size) {
+  require shift + bit < 64
+  claim has_bit(word >> shift, bit) == has_bit(word, shift + bit) by bits
+}
+
+proof fn zeros_are_clear(bits: u64) {
+  claim every bit in 0..64 { bit >= bits.trailing_zeros() or not has_bit(bits, bit) } by bits
+  claim bits == 0 or has_bit(bits, bits.trailing_zeros()) by bits
 }
 
 // A shortcut gives up once it's missing more than one row in this many, apart from a few at first.

@@ -1,0 +1,62 @@
+// Why a product's factors can change places.
+
+part of kernel
+
+proof fn factors_commute(recipe: Recipe, a: i128, b: i128) {
+  require recipe.operation is some(:multiply), recipe.admits(a, b)
+  claim recipe.admits(b, a) and recipe.outcome(b, a) == recipe.outcome(a, b)
+
+  unfold recipe.admits(a, b)
+  prove recipe.exact(b, a) == recipe.exact(a, b)
+  unfold recipe.outcome(a, b)
+  unfold recipe.outcome(b, a)
+  unfold recipe.admits(b, a)
+}
+
+proof fn same_outcomes_have_the_same_positions(
+  given: Rows,
+  rows: Rows,
+  recipe: Recipe,
+  outcome: Outcome,
+  end: Size,
+) {
+  require rows.first == given.first, rows.left.size == given.left.size, end <= rows.left.size
+  require every at in 0..rows.left.size { rows.outcome(recipe, at) == given.outcome(recipe, at) }
+  decreases end
+  claim rows.positions(recipe, outcome, 0, end) == given.positions(recipe, outcome, 0, end)
+
+  if end > 0 {
+    same_outcomes_have_the_same_positions(given, rows, recipe, outcome, end - 1)
+  }
+}
+
+proof fn sides_can_be_swapped(
+  kernel: Kernel,
+  given: Rows,
+  rows: Rows,
+  out: [i128],
+  before: Gaps,
+  after: Gaps,
+) {
+  require kernel.swaps_sides, kernel.given_goal().covers_all(given)
+  require rows.left == given.right, rows.right == given.left, rows.first == given.first
+  claim kernel.goal().covers_all(rows)
+  claim if rows.are_answered(kernel.recipe, out, before, after) {
+    given.are_answered(kernel.recipe, out, before, after)
+  }
+
+  (recipe, size) = (kernel.recipe, rows.left.size)
+  prove every at in 0..size {
+    kernel.goal().covers(rows.left[at], rows.right[at])
+      and rows.outcome(recipe, at) == given.outcome(recipe, at)
+  } by {
+    factors_commute(recipe, given.left[at], given.right[at])
+  }
+
+  same_outcomes_have_the_same_positions(given, rows, recipe, :overflowed, size)
+  same_outcomes_have_the_same_positions(given, rows, recipe, :divided_by_zero, size)
+  unfold rows.are_answered(recipe, out, before, after)
+  unfold given.are_answered(recipe, out, before, after)
+  unfold rows.are_listed(recipe, size, before, after)
+  unfold given.are_listed(recipe, size, before, after)
+}
