@@ -9,6 +9,9 @@ import ./kernels/results
 import ./planning/recipe
 import ./planning/result_type as derivation
 import ./types/decimal_type
+import ./planning/outcome
+
+pub type Outcome = outcome.Outcome
 
 pub const max_precision = decimal_type.max_precision
 

@@ -2,12 +2,17 @@
 // only because nothing else gets in.
 
 import parallel
+import ../arithmetic/ieee { floats_follow_ieee }
 import ../types/decimal_type { DecimalType }
 import ../types/range { Range }
 import ./parts
 
 // It borrows its values, so making one copies nothing.
 pub type Column { pub readonly declared: DecimalType, pub readonly values: [i128] }
+  // The condition is for a column of results, since some of those were worked out in floats.
+  claim if floats_follow_ieee() {
+    every units in @values { @declared.holds(units) }
+  }
 
 pub data OutOfRange { position: Int, declared: DecimalType }
 
@@ -76,6 +81,11 @@ pub fn Column.rows(self, start: Size, end: Size) -> Column {
 // For a plan's own results, which fit their type without being checked again.
 internal fn of_results(declared: DecimalType, values: [i128]) -> Column {
   from values
+  proved require if floats_follow_ieee() {
+    every units in values { declared.holds(units) }
+  }
+
+  claim result.declared == declared and result.values == values
 
   Column { declared, values }
 }

@@ -1,5 +1,7 @@
 // A plan is made once for a pair of types, and then runs over any number of rows.
 
+import ../arithmetic/ieee { floats_follow_ieee }
+import ../planning/outcome { Outcome, calculated, converted }
 import ../planning/overflow { always_converts, always_fits }
 import ../planning/recipe { Recipe, Width, conversion_peak, is_narrowest, peak }
 import ../planning/result_type { Operation, result_type }
@@ -7,7 +9,7 @@ import ../types/decimal_type { DecimalType }
 import ./column { Column }
 import ./goal { Shape }
 import ./kernel { Kernel }
-import ./results { Results }
+import ./results { Results, answers_have_their_outcomes }
 import ./rows { Rows }
 
 pub type Plan {
@@ -17,6 +19,7 @@ pub type Plan {
   kernel: Kernel,
 }
   claim @kernel.recipe.calculates(@operation, @left, @right)
+  claim @kernel.given_goal().shape == Shape { left: @left, right: @right }
 
 // Why a plan can't run on the columns that it was given.
 pub type Mismatch =
@@ -71,8 +74,22 @@ pub fn Plan.width(self) -> Width { @kernel.recipe.width }
 // This is false only if no values of the operands' types can overflow the result's.
 pub fn Plan.checks_overflow(self) -> Bool { @kernel.recipe.checks_overflow }
 
+// What each row should get.
+pub spec fn Plan.outcomes(self, left: [i128], right: [i128]) -> [Outcome] {
+  range_list(0, min(left.size, right.size)).map(
+    at => calculated(@operation, @left, left[at], @right, right[at], @result_type(), @rounding())
+  )
+}
+
 // Applies the operation to each pair of values that have the same position.
 pub fn Plan.run(self, left: Column, right: Column) -> Results fails Mismatch {
+  claim succeeds
+    == (left.declared == @left
+      and right.declared == @right
+      and left.values.size == right.values.size)
+  claim if succeeds { result.declared == @result_type() }
+  claim if succeeds and floats_follow_ieee() { result.are(@outcomes(left.values, right.values)) }
+
   var out = Results(@kernel.recipe.target)
   @run_into(left, right, edit out)
   out
@@ -86,6 +103,8 @@ pub fn Plan.run_into(self, left: Column, right: Column, edit out: Results) fails
       and right.declared == @right
       and left.values.size == right.values.size)
   claim if fails { identical(out, old out) }
+  claim if succeeds { out.declared == @result_type() }
+  claim if succeeds and floats_follow_ieee() { out.are(@outcomes(left.values, right.values)) }
 
   expect_type(@left, left)
   expect_type(@right, right)
@@ -93,16 +112,17 @@ pub fn Plan.run_into(self, left: Column, right: Column, edit out: Results) fails
     fail :different_sizes(left.values.size, right.values.size)
   }
 
-  out.fill(
-    @kernel.recipe.target,
-    Rows { left: left.values, right: right.values },
-    (rows, edit values, edit gaps) => { @kernel.run(rows, edit values, edit gaps) },
-  )
+  rows = Rows { left: left.values, right: right.values }
+  out.fill(@kernel, rows)
+  proof if floats_follow_ieee() {
+    answers_have_their_outcomes(out, rows, @kernel.recipe, @outcomes(left.values, right.values))
+  }
 }
 
 // A plan with one operand, which brings values of one type to another, like SQL's CAST.
 pub type Conversion { pub readonly source: DecimalType, kernel: Kernel }
   claim @kernel.recipe.converts(@source)
+  claim @kernel.given_goal().shape == Shape { left: @source, right: @source }
 
 pub fn Conversion.new(source: DecimalType, into: DecimalType, rounding: Round) -> Conversion {
   claim result.source == source and result.result_type() == into and result.rounding() == rounding
@@ -127,7 +147,16 @@ pub fn Conversion.width(self) -> Width { @kernel.recipe.width }
 // This is false only if no value of the source's type can overflow the result's.
 pub fn Conversion.checks_overflow(self) -> Bool { @kernel.recipe.checks_overflow }
 
+// What each row should get.
+pub spec fn Conversion.outcomes(self, values: [i128]) -> [Outcome] {
+  values.map(units => converted(@source, units, @result_type(), @rounding()))
+}
+
 pub fn Conversion.run(self, source: Column) -> Results fails Mismatch {
+  claim succeeds == (source.declared == @source)
+  claim if succeeds { result.declared == @result_type() }
+  claim if succeeds and floats_follow_ieee() { result.are(@outcomes(source.values)) }
+
   var out = Results(@kernel.recipe.target)
   @run_into(source, edit out)
   out
@@ -138,13 +167,15 @@ pub fn Conversion.run(self, source: Column) -> Results fails Mismatch {
 pub fn Conversion.run_into(self, source: Column, edit out: Results) fails Mismatch {
   claim succeeds == (source.declared == @source)
   claim if fails { identical(out, old out) }
+  claim if succeeds { out.declared == @result_type() }
+  claim if succeeds and floats_follow_ieee() { out.are(@outcomes(source.values)) }
 
   expect_type(@source, source)
-  out.fill(
-    @kernel.recipe.target,
-    Rows { left: source.values, right: source.values },
-    (rows, edit values, edit gaps) => { @kernel.run(rows, edit values, edit gaps) },
-  )
+  rows = Rows { left: source.values, right: source.values }
+  out.fill(@kernel, rows)
+  proof if floats_follow_ieee() {
+    answers_have_their_outcomes(out, rows, @kernel.recipe, @outcomes(source.values))
+  }
 }
 
 fn expect_type(planned: DecimalType, given: Column) fails Mismatch {

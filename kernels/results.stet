@@ -1,10 +1,15 @@
 // The results of a plan, and how a run fills them.
 
 import parallel
+import ../arithmetic/ieee { floats_follow_ieee }
+import ../planning/outcome { Outcome }
+import ../planning/recipe { Recipe }
 import ../types/decimal_type { DecimalType }
 import ./column { Column }
+import ./goal { part_is_covered }
+import ./kernel { Kernel }
 import ./parts { Parts }
-import ./rows { Gaps, Rows }
+import ./rows { Gaps, Rows, none_listed_yet, part_is_stored }
 
 // There's a value for each row. A row that has no result holds 0, and its position is in one of the
 // lists, which are in rising order.
@@ -14,56 +19,245 @@ pub type Results {
   pub readonly overflowed: List<Int> = [],
   pub readonly divided_by_zero: List<Int> = [],
 }
+  claim if floats_follow_ieee() {
+    every units in @values { @declared.holds(units) }
+  }
+
+// Whether these are the results of rows with these outcomes, with each gap listed once and in
+// order.
+pub spec fn Results.are(self, outcomes: [Outcome]) -> Bool {
+  @values.size == outcomes.size
+    and (every at in 0..outcomes.size { @values[at] == outcomes[at].value() })
+    and @overflowed == positions_of(outcomes, :overflowed, outcomes.size)
+    and @divided_by_zero == positions_of(outcomes, :divided_by_zero, outcomes.size)
+}
+
+// The positions before `end` that have this outcome.
+spec fn positions_of(outcomes: [Outcome], outcome: Outcome, end: Int) -> [Int] {
+  require end <= outcomes.size
+  decreases max(end, 0)
+
+  if end <= 0 { return [] }
+  earlier = positions_of(outcomes, outcome, end - 1)
+  if outcomes[end - 1] == outcome { earlier + [end - 1] } else { earlier }
+}
 
 // Results with no rows yet, for `run_into` to fill.
 pub fn Results.new(declared: DecimalType) -> Results { Results { declared } }
 
 // The values, as an operand of another plan. That plan sees a row that has no result as 0.
-pub fn Results.column(self) -> Column { column.of_results(@declared, @values) }
+pub fn Results.column(self) -> Column {
+  claim result.declared == @declared and result.values == @values
 
-// Replaces these results with what `work` makes of the rows, in the memory that's left from the
+  column.of_results(@declared, @values)
+}
+
+// Replaces these results with what the kernel makes of the rows, in the memory that's left from the
 // last run.
-internal fn Results.fill(
-  edit self,
-  declared: DecimalType,
-  rows: Rows,
-  work: pure fn(Rows, edit [i128], edit Gaps),
-) {
-  @declared = declared
+internal fn Results.fill(edit self, kernel: Kernel, rows: Rows) {
+  proved require if floats_follow_ieee() { kernel.given_goal().covers_all(rows) }
+  claim @declared == kernel.recipe.target
+  claim if floats_follow_ieee() { @answer(rows, kernel.recipe) }
+
+  @declared = kernel.recipe.target
   @values.truncate(rows.left.size)
   @values.grow_to(rows.left.size, 0)
   var gaps = Gaps { overflowed: @overflowed.take(), divided_by_zero: @divided_by_zero.take() }
   gaps.overflowed.clear()
   gaps.divided_by_zero.clear()
+  spec empty = gaps
   match parts.split(rows.left.size) {
-    none => work(rows, edit @values, edit gaps)
-    some(split) => fill_parts(split, rows, edit @values, edit gaps, work)
+    none => kernel.run(rows, edit @values, edit gaps)
+    some(split) => fill_parts(split, kernel, rows, edit @values, edit gaps)
   }
 
+  proof if floats_follow_ieee() { answers_are_whole(rows, kernel, @values, empty, gaps) }
   @overflowed = take gaps.overflowed
   @divided_by_zero = take gaps.divided_by_zero
 }
 
-fn fill_parts(
-  split: Parts,
+internal spec fn Results.answer(self, rows: Rows, recipe: Recipe) -> Bool {
+  rows.are_stored(recipe, rows.left.size, @values)
+    and @overflowed == rows.positions(recipe, :overflowed, 0, rows.left.size)
+    and @divided_by_zero == rows.positions(recipe, :divided_by_zero, 0, rows.left.size)
+}
+
+proof fn answers_are_whole(rows: Rows, kernel: Kernel, values: [i128], empty: Gaps, gaps: Gaps) {
+  spec (recipe, size) = (kernel.recipe, rows.left.size)
+
+  require kernel.given_goal().covers_all(rows), rows.are_answered(recipe, values, empty, gaps)
+  require empty.overflowed.size == 0, empty.divided_by_zero.size == 0
+
+  claim rows.are_stored(recipe, size, values)
+  claim gaps.overflowed == rows.positions(recipe, :overflowed, 0, size)
+  claim gaps.divided_by_zero == rows.positions(recipe, :divided_by_zero, 0, size)
+  claim every at in 0..size { recipe.target.holds(values[at]) }
+
+  prove rows.are_admitted(recipe)
+  unfold rows.are_answered(recipe, values, empty, gaps)
+  unfold rows.are_listed(recipe, size, empty, gaps)
+  prove every at in 0..size { recipe.target.holds(values[at]) } by {
+    unfold recipe.outcome(rows.left[at], rows.right[at])
+  }
+}
+
+internal proof fn answers_have_their_outcomes(
+  results: Results,
   rows: Rows,
-  edit values: [i128],
-  edit gaps: Gaps,
-  work: pure fn(Rows, edit [i128], edit Gaps),
+  recipe: Recipe,
+  outcomes: [Outcome],
 ) {
+  require results.answer(rows, recipe), rows.first == 0, outcomes.size == rows.left.size
+  require every at in 0..outcomes.size { outcomes[at] == rows.outcome(recipe, at) }
+  claim results.are(outcomes)
+
+  positions_agree(rows, recipe, outcomes, :overflowed, rows.left.size)
+  positions_agree(rows, recipe, outcomes, :divided_by_zero, rows.left.size)
+}
+
+proof fn positions_agree(
+  rows: Rows,
+  recipe: Recipe,
+  outcomes: [Outcome],
+  outcome: Outcome,
+  end: Size,
+) {
+  require rows.first == 0, outcomes.size == rows.left.size, end <= outcomes.size
+  require every at in 0..outcomes.size { outcomes[at] == rows.outcome(recipe, at) }
+  decreases end
+  claim positions_of(outcomes, outcome, end) == rows.positions(recipe, outcome, 0, end)
+
+  if end > 0 { positions_agree(rows, recipe, outcomes, outcome, end - 1) }
+}
+
+// Whether these are just the gaps of one part.
+spec fn are_gaps_of(rows: Rows, recipe: Recipe, split: Parts, part: Size, gaps: Gaps) -> Bool {
+  opaque
+
+  (start, end) = (split.start(part), split.end(part))
+  end <= rows.left.size
+    and gaps.overflowed == rows.positions(recipe, :overflowed, start, end)
+    and gaps.divided_by_zero == rows.positions(recipe, :divided_by_zero, start, end)
+}
+
+proof fn part_is_filled(
+  rows: Rows,
+  kernel: Kernel,
+  split: Parts,
+  k: Size,
+  part: Rows,
+  earlier: [i128],
+  values: [i128],
+  empty: Gaps,
+  own: Gaps,
+) {
+  spec (recipe, start, end) = (kernel.recipe, split.start(k), split.end(k))
+
+  require part.is_part_of(rows, start, end), kernel.given_goal().covers_all(part)
+  require empty.overflowed.size == 0, empty.divided_by_zero.size == 0
+  require rows.are_stored(recipe, start, earlier), values.size == earlier.size
+  require every at in 0..start { values[at] == earlier[at] }
+  require part.are_answered(recipe, values[start..end], empty, own)
+
+  claim rows.are_stored(recipe, end, values) and are_gaps_of(rows, recipe, split, k, own)
+
+  answers_are_whole(part, kernel, values[start..end], empty, own)
+  part_is_stored(rows, part, recipe, start, end, earlier, values)
+  positions_move(rows, part, recipe, :overflowed, start, end, end - start)
+  positions_move(rows, part, recipe, :divided_by_zero, start, end, end - start)
+}
+
+proof fn positions_move(
+  rows: Rows,
+  part: Rows,
+  recipe: Recipe,
+  outcome: Outcome,
+  start: Size,
+  end: Size,
+  count: Size,
+) {
+  require part.is_part_of(rows, start, end), count <= end - start
+  decreases count
+  claim rows.positions(recipe, outcome, start, start + count)
+    == part.positions(recipe, outcome, 0, count)
+
+  if count > 0 {
+    positions_move(rows, part, recipe, outcome, start, end, count - 1)
+    prove part.outcome(recipe, count - 1) == rows.outcome(recipe, start + count - 1)
+  }
+}
+
+proof fn positions_split(rows: Rows, recipe: Recipe, outcome: Outcome, start: Size, end: Size) {
+  require start <= end <= rows.left.size
+  decreases end
+  claim rows.positions(recipe, outcome, 0, end)
+    == rows.positions(recipe, outcome, 0, start) + rows.positions(recipe, outcome, start, end)
+
+  if start < end { positions_split(rows, recipe, outcome, start, end - 1) }
+}
+
+proof fn gaps_join(
+  rows: Rows,
+  recipe: Recipe,
+  split: Parts,
+  k: Size,
+  own: Gaps,
+  first: Gaps,
+  before: Gaps,
+  after: Gaps,
+) {
+  require are_gaps_of(rows, recipe, split, k, own),
+    rows.are_listed(recipe, split.start(k), first, before)
+  require after.overflowed == before.overflowed + own.overflowed
+  require after.divided_by_zero == before.divided_by_zero + own.divided_by_zero
+  claim rows.are_listed(recipe, split.end(k), first, after)
+
+  unfold are_gaps_of(rows, recipe, split, k, own)
+  positions_split(rows, recipe, :overflowed, split.start(k), split.end(k))
+  positions_split(rows, recipe, :divided_by_zero, split.start(k), split.end(k))
+}
+
+fn fill_parts(split: Parts, kernel: Kernel, rows: Rows, edit values: [i128], edit gaps: Gaps) {
+  require split.rows == rows.left.size, values.size == rows.left.size
+  spec is_served = kernel.given_goal().covers_all(rows)
+  claim if is_served { rows.are_answered(kernel.recipe, values, old gaps, gaps) }
+
   var found = List.filled(split.count(), Gaps {})
+  prove split.start(found.size) == rows.left.size
   parallel.each_index(found.size, k => {
+    invariant if is_served { rows.are_stored(kernel.recipe, split.start(k), values) }
+    invariant if is_served {
+      every j in 0..k { are_gaps_of(rows, kernel.recipe, split, j, found[j]) }
+    }
+
+    invariant every j in k..found.size { found[j] == Gaps {} }
+
     // The parts' lists share cache lines, so each is written once at most.
     var own = Gaps {}
     part = rows.between(split.start(k), split.end(k))
-    work(part, edit values.chunk_up_to(k, split.part_size), edit own)
+    spec (earlier, empty) = (values, own)
+    kernel.run(part, edit values.chunk_up_to(k, split.part_size), edit own)
+    proof if is_served {
+      part_is_covered(kernel.given_goal(), rows, part, split.start(k), split.end(k))
+      part_is_filled(rows, kernel, split, k, part, earlier, values, empty, own)
+    }
+
     if not (own.overflowed.is_empty() and own.divided_by_zero.is_empty()) { found[k] = own }
   })
 
   gaps.overflowed.reserve(found.sum(part => part.overflowed.size))
   gaps.divided_by_zero.reserve(found.sum(part => part.divided_by_zero.size))
-  for part in take found {
+  proof none_listed_yet(rows, kernel.recipe, gaps)
+  for k, part in found {
+    invariant if is_served {
+      rows.are_listed(kernel.recipe, split.start(k), old gaps, gaps)
+    }
+
+    spec before = gaps
     gaps.overflowed.extend(part.overflowed)
     gaps.divided_by_zero.extend(part.divided_by_zero)
+    proof if is_served {
+      gaps_join(rows, kernel.recipe, split, k, part, old gaps, before, gaps)
+    }
   }
 }

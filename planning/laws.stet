@@ -91,7 +91,7 @@ proof fn operand_has_room(operand: DecimalType, other: DecimalType, target: Deci
 
 // A padded product or a dividend can have up to 114 digits, which is more than four words hold. No
 // result is lost for that, since such a row overflows its type anyway.
-pub proof fn four_words_hold_every_result(recipe: Recipe, a: Int, b: Int) {
+pub proof fn four_words_hold_every_result(recipe: Recipe, a: i128, b: i128) {
   require recipe.admits(a, b), recipe.outcome(a, b) is :units(_)
   claim recipe.stays_below(1 << 255, a, b)
 
