@@ -1,13 +1,14 @@
 // Compares the built program's vector code with the model, on columns of several parts whose
-// values have mixed lengths.
+// values have mixed lengths. An argument says how many plans to try.
 
 import decimals { Conversion, Operation, Plan }
 import random
 import ../tests/compare { conversion_disagreement, draw_column, draw_type, row_disagreement }
 
 fn main() -> u8 {
+  plans = Env.args().first()?.to_int() else 2500
   var rng = random.new(1)
-  for _ in 0..2500 {
+  for _ in 0..plans {
     rounding = Round.all[rng.below(Round.all.size)]
     operation = Operation.all[rng.below(Operation.all.size)]
     (left, right, target) = (draw_type(edit rng), draw_type(edit rng), draw_type(edit rng))
