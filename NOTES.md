@@ -21,5 +21,6 @@
 - Dividing by zero isn't an overflow. Those rows have a list of their own, for remainders too.
 - An overflow is judged after rounding. A value that rounds back into its type's range is a result, and one that rounds out of it is an overflow.
 - Whether a plan keeps its overflow check depends on the types and not on the rounding. A remainder with a declared result type may keep one that it never needs.
+- Four words is the most that a plan uses. A padded product or a dividend can need more, but only in a row that has no result, which is listed like any other.
 - Words are signed, so one holds magnitudes below 2^63, and two those below 2^127. A declared result type that's wider than the answer needs doesn't widen the plan.
 - There are no negative scales, and no scale is larger than its precision.

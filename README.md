@@ -71,11 +71,30 @@ bench/main.stet times single plans. These are nanoseconds for each row on one co
 The plain version in big integers takes 150 to 400. Checking a column takes 0.8 for each value, and making a plan about 500, once. The vectors need a fused multiply-add, so they'll be slower than this in Wasm, in JavaScript and on x86 processors from before AVX2.
 
 ## What's proved
-- A plan or a conversion says that it needs no overflow check only if every exact answer for its declared types is within the result's range.
+**A run's results.** For any types, operation, rounding and values, if `run` or `run_into` returns:
+- Each row holds the exact answer, rounded once to the result's scale in the mode that was asked for.
+- `overflowed` lists just the rows whose rounded answer doesn't fit, and `divided_by_zero` just those with a divisor of 0, each once and in order. Those rows hold 0.
+- So a row's result depends on nothing but its plan and its own operands.
+
+That covers plans and conversions, the zeros that they add and the digits that they drop, all three widths, every shortcut, the handing over between them and the sharing among cores. planning/outcome.stet says what a row should get, and arithmetic/exact.stet what each rounding means.
+
+**Columns.** `Column(type, values)` accepts exactly the slices whose values all fit. Every column's values fit its type, including those of `results.column()`. A run accepts exactly the columns that match its plan, and if `run_into` refuses them, the results are unchanged.
+
+**Plans.**
+- A plan or a conversion keeps the rounding and the result type that were asked for.
+- It says that it needs no overflow check only if every exact answer for its declared types is within the result's range.
 - A derived type loses a fractional digit only at 38 digits, and a whole digit only when no fractional one is left. While it has a fractional digit or fewer than 38 in all, no answer can overflow it.
-- A plan's width is the narrowest signed integer that holds its bound on the scaled operands, the exact answer and the power of ten that's divided by, and no values of its types pass that bound.
-- `Column(type, values)` accepts exactly the slices whose values all fit, and `run_into` accepts exactly the columns that match its plan. If it refuses them, the results are unchanged.
-- At a plan's own width, given a quotient and a remainder, the choice of whether to round up follows each mode's definition. The shortcuts round in other ways, which are only tested.
+- Its width is one word if that holds its bound on the scaled operands, the exact answer and the power of ten that's divided by, or else two if they do, or else four. No values of its types pass that bound.
+- The bound can be too large even for four words: `decimal(38, 0)` divided by `decimal(38, 38)` into `decimal(38, 38)` has one of 114 digits. Four words still hold every number of each row that has a result, and any other row is listed.
+
+### Where the proofs stop
+- **They assume that floats follow IEEE 754.** The prover can't see that a float's rounding is exact, or read its bits. So arithmetic/ieee.stet states the standard in whole numbers, and the claims on a run's results, and that every column's values fit, hold if it's true. That statement is only tested. The bounds on the vectors' errors are proved from it.
+- **They're about calls that return.** That a run neither panics nor hangs is only tested.
+- **They're about the source.** They trust the compiler, std and the big integers of `big`, and that std's parallel loops give a plain loop's results.
 
 ## What's only tested
-That each result is the exact answer rounded once, and that the listed positions are exactly those with no result. That covers the number of zeros that a plan adds or drops, all the arithmetic on rows, the shortcuts and their bounds on a float's error, how a run is shared among cores, and that the loops follow the plan's width and check. They're compared with a plain version in big integers (tests/model.stet), on awkward values, for all 606,841 pairs of types with an operation drawn for each, and on columns of thousands of rows of mixed lengths. Each shortcut is also compared with the plan's own width. That `results.column()` fits its type rests on those tests. Reading and writing text is only tested too.
+- The statement of IEEE 754, on zeros, ties, the ends of the range and drawn floats (arithmetic/ieee.tests).
+- That built code agrees with a plain version in big integers (tests/model.stet): on awkward values, for all 606,841 pairs of types with an operation drawn for each, and on columns of thousands of rows of mixed lengths. test/any_machine.sh repeats some of the last with and without AVX-512, on one, two and three cores. No other kind of processor is tried.
+- That the shortcuts answer short values themselves, that a plan keeps its overflow check only if it's needed, and that the digits which a result asks for are those in the table above.
+- Which position `Column(type, values)` names when it fails.
+- Reading and writing text.
