@@ -88,7 +88,7 @@ That covers plans and conversions, the zeros that they add and the digits that t
 - The bound can be too large even for four words: `decimal(38, 0)` divided by `decimal(38, 38)` into `decimal(38, 38)` has one of 114 digits. Four words still hold every number of each row that has a result, and any other row is listed.
 
 ### Where the proofs stop
-- **They assume that floats follow IEEE 754.** The prover can't see that a float's rounding is exact, or read its bits. So arithmetic/ieee.stet states the standard in whole numbers, and the claims on a run's results, and that every column's values fit, hold if it's true. That statement is only tested. The bounds on the vectors' errors are proved from it.
+- **They assume that floats follow IEEE 754.** The prover can't see that a float's rounding is exact, or read its bits. So arithmetic/ieee.stet states the standard in whole numbers, and the claims on a run's results, and that every column's values fit, hold if it's true. That statement is only tested. The bounds on the vectors' errors are proved from it. To rely on those claims in one of your own, put it inside `if decimals.floats_follow_ieee() { … }`, as slow/importer.sh does.
 - **They're about calls that return.** That a run neither panics nor hangs is only tested.
 - **They're about the source.** They trust the compiler, std and the big integers of `big`, and that std's parallel loops give a plain loop's results.
 

@@ -3,6 +3,7 @@
 
 pub module
 
+import ./arithmetic/ieee
 import ./kernels/column
 import ./kernels/plan
 import ./kernels/results
@@ -28,6 +29,10 @@ pub type InvalidType = decimal_type.InvalidType
 pub type InvalidText = decimal_type.InvalidText
 pub type OutOfRange = column.OutOfRange
 pub type Mismatch = plan.Mismatch
+
+// The claims on a run's results have this condition, so a caller's claim that relies on them needs
+// it too.
+pub spec fn floats_follow_ieee() -> Bool { ieee.floats_follow_ieee() }
 
 // The type that an operation's results get, unless the caller declares another.
 pub fn result_type(operation: Operation, left: DecimalType, right: DecimalType) -> DecimalType {

@@ -674,6 +674,16 @@ proof fn true_fraction_ignores_signs(whole: Int, dividend: Int, divisor: Int) {
   unfold true_fraction(whole, -dividend, -divisor)
   unfold true_fraction(whole, dividend, divisor)
   prove (-dividend - whole * -divisor) * one() == -((dividend - whole * divisor) * one())
+
+  // Both sides of the division are negated.
+  if divisor != 0 {
+    quotient_ignores_signs((dividend - whole * divisor) * one(), divisor)
+  }
+}
+
+proof fn quotient_ignores_signs(dividend: Int, divisor: Int) {
+  require divisor != 0
+  claim -dividend / -divisor == dividend / divisor
 }
 
 // What `divide` has found, just before it rounds the two ends of its margin.

@@ -70,6 +70,14 @@ pub inline fn multiply(a: U128, b: U128) -> U256 {
   // A product of two words leaves room to add two more.
   first = mul_wide(a.high, b.low).wrapping_add(word(lowest.high))
   second = mul_wide(a.low, b.high).wrapping_add(word(first.low))
+
+  // Neither sum wraps, so the four products add up to the whole.
+  proof {
+    words_multiply(a, b)
+    prove first.value() == a.high * b.low + lowest.high
+    prove second.value() == a.low * b.high + first.low
+  }
+
   U256 {
     high: mul_wide(a.high, b.high).wrapping_add(word(first.high)).wrapping_add(word(second.high)),
     low: U128 { high: second.low, low: lowest.low },

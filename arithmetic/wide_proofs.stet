@@ -100,3 +100,12 @@ proof fn flips_all_or_none(n: U128, mask: U128) {
   prove n.high ^ u64.max_value() == u64.max_value() - n.high by bits
   prove n.low ^ u64.max_value() == u64.max_value() - n.low by bits
 }
+
+// Long multiplication, in which no product of two words is too large to take two more.
+proof fn words_multiply(a: U128, b: U128) {
+  spec largest = u64.max_value() * u64.max_value()
+
+  claim a.value() * b.value()
+    == a.high * b.high * (1 << 128) + (a.high * b.low + a.low * b.high) * (1 << 64) + a.low * b.low
+  claim a.high * b.high <= largest and a.high * b.low <= largest and a.low * b.high <= largest
+}

@@ -55,8 +55,7 @@ fn convert(recipe: Recipe, rows: Rows, edit out: [i128], edit gaps: Gaps) {
 }
 
 fn sums(recipe: Recipe, rows: Rows, right_sign: SignMask, edit out: [i128], edit gaps: Gaps) {
-  proved require is_sign(right_sign)
-  proved require recipe.operation == some(if right_sign == 0 { :add } else { :subtract })
+  proved require is_sum(recipe, right_sign)
   claim rows.are_answered(recipe, out, old gaps, gaps)
 
   if recipe.steps.left_zeros == 0 and recipe.steps.right_zeros == 0 {
@@ -65,7 +64,7 @@ fn sums(recipe: Recipe, rows: Rows, right_sign: SignMask, edit out: [i128], edit
       rows,
       edit out,
       edit gaps,
-      (a, b) => plain_sum(a, with_sign(b, right_sign)),
+      (a, b) => plain_sum_of(recipe, a, b, right_sign),
     )
     return
   }
@@ -77,8 +76,36 @@ fn sums(recipe: Recipe, rows: Rows, right_sign: SignMask, edit out: [i128], edit
     rows,
     edit out,
     edit gaps,
-    (a, b) => scaled_sum(a, left_factor, with_sign(b, right_sign), right_factor),
+    (a, b) => scaled_sum_of(recipe, a, left_factor, b, right_factor, right_sign),
   )
+}
+
+spec fn is_sum(recipe: Recipe, right_sign: SignMask) -> Bool {
+  is_sign(right_sign) and recipe.operation == some(if right_sign == 0 { :add } else { :subtract })
+}
+
+inline fn plain_sum_of(recipe: Recipe, a: i128, b: i128, right_sign: SignMask) -> Exact {
+  spec is_served =
+    is_sum(recipe, right_sign) and recipe.steps.left_zeros == 0 and recipe.steps.right_zeros == 0
+  claim if is_served { is_exact(recipe, a, b, result.value()) } by { cases right_sign == 0 }
+
+  plain_sum(a, with_sign(b, right_sign))
+}
+
+inline fn scaled_sum_of(
+  recipe: Recipe,
+  a: i128,
+  left_factor: U128,
+  b: i128,
+  right_factor: U128,
+  right_sign: SignMask,
+) -> Exact {
+  spec is_served = is_sum(recipe, right_sign)
+    and recipe.scales_by(left_factor.value(), right_factor.value())
+    and max(left_factor.value(), right_factor.value()) <= beyond_38_digits()
+  claim if is_served { is_exact(recipe, a, b, result.value()) } by { cases right_sign == 0 }
+
+  scaled_sum(a, left_factor, with_sign(b, right_sign), right_factor)
 }
 
 inline fn scaled_sum(a: i128, left_factor: U128, b: i128, right_factor: U128) -> Exact {

@@ -174,6 +174,12 @@ pub proof fn peak_bounds_every_step(
     :remainder => min(largest_x, largest_y)
   }
 
+  // No answer is larger than its operation's bound, before it's padded.
+  prove size_of(combined(operation, x, y)) <= bound by {
+    cases operation
+    if y != 0 { quotient_is_bounded(x, y) }
+  }
+
   product_is_bounded(combined(operation, x, y), bound, factor, factor)
 }
 
@@ -214,4 +220,9 @@ pub proof fn terms_keep_their_signs(recipe: Recipe, a: Int, b: Int) {
   keeps_order(b, 0, pow10(recipe.steps.right_zeros))
   signs_cancel(x, y, recipe.rounding)
   if b != 0 { remainder_follows_the_dividend(x, y) }
+}
+
+proof fn quotient_is_bounded(x: Int, y: Int) {
+  require y != 0
+  claim size_of(x / y) <= size_of(x)
 }
