@@ -37,6 +37,25 @@ pub fn converted(source: DecimalType, a: i128, target: DecimalType, rounding: Ro
   rounded(fraction(source, a), target, rounding)
 }
 
+// Starts from the table in README.md, and gives up one digit at a time until 38 are left.
+pub fn derived(operation: Operation, left: DecimalType, right: DecimalType) -> DecimalType {
+  (s1, s2) = (left.scale, right.scale)
+  (w1, w2) = (left.precision - s1, right.precision - s2)
+  asked: (Int, Int) = match operation {
+    :add | :subtract => (max(w1, w2) + 1, max(s1, s2))
+    :multiply => (w1 + w2, s1 + s2)
+    :divide => (w1 + s2, max(6, s1 + right.precision + 1))
+    :remainder => (min(w1, w2), max(s1, s2))
+  }
+
+  var whole = asked.0, fractional = asked.1
+  while whole + fractional > 38 {
+    if fractional > 0 { fractional -= 1 } else { whole -= 1 }
+  }
+
+  DecimalType { precision: whole + fractional, scale: fractional }
+}
+
 fn rounded(exact: Fraction, target: DecimalType, rounding: Round) -> Answer {
   units = exact.top.mul(ten_to(target.scale)).div_rounded(exact.bottom, rounding)
     else return :divided_by_zero

@@ -1,9 +1,19 @@
-import decimals { Conversion, DecimalType, Operation, Plan }
+import decimals { Conversion, DecimalType, Operation, Plan, result_type }
 import random
 import ./compare {
   conversion_disagreement, disagreement, draw_column, draw_type, draw_values, row_disagreement,
 }
 import ./model
+
+test "derived types agree with the model" (seed: u32) {
+  var rng = random.new(seed)
+  (left, right) = (draw_type(edit rng), draw_type(edit rng))
+  for operation in Operation.all {
+    expected = model.derived(operation, left, right)
+    expect result_type(operation, left, right) == expected
+    expect Plan(operation, left, right, :down).result_type() == expected
+  }
+}
 
 test "plans of any types agree with the model" (seed: u32, rounding: Round) {
   var rng = random.new(seed)
