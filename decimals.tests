@@ -111,6 +111,24 @@ test "a divisor of zero is listed apart from an overflow" {
   expect found.overflowed == [0] and found.divided_by_zero.is_empty()
 }
 
+test "a plan says how many words it uses" {
+  (precision, words) = each((9, 1), (19, 2), (20, 4))
+  factor = DecimalType(precision, 0)
+  expect Plan(:multiply, factor, factor, :down).width().words == words
+}
+
+test "new results have no rows" {
+  found = Results(money)
+  expect found.declared == money and found.values.is_empty()
+  expect found.overflowed.is_empty() and found.divided_by_zero.is_empty()
+}
+
+test "a batch's positions count from its first row" {
+  values: List<i128> = [0, 1, 0, 1]
+  batch = Column(money, values).rows(1, 4)
+  expect Plan(:divide, money, money, :down).run(batch, batch).divided_by_zero == [1]
+}
+
 test "results can be reused, and fed to another plan" {
   digit = DecimalType(1, 0)
   values: List<i128> = [9, 2, 3]

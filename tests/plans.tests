@@ -90,3 +90,10 @@ test "a plan keeps its check only if some values can overflow" (seed: u32) {
     expect Plan(operation, left, right, :up, into).checks_overflow() == can_overflow
   }
 }
+
+test "a conversion keeps its check only if some value can overflow" (seed: u32) {
+  var rng = random.new(seed)
+  (source, into) = (draw_type(edit rng), draw_type(edit rng))
+  can_overflow = model.converted(source, source.largest(), into, :up) is :overflowed
+  expect Conversion(source, into, :up).checks_overflow() == can_overflow
+}
