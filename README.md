@@ -1,6 +1,6 @@
 # decimals
 
-Decimal arithmetic on columns of amounts, each with a declared precision (up to 38 digits) and scale. From two types and an operation, a `Plan` works out the result's type, picks arithmetic of one, two or four machine words, and leaves out the overflow check if the types make it needless. Each result is the exact answer, rounded once.
+Decimal arithmetic on columns of amounts, each with a declared precision (up to 38 digits) and scale. From two types and an operation, a `Plan` works out the result's type, picks arithmetic of one, two or four machine words, and leaves out the overflow check where it can tell from the types that it's needless. Each result is the exact answer, rounded once.
 
 Add it with `stet add DIR acme/decimals`, where DIR is this folder. A value is an `i128` that counts units of its last place, so 19.99 is 1999 at scale 2.
 
@@ -26,14 +26,14 @@ demo/main.stet is a longer example. Build it with `stet build demo/main.stet -o 
 | Call | What it does |
 |-|-|
 | `DecimalType(precision, scale)` | Declares a type. It has `parse`, `format`, `holds` and `largest`. |
-| `Column(type, values)` | Borrows a slice, and fails if a value doesn't fit the type. `rows(start, end)` takes a batch of it. |
+| `Column(type, values)` | Borrows a slice, and fails if a value doesn't fit the type. `rows(start, end)` takes a batch of it, whose positions count from 0. |
 | `Plan(operation, left, right, rounding)` | Plans `:add`, `:subtract`, `:multiply`, `:divide` or `:remainder`. Add `into: type` to declare the result's type yourself. |
 | `Conversion(source, into, rounding)` | Plans a change of type, like SQL's CAST. It runs on one column. |
 | `plan.result_type()`, `width()`, `checks_overflow()` | Say what was planned. |
 | `plan.run(left, right)` | Returns `Results`. It fails if a column has the wrong type, or their sizes differ. |
 | `plan.run_into(left, right, edit results)` | Does the same in the memory of earlier results, or of a new `Results(type)`. |
 | `results.values`, `overflowed`, `divided_by_zero` | A value for each row, and the positions that have no result. **Those rows hold 0, so read the lists.** |
-| `results.column()` | The values as an operand for the next plan. The lists aren't carried along. |
+| `results.column()` | The values as an operand for the next plan. **The lists aren't carried along,** so that plan takes a row with no result for a real 0, and gives it an answer that looks right. |
 
 The roundings are std's `Round`: `:half_even`, `:half_up`, `:half_down`, `:up` (away from 0), `:down`, `:ceiling` and `:floor`. A remainder has the dividend's sign.
 
@@ -95,6 +95,8 @@ That covers plans and conversions, the zeros that they add and the digits that t
 ## What's only tested
 - The statement of IEEE 754, on zeros, ties, the ends of the range and drawn floats (arithmetic/ieee.tests).
 - That built code agrees with a plain version in big integers (tests/model.stet): on awkward values, for all 606,841 pairs of types with an operation drawn for each, and on columns of thousands of rows of mixed lengths. test/any_machine.sh repeats some of the last with and without AVX-512, on one, two and three cores. No other kind of processor is tried.
-- That the shortcuts answer short values themselves, that a plan keeps its overflow check only if it's needed, and that the digits which a result asks for are those in the table above.
+- That the shortcuts answer short values themselves, and that the digits which a result asks for are those in the table above.
+- That a plan or a conversion keeps its overflow check only if some values overflow when they're rounded `:up`. So another rounding may keep a check that it never needs. A remainder may too, in any rounding.
 - Which position `Column(type, values)` names when it fails.
 - Reading and writing text.
+- That a program which imports this package can prove claims that rely on it. slow/importer.sh tries one. The gate doesn't run that script, so run it after changing a proof.
