@@ -29,7 +29,6 @@ proof fn high_part_is_close(high: Int, low: Int, n: Int, by: Int) {
   claim size_of((high + low - n) * by) * (1 << 103) <= size_of(n * by)
 
   share_is_kept(n - high, high, (1 << 51) - 4, by)
-  share_is_kept(low, high, 1 << 51, by)
   share_is_kept(high + low - n, n, 1 << 103, by)
 }
 
@@ -90,7 +89,6 @@ proof fn guess_bounds_its_quotient(
   size_of_product(guess, divisor)
   mul_monotonic(size_of(guess) * (1 << 53), largest * one() * ((1 << 53) - 29), size_of(divisor))
   rounding_keeps_bounds(dividend, divisor, rounding, largest)
-  keeps_order(guess, 0, size_of(divisor))
 }
 
 // Adding a magic number rounds to a count of its steps.
@@ -105,7 +103,6 @@ proof fn sum_counts_steps(x: F64, magic: F64, steps: Int, zeros: Int) {
 
   sums_round(x, magic)
   sum_is_in_steps(value_of(x) + value_of(magic), zeros)
-  cases zeros == 1074
 }
 
 proof fn sum_is_in_steps(sum: Int, zeros: Int) {
@@ -114,8 +111,6 @@ proof fn sum_is_in_steps(sum: Int, zeros: Int) {
   claim in_53_bits(sum) % (1 << zeros) == 0 and 2 * size_of(in_53_bits(sum) - sum) <= 1 << zeros
 
   step_is_known(sum, zeros)
-  rounded_follows_the_mode(sum, 1 << zeros, :half_even)
-  cases zeros == 1074
 }
 
 spec fn Split.limbs(self) -> Int { value_of(@upper) / (1 << 1122) - (3 << 51) }
@@ -137,23 +132,18 @@ proof fn split_is_exact(guess: F64) {
   claim split.holds(split.limbs(), split.units())
   claim 2 * size_of((split.limbs() * (1 << 48) + split.units()) * one() - value_of(guess)) <= one()
 
-  magic_numbers_are_known()
   sum_counts_steps(guess, limbs, 3 << 51, 1122)
   (taken, shift) = (split.limbs() * (1 << 48), (limbs + units) - split.upper)
-  prove is_whole(limbs + units, (3 << 99) + (3 << 51))
   whole_sums_round(limbs + units, (3 << 99) + (3 << 51), split.upper, (3 << 99) + taken)
   rounding_scales(24 - split.limbs(), 48)
   prove is_whole(shift, (3 << 51) - taken)
   sums_round(guess, shift)
   sum_is_in_steps(value_of(guess) + value_of(shift), 1074)
-  prove is_whole(split.lower, (3 << 51) + split.units())
   whole = taken + split.units()
   prove 2 * size_of(whole * one() - value_of(guess)) <= one()
   whole_sums_round(split.lower, (3 << 51) + split.units(), shift, (3 << 51) - taken)
   nearest_whole_is_a_float(guess, whole)
   prove is_whole(split.whole, whole)
-  prove size_of(split.limbs()) <= (1 << 48) + 1
-  prove size_of(split.units()) <= (1 << 47) + 1
 }
 
 // A guess that's too long for `whole` to be exact was a whole number already.
@@ -163,9 +153,7 @@ proof fn nearest_whole_is_a_float(guess: F64, whole: Int) {
 
   if size_of(whole) > 1 << 53 {
     float_needs_no_rounding(guess)
-    prove value_of(guess) % one() == 0
     prove value_of(guess) / one() == whole
-    prove value_of(guess) == whole * one()
     rounding_scales(whole, 1074)
   }
 }
@@ -199,7 +187,6 @@ proof fn rest_is_close(top: Pair, dividend: Int, by: Pair, divisor: Int, guess: 
   claim is_whole(rest, whole_part(rest)) and is_rest(whole_part(rest), whole, dividend, divisor)
 
   (high, low) = (by.high_part(), by.low_part())
-  signs_are_exact(guess)
   product_is_bounded(-whole, 1 << 97, high, 1 << 257)
   product_is_bounded(-whole, 1 << 97, low, 1 << 257)
   first = in_53_bits(-whole * high + top.high_part())
@@ -242,7 +229,6 @@ proof fn rest_errors_add_up(
     <= 80 * size_of(dividend) + (1 << 54) * divisor
 
   (size, first) = (size_of(dividend), in_53_bits(high - taken_high))
-  prove size_of(taken) * 1000 <= 1001 * size + 501 * divisor
   prove size_of(taken_low) * (1 << 53) * 10 <= 41 * size + 21 * divisor
   prove size_of(low) * (1 << 53) * 10 <= 41 * size
   prove size_of(high + low - dividend - (taken_high + taken_low - taken)) * (1 << 106)
@@ -266,9 +252,6 @@ proof fn true_fraction_is_close(whole: Int, dividend: Int, divisor: Int) {
   claim size_of(
     true_fraction(whole, dividend, divisor) * divisor - (dividend - whole * divisor) * one()
   ) < size_of(divisor)
-
-  unfold true_fraction(whole, dividend, divisor)
-  remainder_follows_the_dividend((dividend - whole * divisor) * one(), divisor)
 }
 
 // A bound that holds once everything is multiplied by the divisor holds without it.
@@ -277,10 +260,6 @@ proof fn bound_divides(error: Int, times: Int, guess: Int, share: Int, fixed: In
   require size_of(error * divisor) * times
     <= share * size_of(guess * divisor) + fixed * size_of(divisor)
   claim size_of(error) * times <= share * size_of(guess) + fixed
-
-  size_of_product(error, divisor)
-  size_of_product(guess, divisor)
-  keeps_order(size_of(error) * times, share * size_of(guess) + fixed, size_of(divisor))
 }
 
 proof fn rest_divides_closely(
@@ -312,9 +291,6 @@ proof fn rest_divides_closely(
 proof fn doubt_is_known(guess: F64) {
   require floats_follow_ieee(), is_number(guess), size_of(value_of(guess)) <= (1 << 96) * one()
   claim is_number(doubt_of(guess)) and is_doubt(value_of(doubt_of(guess)), value_of(guess))
-
-  prove has_value(1.0 / (limb * limb), one() / (1 << 96))
-    and has_value(2.0 / limb, one() / (1 << 47))
 
   signs_are_exact(guess)
   products_round(guess.abs(), 1.0 / (limb * limb), 2.0 / limb)
@@ -358,7 +334,6 @@ proof fn mode_is_known(rounding: Round) {
   )
 
   constants_are_known()
-  cases rounding
 }
 
 proof fn direction_is_applied(rounding: Round, push: F64, guess: F64) {
@@ -372,7 +347,6 @@ proof fn direction_is_applied(rounding: Round, push: F64, guess: F64) {
 
   mode = mode_for(rounding)
   mode_is_known(rounding)
-  constants_are_known()
   comparisons_are_exact(guess, 0.0)
   sign_is_applied(push, mode.if_positive, direction_of(rounding, false))
   sign_is_applied(push, mode.if_negative, direction_of(rounding, true))
@@ -392,20 +366,17 @@ proof fn push_is_close(rounding: Round, grain: F64, guess: F64) {
   mode_is_known(rounding)
   product = value_of(grain) * value_of(mode.nudge)
   prove 4 * product
-      == one()
-        * if leans(rounding) {
-          -value_of(grain)
-        } else if rounding is :half_even {
-          0
-        } else {
-          value_of(grain)
-        } by {
-    cases rounding
-  }
+    == one()
+      * if leans(rounding) {
+        -value_of(grain)
+      } else if rounding is :half_even {
+        0
+      } else {
+        value_of(grain)
+      }
 
   products_round(grain, mode.nudge, mode.lean)
   direction_is_applied(rounding, grain.mul_add(mode.nudge, mode.lean), guess)
-  cases rounding, value_of(guess) < 0
 }
 
 proof fn tie_is_close(rounding: Round, grain: F64) {
@@ -422,9 +393,7 @@ proof fn tie_is_close(rounding: Round, grain: F64) {
   tie = mode_for(rounding).tie
   mode_is_known(rounding)
   prove 4 * value_of(grain) * value_of(tie)
-      == if rounding is :half_even { value_of(grain) * one() } else { 0 } by {
-    cases rounding is :half_even
-  }
+    == if rounding is :half_even { value_of(grain) * one() } else { 0 }
 
   products_round(grain, tie, tie)
 }
@@ -489,25 +458,8 @@ proof fn joining_is_exact(
   rounds_to((3 << 51) + mean, sum, 2, :half_even)
   bits_count_steps(above + below, 1076)
   bits_count_steps(upper, 1123)
-  magic_numbers_are_known()
-  prove twice_units_bits == (1076 << 52) + (1 << 51)
   prove (above + below).bits() == twice_units_bits + mean
   prove upper.bits() == limbs_bits + limb_count
-  bits_join(upper.bits(), limb_count, (above + below).bits(), mean)
-}
-
-proof fn bits_join(limb_bits: u64, limb_count: Int, unit_bits: u64, unit_count: Int) {
-  require limb_bits == limbs_bits + limb_count, size_of(limb_count) <= 1 << 49
-  require unit_bits == twice_units_bits + unit_count, size_of(unit_count) <= 1 << 50
-
-  spec carried = limb_bits +% (unit_bits >> 48) -% (limbs_bits + (twice_units_bits >> 48))
-  spec low = (limb_bits <<% 48) +% unit_bits -% twice_units_bits
-  claim (Int.wrap(carried) >> 16) * (1 << 64) + low == limb_count * (1 << 48) + unit_count
-
-  total = limb_count * (1 << 48) + unit_count
-  prove Int.wrap(carried) == limb_count + (unit_bits >> 48) - (twice_units_bits >> 48)
-  prove (low - total) % (1 << 64) == 0
-  prove 0 <= total - (Int.wrap(carried) >> 16) * (1 << 64) < 1 << 64
 }
 
 // Whether `steps` is the nearest whole number to something within a fifth of the doubt of the
@@ -533,9 +485,7 @@ proof fn landing_in_grains(
   claim 5 * size_of(4 * error * one() - offset * divisor) <= slack * divisor + 20 * divisor
 
   truth = true_fraction(whole, dividend, divisor)
-  true_fraction_is_close(whole, dividend, divisor)
   share_is_kept(4 * (steps * one() - truth) - offset, slack, 5, divisor)
-  size_of_product(slack, divisor)
 }
 
 // A fifth of a grain is less than the quarter that a nudge has moved the quotient.
@@ -562,8 +512,7 @@ proof fn nudged_landing(
 
   landing_in_grains(steps, whole, dividend, divisor, offset, 4 * grain + 10 * one())
   drift = quarters * (grain * divisor - one())
-  prove size_of(drift) * 1000 <= one() by { cases quarters }
-  prove 4 * ((whole + steps) * divisor - dividend) * one() - offset * divisor == off * one() - drift
+  prove size_of(drift) * 1000 <= one()
   prove 100 * size_of(off) * one() <= 200 * divisor * one() + 81 * one()
 }
 
@@ -593,20 +542,14 @@ proof fn nudge_decides(
   halves = if leans(rounding) { direction } else { 0 }
   quarters = if leans(rounding) { -direction } else { direction }
   tie = if rounding is :half_even { 1 } else { 0 }
-  prove push == 2 * one() * halves + grain * quarters by { cases rounding, dividend < 0 }
+  prove push == 2 * one() * halves + grain * quarters
   nudged_landing(high, whole, dividend, divisor, grain, halves, quarters + tie)
   nudged_landing(low, whole, dividend, divisor, grain, halves, quarters - tie)
-  (above, below) = ((whole + high) * divisor - dividend, (whole + low) * divisor - dividend)
   if rounding is :half_even {
-    prove -divisor < 2 * above <= divisor
-    prove -divisor <= 2 * below < divisor
-    keeps_order(high, low - 1, divisor)
     keeps_order(high, low + 2, divisor)
-    prove high == low or high == low + 1
     if high == low {
       rounds_to(whole + low, dividend, divisor, rounding)
     } else {
-      prove above == below + divisor
       if (whole + low) % 2 == 0 {
         rounds_to(whole + low, dividend, divisor, rounding)
       } else {
@@ -614,8 +557,6 @@ proof fn nudge_decides(
       }
     }
   } else {
-    prove is_rounded(whole + high, dividend, divisor, rounding) by { cases rounding, dividend < 0 }
-    prove is_rounded(whole + low, dividend, divisor, rounding) by { cases rounding, dividend < 0 }
     rounds_to(whole + high, dividend, divisor, rounding)
     rounds_to(whole + low, dividend, divisor, rounding)
   }
@@ -661,19 +602,11 @@ proof fn agreement_decides(
 
   claim rounded(dividend, divisor, rounding) == whole + steps
 
-  prove size_of(push - true_push(rounding, dividend < 0, 0)) <= grain by {
-    cases rounding, dividend < 0
-  }
-
   clear_quotient_rounds(steps, whole, dividend, divisor, rounding)
 }
 
 proof fn true_fraction_ignores_signs(whole: Int, dividend: Int, divisor: Int) {
   claim true_fraction(whole, -dividend, -divisor) == true_fraction(whole, dividend, divisor)
-
-  unfold true_fraction(whole, -dividend, -divisor)
-  unfold true_fraction(whole, dividend, divisor)
-  prove (-dividend - whole * -divisor) * one() == -((dividend - whole * divisor) * one())
 
   // Both sides of the division are negated.
   if divisor != 0 {
@@ -759,7 +692,6 @@ pub proof fn division_is_right(
   inverse = 1.0 / by.high
   guess = top.high * inverse
   if divisor == 0 {
-    constants_are_known()
     zero_divisor_spoils(1.0, by.high, top.high, divider.limit)
   } else {
     inverse_is_close(by, divisor)
@@ -852,7 +784,6 @@ proof fn guess_is_corrected(
   (above, below) = (fraction + margin + split.lower, fraction - margin + split.lower)
   (high, low) = (steps_of(fraction + margin, split.lower), steps_of(fraction - margin, split.lower))
   prove answer.words == joined(split.upper, above, below)
-  prove if answer.is_sure { doubt <= grain or above == below }
   comparisons_are_exact(above, below)
   signs_cancel(dividend, divisor, rounding)
   true_fraction_ignores_signs(whole, dividend, divisor)

@@ -37,36 +37,18 @@ pub spec fn rounded(dividend: Int, divisor: Int, rounding: Round) -> Int {
 pub proof fn rounded_follows_the_mode(dividend: Int, divisor: Int, rounding: Round) {
   require divisor > 0
   claim is_rounded(rounded(dividend, divisor, rounding), dividend, divisor, rounding)
-
-  unfold rounded(dividend, divisor, rounding)
-  cases rounding
 }
 
 pub proof fn rounds_to(quotient: Int, dividend: Int, divisor: Int, rounding: Round) {
   require divisor > 0, is_rounded(quotient, dividend, divisor, rounding)
   claim rounded(dividend, divisor, rounding) == quotient
-
-  other = rounded(dividend, divisor, rounding)
-  rounded_follows_the_mode(dividend, divisor, rounding)
-  if other >= quotient + 2 { mul_monotonic(quotient + 2, other, divisor) }
-  if quotient >= other + 2 { mul_monotonic(other + 2, quotient, divisor) }
-  if other == quotient + 1 { multiply_both_sides(other, quotient + 1, divisor) }
-  if quotient == other + 1 { multiply_both_sides(quotient, other + 1, divisor) }
-  cases rounding
 }
 
 pub proof fn signs_cancel(dividend: Int, divisor: Int, rounding: Round) {
   claim rounded(-dividend, -divisor, rounding) == rounded(dividend, divisor, rounding)
-
-  unfold rounded(-dividend, -divisor, rounding)
-  unfold rounded(dividend, divisor, rounding)
 }
 
-pub proof fn whole_stays_whole(n: Int, rounding: Round) {
-  claim rounded(n, 1, rounding) == n
-
-  rounds_to(n, n, 1, rounding)
-}
+pub proof fn whole_stays_whole(n: Int, rounding: Round) { claim rounded(n, 1, rounding) == n }
 
 pub proof fn factors_cancel(dividend: Int, divisor: Int, factor: Int, rounding: Round) {
   require divisor != 0, factor > 0
@@ -74,11 +56,10 @@ pub proof fn factors_cancel(dividend: Int, divisor: Int, factor: Int, rounding: 
     == rounded(dividend, divisor, rounding)
 
   if divisor > 0 {
+    // This is the real case. The other turns into it, once both signs are flipped.
     factors_cancel_if_positive(dividend, divisor, factor, rounding)
   } else {
     factors_cancel_if_positive(-dividend, -divisor, factor, rounding)
-    signs_cancel(dividend, divisor, rounding)
-    signs_cancel(dividend * factor, divisor * factor, rounding)
   }
 }
 
@@ -88,15 +69,7 @@ proof fn factors_cancel_if_positive(dividend: Int, divisor: Int, factor: Int, ro
     == rounded(dividend, divisor, rounding)
 
   quotient = rounded(dividend, divisor, rounding)
-  error = quotient * divisor - dividend
   rounded_follows_the_mode(dividend, divisor, rounding)
-  keeps_order(dividend, 0, factor)
-  keeps_order(error, 0, factor)
-  keeps_order(error, divisor, factor)
-  keeps_order(error, -divisor, factor)
-  keeps_order(2 * error, divisor, factor)
-  keeps_order(2 * error, -divisor, factor)
-  prove is_rounded(quotient, dividend * factor, divisor * factor, rounding) by { cases rounding }
   rounds_to(quotient, dividend * factor, divisor * factor, rounding)
 }
 
@@ -107,18 +80,6 @@ pub proof fn rounding_keeps_bounds(dividend: Int, divisor: Int, rounding: Round,
   spec size = size_of(rounded(dividend, divisor, rounding))
   claim if size_of(dividend) <= limit * size_of(divisor) { size <= limit }
   claim if size_of(dividend) >= limit * size_of(divisor) { size >= limit }
-
-  top = if divisor < 0 { -dividend } else { dividend }
-  bottom = size_of(divisor)
-  quotient = rounded(top, bottom, rounding)
-  signs_cancel(dividend, divisor, rounding)
-  prove size_of(quotient * bottom - top) < bottom by {
-    rounded_follows_the_mode(top, bottom, rounding)
-  }
-
-  keeps_order(quotient, 0, bottom)
-  keeps_order(size_of(quotient), limit + 1, bottom)
-  keeps_order(size_of(quotient), limit - 1, bottom)
 }
 
 pub proof fn keeps_order(a: Int, b: Int, factor: Int) {

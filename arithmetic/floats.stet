@@ -114,11 +114,8 @@ pub inline fn Words.pair(self) -> Pair {
   sum = upper + lower
   proof if is_served {
     (count, rest) = (@high * (1 << 16) + (u64.wrap(@low) >> 48), u64.wrap(@low) & ((1 << 48) - 1))
-    prove limb_count == (u64.wrap(@high) <<% 16) + (u64.wrap(@low) >> 48) by bits
-    prove rest | units_bits == rest + units_bits by bits
     limbs_are_read(limb_count +% limbs_bits, count)
     units_are_read(rest | units_bits, rest)
-    prove @value() == count * (1 << 48) + rest
     sum_leaves_its_error(upper, count * (1 << 48), lower, rest)
   }
 

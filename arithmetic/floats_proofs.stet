@@ -11,8 +11,6 @@ proof fn units_are_read(bits: u64, count: Int) {
   require floats_follow_ieee(), -(1 << 51) <= count < 1 << 51, bits == units_bits + count
   claim is_whole(F64.from_bits(bits) - units, count)
 
-  magic_numbers_are_known()
-  bits_are_kept(bits)
   bits_count_steps(F64.from_bits(bits), 1075)
   whole_sums_round(F64.from_bits(bits), (3 << 51) + count, units, 3 << 51)
 }
@@ -21,8 +19,6 @@ proof fn limbs_are_read(bits: u64, count: Int) {
   require floats_follow_ieee(), -(1 << 51) <= count < 1 << 51, bits == limbs_bits + count
   claim is_whole(F64.from_bits(bits) - limbs, count * (1 << 48))
 
-  magic_numbers_are_known()
-  bits_are_kept(bits)
   bits_count_steps(F64.from_bits(bits), 1123)
   whole_sums_round(F64.from_bits(bits), (3 << 99) + count * (1 << 48), limbs, 3 << 99)
   rounding_scales(count, 48)
@@ -43,16 +39,6 @@ proof fn sum_leaves_its_error(upper: F64, a: Int, lower: F64, b: Int) {
 proof fn power_splits(zeros: Digits) {
   spec odd = power_of_ten(zeros) >> zeros
   claim 0 < odd < 1 << 89 and odd * (1 << zeros) == power_of_ten(zeros)
-
-  cases zeros
-}
-
-proof fn power_of_two_is_whole(zeros: Digits) {
-  spec power = F64(Int(1 << zeros))
-  claim is_whole(power, 1 << zeros)
-
-  bits_count_steps(power, 1023 + zeros)
-  shift_of_sum(zeros, 1022)
 }
 
 proof fn pair_scales(pair: Pair, n: Int, zeros: Digits) {
@@ -63,9 +49,7 @@ proof fn pair_scales(pair: Pair, n: Int, zeros: Digits) {
   claim is_whole(pair.low * factor, n * (1 << zeros) - in_53_bits(n * (1 << zeros)))
 
   (high, low) = (in_53_bits(n), n - in_53_bits(n))
-  power_of_two_is_whole(zeros)
   product_is_bounded(high, 1 << 90, 1 << zeros, 1 << 38)
-  product_is_bounded(low, 1 << 90, 1 << zeros, 1 << 38)
   whole_products_round(pair.high, high, factor, 1 << zeros, factor, 1 << zeros)
   whole_products_round(pair.low, low, factor, 1 << zeros, factor, 1 << zeros)
   rounding_scales(n, zeros)
@@ -91,8 +75,6 @@ pub proof fn exact_pair_is_near(pair: Pair, n: Int) {
 pub proof fn float_is_a_pair(x: F64, n: Int) {
   require is_whole(x, n), size_of(n) <= 1 << 53
   claim Pair { high: x }.is_exactly(n)
-
-  constants_are_known()
 }
 
 // The low part of a product with one float, before it's rounded.
@@ -126,8 +108,6 @@ pub proof fn share_is_kept(part: Int, whole: Int, times: Int, by: Int) {
   claim size_of(part * by) * times <= size_of(whole * by)
 
   size_of_product(part, by)
-  size_of_product(whole, by)
-  mul_monotonic(size_of(part) * times, size_of(whole), size_of(by))
 }
 
 pub proof fn product_with_float_is_near(pair: Pair, n: Int, by: F64, factor: Int) {
@@ -185,9 +165,4 @@ proof fn errors_add_up(n: Int, largest: Int, second: Int, third: Int, smallest: 
   prove size_of(smallest) * (1 << 106) * 100 <= 101 * size
   prove size * 100 <= 101 * size_of(n) and size * 100 <= 101 * size_of(high)
   prove size_of(high + in_53_bits(third + first) - n) * (1 << 103) <= size_of(n)
-  prove size_of(in_53_bits(third + first)) * (1 << 51) <= size_of(high)
-  if third == 0 {
-    prove size_of(high + first - n) * (1 << 103) <= size_of(n)
-    prove size_of(first) * (1 << 51) <= size_of(high)
-  }
 }

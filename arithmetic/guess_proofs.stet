@@ -40,8 +40,6 @@ pub proof fn guessed_quotient_is_right(
   } else {
     quotients_round(left.high * factor, right.high, in_53_bits(b))
     guess_errs_by_seven_roundings(value_of(guess), scaled, a, x, b, y)
-    product_is_bounded(b, 1 << 128, y, 1 << 128)
-    keeps_order(b, 0, y)
     guess_rounds(divider, guess, a * x, b * y, rounding, largest)
   }
 }
@@ -56,8 +54,6 @@ spec fn is_close(found: Int, truth: Int, hundredths: Int) -> Bool {
 proof fn closeness_scales(found: Int, truth: Int, by: Int) {
   require is_close(found, truth, 100)
   claim is_close(found * by, truth * by, 100)
-
-  share_is_kept(found - truth, truth, 1 << 53, by)
 }
 
 proof fn closeness_turns(found: Int, truth: Int) {
@@ -70,12 +66,6 @@ proof fn closeness_chains(found: Int, between: Int, truth: Int, hundredths: Int)
   require is_close(found, between, 100) or is_close(found, between, 101)
   require is_close(between, truth, hundredths), 0 <= hundredths <= 1000
   claim is_close(found, truth, hundredths + 102)
-
-  unfold is_close(between, truth, hundredths)
-  mul_monotonic(hundredths, 1000, size_of(truth))
-  prove size_of(between) * 1000 <= 1001 * size_of(truth)
-  prove size_of(found - between) * (1 << 53) * 100 <= 101 * size_of(between)
-  unfold is_close(found, truth, hundredths + 102)
 }
 
 proof fn dividend_is_scaled(
@@ -99,10 +89,7 @@ proof fn dividend_is_scaled(
 
   quotients_round(left_factor, right_factor, y)
   ratio = value_of(factor)
-  keeps_order(ratio, 0, y)
-  mul_monotonic(1, y, ratio)
   mul_monotonic(y, 1 << 129, ratio)
-  prove 1 << 900 <= ratio <= 1 << 1204
   product_is_bounded(a, 1 << 129, ratio, 1 << 1204)
   multiples_round(left, a, factor, factor)
   size_of_product(a, ratio)
@@ -126,13 +113,10 @@ proof fn guess_errs_by_seven_roundings(guess: Int, scaled: Int, a: Int, x: Int, 
   closeness_chains(guess * near_b * near_y, scaled * near_y, rough, 202)
   closeness_scales(near_b, b, guess * near_y)
   closeness_turns(guess * near_b * near_y, guess * b * near_y)
-  closeness_chains(guess * b * near_y, guess * near_b * near_y, rough, 304)
   closeness_scales(near_y, y, guess * b)
   closeness_turns(guess * b * near_y, guess * (b * y))
-  closeness_chains(guess * (b * y), guess * b * near_y, rough, 406)
   closeness_scales(near_a, a, x * one())
   closeness_scales(near_x, x, near_a * one())
-  closeness_chains(rough, near_a * x * one(), truth, 100)
   both_errors_add_up(guess * (b * y), rough, truth)
 }
 
@@ -173,7 +157,6 @@ proof fn guess_rounds(
       signs_cancel(dividend, divisor, rounding)
       true_fraction_ignores_signs(0, dividend, divisor)
       clear_quotient_rounds(steps, 0, signed_dividend, size_of(divisor), rounding)
-      prove divider.round_guess(guess).words.value() == steps
     }
   }
 }
@@ -188,9 +171,6 @@ proof fn guess_is_pushed(rounding: Round, guess: F64) {
 
   mode_is_known(rounding)
   direction_is_applied(rounding, mode.lean, guess)
-  prove value_of(mode.directed(mode.lean, guess)) == lean / 4 by {
-    cases rounding, value_of(guess) < 0
-  }
 
   sums_round(guess, mode.directed(mode.lean, guess))
 }
@@ -206,8 +186,6 @@ proof fn guess_is_near_its_truth(guess: Int, dividend: Int, divisor: Int) {
   claim size_of(guess - true_fraction(0, dividend, divisor)) * (1 << 53)
     <= 13 * size_of(guess) + (1 << 53)
 
-  true_fraction_is_close(0, dividend, divisor)
-  prove size_of(dividend) * one() * 1000 <= 1001 * size_of(guess * divisor)
   bound_divides(guess - true_fraction(0, dividend, divisor), 1 << 53, guess, 13, 1 << 53, divisor)
 }
 
@@ -226,7 +204,6 @@ proof fn agreement_is_clear(pushed: F64, doubt: F64, guess: Int, lean: Int, trut
   claim above.bits() == units_bits + steps and size_of(steps) < 1 << 51
   claim size_of(4 * (steps * one() - truth) - lean) <= 2 * one() - 5
 
-  magic_numbers_are_known()
   (high, low) =
     (in_53_bits(value_of(pushed) + value_of(doubt)), in_53_bits(value_of(pushed) - value_of(doubt)))
   ends_surround_the_truth(guess, lean / 4, value_of(doubt), truth)
@@ -268,7 +245,4 @@ proof fn long_ends_differ(high: Int, low: Int, size: Int) {
     size_of(low) * 100 <= 101 * size + 100 * one()
 
   claim size <= (1 << 49) * one()
-
-  prove size_of(in_53_bits(high + magic) - high - magic) * (1 << 53) <= size_of(high) + magic
-  prove size_of(in_53_bits(low + magic) - low - magic) * (1 << 53) <= size_of(low) + magic
 }

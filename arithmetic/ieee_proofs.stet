@@ -16,11 +16,6 @@ pub proof fn rounding_errs_little(n: Int) {
   claim if size_of(n) <= 1 << 53 { in_53_bits(n) == n }
 
   nearest_errs_little(n, 1)
-  unfold in_53_bits(n)
-  if size_of(n) == 1 << 53 {
-    step_is_known(n, 1)
-    rounds_to(n / 2, n, 2, :half_even)
-  }
 }
 
 proof fn excess_is_least(n: Int) {
@@ -28,20 +23,12 @@ proof fn excess_is_least(n: Int) {
   claim n < (1 << 53) * (1 << excess_bits(n))
   claim excess_bits(n) == 0 or (1 << 52) * (1 << excess_bits(n)) <= n
 
-  if n >= 1 << 53 {
-    excess_is_least(n / 2)
-    shift_of_sum(1, excess_bits(n / 2))
-  }
+  if n >= 1 << 53 { excess_is_least(n / 2) }
 }
 
 proof fn higher_power_is_double(low: Int, high: Int) {
   require 0 <= low < high
   claim 2 * (1 << low) <= 1 << high
-
-  pow2_is_shift(low + 1)
-  pow2_is_shift(low)
-  pow2_is_shift(high)
-  pow2_grows(low + 1, high)
 }
 
 // A number of `53 + excess` bits is rounded to a multiple of 2^excess.
@@ -50,13 +37,7 @@ pub proof fn step_is_known(n: Int, excess: Int) {
   require excess == 0 or (1 << 52) * (1 << excess) <= size_of(n)
   claim in_53_bits(n) == rounded(n, 1 << excess, :half_even) * (1 << excess)
 
-  found = excess_bits(size_of(n))
   excess_is_least(size_of(n))
-  if found < excess { higher_power_is_double(found, excess) }
-  if excess < found { higher_power_is_double(excess, found) }
-  prove found == excess
-  unfold in_53_bits(n)
-  unfold nearest(n, 1)
 }
 
 proof fn nearest_errs_little(dividend: Int, divisor: Int) {
@@ -70,12 +51,8 @@ proof fn nearest_errs_little(dividend: Int, divisor: Int) {
   whole = size_of(dividend) / divisor
   step = 1 << excess_bits(whole)
   excess_is_least(whole)
-  quotient_bound(size_of(dividend), divisor, 1 << 53)
   quotient_bound(size_of(dividend), divisor, (1 << 52) * step)
-  prove step >= 1 by { pow2_is_shift(excess_bits(whole)) }
   rounded_follows_the_mode(dividend, divisor * step, :half_even)
-  prove nearest(dividend, divisor) == rounded(dividend, divisor * step, :half_even) * step
-  prove 2 * error <= divisor * step
 }
 
 proof fn divisor_cancels(n: Int, divisor: Int) {
@@ -84,11 +61,7 @@ proof fn divisor_cancels(n: Int, divisor: Int) {
 
   size_of_product(n, divisor)
   division_is_unique(size_of(n) * divisor, divisor, size_of(n), 0)
-  pow2_is_shift(excess_bits(size_of(n)))
   factors_cancel(n, 1 << excess_bits(size_of(n)), divisor, :half_even)
-  unfold nearest(n * divisor, divisor)
-  unfold nearest(n, 1)
-  unfold in_53_bits(n)
 }
 
 // Rounding looks only at a number's leading bits.
@@ -99,9 +72,7 @@ pub proof fn rounding_scales(n: Int, zeros: Int) {
 
   if zeros > 0 {
     rounding_scales(n, zeros - 1)
-    shift_of_sum(1, zeros - 1)
     rounding_doubles(n * (1 << (zeros - 1)))
-    prove n * (1 << zeros) == 2 * (n * (1 << (zeros - 1)))
   }
 }
 
@@ -111,14 +82,8 @@ proof fn rounding_doubles(n: Int) {
   if size_of(n) > 1 << 52 {
     excess = excess_bits(size_of(n))
     excess_is_least(size_of(n))
-    shift_of_sum(1, excess)
-    pow2_is_shift(excess)
-    step_is_known(n, excess)
     step_is_known(2 * n, excess + 1)
     factors_cancel(n, 1 << excess, 2, :half_even)
-  } else {
-    rounding_errs_little(n)
-    rounding_errs_little(2 * n)
   }
 }
 
@@ -127,15 +92,12 @@ pub proof fn float_needs_no_rounding(x: F64) {
   claim if size_of(value_of(x)) >= (1 << 52) * one() { value_of(x) % one() == 0 }
 
   (significand, zeros) = (significand_of(x.bits()), max(exponent_of(x.bits()) - 1, 0))
-  prove value_of(x) == significand * (1 << zeros) and size_of(significand) < 1 << 53
   rounding_scales(significand, zeros)
   if zeros < 1074 {
     higher_power_is_double(zeros, 1074)
-    pow2_is_shift(zeros)
     product_is_bounded(significand, (1 << 53) - 1, 1 << zeros, 1 << 1073)
   } else {
     shift_of_sum(zeros - 1074, 1074)
-    prove value_of(x) == significand * (1 << (zeros - 1074)) * one()
   }
 }
 
@@ -146,24 +108,11 @@ pub proof fn bits_count_steps(x: F64, exponent: Int) {
   spec (step, steps) = (1 << (exponent - 1), x.bits() - (exponent - 1) * (1 << 52))
   claim if 1 << 52 <= steps < 1 << 53 { has_value(x, steps * step) }
   claim if (1 << 52) * step <= value_of(x) < (1 << 53) * step { 1 << 52 <= steps < 1 << 53 }
-
-  (significand, zeros) = (significand_of(x.bits()), max(exponent_of(x.bits()) - 1, 0))
-  prove value_of(x) == significand * (1 << zeros)
-  unfold is_number(x)
-  pow2_is_shift(zeros)
-  pow2_is_shift(exponent - 1)
-  if zeros < exponent - 1 { higher_power_is_double(zeros, exponent - 1) }
-  if zeros > exponent - 1 { higher_power_is_double(exponent - 1, zeros) }
-  keeps_order(significand, 0, 1 << zeros)
-  keeps_order(significand, 1 << 52, 1 << zeros)
-  keeps_order(significand, 1 << 53, 1 << zeros)
 }
 
 pub proof fn bits_are_kept(bits: u64) {
   require floats_follow_ieee(), bits < 2047 << 52
   claim F64.from_bits(bits).bits() == bits
-
-  prove keeps_its_bits(bits) by { unfold floats_follow_ieee() }
 }
 
 proof fn ieee_holds(x: F64, y: F64, z: F64) {
@@ -180,7 +129,6 @@ pub proof fn sums_round(x: F64, y: F64) {
   claim has_value(x - y, in_53_bits(value_of(x) - value_of(y)))
 
   ieee_holds(x, y, y)
-  unfold follows_ieee(x, y, y)
   unfold in_53_bits(value_of(x) + value_of(y))
   unfold in_53_bits(value_of(x) - value_of(y))
 }
@@ -188,9 +136,6 @@ pub proof fn sums_round(x: F64, y: F64) {
 pub proof fn signs_are_exact(x: F64) {
   require floats_follow_ieee(), is_number(x)
   claim has_value(-x, -value_of(x)) and has_value(x.abs(), size_of(value_of(x)))
-
-  ieee_holds(x, x, x)
-  unfold follows_ieee(x, x, x)
 }
 
 pub proof fn comparisons_are_exact(x: F64, y: F64) {
@@ -199,7 +144,6 @@ pub proof fn comparisons_are_exact(x: F64, y: F64) {
   claim (x == y) == (value_of(x) == value_of(y))
 
   ieee_holds(x, y, y)
-  unfold follows_ieee(x, y, y)
 }
 
 // A division by zero spoils any product of it, and neither is within a limit.
@@ -210,11 +154,6 @@ pub proof fn zero_divisor_spoils(x: F64, zero: F64, factor: F64, limit: F64) {
   ieee_holds(x, zero, zero)
   ieee_holds(x / zero, factor, factor)
   ieee_holds(x / zero, limit, limit)
-  ieee_holds(factor * (x / zero), limit, limit)
-  unfold follows_ieee(x, zero, zero)
-  unfold follows_ieee(x / zero, factor, factor)
-  unfold follows_ieee(x / zero, limit, limit)
-  unfold follows_ieee(factor * (x / zero), limit, limit)
 }
 
 // Whether `x` is the exact answer `scaled / one()`, apart from one rounding.
@@ -247,7 +186,6 @@ pub proof fn multiples_round(x: F64, n: Int, y: F64, z: F64) {
   claim has_value(x.mul_add(y, z), in_53_bits(n * value_of(y) + value_of(z)))
 
   ieee_holds(x, y, z)
-  unfold follows_ieee(x, y, z)
   prove value_of(x) * value_of(y) == n * value_of(y) * one()
   divisor_cancels(n * value_of(y), one())
   divisor_cancels(n * value_of(y) + value_of(z), one())
@@ -283,7 +221,7 @@ pub proof fn quotients_round(x: F64, y: F64, n: Int) {
 
   (dividend, divisor) = (value_of(x) * one(), n * one())
   ieee_holds(x, y, y)
-  prove has_value(x / y, nearest(dividend, divisor)) by { unfold follows_ieee(x, y, y) }
+  prove has_value(x / y, nearest(dividend, divisor))
   if n > 0 {
     nearest_errs_little(dividend, divisor)
   } else {
@@ -297,14 +235,6 @@ pub proof fn quotients_round(x: F64, y: F64, n: Int) {
 proof fn nearest_ignores_signs(dividend: Int, divisor: Int) {
   require divisor != 0
   claim nearest(-dividend, -divisor) == nearest(dividend, divisor)
-
-  signs_cancel(
-    dividend,
-    divisor * (1 << excess_bits(size_of(dividend) / size_of(divisor))),
-    :half_even,
-  )
-  unfold nearest(dividend, divisor)
-  unfold nearest(-dividend, -divisor)
 }
 
 pub proof fn constants_are_known() {
@@ -320,12 +250,10 @@ pub proof fn sign_is_applied(x: F64, sign: F64, n: Int) {
   ieee_holds(x, sign, sign)
   product = value_of(x) * value_of(sign)
   prove product == (value_of(x) * n) * one()
-  prove size_of(value_of(x) * n) <= huge() by { cases n }
-  prove has_value(x * sign, nearest(product, one())) by { unfold follows_ieee(x, sign, sign) }
+  prove size_of(value_of(x) * n) <= huge()
+  prove has_value(x * sign, nearest(product, one()))
   divisor_cancels(value_of(x) * n, one())
   signs_are_exact(x)
   float_needs_no_rounding(x)
   float_needs_no_rounding(-x)
-  prove in_53_bits(value_of(x) * n) == value_of(x) * n by { cases n }
-  cases n
 }

@@ -150,12 +150,6 @@ proof fn raising_rounds(
     divisor,
     rounding,
   )
-
-  found = signed_by(sign, quotient + carry)
-  dividend = signed_by(sign, quotient * divisor + remainder)
-  mul_nonnegative(quotient, divisor)
-  prove is_rounded(found, dividend, divisor, rounding) by { cases rounding, sign < 0, carry == 1 }
-  rounds_to(found, dividend, divisor, rounding)
 }
 
 pub proof fn carry_rounds(
@@ -194,10 +188,6 @@ pub proof fn carry_by_quarters_rounds(
   claim is_rounded_magnitude(quotient.value() + carry, sign, dividend, divisor, rounding)
 
   masks_follow_the_mode(rounding, sign, quotient.low, in_quarters, 4)
-  prove goes_up(rounding, sign < 0, quotient.low, in_quarters, 4)
-      == goes_up(rounding, sign < 0, quotient.low, remainder, divisor) by {
-    cases rounding
-  }
 
   raising_rounds(rounding, sign, quotient.value(), quotient.low, remainder, divisor)
 }

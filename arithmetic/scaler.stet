@@ -73,9 +73,6 @@ pub fn Scaler.new(digits: FewDropped, rounding: Round, largest: i128) -> Scaler 
   // The span has a bit to spare, so a reciprocal that's rounded up gives the exact quotient.
   reach = Int(min(largest, i128((1 << 62) / divisor - 1)))
   proof {
-    pow10_grows(digits, 18)
-    mul_monotonic(reach + 1, (1 << 62) / divisor, divisor)
-    prove shortener.shift < 63 by { pow2_grows(min(shortener.shift, 63), shortener.shift) }
     prove every n: u64 {
       if n < 1 << 63 {
         0 <= n - (n.mul_high(shortener.reciprocal.high + 1) >> shortener.shift) * divisor < divisor
@@ -110,12 +107,8 @@ pub inline fn Scaler.round(self, n: Int) -> Int? {
   proof {
     (bias, divisor) = (bias_for(@rounding, @digits), pow10(@digits))
     push_is_short(n, @rounding, @digits)
-    mul_nonnegative(@reach, divisor)
     prove raised == n + @reach * divisor + bias.push(n)
     quotient = raised.mul_high(@reciprocal) >> @shift
-    prove 0 <= raised - quotient * divisor < divisor
-    keeps_order(quotient, 2 * @reach + 1, divisor)
-    mul_monotonic(1, divisor, quotient)
     pushed_floor_rounds(n, quotient - @reach, @rounding, @digits)
   }
 
@@ -127,10 +120,6 @@ spec fn Bias.push(self, n: Int) -> Int { @base + ((n >> @bit) & @step) }
 proof fn push_is_short(n: Int, rounding: Round, digits: FewDropped) {
   require Int.min_value() <= n <= Int.max_value()
   claim 0 <= bias_for(rounding, digits).push(n) < pow10(digits)
-
-  prove pow10(digits) == 10 * pow10(digits - 1)
-
-  cases rounding, n < 0
 }
 
 proof fn pushed_floor_rounds(n: Int, floor: Int, rounding: Round, digits: FewDropped) {
@@ -142,7 +131,7 @@ proof fn pushed_floor_rounds(n: Int, floor: Int, rounding: Round, digits: FewDro
   prove divisor == 10 * pow10(digits - 1)
   if 2 * (n - floor * divisor) == divisor { tie_shows_its_parity(n, floor, digits) }
   if 2 * (floor * divisor - n) == divisor { tie_shows_its_parity(n, floor - 1, digits) }
-  prove is_rounded(floor, n, divisor, rounding) by { cases rounding, n < 0 }
+  prove is_rounded(floor, n, divisor, rounding)
   rounds_to(floor, n, divisor, rounding)
 }
 

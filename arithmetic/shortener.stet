@@ -97,7 +97,6 @@ pub inline fn Shortener.one_word(self, n: Int) -> Int {
 pub inline fn Shortener.two_words(self, n: i128) -> i128 {
   claim if n > i128.min_value() { result == rounded(n, @power(), @mode()) }
 
-  proof rounding_keeps_bounds(n, @power(), @mode(), size_of(n))
   with_sign(@round_127_bits(magnitude_of(n), sign_of(n)).wrap_to_i128(), sign_of(n))
 }
 
@@ -132,7 +131,6 @@ inline fn Shortener.round_63_bits(self, magnitude: u64, sign: SignMask) -> u64 {
   proof if @is_short and magnitude < 1 << 63 and is_sign(sign) {
     one_word_divides(magnitude, @reciprocal, @shift, @power())
     remainder = magnitude -% quotient *% @divisor.low
-    prove remainder == magnitude - quotient * @power()
     carry_rounds(@rounding, sign, magnitude, @divisor.low, word(quotient), remainder)
   }
 
@@ -153,7 +151,6 @@ inline fn Shortener.round_127_bits(self, magnitude: U128, sign: SignMask) -> U12
   if @is_short {
     quotient = unshifted.shr(@short_shift())
     proof if is_served {
-      last_words_give_the_rest(magnitude.value(), magnitude.low, quotient, @divisor.low)
       remainder = magnitude.low -% quotient.low *% @divisor.low
       carry_rounds(@rounding, sign, magnitude.value(), @divisor.low, quotient, remainder)
     }
@@ -162,7 +159,6 @@ inline fn Shortener.round_127_bits(self, magnitude: U128, sign: SignMask) -> U12
   } else {
     quotient = unshifted.shr(@shift)
     proof if is_served {
-      low_halves_give_the_rest(U256 { low: magnitude }, quotient, @divisor)
       remainder = magnitude.wrapping_sub(quotient.wrapping_mul(@divisor))
       long_carry_rounds(self, sign, magnitude.value(), quotient, remainder)
     }
@@ -199,7 +195,7 @@ inline fn Shortener.round_by_short(self, n: U256, sign: SignMask) -> U128? {
     last_words_give_the_rest(n.value(), n.low.low, guess, @divisor.low)
     prove excess == n.value() - guess.value() * @power()
     (quotient, remainder) = (guess.wrapping_add(word(missed)), excess -% missed *% @divisor.low)
-    prove is_division(n.value(), @power(), quotient.value(), remainder) by { cases missed }
+    prove is_division(n.value(), @power(), quotient.value(), remainder)
     quotient_leaves_room(n.value(), quotient.value(), @reciprocal, shift, @power())
     carry_rounds(@rounding, sign, n.value(), @divisor.low, quotient, remainder)
   }

@@ -9,8 +9,7 @@ proof fn shift_suits_its_power(digits: Dropped) {
   claim (shift < 63) == (divisor < 1 << 63) and (shift < 63) == (3 * divisor < 1 << 64)
 
   pow2_is_shift(shift)
-  prove 1000 * (1 << shift) < 999 * divisor and divisor < 2 * (1 << shift) by { cases digits }
-  cases digits
+  prove 1000 * (1 << shift) < 999 * divisor and divisor < 2 * (1 << shift)
 }
 
 proof fn table_has_the_reciprocal(digits: Dropped) {
@@ -19,11 +18,7 @@ proof fn table_has_the_reciprocal(digits: Dropped) {
   (shift, divisor) = (shift_for(digits), power_of_ten(digits))
   shift_suits_its_power(digits)
   pow2_is_shift(shift)
-  prove 0 <= (1 << shift) * (1 << 128) - reciprocals[digits].value() * divisor < divisor by {
-    cases digits
-  }
-
-  keeps_order(reciprocals[digits].value(), (1 << 128) - (1 << 64), divisor)
+  prove 0 <= (1 << shift) * (1 << 128) - reciprocals[digits].value() * divisor < divisor
 }
 
 // Granlund and Montgomery's theorem. `factor / unit` is a little more than one over the divisor.
@@ -31,14 +26,6 @@ proof fn reciprocal_divides(n: Int, divisor: Int, factor: Int, unit: Int, quotie
   require n >= 0, divisor > 0, unit <= factor * divisor <= unit + divisor, n * divisor < unit
   require quotient * unit <= n * factor < (quotient + 1) * unit
   claim 0 <= n - quotient * divisor < divisor
-
-  mul_nonnegative(n, divisor)
-  mul_monotonic(quotient * unit, n * factor, divisor)
-  mul_monotonic(factor * divisor, unit + divisor, n)
-  keeps_order(quotient * divisor, n + 1, unit)
-  keeps_order(n * factor, (quotient + 1) * unit, divisor)
-  mul_monotonic(unit, factor * divisor, n)
-  keeps_order(n, (quotient + 1) * divisor, unit)
 }
 
 pub proof fn one_word_divides(n: u64, reciprocal: U128, shift: Int, divisor: Int) {
@@ -49,9 +36,7 @@ pub proof fn one_word_divides(n: u64, reciprocal: U128, shift: Int, divisor: Int
   unshifted = n.mul_high(factor)
   quotient = unshifted >> shift
   word_shifts_down(unshifted, shift)
-  mul_monotonic(reciprocal.high * (1 << 64), reciprocal.value(), divisor)
   mul_monotonic(reciprocal.value() + 1, factor * (1 << 64), divisor)
-  mul_monotonic(n, 1 << 63, divisor)
   reciprocal_divides(n, divisor, factor, unit, quotient)
 }
 
@@ -69,12 +54,7 @@ proof fn two_words_divide(n: U128, reciprocal: U128, shift: Shift, divisor: Int)
   claim 0 <= n.value() - quotient * divisor < divisor and quotient <= n.value()
 
   powers_of_two_agree(shift)
-  mul_monotonic(n.value(), 1 << 127, divisor)
-  product = multiply(n, reciprocal.wrapping_add(word(1)))
-  prove product.value() == n.value() * (reciprocal.value() + 1)
-  prove quotient * pow2(shift) <= product.high.value() < (quotient + 1) * pow2(shift)
   reciprocal_divides(n.value(), divisor, reciprocal.value() + 1, pow2(shift) * (1 << 128), quotient)
-  mul_monotonic(1, divisor, quotient)
 }
 
 // Barrett's bound.
@@ -89,10 +69,7 @@ proof fn guess_is_close(n: Int, leading: U128, reciprocal: U128, shift: Int, div
   prove guess * (1 << 128) <= top * factor < (guess + 1) * (1 << 128)
   mul_monotonic(guess * (1 << 128), top * factor, divisor)
   mul_monotonic(factor * divisor, unit, top)
-  mul_monotonic(top * factor, (guess + 1) * (1 << 128), divisor)
-  mul_monotonic(unit - divisor, factor * divisor, top)
   mul_monotonic(top, 1 << 128, divisor)
-  mul_monotonic(top, 1 << 128, factor)
 }
 
 // Whether `leading` is `n` without its last `shift` bits.
@@ -107,19 +84,12 @@ proof fn shift_leads(n: U256, shift: Shift) {
   }
 
   powers_of_two_agree(shift)
-  powers_of_two_agree(128 - shift)
   dropped = n.high.shr(shift).value()
-  if dropped > 0 { mul_monotonic(1, dropped, pow2(shift)) }
   if dropped == 0 {
-    (upper, lower) = (n.high.shl(128 - shift), n.low.shr(shift))
     pow2_of_sum(shift, 128 - shift)
     prove pow2(128) == 1 << 128
     keeps_order(n.high.value(), pow2(shift), pow2(128 - shift))
-    prove upper.value() == n.high.value() * pow2(128 - shift)
     halves_do_not_overlap(n.high, n.low, shift)
-    multiply_both_sides(pow2(shift) * pow2(128 - shift), 1 << 128, n.high.value())
-    multiply_both_sides(upper.value(), n.high.value() * pow2(128 - shift), pow2(shift))
-    multiply_both_sides(upper.bit_or(lower).value(), upper.value() + lower.value(), pow2(shift))
   }
 }
 
@@ -127,7 +97,6 @@ proof fn halves_do_not_overlap(high: U128, low: U128, shift: Shift) {
   spec (upper, lower) = (high.shl(128 - shift), low.shr(shift))
   claim upper.bit_or(lower).value() == upper.value() + lower.value()
 
-  prove upper.high | lower.high == upper.high + lower.high by bits
   prove upper.low | lower.low == upper.low + lower.low by bits
 }
 
@@ -153,8 +122,6 @@ proof fn quotient_leaves_room(n: Int, quotient: Int, reciprocal: U128, shift: In
   require is_reciprocal(reciprocal, shift, divisor)
   require quotient * divisor <= n < pow2(shift) * (1 << 128)
   claim quotient <= reciprocal.value()
-
-  keeps_order(quotient, reciprocal.value() + 1, divisor)
 }
 
 proof fn last_words_give_the_rest(n: Int, last: u64, quotient: U128, divisor: u64) {

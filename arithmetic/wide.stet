@@ -141,7 +141,6 @@ pub inline fn U256.divide(self, divisor: U128) -> (U128, U128) {
 
   (low, rest) = divide_step(carried, @low.low <<% shift, by)
   proof {
-    steps_join(top, next, @low.low <<% shift, by, high, carried, low, rest)
     quotient = U128 { high, low }.value()
     powers_of_two_agree(shift)
     shifting_back(@value(), divisor.value(), quotient, rest.value(), shift, rest.shr(shift).value())
@@ -229,9 +228,6 @@ pub inline fn times_word(n: i128, by: Int) -> i128? {
 
   // Reading the low word as signed borrows from the high one.
   low = Int.wrap(n)
-  prove if size_of(n) < (1 << 127) - (1 << 64) {
-    n == (Int.wrap(n >> 64) -% (low >> 63)) * (1 << 64) + low
-  }
 
   upper = try (Int.wrap(n >> 64) -% (low >> 63)).checked_mul(by)
   lower = i128(low) * by

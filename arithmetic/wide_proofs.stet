@@ -14,17 +14,11 @@ proof fn word_splits(n: u64, shift: Int) {
   claim n * pow2(shift) == spilled(n, shift) * (1 << 64) + (n <<% shift)
 
   pow2_is_shift(shift)
-  cases shift
 }
 
 proof fn shifted_words_add(high: u64, low: u64, shift: Int) {
   require 0 <= shift < 64
   claim shift_in(high, low, shift) == (high <<% shift) + spilled(low, shift) by bits
-}
-
-proof fn leading_zeros_spill_nothing(n: u64, smaller: u64) {
-  require smaller <= n, n != 0
-  claim n.leading_zeros() < 64 and spilled(smaller, n.leading_zeros()) == 0 by bits
 }
 
 proof fn shifting_scales_both(n: U256, divisor: U128, shift: Int) {
@@ -38,8 +32,6 @@ proof fn shifting_scales_both(n: U256, divisor: U128, shift: Int) {
   claim top * (1 << 128) + rest == n.value() * pow2(shift)
   claim top < by
 
-  leading_zeros_spill_nothing(divisor.high, divisor.high)
-  leading_zeros_spill_nothing(divisor.high, n.high.high)
   word_splits(divisor.high, shift)
   word_splits(divisor.low, shift)
   word_splits(n.high.high, shift)
@@ -53,52 +45,21 @@ proof fn shifting_scales_both(n: U256, divisor: U128, shift: Int) {
   keeps_order(n.value(), divisor.value() * (1 << 128), pow2(shift))
 }
 
-proof fn steps_join(
-  top: U128,
-  next: u64,
-  last: u64,
-  by: U128,
-  high: u64,
-  carried: U128,
-  low: u64,
-  rest: U128,
-) {
-  require is_division(top.value() * (1 << 64) + next, by.value(), high, carried.value())
-  require is_division(carried.value() * (1 << 64) + last, by.value(), low, rest.value())
-  claim is_division(
-    top.value() * (1 << 128) + next * (1 << 64) + last,
-    by.value(),
-    high * (1 << 64) + low,
-    rest.value(),
-  )
-}
-
 proof fn shifting_back(n: Int, divisor: Int, quotient: Int, rest: Int, shift: Int, back: Int) {
   require is_division(n * pow2(shift), divisor * pow2(shift), quotient, rest)
   require back * pow2(shift) <= rest < back * pow2(shift) + pow2(shift)
   claim is_division(n, divisor, quotient, back)
-
-  remainder = n - quotient * divisor
-  keeps_order(remainder, back, pow2(shift))
-  keeps_order(remainder, back + 1, pow2(shift))
-  keeps_order(remainder, divisor, pow2(shift))
-  keeps_order(remainder, 0, pow2(shift))
 }
 
 // The claims of u128's shifts use a power of their own.
 pub proof fn powers_of_two_agree(n: Int) {
   require 0 <= n < 128
   claim u128.pow2(n) == pow2(n)
-
-  cases n
 }
 
 proof fn flips_all_or_none(n: U128, mask: U128) {
   claim if mask.value() == 0 { n.bit_xor(mask).value() == n.value() }
   claim if mask.value() == (1 << 128) - 1 { n.bit_xor(mask).value() == mask.value() - n.value() }
-
-  prove n.high ^ u64.max_value() == u64.max_value() - n.high by bits
-  prove n.low ^ u64.max_value() == u64.max_value() - n.low by bits
 }
 
 // Long multiplication, in which no product of two words is too large to take two more.

@@ -87,7 +87,7 @@ spec fn is_sum(recipe: Recipe, right_sign: SignMask) -> Bool {
 inline fn plain_sum_of(recipe: Recipe, a: i128, b: i128, right_sign: SignMask) -> Exact {
   spec is_served =
     is_sum(recipe, right_sign) and recipe.steps.left_zeros == 0 and recipe.steps.right_zeros == 0
-  claim if is_served { is_exact(recipe, a, b, result.value()) } by { cases right_sign == 0 }
+  claim if is_served { is_exact(recipe, a, b, result.value()) }
 
   plain_sum(a, with_sign(b, right_sign))
 }
@@ -103,7 +103,7 @@ inline fn scaled_sum_of(
   spec is_served = is_sum(recipe, right_sign)
     and recipe.scales_by(left_factor.value(), right_factor.value())
     and max(left_factor.value(), right_factor.value()) <= beyond_38_digits()
-  claim if is_served { is_exact(recipe, a, b, result.value()) } by { cases right_sign == 0 }
+  claim if is_served { is_exact(recipe, a, b, result.value()) }
 
   scaled_sum(a, left_factor, with_sign(b, right_sign), right_factor)
 }
@@ -119,7 +119,6 @@ inline fn scaled_sum(a: i128, left_factor: U128, b: i128, right_factor: U128) ->
   }
 
   sum = scaled(a, left_factor).wrapping_add(scaled(b, right_factor))
-  prove if largest <= beyond_38_digits() { sum.signed_value() == exact }
   Exact { magnitude: sum.with_sign(sum.sign()), sign: sum.sign() }
 }
 
@@ -130,7 +129,6 @@ inline fn plain_sum(a: i128, b: i128) -> Exact {
 
   sum = a +% b
   sign = (sign_of(a) & sign_of(b)) | (joint_sign(a, b) & sign_of(sum))
-  prove sign == if a + b < 0 { -1 } else { 0 } by { cases a < 0, b < 0, sum < 0 }
   Exact { magnitude: U256 { low: u128.wrap(with_sign(sum, sign)) }, sign }
 }
 
@@ -348,9 +346,6 @@ inline fn unchanged(answer: Exact) -> i128? {
 inline fn padded(answer: Exact, padding: U128) -> i128? {
   claim if padding.value() >= 1 { is_result(result, answer.value() * padding.value()) }
 
-  proof if padding.value() >= 1 { mul_monotonic(1, padding.value(), answer.magnitude.value()) }
-  prove answer.value() * padding.value()
-    == signed_by(answer.sign, answer.magnitude.value() * padding.value())
   signed(try narrowed(multiply(try narrowed(answer.magnitude), padding)), answer.sign)
 }
 
@@ -401,14 +396,13 @@ proof fn last_digit_remembers(
   prove (error % 5 == 0) == (kept % 5 == 0)
   fifths_keep_their_side(error, signed_by(sign, rest), 0)
   fifths_keep_their_side(error, signed_by(sign, rest), divisor)
-  fifths_keep_their_side(error, signed_by(sign, rest), -divisor)
   fifths_keep_their_side(error, signed_by(sign, rest), divisor / 2)
   fifths_keep_their_side(error, signed_by(sign, rest), -divisor / 2)
   prove quotient * divisor - marked == marked_error(error, signed_by(sign, rest))
   prove quotient * (beyond_38_digits() * divisor) - whole
     == error * beyond_38_digits() - signed_by(sign, rest)
   prove (whole < 0) == (marked < 0)
-  prove is_rounded(quotient, whole, beyond_38_digits() * divisor, rounding) by { cases rounding }
+  prove is_rounded(quotient, whole, beyond_38_digits() * divisor, rounding)
   rounds_to(quotient, whole, beyond_38_digits() * divisor, rounding)
 }
 
@@ -434,7 +428,6 @@ inline fn scaled(n: i128, by: U128) -> U256 {
 
   product = multiply(u128.wrap(n), by)
   prove by.bit_and(u128.wrap(sign_of(n))).value() == if n < 0 { by.value() } else { 0 }
-  prove product.value() == if n < 0 { exact + (1 << 128) * by.value() } else { exact }
   U256 { ..product, high: product.high.wrapping_sub(by.bit_and(u128.wrap(sign_of(n)))) }
 }
 
@@ -455,6 +448,5 @@ inline fn signed(magnitude: U128, sign: SignMask) -> i128? {
 fn factor(zeros: Digits) -> U128 {
   claim result.value() == pow10(zeros) and result.value() <= beyond_38_digits()
 
-  proof pow10_grows(zeros, max_precision)
   u128.wrap(power_of_ten(zeros))
 }

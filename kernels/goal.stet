@@ -49,8 +49,6 @@ internal spec fn Goal.is_met(self, rows: Rows, end: Int, out: [i128], missed: Mi
 
 internal proof fn word_is_short(declared: DecimalType) {
   claim if is_word(declared) { largest_of(declared) < 1_000_000_000_000_000_000 }
-
-  if is_word(declared) { pow10_grows(declared.precision, word_digits) }
 }
 
 internal proof fn part_is_covered(goal: Goal, rows: Rows, part: Rows, start: Size, end: Size) {

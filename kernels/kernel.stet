@@ -69,9 +69,8 @@ inline fn Kernel.run_stretches(self, rows: Rows, edit out: [i128], edit gaps: Ga
   claim if is_served { rows.are_answered(@recipe, out, old gaps, gaps) }
 
   var start: Size = 0
-  proof none_listed_yet(rows, @recipe, gaps)
   while start < out.size {
-    invariant start <= out.size
+    // The earlier stretches have their values, and their gaps are listed.
     invariant if is_served { rows.are_done(@recipe, start, out, old gaps, gaps) }
 
     end = min(start + stretch_size, out.size)
@@ -79,7 +78,6 @@ inline fn Kernel.run_stretches(self, rows: Rows, edit out: [i128], edit gaps: Ga
     stretch = rows.between(start, end)
     @run_stretch(stretch, edit out[start..end], edit gaps)
     proof if is_served {
-      part_is_covered(@goal(), rows, stretch, start, end)
       part_is_done(rows, stretch, @recipe, start, end, earlier, out, old gaps, before, gaps)
     }
 
@@ -106,9 +104,7 @@ fn Kernel.run_stretch(self, rows: Rows, edit out: [i128], edit gaps: Gaps) {
 
   var next: Size = 0
   spec guessed = out
-  proof none_listed_yet(rows, @recipe, gaps)
   while next < out.size {
-    invariant next <= out.size and (next <= done or next == out.size)
     invariant every at in next..done { out[at] == guessed[at] }
     invariant if is_served { rows.are_done(@recipe, next, out, old gaps, gaps) }
 

@@ -5,12 +5,6 @@ part of kernel
 proof fn factors_commute(recipe: Recipe, a: i128, b: i128) {
   require recipe.operation is some(:multiply), recipe.admits(a, b)
   claim recipe.admits(b, a) and recipe.outcome(b, a) == recipe.outcome(a, b)
-
-  unfold recipe.admits(a, b)
-  prove recipe.exact(b, a) == recipe.exact(a, b)
-  unfold recipe.outcome(a, b)
-  unfold recipe.outcome(b, a)
-  unfold recipe.admits(b, a)
 }
 
 proof fn same_outcomes_have_the_same_positions(
@@ -55,8 +49,4 @@ proof fn sides_can_be_swapped(
 
   same_outcomes_have_the_same_positions(given, rows, recipe, :overflowed, size)
   same_outcomes_have_the_same_positions(given, rows, recipe, :divided_by_zero, size)
-  unfold rows.are_answered(recipe, out, before, after)
-  unfold given.are_answered(recipe, out, before, after)
-  unfold rows.are_listed(recipe, size, before, after)
-  unfold given.are_listed(recipe, size, before, after)
 }

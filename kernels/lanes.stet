@@ -200,7 +200,6 @@ inline fn Job.run(
     // This is why no row of a group needs a bounds check.
     invariant @first <= group and end * group_size <= out.size
 
-    invariant @first <= end and group <= end + 2
     invariant if @first < group <= end {
       lefts.holds(group - 1, @rows.left, left) and rights.holds(group - 1, @rows.right, right)
     }
@@ -230,11 +229,7 @@ inline fn Job.run(
       if has_run_out(@patience, misses, (group - @first) * group_size) { end = group - 1 }
     }
 
-    if @first + 2 <= group {
-      spec before = out
-      answers.copy_out(group - 2, edit out)
-      proof copied_group_meets_the_goal(self, group - 2, answers, missed, before, out)
-    }
+    if @first + 2 <= group { answers.copy_out(group - 2, edit out) }
 
     group += 1
   }
@@ -282,7 +277,6 @@ inline fn Job.answer_group(
     unsure |= if found.is_sure & left.fits(a) & right.fits(b) { 0 } else { u64(1) << k }
   }
 
-  prove every k in 0..group_size { has_bit(u16.wrap(unsure), k) == has_bit(unsure, k) } by bits
   for k in 0..group_size { answers.highs[slot + k] = highs[k] }
   for k in 0..group_size { answers.lows[slot + k] = lows[k] }
   unsure

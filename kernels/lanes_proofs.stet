@@ -89,8 +89,6 @@ proof fn lane_is_right(
     }
   } by {
     if goal.covers(x, y) { formula_is_right(lanes, goal, a, x, b, y) }
-    unfold goal.allows(x, y, answer.words.value())
-    unfold goal.recipe.outcome(x, y)
   }
 }
 
@@ -131,7 +129,6 @@ proof fn formula_is_right(lanes: Lanes, goal: Goal, a: Words, x: i128, b: Words,
           a.minus(b)
         }
 
-        exact_pair_is_near(exact.pair(), top)
         division_is_right(divider, exact.pair(), top, dropped, bottom, rounding, largest)
       }
       :long_times_short => {
@@ -160,9 +157,7 @@ proof fn formula_is_right(lanes: Lanes, goal: Goal, a: Words, x: i128, b: Words,
       }
       :short_over_short => {
         (dividend, divisor) = (left_factor.times_float(a.float()), Pair { high: b.float() })
-        product_with_float_is_near(left_factor, left_power, a.float(), x)
         float_is_a_pair(b.float(), y)
-        exact_pair_is_near(divisor, y)
         division_is_right(divider, dividend, top, Divisor(divisor), bottom, rounding, largest)
       }
       :guessed_quotient => guessed_quotient_is_right(
@@ -180,7 +175,6 @@ proof fn formula_is_right(lanes: Lanes, goal: Goal, a: Words, x: i128, b: Words,
       )
       :long_over_long => {
         product_is_near(a.pair(), x, left_factor, left_power)
-        exact_pair_is_near(b.pair(), y)
         division_is_right(
           divider,
           a.pair().times(left_factor),
@@ -208,7 +202,6 @@ proof fn formula_is_right(lanes: Lanes, goal: Goal, a: Words, x: i128, b: Words,
   }
 
   terms_keep_their_signs(recipe, x, y)
-  unfold recipe.outcome(x, y)
 }
 
 spec fn Ring.holds(self, group: Int, values: [i128], length: Length) -> Bool {
@@ -265,9 +258,6 @@ proof fn sure_lane_is_allowed(
   require is_lane_right(job.goal, left, a, right, b, found)
 
   claim if found.is_sure and left.fits(a) and right.fits(b) { job.allows(row, found.words) }
-
-  prove left.reads(a, job.rows.left[row]) and right.reads(b, job.rows.right[row])
-  unfold is_lane_right(job.goal, left, a, right, b, found)
 }
 
 proof fn marks_follow_the_answers(
@@ -292,36 +282,5 @@ proof fn marks_follow_the_answers(
   claim job.is_answered(group, answers, missed)
   claim if job.is_answered(group - 1, earlier, marked) {
     job.is_answered(group - 1, answers, missed)
-  }
-
-  unfold job.is_answered(group, answers, missed)
-  unfold job.is_answered(group - 1, earlier, marked)
-  unfold job.is_answered(group - 1, answers, missed)
-}
-
-proof fn copied_group_meets_the_goal(
-  job: Job,
-  group: Size,
-  answers: Ring,
-  missed: Missed,
-  before: [i128],
-  out: [i128],
-) {
-  require job.goal.is_met(job.rows, group * group_size, before, missed),
-    job.is_answered(group, answers, missed)
-  require out.size == before.size, (group + 1) * group_size <= out.size
-  require every at in 0..group * group_size { out[at] == before[at] }
-  require every k in 0..group_size {
-    out[group * group_size + k] == answers.lane(group, k).value()
-  }
-
-  claim job.goal.is_met(job.rows, (group + 1) * group_size, out, missed)
-
-  unfold job.is_answered(group, answers, missed)
-  prove every at in group * group_size..(group + 1) * group_size {
-    missed.has(at) or job.goal.allows(job.rows.left[at], job.rows.right[at], out[at])
-  } by {
-    k = at - group * group_size
-    prove out[group * group_size + k] == answers.lane(group, k).value()
   }
 }

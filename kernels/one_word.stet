@@ -160,15 +160,6 @@ inline fn fill(
 proof fn low_words_are_enough(recipe: Recipe, a: i128, b: i128, answer: Int?) {
   require recipe.width == :one_word, is_answer(recipe, Int.wrap(a), Int.wrap(b), answer)
   claim is_answer(recipe, a, b, answer)
-
-  if recipe.admits(a, b) {
-    terms_keep_their_signs(recipe, a, b)
-    mul_monotonic(1, pow10(recipe.steps.left_zeros), size_of(a))
-    mul_monotonic(1, pow10(recipe.steps.right_zeros), size_of(b))
-    prove Int.wrap(a) == a and Int.wrap(b) == b
-  }
-
-  unfold is_answer(recipe, a, b, answer)
 }
 
 inline fn magnitude(n: Int) -> u64 {

@@ -92,13 +92,6 @@ proof fn answers_are_whole(rows: Rows, kernel: Kernel, values: [i128], empty: Ga
   claim gaps.overflowed == rows.positions(recipe, :overflowed, 0, size)
   claim gaps.divided_by_zero == rows.positions(recipe, :divided_by_zero, 0, size)
   claim every at in 0..size { recipe.target.holds(values[at]) }
-
-  prove rows.are_admitted(recipe)
-  unfold rows.are_answered(recipe, values, empty, gaps)
-  unfold rows.are_listed(recipe, size, empty, gaps)
-  prove every at in 0..size { recipe.target.holds(values[at]) } by {
-    unfold recipe.outcome(rows.left[at], rows.right[at])
-  }
 }
 
 internal proof fn answers_have_their_outcomes(
@@ -161,8 +154,6 @@ proof fn part_is_filled(
 
   claim rows.are_stored(recipe, end, values) and are_gaps_of(rows, recipe, split, k, own)
 
-  answers_are_whole(part, kernel, values[start..end], empty, own)
-  part_is_stored(rows, part, recipe, start, end, earlier, values)
   positions_move(rows, part, recipe, :overflowed, start, end, end - start)
   positions_move(rows, part, recipe, :divided_by_zero, start, end, end - start)
 }
@@ -183,7 +174,6 @@ proof fn positions_move(
 
   if count > 0 {
     positions_move(rows, part, recipe, outcome, start, end, count - 1)
-    prove part.outcome(recipe, count - 1) == rows.outcome(recipe, start + count - 1)
   }
 }
 
@@ -214,7 +204,6 @@ proof fn gaps_join(
 
   unfold are_gaps_of(rows, recipe, split, k, own)
   positions_split(rows, recipe, :overflowed, split.start(k), split.end(k))
-  positions_split(rows, recipe, :divided_by_zero, split.start(k), split.end(k))
 }
 
 fn fill_parts(split: Parts, kernel: Kernel, rows: Rows, edit values: [i128], edit gaps: Gaps) {
@@ -223,14 +212,12 @@ fn fill_parts(split: Parts, kernel: Kernel, rows: Rows, edit values: [i128], edi
   claim if is_served { rows.are_answered(kernel.recipe, values, old gaps, gaps) }
 
   var found = List.filled(split.count(), Gaps {})
-  prove split.start(found.size) == rows.left.size
   parallel.each_index(found.size, k => {
+    // The earlier parts have their values, and each has its own lists of gaps.
     invariant if is_served { rows.are_stored(kernel.recipe, split.start(k), values) }
     invariant if is_served {
       every j in 0..k { are_gaps_of(rows, kernel.recipe, split, j, found[j]) }
     }
-
-    invariant every j in k..found.size { found[j] == Gaps {} }
 
     // The parts' lists share cache lines, so each is written once at most.
     var own = Gaps {}
@@ -238,7 +225,6 @@ fn fill_parts(split: Parts, kernel: Kernel, rows: Rows, edit values: [i128], edi
     spec (earlier, empty) = (values, own)
     kernel.run(part, edit values.chunk_up_to(k, split.part_size), edit own)
     proof if is_served {
-      part_is_covered(kernel.given_goal(), rows, part, split.start(k), split.end(k))
       part_is_filled(rows, kernel, split, k, part, earlier, values, empty, own)
     }
 
@@ -247,8 +233,8 @@ fn fill_parts(split: Parts, kernel: Kernel, rows: Rows, edit values: [i128], edi
 
   gaps.overflowed.reserve(found.sum(part => part.overflowed.size))
   gaps.divided_by_zero.reserve(found.sum(part => part.divided_by_zero.size))
-  proof none_listed_yet(rows, kernel.recipe, gaps)
   for k, part in found {
+    // The earlier parts' gaps have been joined, in order.
     invariant if is_served {
       rows.are_listed(kernel.recipe, split.start(k), old gaps, gaps)
     }

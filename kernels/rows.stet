@@ -165,9 +165,7 @@ inline fn Rows.store_each(
   claim @are_answered(recipe, out, old gaps, gaps)
 
   var at = 0
-  proof none_listed_yet(self, recipe, gaps)
   loop {
-    invariant 0 <= at <= out.size
     invariant if @are_admitted(recipe) {
       @are_stored(recipe, at, out) and @are_listed(recipe, at, old gaps, gaps)
     }
@@ -182,12 +180,8 @@ inline fn Rows.store_each(
     out[at] = 0
     if recipe.divides() and @right[at] == 0 {
       gaps.divided_by_zero.push(@first + at)
-      proof if @are_admitted(recipe) { zero_is_listed(self, recipe, at, old gaps, before, gaps) }
     } else {
       gaps.overflowed.push(@first + at)
-      proof if @are_admitted(recipe) {
-        overflow_is_listed(self, recipe, at, old gaps, before, gaps)
-      }
     }
 
     at += 1

@@ -8,10 +8,6 @@ proof fn answer_decides(recipe: Recipe, a: Int, b: Int, answer: i128?) {
     some(units) if passes(recipe, units) => Outcome.units(units)
     else => if recipe.divides() and b == 0 { :divided_by_zero } else { :overflowed }
   }
-
-  unfold is_answer(recipe, a, b, answer)
-  unfold recipe.admits(a, b)
-  unfold recipe.outcome(a, b)
 }
 
 // What's left to do once a row's exact answer is known. The prover uses this wherever it meets one.
@@ -40,10 +36,6 @@ internal proof fn exact_row(recipe: Recipe, a: Int, b: Int, exact: Int?) {
 
   product_is_bounded(a, beyond_38_digits(), b, beyond_38_digits())
   unfold is_exact(recipe, a, b, exact)
-  admitted_row(recipe, a, b)
-  whole_stays_whole(recipe.exact(a, b) * padding, recipe.rounding)
-  size_of_product(recipe.exact(a, b), padding)
-  mul_monotonic(1, padding, size_of(recipe.exact(a, b)))
 }
 
 internal proof fn none_listed_yet(rows: Rows, recipe: Recipe, gaps: Gaps) {
@@ -68,34 +60,6 @@ internal proof fn results_are_not_listed(
   }
 }
 
-proof fn zero_is_listed(
-  rows: Rows,
-  recipe: Recipe,
-  at: Int,
-  first: Gaps,
-  before: Gaps,
-  after: Gaps,
-) {
-  require 0 <= at < rows.left.size, rows.are_listed(recipe, at, first, before)
-  require rows.outcome(recipe, at) is :divided_by_zero, after.overflowed == before.overflowed
-  require after.divided_by_zero == before.divided_by_zero + [rows.first + at]
-  claim rows.are_listed(recipe, at + 1, first, after)
-}
-
-proof fn overflow_is_listed(
-  rows: Rows,
-  recipe: Recipe,
-  at: Int,
-  first: Gaps,
-  before: Gaps,
-  after: Gaps,
-) {
-  require 0 <= at < rows.left.size, rows.are_listed(recipe, at, first, before)
-  require rows.outcome(recipe, at) is :overflowed, after.divided_by_zero == before.divided_by_zero
-  require after.overflowed == before.overflowed + [rows.first + at]
-  claim rows.are_listed(recipe, at + 1, first, after)
-}
-
 // A part's gaps follow on from those of the rows before it.
 internal proof fn positions_join(
   rows: Rows,
@@ -113,7 +77,6 @@ internal proof fn positions_join(
 
   if count > 0 {
     positions_join(rows, part, recipe, outcome, start, end, count - 1)
-    prove part.outcome(recipe, count - 1) == rows.outcome(recipe, start + count - 1)
   }
 }
 
@@ -135,10 +98,6 @@ internal proof fn part_is_stored(
   require out.size == earlier.size, every at in 0..start { out[at] == earlier[at] }
   require part.are_stored(recipe, end - start, out[start..end])
   claim rows.are_stored(recipe, end, out)
-
-  prove every at in start..end { out[at] == rows.outcome(recipe, at).value() } by {
-    prove out[start..end][at - start] == part.outcome(recipe, at - start).value()
-  }
 }
 
 internal proof fn part_is_listed(
@@ -157,9 +116,6 @@ internal proof fn part_is_listed(
 
   positions_join(rows, part, recipe, :overflowed, start, end, end - start)
   positions_join(rows, part, recipe, :divided_by_zero, start, end, end - start)
-  unfold rows.are_listed(recipe, start, first, before)
-  unfold part.are_listed(recipe, end - start, before, after)
-  unfold rows.are_listed(recipe, end, first, after)
 }
 
 // Answering the next part takes a run that much further.
@@ -181,8 +137,5 @@ internal proof fn part_is_done(
   require part.are_answered(recipe, out[start..end], before, after)
   claim rows.are_done(recipe, end, out, first, after)
 
-  part_is_admitted(rows, part, recipe, start, end)
-  unfold part.are_answered(recipe, out[start..end], before, after)
-  part_is_stored(rows, part, recipe, start, end, earlier, out)
   part_is_listed(rows, part, recipe, start, end, first, before, after)
 }

@@ -55,8 +55,6 @@ internal inline fn Missed.next(self, start: Size, end: Size) -> Size {
       word_has_the_row(self, at, row)
     }
 
-    proof zeros_are_clear(bits)
-    prove bits == 0 or bits.trailing_zeros() < 64 - at % 64 by bits
     if bits != 0 { return min(at + bits.trailing_zeros(), end) }
     at = first + 64
   }
@@ -74,24 +72,16 @@ proof fn word_has_the_row(missed: Missed, at: Size, row: Size) {
 
   bytes_make_a_word(missed.bits, first / 8, row - first)
   shift_moves_bits(word, at % 64, row - at)
-  unfold missed.has(row)
 }
 
 proof fn bytes_make_a_word(bytes: [u8; stretch_size / 8], at: Size, bit: Size) {
   require at + 8 <= bytes.size, bit < 64
   claim has_bit(bytes.load_le64(at), bit) == has_bit(bytes[at + bit / 8], bit % 8)
-
-  cases bit
 }
 
 proof fn shift_moves_bits(word: u64, shift: Size, bit: Size) {
   require shift + bit < 64
   claim has_bit(word >> shift, bit) == has_bit(word, shift + bit) by bits
-}
-
-proof fn zeros_are_clear(bits: u64) {
-  claim every bit in 0..64 { bit >= bits.trailing_zeros() or not has_bit(bits, bit) } by bits
-  claim bits == 0 or has_bit(bits, bits.trailing_zeros()) by bits
 }
 
 // A shortcut gives up once it's missing more than one row in this many, apart from a few at first.

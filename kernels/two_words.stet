@@ -39,7 +39,6 @@ fn sums(recipe: Recipe, rows: Rows, direction: Int, edit out: [i128], edit gaps:
 
   left_factor = power_of_ten(recipe.steps.left_zeros)
   right_factor = power_of_ten(recipe.steps.right_zeros) * direction
-  prove direction >> 1 == if direction == 1 { 0 } else { -1 }
   prove every a: i128 {
     every b: i128 {
       if recipe.admits(a, b) {
@@ -100,9 +99,7 @@ proof fn terms_add_up(
 
   if recipe.admits(a, b) {
     (x, y, exact) = (recipe.left_term(a), recipe.right_term(b) * direction, recipe.exact(a, b))
-    prove a *% left_factor == x and b *% right_factor == y and exact == x + y by {
-      cases direction == 1
-    }
+    prove a *% left_factor == x and b *% right_factor == y and exact == x + y
 
     size_of_product(exact, pow10(recipe.steps.padded))
     mul_monotonic(1, pow10(recipe.steps.padded), size_of(exact))

@@ -65,7 +65,6 @@ internal fn round(
   proved require formula.suits(job.goal), is_scaler_for(scaler, job.goal.recipe)
   claim job.goal.is_met(job.rows, result, out, missed)
 
-  prove every n: Int { finishes(job.goal.recipe, n, scaler.round(n)) }
   match formula {
     :word_times_word => job.run(edit out, edit missed, (a, b) => {
       i128(try scaler.round(try Int.wrap(a).checked_mul(Int.wrap(b))))
@@ -92,10 +91,6 @@ internal fn keep(
   claim job.goal.is_met(job.rows, result, out, missed)
 
   span = 2 * reach
-  prove every n: i128 { finishes(job.goal.recipe, n, within(reach, span, n)) } by {
-    whole_stays_whole(n, job.goal.recipe.rounding)
-    has_38_digits_at_most(job.goal.recipe.target)
-  }
 
   job.run_formula(formula, edit out, edit missed, n => within(reach, span, n))
 }
@@ -191,7 +186,6 @@ inline fn Job.store_by_fours(
   var at = start
   while at + 4 <= out.size {
     invariant start <= at <= out.size
-    invariant every row in 0..start { out[row] == (old out)[row] }
     invariant every row in start..at { @goal.allows(left[row], right[row], out[row]) }
 
     out.prefetch(at + 32)
@@ -205,12 +199,7 @@ inline fn Job.store_by_fours(
   }
 
   // This does the last few rows, or finds which of four had no answer.
-  for last in at..out.size {
-    invariant every row in 0..start { out[row] == (old out)[row] }
-    invariant every row in start..last { @goal.allows(left[row], right[row], out[row]) }
-
-    out[last] = answer(left[last], right[last]) else return last
-  }
+  for last in at..out.size { out[last] = answer(left[last], right[last]) else return last }
 
   out.size
 }

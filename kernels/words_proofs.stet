@@ -41,15 +41,9 @@ proof fn formula_leads_to_the_outcome(formula: Formula, goal: Goal, a: Int, b: I
 
   steps = goal.recipe.steps
   word_is_short(goal.shape.left)
-  word_is_short(goal.shape.right)
   pow10_of_sum(steps.left_zeros, steps.padded)
   pow10_of_sum(steps.right_zeros, steps.padded)
   prove if goal.covers(a, b) {
     formula.value(a, b) == goal.recipe.exact(a, b) * pow10(steps.padded)
-  } by {
-    cases formula
   }
-
-  unfold goal.allows(a, b, answer)
-  unfold goal.recipe.outcome(a, b)
 }

@@ -95,14 +95,10 @@ pub proof fn four_words_hold_every_result(recipe: Recipe, a: i128, b: i128) {
   require recipe.admits(a, b), recipe.outcome(a, b) is :units(_)
   claim recipe.stays_below(1 << 255, a, b)
 
-  unfold recipe.admits(a, b)
-  unfold recipe.outcome(a, b)
   (x, y, steps) = (recipe.left_term(a), recipe.right_term(b), recipe.steps)
   limit = beyond_38_digits()
-  has_38_digits_at_most(recipe.target)
   pow10_grows(steps.dropped, 76)
   pow10_grows(steps.right_zeros, 38)
-  prove pow10(38) == limit and pow10(76) == limit * limit by { pow10_of_sum(38, 38) }
   product_is_bounded(b, limit, pow10(steps.right_zeros), limit)
   if steps.left_zeros <= 38 {
     pow10_grows(steps.left_zeros, 38)
@@ -111,13 +107,13 @@ pub proof fn four_words_hold_every_result(recipe: Recipe, a: i128, b: i128) {
     rounding_keeps_bounds(x, y, recipe.rounding, limit)
   }
 
-  prove size_of(x) <= limit * limit
   if recipe.operation is some(:divide) {
+    // A quotient is no larger than its dividend.
     prove size_of(x / y) <= size_of(x)
   } else if steps.dropped == 0 {
+    // With no digit to drop, the padded answer is the result, which fits its type.
     rounding_keeps_bounds(recipe.exact(a, b) * pow10(steps.padded), 1, recipe.rounding, limit)
   } else {
     product_is_bounded(a, limit, b, limit)
-    prove size_of(recipe.exact(a, b)) <= 2 * limit * limit
   }
 }

@@ -53,8 +53,6 @@ pub spec fn largest_of(declared: DecimalType) -> Int { pow10(declared.precision)
 
 pub proof fn has_38_digits_at_most(declared: DecimalType) {
   claim largest_of(declared) < beyond_38_digits()
-
-  pow10_grows(declared.precision, 38)
 }
 
 // Whether every answer fits the target, for all the values that the operands' types allow.

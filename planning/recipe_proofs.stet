@@ -22,20 +22,11 @@ proof fn operation_is_served(
   answer = exact_answer(operation, left, a, right, b)
   if has_answer(operation, b) {
     steps_are_exact(recipe, operation, left, a, right, b)
-    if not recipe.checks_overflow {
-      prove is_within(answer, recipe.target)
-      prove answer.denominator != 0
-      fits_however_rounded(answer, recipe.target, recipe.rounding)
-    }
+    if not recipe.checks_overflow { fits_however_rounded(answer, recipe.target, recipe.rounding) }
   }
 
   peak_bounds_every_step(operation, left, a, right, b, recipe.steps)
-  has_38_digits_at_most(left)
   has_38_digits_at_most(right)
-  prove recipe.has_plain_steps() by { cases operation }
-  prove recipe.has_room_for(a, b) by { cases operation }
-  unfold recipe.admits(a, b)
-  unfold recipe.outcome(a, b)
 }
 
 proof fn conversion_is_served(recipe: Recipe, source: DecimalType, a: Int) {
@@ -55,22 +46,11 @@ proof fn conversion_is_served(recipe: Recipe, source: DecimalType, a: Int) {
   padding = pow10(recipe.steps.padded)
   product_is_bounded(a, largest_of(source), padding, padding)
   has_38_digits_at_most(source)
-  prove recipe.has_room_for(a, a)
-  unfold recipe.admits(a, a)
-  unfold recipe.outcome(a, a)
 }
 
 proof fn fits_however_rounded(answer: Ratio, target: DecimalType, rounding: Round) {
   require answer.denominator != 0, is_within(answer, target)
   claim size_of(in_units(answer, target, rounding)) <= largest_of(target)
-
-  size_of_product(answer.numerator, pow10(target.scale))
-  rounding_keeps_bounds(
-    answer.numerator * pow10(target.scale),
-    answer.denominator,
-    rounding,
-    largest_of(target),
-  )
 }
 
 proof fn steps_are_exact(
@@ -93,8 +73,6 @@ proof fn steps_are_exact(
       pow10_of_sum(fewer, recipe.steps.left_zeros)
       pow10_of_sum(fewer, recipe.steps.right_zeros)
       (x, y) = (recipe.left_term(a), recipe.right_term(b))
-      prove a * pow10(right.scale) == x * pow10(fewer)
-      prove b * pow10(left.scale) == y * pow10(fewer)
       if b != 0 { remainder_scales(x, y, pow10(fewer)) }
       prove exact_answer(operation, left, a, right, b).numerator
         == recipe.exact(a, b) * pow10(fewer)
@@ -107,7 +85,6 @@ proof fn steps_are_exact(
       pow10_of_sum(shared_zeros, recipe.steps.left_zeros)
       pow10_of_sum(shared_zeros, recipe.steps.right_zeros)
       (x, y) = (recipe.left_term(a), recipe.right_term(b))
-      prove a * pow10(right.scale) * pow10(recipe.target.scale) == x * pow10(shared_zeros)
       prove b * pow10(left.scale) == y * pow10(shared_zeros)
       factors_cancel(x, y, pow10(shared_zeros), recipe.rounding)
     }
@@ -127,22 +104,12 @@ proof fn rescaling_is_exact(recipe: Recipe, n: Int, scale: Int, spare: Int) {
   pow10_of_sum(spare, recipe.target.scale)
   pow10_of_sum(padded, shared_zeros)
   pow10_of_sum(dropped, shared_zeros)
-  prove n * pow10(spare) * pow10(recipe.target.scale) == n * pow10(padded) * pow10(shared_zeros)
   factors_cancel(n * pow10(padded), pow10(dropped), pow10(shared_zeros), recipe.rounding)
 }
 
 proof fn remainder_scales(x: Int, y: Int, factor: Int) {
   require y != 0, factor > 0
   claim (x * factor) % (y * factor) == x % y * factor
-
-  (top, bottom) = (size_of(x), size_of(y))
-  keeps_order(top % bottom, bottom, factor)
-  keeps_order(x, 0, factor)
-  keeps_order(y, 0, factor)
-  multiply_both_sides(top, top / bottom * bottom + top % bottom, factor)
-  division_is_unique(top * factor, bottom * factor, top / bottom, top % bottom * factor)
-  remainder_follows_the_dividend(x, y)
-  remainder_follows_the_dividend(x * factor, y * factor)
 }
 
 // No values of the declared types lead to a number that's larger than the one that set the width.
@@ -166,7 +133,6 @@ pub proof fn peak_bounds_every_step(
   largest_y = largest_of(right) * pow10(steps.right_zeros)
   factor = pow10(steps.padded)
   product_is_bounded(x, largest_x, y, largest_y)
-  if y != 0 { remainder_is_bounded(x, y) }
   bound = match operation {
     :add | :subtract => largest_x + largest_y
     :multiply => largest_x * largest_y
@@ -176,7 +142,6 @@ pub proof fn peak_bounds_every_step(
 
   // No answer is larger than its operation's bound, before it's padded.
   prove size_of(combined(operation, x, y)) <= bound by {
-    cases operation
     if y != 0 { quotient_is_bounded(x, y) }
   }
 
@@ -196,8 +161,6 @@ pub proof fn admitted_row(recipe: Recipe, a: Int, b: Int) {
     recipe.outcome(a, b) is not :units(_)
   }
 
-  unfold recipe.admits(a, b)
-  unfold recipe.outcome(a, b)
   has_38_digits_at_most(recipe.target)
 }
 
@@ -215,11 +178,6 @@ pub proof fn terms_keep_their_signs(recipe: Recipe, a: Int, b: Int) {
         recipe.rounding,
       )
   }
-
-  keeps_order(a, 0, pow10(recipe.steps.left_zeros))
-  keeps_order(b, 0, pow10(recipe.steps.right_zeros))
-  signs_cancel(x, y, recipe.rounding)
-  if b != 0 { remainder_follows_the_dividend(x, y) }
 }
 
 proof fn quotient_is_bounded(x: Int, y: Int) {
