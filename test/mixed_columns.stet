@@ -1,8 +1,9 @@
 // Compares the built program's vector code with the model, on columns of several parts whose
-// values have mixed lengths. An argument says how many plans to try.
+// values have mixed lengths, and then on chains of plans. An argument says how many plans to try.
 
 import decimals { Conversion, Operation, Plan }
 import random
+import ../tests/drawn_chain { chain_disagreement }
 import ../tests/compare { conversion_disagreement, draw_column, draw_type, row_disagreement }
 
 fn main() -> u8 {
@@ -18,6 +19,13 @@ fn main() -> u8 {
     problem = row_disagreement(Plan(operation, left, right, rounding, into), rounding, a, b)
       else conversion_disagreement(Conversion(left, target, rounding), rounding, a)
     if problem is some(text) {
+      Console.print(text)
+      return 1
+    }
+  }
+
+  for _ in 0..plans / 10 {
+    if chain_disagreement(edit rng, rng.below(6000)) is some(text) {
       Console.print(text)
       return 1
     }

@@ -1,4 +1,6 @@
 import decimals { Column, Conversion, DecimalType, Operation, Plan, Results }
+import random
+import ./drawn_chain { chain_disagreement }
 
 const money = DecimalType { precision: 6, scale: 2 }
 const rate = DecimalType { precision: 5, scale: 4 }
@@ -102,4 +104,9 @@ test "a column of plain values counts every row, and nothing is left of earlier 
   var out = plan.run(a.column(), Column(money, fives))
   plan.run_into(Column(a.declared, a.values), Column(money, fives), edit out)
   expect_rows(out, [2664, 500, 500, 500])
+}
+
+test "chains of any plans and batches agree with the model" (seed: u32, size: u8) {
+  var rng = random.new(seed)
+  expect chain_disagreement(edit rng, size) is none
 }

@@ -89,7 +89,7 @@ pub fn conversion_disagreement(conversion: Conversion, rounding: Round, values: 
   none
 }
 
-fn answers_of(found: Results) -> List<Answer> {
+pub fn answers_of(found: Results) -> List<Answer> {
   var answers = found.values.map(units => Answer.units(units))
   for (positions, answer) in [
     (found.overflowed, Answer.overflowed),

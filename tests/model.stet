@@ -37,6 +37,13 @@ pub fn converted(source: DecimalType, a: i128, target: DecimalType, rounding: Ro
   rounded(fraction(source, a), target, rounding)
 }
 
+// A row of a chain. If an operand has no result then nor has the row, and the left one says why.
+pub fn chained(left: Answer, right: Answer, work_out: fn(i128, i128) -> Answer) -> Answer {
+  :units(a) = left else return left
+  :units(b) = right else return right
+  work_out(a, b)
+}
+
 // Starts from the table in README.md, and gives up one digit at a time until 38 are left.
 pub fn derived(operation: Operation, left: DecimalType, right: DecimalType) -> DecimalType {
   (s1, s2) = (left.scale, right.scale)
