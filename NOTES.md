@@ -1,7 +1,6 @@
 # Notes
 
 ## Open questions about the spec
-- **Should a row with no result stay that way through a chain of plans?** SPEC.md only speaks of one plan. Today `results.column()` passes such a row on as 0, and the caller has to carry its position forward. So if 9999.99 times 1.2 overflows a `decimal(6, 2)`, and the next plan adds 5.00, that plan answers 5.00 and lists nothing. Dividing by the row lists it as a divisor of zero. The alternatives are for `column()` to fail while any row has no result, or for a column to carry the lists. Either would change what callers get.
 - **Should a long result keep a few fractional digits?** SPEC.md says that fractional digits are given up before whole ones, and names no floor. So `decimal(38, 10)` times `decimal(38, 10)` is a `decimal(38, 0)`, and `decimal(38, 2)` plus `decimal(38, 2)` is a `decimal(38, 1)`. SQL Server and Spark keep six places of a product or a quotient, at the cost of whole digits. Here 0.01 plus 0.03 is 0.0 at `decimal(38, 2)`, and 1 divided by 3 is 0 at `decimal(38, 10)`. We follow SPEC.md, and a caller who wants the places can declare the result's type.
 - **Which operations?** SPEC.md names none. There are add, subtract, multiply, divide and remainder, and converting from one type to another.
 - **How many places has a quotient?** SPEC.md doesn't say, and no number is enough for 1/3. We use SQL Server's rule: the dividend's scale plus the divisor's precision plus one, and at least six.
@@ -10,12 +9,14 @@
 
 ## Rules that must always hold
 1. Each result is the exact answer, rounded once to the result's scale in the way that I asked for.
-2. I'm told the position of every result that doesn't fit its type, and of no other. I never get a wrapped or clamped number.
+2. Among the rows whose operands have results, I'm told the position of every result that doesn't fit its type, and of no other. I never get a wrapped or clamped number.
 3. An overflow check is skipped only when no values of the declared types could overflow.
 4. A result type gives up a whole digit only when it has no fractional digit left to give.
 5. A plan's width is the narrowest of one, two and four words that holds every number along the way. A remainder counts as if it could be as large as its smaller operand.
 6. A value with more digits than its type declares never gets into a calculation.
-7. My results don't depend on the other rows, the processor or the number of cores.
+7. My results don't depend on the other rows, on how I cut them into batches, on the processor or on the number of cores.
+8. A number that I get from a chain of plans never rests on a row that had no result.
+9. The last plan's lists name every row that lost its result anywhere on the way to it, each once, and no other row.
 
 ## Other rules
 - Reading text never rounds. A number with more places or whole digits than its type is refused, though zeros at either end don't count.
@@ -23,4 +24,5 @@
 - An overflow is judged after rounding. A value that rounds back into its type's range is a result, and one that rounds out of it is an overflow.
 - Four words is the most that a plan uses. A padded product or a dividend can need more, but only in a row that has no result, which is listed like any other.
 - Words are signed, so one holds magnitudes below 2^63, and two those below 2^127. A declared result type that's wider than the answer needs doesn't widen the plan.
+- Two columns are equal if they have the same type, the same values and the same rows without a result, for the same reasons. A column can't be the key of a Map or a Set, and a pattern that takes one apart has to end with `..`.
 - There are no negative scales, and no scale is larger than its precision.

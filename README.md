@@ -33,9 +33,16 @@ demo/main.stet is a longer example. Build it with `stet build demo/main.stet -o 
 | `plan.run(left, right)` | Returns `Results`. It fails if a column has the wrong type, or their sizes differ. |
 | `plan.run_into(left, right, edit results)` | Does the same in the memory of earlier results, or of a new `Results(type)`. |
 | `results.values`, `overflowed`, `divided_by_zero` | A value for each row, and the positions that have no result. **Those rows hold 0, so read the lists.** |
-| `results.column()` | The values as an operand for the next plan. **The lists aren't carried along,** so that plan takes a row with no result for a real 0, and gives it an answer that looks right. |
+| `results.column()` | The values as an operand for the next plan. A row that has no result stays that way. |
 
 The roundings are std's `Round`: `:half_even`, `:half_up`, `:half_down`, `:up` (away from 0), `:down`, `:ceiling` and `:floor`. A remainder has the dividend's sign.
+
+## Chains of plans
+The column of some results knows which rows have no result, and why. Any plan or conversion that reads such a row, on either side, gives it no result: it holds 0, and is listed for the same reason. So the last plan's lists name every row that lost its result on the way.
+- A row is listed once. The left operand's reason comes first, then the right operand's, and only then anything that the plan itself finds.
+- A plan lists such rows even if it doesn't divide or can't overflow. `checks_overflow()` only speaks of its own arithmetic.
+- `rows(start, end)` keeps them, with positions counted from the batch's start.
+- A column of plain values has none. To count them as 0 on purpose, pass `Column(results.declared, results.values)`.
 
 ## Result types
 With p for an operand's precision, s for its scale and w = p - s, a result asks for these digits:

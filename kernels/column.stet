@@ -3,16 +3,36 @@
 
 import parallel
 import ../arithmetic/ieee { floats_follow_ieee }
+import ../planning/outcome { Outcome }
 import ../types/decimal_type { DecimalType }
 import ../types/range { Range }
+import ./gaps { GapView, unless_lost }
 import ./parts
 
-// It borrows its values, so making one copies nothing.
-pub type Column { pub readonly declared: DecimalType, pub readonly values: [i128] }
+// It borrows its values, so making one copies nothing. A column of results also knows which rows
+// have none, and why.
+pub type Column {
+  pub readonly declared: DecimalType,
+  pub readonly values: [i128],
+  internal readonly gaps: GapView = GapView {},
+}
   // The condition is for a column of results, since some of those were worked out in floats.
   claim if floats_follow_ieee() {
     every units in @values { @declared.holds(units) }
   }
+  claim if floats_follow_ieee() { @gaps.is_ordered(0) }
+
+// Where a batch was cut from makes no difference.
+Column is Equal {
+  fn equals(self, other: Column) -> Bool {
+    @declared == other.declared and @values == other.values and @gaps.matches(other.gaps)
+  }
+}
+
+// Each row's value, or why it has none.
+pub spec fn Column.outcomes(self) -> [Outcome] {
+  range_list(0, @values.size).map(at => unless_lost(@gaps.reason(at), :units(@values[at])))
+}
 
 pub data OutOfRange { position: Int, declared: DecimalType }
 
@@ -27,6 +47,9 @@ pub fn Column.new(declared: DecimalType, values: [i128]) -> Column fails OutOfRa
   from values
   claim succeeds == values.all(units => declared.holds(units))
   claim if succeeds { result.declared == declared and result.values == values }
+  claim if succeeds {
+    result.outcomes() == values.map(units => Outcome.units(units))
+  }
 
   position = first_misfit_in_parts(declared, values)
   if position < values.size { fail OutOfRange { position, declared } }
@@ -70,22 +93,24 @@ fn first_misfit(declared: DecimalType, values: [i128]) -> Size {
   at
 }
 
-// The rows from `start` up to `end`, without checking them again.
+// The rows from `start` up to `end`, without checking them again. Those that have no result stay
+// that way.
 pub fn Column.rows(self, start: Size, end: Size) -> Column {
   require start <= end <= @values.size
   claim result.declared == @declared and result.values == @values[start..end]
+  claim if floats_follow_ieee() { result.outcomes() == @outcomes()[start..end] }
 
-  Column { declared: @declared, values: @values[start..end] }
+  Column { declared: @declared, values: @values[start..end], gaps: @gaps.between(start, end) }
 }
 
 // For a plan's own results, which fit their type without being checked again.
-internal fn of_results(declared: DecimalType, values: [i128]) -> Column {
-  from values
+internal fn of_results(declared: DecimalType, values: [i128], gaps: GapView) -> Column {
+  from values, gaps
   proved require if floats_follow_ieee() {
-    every units in values { declared.holds(units) }
+    gaps.is_ordered(0) and every units in values { declared.holds(units) }
   }
 
-  claim result.declared == declared and result.values == values
+  claim result.declared == declared and result.values == values and result.gaps == gaps
 
-  Column { declared, values }
+  Column { declared, values, gaps }
 }

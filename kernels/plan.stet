@@ -1,12 +1,13 @@
 // A plan is made once for a pair of types, and then runs over any number of rows.
 
 import ../arithmetic/ieee { floats_follow_ieee }
-import ../planning/outcome { Outcome, calculated, converted }
+import ../planning/outcome { Outcome, calculated, chained, converted }
 import ../planning/overflow { always_converts, always_fits }
 import ../planning/recipe { Recipe, Width, conversion_peak, is_narrowest, peak }
 import ../planning/result_type { Operation, result_type }
 import ../types/decimal_type { DecimalType }
 import ./column { Column }
+import ./gaps { Inherited }
 import ./goal { Shape }
 import ./kernel { Kernel }
 import ./results { Results, answers_have_their_outcomes }
@@ -74,21 +75,26 @@ pub fn Plan.width(self) -> Width { @kernel.recipe.width }
 // This is false only if no values of the operands' types can overflow the result's.
 pub fn Plan.checks_overflow(self) -> Bool { @kernel.recipe.checks_overflow }
 
-// What each row should get.
-pub spec fn Plan.outcomes(self, left: [i128], right: [i128]) -> [Outcome] {
-  range_list(0, min(left.size, right.size)).map(
-    at => calculated(@operation, @left, left[at], @right, right[at], @result_type(), @rounding())
-  )
+// What each row should get, given each operand's value or its reason for having none.
+pub spec fn Plan.outcomes(self, left: [Outcome], right: [Outcome]) -> [Outcome] {
+  range_list(0, min(left.size, right.size)).map(at => {
+    (a, b) = (left[at].value(), right[at].value())
+    own = calculated(@operation, @left, a, @right, b, @result_type(), @rounding())
+    chained(left[at], right[at], own)
+  })
 }
 
-// Applies the operation to each pair of values that have the same position.
+// Applies the operation to each pair of values that have the same position. A row that has no
+// result in either column gets none.
 pub fn Plan.run(self, left: Column, right: Column) -> Results fails Mismatch {
   claim succeeds
     == (left.declared == @left
       and right.declared == @right
       and left.values.size == right.values.size)
   claim if succeeds { result.declared == @result_type() }
-  claim if succeeds and floats_follow_ieee() { result.are(@outcomes(left.values, right.values)) }
+  claim if succeeds and floats_follow_ieee() {
+    result.are(@outcomes(left.outcomes(), right.outcomes()))
+  }
 
   var out = Results(@kernel.recipe.target)
   @run_into(left, right, edit out)
@@ -104,7 +110,9 @@ pub fn Plan.run_into(self, left: Column, right: Column, edit out: Results) fails
       and left.values.size == right.values.size)
   claim if fails { identical(out, old out) }
   claim if succeeds { out.declared == @result_type() }
-  claim if succeeds and floats_follow_ieee() { out.are(@outcomes(left.values, right.values)) }
+  claim if succeeds and floats_follow_ieee() {
+    out.are(@outcomes(left.outcomes(), right.outcomes()))
+  }
 
   expect_type(@left, left)
   expect_type(@right, right)
@@ -113,9 +121,16 @@ pub fn Plan.run_into(self, left: Column, right: Column, edit out: Results) fails
   }
 
   rows = Rows { left: left.values, right: right.values }
-  out.fill(@kernel, rows)
+  inherited = Inherited { left: left.gaps, right: right.gaps }
+  out.fill(@kernel, rows, inherited)
   proof if floats_follow_ieee() {
-    answers_have_their_outcomes(out, rows, @kernel.recipe, @outcomes(left.values, right.values))
+    answers_have_their_outcomes(
+      out,
+      rows,
+      inherited,
+      @kernel.recipe,
+      @outcomes(left.outcomes(), right.outcomes()),
+    )
   }
 }
 
@@ -147,15 +162,19 @@ pub fn Conversion.width(self) -> Width { @kernel.recipe.width }
 // This is false only if no value of the source's type can overflow the result's.
 pub fn Conversion.checks_overflow(self) -> Bool { @kernel.recipe.checks_overflow }
 
-// What each row should get.
-pub spec fn Conversion.outcomes(self, values: [i128]) -> [Outcome] {
-  values.map(units => converted(@source, units, @result_type(), @rounding()))
+// What each row should get, given its value or its reason for having none.
+pub spec fn Conversion.outcomes(self, source: [Outcome]) -> [Outcome] {
+  source.map(row => if row is :units(units) {
+    converted(@source, units, @result_type(), @rounding())
+  } else {
+    row
+  })
 }
 
 pub fn Conversion.run(self, source: Column) -> Results fails Mismatch {
   claim succeeds == (source.declared == @source)
   claim if succeeds { result.declared == @result_type() }
-  claim if succeeds and floats_follow_ieee() { result.are(@outcomes(source.values)) }
+  claim if succeeds and floats_follow_ieee() { result.are(@outcomes(source.outcomes())) }
 
   var out = Results(@kernel.recipe.target)
   @run_into(source, edit out)
@@ -168,13 +187,14 @@ pub fn Conversion.run_into(self, source: Column, edit out: Results) fails Mismat
   claim succeeds == (source.declared == @source)
   claim if fails { identical(out, old out) }
   claim if succeeds { out.declared == @result_type() }
-  claim if succeeds and floats_follow_ieee() { out.are(@outcomes(source.values)) }
+  claim if succeeds and floats_follow_ieee() { out.are(@outcomes(source.outcomes())) }
 
   expect_type(@source, source)
   rows = Rows { left: source.values, right: source.values }
-  out.fill(@kernel, rows)
+  inherited = Inherited { left: source.gaps, right: source.gaps }
+  out.fill(@kernel, rows, inherited)
   proof if floats_follow_ieee() {
-    answers_have_their_outcomes(out, rows, @kernel.recipe, @outcomes(source.values))
+    answers_have_their_outcomes(out, rows, inherited, @kernel.recipe, @outcomes(source.outcomes()))
   }
 }
 

@@ -6,6 +6,7 @@ import ../planning/outcome { Outcome }
 import ../planning/recipe { Recipe }
 import ../types/decimal_type { DecimalType }
 import ./column { Column }
+import ./gaps { Inherited, reason_for, rise_from, unless_lost, view_of }
 import ./goal { part_is_covered }
 import ./kernel { Kernel }
 import ./parts { Parts }
@@ -22,6 +23,7 @@ pub type Results {
   claim if floats_follow_ieee() {
     every units in @values { @declared.holds(units) }
   }
+  claim if floats_follow_ieee() { view_of(@overflowed, @divided_by_zero).is_ordered(0) }
 
 // Whether these are the results of rows with these outcomes, with each gap listed once and in
 // order.
@@ -45,19 +47,25 @@ spec fn positions_of(outcomes: [Outcome], outcome: Outcome, end: Int) -> [Int] {
 // Results with no rows yet, for `run_into` to fill.
 pub fn Results.new(declared: DecimalType) -> Results { Results { declared } }
 
-// The values, as an operand of another plan. That plan sees a row that has no result as 0.
+// The values, as an operand of another plan. A row that has no result gets none from that plan.
 pub fn Results.column(self) -> Column {
   claim result.declared == @declared and result.values == @values
+  claim every outcomes: [Outcome] {
+    if @are(outcomes) { result.outcomes() == outcomes }
+  }
 
-  column.of_results(@declared, @values)
+  column.of_results(@declared, @values, view_of(@overflowed, @divided_by_zero))
 }
 
 // Replaces these results with what the kernel makes of the rows, in the memory that's left from the
-// last run.
-internal fn Results.fill(edit self, kernel: Kernel, rows: Rows) {
-  proved require if floats_follow_ieee() { kernel.given_goal().covers_all(rows) }
+// last run. The inherited gaps stay gaps, whatever it makes of those.
+internal fn Results.fill(edit self, kernel: Kernel, rows: Rows, inherited: Inherited) {
+  proved require if floats_follow_ieee() {
+    kernel.given_goal().covers_all(rows) and inherited.is_ordered() and rows.first == 0
+  }
+
   claim @declared == kernel.recipe.target
-  claim if floats_follow_ieee() { @answer(rows, kernel.recipe) }
+  claim if floats_follow_ieee() { @answer(rows, inherited, kernel.recipe) }
 
   @declared = kernel.recipe.target
   @values.truncate(rows.left.size)
@@ -67,45 +75,112 @@ internal fn Results.fill(edit self, kernel: Kernel, rows: Rows) {
   gaps.divided_by_zero.clear()
   spec empty = gaps
   match parts.split(rows.left.size) {
-    none => kernel.run(rows, edit @values, edit gaps)
-    some(split) => fill_parts(split, kernel, rows, edit @values, edit gaps)
+    none => fill_part(kernel, rows, inherited, edit @values, edit gaps)
+    some(split) => fill_parts(split, kernel, rows, inherited, edit @values, edit gaps)
   }
 
-  proof if floats_follow_ieee() { answers_are_whole(rows, kernel, @values, empty, gaps) }
+  spec own = gaps
+  inherited.add_to(rows.left.size, edit gaps)
+  proof if floats_follow_ieee() {
+    own_gaps_are_listed(rows, kernel.recipe, empty, own)
+    values_fit(rows, inherited, kernel, @values)
+  }
+
   @overflowed = take gaps.overflowed
   @divided_by_zero = take gaps.divided_by_zero
 }
 
-internal spec fn Results.answer(self, rows: Rows, recipe: Recipe) -> Bool {
-  rows.are_stored(recipe, rows.left.size, @values)
-    and @overflowed == rows.positions(recipe, :overflowed, 0, rows.left.size)
-    and @divided_by_zero == rows.positions(recipe, :divided_by_zero, 0, rows.left.size)
+spec fn outcome_at(rows: Rows, inherited: Inherited, recipe: Recipe, at: Int) -> Outcome {
+  require 0 <= at < rows.left.size
+
+  unless_lost(inherited.reason(at), rows.outcome(recipe, at))
 }
 
-proof fn answers_are_whole(rows: Rows, kernel: Kernel, values: [i128], empty: Gaps, gaps: Gaps) {
-  spec (recipe, size) = (kernel.recipe, rows.left.size)
+// Whether the rows before `end` have their values, with 0 for those that an operand has none for.
+spec fn are_filled(
+  rows: Rows,
+  inherited: Inherited,
+  recipe: Recipe,
+  end: Int,
+  values: [i128],
+) -> Bool {
+  end <= rows.left.size and values.size == rows.left.size and every at in 0..end {
+    values[at] == outcome_at(rows, inherited, recipe, at).value()
+  }
+}
 
-  require kernel.given_goal().covers_all(rows), rows.are_answered(recipe, values, empty, gaps)
+internal spec fn Results.answer(self, rows: Rows, inherited: Inherited, recipe: Recipe) -> Bool {
+  gaps = view_of(@overflowed, @divided_by_zero)
+  are_filled(rows, inherited, recipe, rows.left.size, @values)
+    and gaps.is_ordered(0)
+    and gaps.ends_by(rows.left.size)
+    and every at in 0..rows.left.size {
+      gaps.reason(at) == reason_for(outcome_at(rows, inherited, recipe, at))
+    }
+}
+
+proof fn own_gaps_are_listed(rows: Rows, recipe: Recipe, empty: Gaps, own: Gaps) {
+  spec (size, found) = (rows.left.size, view_of(own.overflowed, own.divided_by_zero))
+
+  require rows.first == 0, rows.are_listed(recipe, size, empty, own)
   require empty.overflowed.size == 0, empty.divided_by_zero.size == 0
 
-  claim rows.are_stored(recipe, size, values)
-  claim gaps.overflowed == rows.positions(recipe, :overflowed, 0, size)
-  claim gaps.divided_by_zero == rows.positions(recipe, :divided_by_zero, 0, size)
-  claim every at in 0..size { recipe.target.holds(values[at]) }
+  claim found.is_ordered(0) and found.ends_by(size)
+  claim every at in 0..size { found.reason(at) == reason_for(rows.outcome(recipe, at)) }
+
+  outcomes = range_list(0, size).map(at => rows.outcome(recipe, at))
+  positions_agree(rows, recipe, outcomes, :overflowed, size)
+  positions_agree(rows, recipe, outcomes, :divided_by_zero, size)
+  positions_are_exact(outcomes, :overflowed, size)
+  positions_are_exact(outcomes, :divided_by_zero, size)
+}
+
+proof fn values_fit(rows: Rows, inherited: Inherited, kernel: Kernel, values: [i128]) {
+  require kernel.given_goal().covers_all(rows)
+  require are_filled(rows, inherited, kernel.recipe, rows.left.size, values)
+  claim every at in 0..rows.left.size { kernel.recipe.target.holds(values[at]) }
 }
 
 internal proof fn answers_have_their_outcomes(
   results: Results,
   rows: Rows,
+  inherited: Inherited,
   recipe: Recipe,
   outcomes: [Outcome],
 ) {
-  require results.answer(rows, recipe), rows.first == 0, outcomes.size == rows.left.size
-  require every at in 0..outcomes.size { outcomes[at] == rows.outcome(recipe, at) }
+  require results.answer(rows, inherited, recipe), outcomes.size == rows.left.size
+  require every at in 0..outcomes.size { outcomes[at] == outcome_at(rows, inherited, recipe, at) }
   claim results.are(outcomes)
 
-  positions_agree(rows, recipe, outcomes, :overflowed, rows.left.size)
-  positions_agree(rows, recipe, outcomes, :divided_by_zero, rows.left.size)
+  positions_are_unique(results.overflowed, outcomes, :overflowed, outcomes.size)
+  positions_are_unique(results.divided_by_zero, outcomes, :divided_by_zero, outcomes.size)
+}
+
+// Whether these rise, and are just the positions before `end` that have this outcome.
+spec fn are_positions(positions: [Int], outcomes: [Outcome], outcome: Outcome, end: Int) -> Bool {
+  end <= outcomes.size
+    and rise_from(positions, 0)
+    and (every at in positions { at < end })
+    and every at in 0..end { positions.has(at) == (outcomes[at] == outcome) }
+}
+
+proof fn positions_are_exact(outcomes: [Outcome], outcome: Outcome, end: Int) {
+  require 0 <= end <= outcomes.size
+  decreases end
+  claim are_positions(positions_of(outcomes, outcome, end), outcomes, outcome, end)
+
+  if end > 0 { positions_are_exact(outcomes, outcome, end - 1) }
+}
+
+proof fn positions_are_unique(positions: [Int], outcomes: [Outcome], outcome: Outcome, end: Int) {
+  require 0 <= end, are_positions(positions, outcomes, outcome, end)
+  claim positions == positions_of(outcomes, outcome, end)
+
+  positions_are_exact(outcomes, outcome, end)
+  exact = positions_of(outcomes, outcome, end)
+  prove every at in positions { exact.has(at) }
+  prove every at in exact { positions.has(at) }
+  same_members_sorted(positions, exact, (a, b) => a < b)
 }
 
 proof fn positions_agree(
@@ -135,10 +210,12 @@ spec fn are_gaps_of(rows: Rows, recipe: Recipe, split: Parts, part: Size, gaps: 
 
 proof fn part_is_filled(
   rows: Rows,
+  inherited: Inherited,
   kernel: Kernel,
   split: Parts,
   k: Size,
   part: Rows,
+  share: Inherited,
   earlier: [i128],
   values: [i128],
   empty: Gaps,
@@ -148,11 +225,14 @@ proof fn part_is_filled(
 
   require part.is_part_of(rows, start, end), kernel.given_goal().covers_all(part)
   require empty.overflowed.size == 0, empty.divided_by_zero.size == 0
-  require rows.are_stored(recipe, start, earlier), values.size == earlier.size
+  require every at in 0..end - start { share.reason(at) == inherited.reason(start + at) }
+  require are_filled(rows, inherited, recipe, start, earlier), values.size == earlier.size
   require every at in 0..start { values[at] == earlier[at] }
-  require part.are_answered(recipe, values[start..end], empty, own)
+  require are_filled(part, share, recipe, end - start, values[start..end])
+  require part.are_listed(recipe, end - start, empty, own)
 
-  claim rows.are_stored(recipe, end, values) and are_gaps_of(rows, recipe, split, k, own)
+  claim are_filled(rows, inherited, recipe, end, values)
+    and are_gaps_of(rows, recipe, split, k, own)
 
   positions_move(rows, part, recipe, :overflowed, start, end, end - start)
   positions_move(rows, part, recipe, :divided_by_zero, start, end, end - start)
@@ -206,15 +286,47 @@ proof fn gaps_join(
   positions_split(rows, recipe, :overflowed, split.start(k), split.end(k))
 }
 
-fn fill_parts(split: Parts, kernel: Kernel, rows: Rows, edit values: [i128], edit gaps: Gaps) {
+// Stores each row's value, and lists the gaps that the kernel finds. The inherited ones are blanked
+// here, since that's slow once the values are in another core's cache or in none.
+inline fn fill_part(
+  kernel: Kernel,
+  rows: Rows,
+  inherited: Inherited,
+  edit values: [i128],
+  edit gaps: Gaps,
+) {
+  require values.size == rows.left.size
+  claim if kernel.given_goal().covers_all(rows) {
+    are_filled(rows, inherited, kernel.recipe, values.size, values)
+      and rows.are_listed(kernel.recipe, values.size, old gaps, gaps)
+  }
+
+  kernel.run(rows, edit values, edit gaps)
+  inherited.blank(edit values)
+}
+
+fn fill_parts(
+  split: Parts,
+  kernel: Kernel,
+  rows: Rows,
+  inherited: Inherited,
+  edit values: [i128],
+  edit gaps: Gaps,
+) {
   require split.rows == rows.left.size, values.size == rows.left.size
-  spec is_served = kernel.given_goal().covers_all(rows)
-  claim if is_served { rows.are_answered(kernel.recipe, values, old gaps, gaps) }
+  spec is_served = kernel.given_goal().covers_all(rows) and inherited.is_ordered()
+  claim if is_served {
+    are_filled(rows, inherited, kernel.recipe, values.size, values)
+      and rows.are_listed(kernel.recipe, values.size, old gaps, gaps)
+  }
 
   var found = List.filled(split.count(), Gaps {})
   parallel.each_index(found.size, k => {
     // The earlier parts have their values, and each has its own lists of gaps.
-    invariant if is_served { rows.are_stored(kernel.recipe, split.start(k), values) }
+    invariant if is_served {
+      are_filled(rows, inherited, kernel.recipe, split.start(k), values)
+    }
+
     invariant if is_served {
       every j in 0..k { are_gaps_of(rows, kernel.recipe, split, j, found[j]) }
     }
@@ -222,10 +334,11 @@ fn fill_parts(split: Parts, kernel: Kernel, rows: Rows, edit values: [i128], edi
     // The parts' lists share cache lines, so each is written once at most.
     var own = Gaps {}
     part = rows.between(split.start(k), split.end(k))
+    share = inherited.between(split.start(k), split.end(k))
     spec (earlier, empty) = (values, own)
-    kernel.run(part, edit values.chunk_up_to(k, split.part_size), edit own)
+    fill_part(kernel, part, share, edit values.chunk_up_to(k, split.part_size), edit own)
     proof if is_served {
-      part_is_filled(rows, kernel, split, k, part, earlier, values, empty, own)
+      part_is_filled(rows, inherited, kernel, split, k, part, share, earlier, values, empty, own)
     }
 
     if not (own.overflowed.is_empty() and own.divided_by_zero.is_empty()) { found[k] = own }

@@ -31,6 +31,12 @@ pub spec fn converted(
   fitted(in_units(answer, target, rounding), target)
 }
 
+// In a chain of plans, a row that either operand has no result for has none, for the same reason.
+// The left operand's comes first.
+pub spec fn chained(left: Outcome, right: Outcome, own: Outcome) -> Outcome {
+  if left is not :units(_) { left } else if right is not :units(_) { right } else { own }
+}
+
 pub spec fn in_units(answer: Ratio, target: DecimalType, rounding: Round) -> Int {
   rounded(answer.numerator * pow10(target.scale), answer.denominator, rounding)
 }

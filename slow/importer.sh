@@ -28,7 +28,8 @@ fn plan_for(operation: Operation, left: DecimalType, right: DecimalType, roundin
 fn calculate(plan: Plan, left: Column, right: Column) -> Results {
   claim if succeeds { result.declared == plan.result_type() }
   claim if succeeds and floats_follow_ieee() {
-    result.are(plan.outcomes(left.values, right.values)) and result.values.size == left.values.size
+    result.are(plan.outcomes(left.outcomes(), right.outcomes()))
+      and result.values.size == left.values.size
   }
 
   plan.run(left, right)
@@ -37,7 +38,7 @@ fn calculate(plan: Plan, left: Column, right: Column) -> Results {
 fn convert(source: Column, into: DecimalType, rounding: Round) -> Results {
   claim succeeds and result.declared == into
   claim if succeeds and floats_follow_ieee() {
-    result.are(Conversion(source.declared, into, rounding).outcomes(source.values))
+    result.are(Conversion(source.declared, into, rounding).outcomes(source.outcomes()))
   }
 
   Conversion(source.declared, into, rounding).run(source)

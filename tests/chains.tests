@@ -110,3 +110,21 @@ test "chains of any plans and batches agree with the model" (seed: u32, size: u8
   var rng = random.new(seed)
   expect chain_disagreement(edit rng, size) is none
 }
+
+test "chains of several parts agree with the model" {
+  size = each(2047, 2048, 4100)
+  var rng = random.new(u32(size))
+  expect chain_disagreement(edit rng, size) is none
+}
+
+test "columns are equal if their rows are, wherever they were cut from" {
+  (a, b) = (products(), quotients())
+  zero: List<i128> = [0]
+  expect a.column().rows(1, 2) == a.column().rows(3, 4)
+  expect a.column().rows(2, 3) == Column(money, zero)
+  expect a.column().rows(1, 2) != Column(money, zero)
+  expect b.column().rows(3, 4) != Column(money, zero)
+  expect a.column().rows(3, 4) != b.column().rows(3, 4)
+  expect a.column().rows(0, 1) != a.column().rows(2, 3)
+  expect Column(rate, zero) != Column(money, zero)
+}

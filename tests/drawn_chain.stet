@@ -62,7 +62,12 @@ fn draw_link(edit rng: Rng, links: [Link]) -> Link {
   reuses = rng.below(2) == 0
   if rng.below(5) == 0 {
     conversion = Conversion(left, drawn, rounding)
-    if reuses { conversion.run_into(a.column, edit found) } else { found = conversion.run(a.column) }
+    if reuses {
+      conversion.run_into(a.column, edit found)
+    } else {
+      found = conversion.run(a.column)
+    }
+
     expected = a.expected.map(
       row => model.chained(row, row, (units, _) => model.converted(left, units, drawn, rounding))
     )
@@ -78,11 +83,14 @@ fn draw_link(edit rng: Rng, links: [Link]) -> Link {
     found = plan.run(a.column, b.column)
   }
 
-  expected = List.filled_by(size, at => model.chained(
-    a.expected[at],
-    b.expected[at],
-    (x, y) => model.answer(operation, left, x, right, y, target, rounding),
-  ))
+  expected = List.filled_by(
+    size,
+    at => model.chained(
+      a.expected[at],
+      b.expected[at],
+      (x, y) => model.answer(operation, left, x, right, y, target, rounding),
+    ),
+  )
   Link { name: "{operation} {left} and {right} into {target} by {rounding}", found, expected }
 }
 
@@ -102,8 +110,10 @@ fn draw_operand(edit rng: Rng, link: Link, size: Size) -> Operand {
   (before, after) = (rng.below(start + 1), rng.below(spare - start + 1))
   Operand {
     column: whole.rows(start - before, start + size + after).rows(before, before + size),
-    expected: link.expected[start..start + size].map(
-      row => if is_plain and row is not :units(_) { Answer.units(0) } else { row }
-    ),
+    expected: link.expected[start..start + size].map(row => if is_plain and row is not :units(_) {
+      Answer.units(0)
+    } else {
+      row
+    }),
   }
 }

@@ -1,0 +1,244 @@
+// How the rows that have no result get from a plan's operands to its own results. The kernels know
+// nothing of them. They answer such a row from the 0 that it holds, and that answer is replaced.
+
+import ../planning/outcome { Outcome }
+import ./rows { Gaps }
+
+// The gaps in some rows, borrowed from the lists of the results that they came from. Row 0 is
+// position `first` there, so that taking a batch renumbers nothing.
+internal data GapView { overflowed: [Int] = [], divided_by_zero: [Int] = [], first: Size = 0 }
+
+// The gaps of a run's operands. A conversion's one column is on both sides.
+internal data Inherited { left: GapView, right: GapView }
+
+internal type Reason = overflowed | divided_by_zero
+
+// Whether each position is higher than the last, and none is below `start`.
+internal spec fn rise_from(positions: [Int], start: Int) -> Bool {
+  (every at in positions { start <= at }) and every j in 0..positions.size {
+    every i in 0..j { positions[i] < positions[j] }
+  }
+}
+
+// Whether the lists are in rising order, share no row, and name none before `start`.
+internal spec fn GapView.is_ordered(self, start: Int) -> Bool {
+  rise_from(@overflowed, @first + start)
+    and rise_from(@divided_by_zero, @first + start)
+    and every at in @overflowed { not @divided_by_zero.has(at) }
+}
+
+internal spec fn GapView.ends_by(self, end: Int) -> Bool {
+  (every at in @overflowed { at < @first + end })
+    and every at in @divided_by_zero { at < @first + end }
+}
+
+internal spec fn GapView.reason(self, row: Int) -> Reason? {
+  if @overflowed.has(@first + row) { return :overflowed }
+  if @divided_by_zero.has(@first + row) { return :divided_by_zero }
+  none
+}
+
+internal spec fn unless_lost(reason: Reason?, otherwise: Outcome) -> Outcome {
+  match reason {
+    some(:overflowed) => :overflowed
+    some(:divided_by_zero) => :divided_by_zero
+    none => otherwise
+  }
+}
+
+internal spec fn reason_for(outcome: Outcome) -> Reason? {
+  match outcome {
+    :overflowed => :overflowed
+    :divided_by_zero => :divided_by_zero
+    :units(_) => none
+  }
+}
+
+internal spec fn Inherited.is_ordered(self) -> Bool { @left.is_ordered(0) and @right.is_ordered(0) }
+
+internal spec fn Inherited.reason(self, row: Int) -> Reason? {
+  @left.reason(row) else @right.reason(row)
+}
+
+internal inline fn view_of(overflowed: [Int], divided_by_zero: [Int]) -> GapView {
+  GapView { overflowed, divided_by_zero }
+}
+
+// Whether the same rows have no result, for the same reasons.
+internal fn GapView.matches(self, other: GapView) -> Bool {
+  @overflowed.map(at => at - @first) == other.overflowed.map(at => at - other.first)
+    and @divided_by_zero.map(at => at - @first) == other.divided_by_zero.map(at => at - other.first)
+}
+
+internal inline fn GapView.between(self, start: Size, end: Size) -> GapView {
+  require start <= end
+  claim if @is_ordered(0) {
+    result.is_ordered(0)
+      and every row in 0..end - start { result.reason(row) == @reason(start + row) }
+  }
+
+  GapView {
+    overflowed: positions_between(@overflowed, @first + start, @first + end),
+    divided_by_zero: positions_between(@divided_by_zero, @first + start, @first + end),
+    first: @first + start,
+  }
+}
+
+// It searches by halves, so a batch never walks the gaps that are outside it.
+inline fn positions_between(positions: [Int], start: Size, end: Size) -> [Int] {
+  require start <= end
+  claim if rise_from(positions, 0) {
+    rise_from(result, start)
+      and (every at in result { positions.has(at) })
+      and every at in start..end { result.has(at) == positions.has(at) }
+  }
+
+  later = positions[positions.partition_point(at => at < start)..]
+  prove if rise_from(positions, 0) {
+    rise_from(later, start) and every at in start..end { later.has(at) == positions.has(at) }
+  }
+
+  // There can't be more gaps than rows.
+  nearest = later.first_items(end - start)
+  proof if rise_from(positions, 0) and nearest.size < later.size {
+    each_is_higher(later, start, nearest.size)
+  }
+
+  prove if rise_from(positions, 0) {
+    every at in start..end { nearest.has(at) == later.has(at) }
+  }
+
+  nearest[..nearest.partition_point(at => at < end)]
+}
+
+proof fn each_is_higher(positions: [Int], start: Int, k: Int) {
+  require rise_from(positions, start), 0 <= k < positions.size
+  decreases k
+  claim positions[k] >= start + k
+
+  if k > 0 { each_is_higher(positions, start, k - 1) }
+}
+
+internal inline fn Inherited.between(self, start: Size, end: Size) -> Inherited {
+  require start <= end
+  claim if @is_ordered() {
+    result.is_ordered()
+      and every row in 0..end - start { result.reason(row) == @reason(start + row) }
+  }
+
+  Inherited { left: @left.between(start, end), right: @right.between(start, end) }
+}
+
+// Puts 0 in each row that either operand has no result for.
+internal inline fn Inherited.blank(self, edit values: [i128]) {
+  claim every row in 0..values.size {
+    values[row] == if @reason(row) is none { (old values)[row] } else { 0 }
+  }
+
+  blank_each(@left.overflowed, @left.first, edit values)
+  blank_each(@left.divided_by_zero, @left.first, edit values)
+  blank_each(@right.overflowed, @right.first, edit values)
+  blank_each(@right.divided_by_zero, @right.first, edit values)
+}
+
+inline fn blank_each(positions: [Int], first: Size, edit values: [i128]) {
+  claim every row in 0..values.size {
+    values[row] == if positions.has(first + row) { 0 } else { (old values)[row] }
+  }
+
+  for k, at in positions {
+    invariant every row in 0..values.size {
+      values[row] == if positions[..k].has(first + row) { 0 } else { (old values)[row] }
+    }
+
+    values[at - first] = 0
+  }
+}
+
+// Adds the operands' gaps to those that a run of `size` rows found. The left operand's reason comes
+// first, then the right's, and then the run's own.
+internal inline fn Inherited.add_to(self, size: Size, edit gaps: Gaps) {
+  spec found = view_of((old gaps).overflowed, (old gaps).divided_by_zero)
+  claim if @is_ordered() and found.is_ordered(0) and found.ends_by(size) {
+    view_of(gaps.overflowed, gaps.divided_by_zero).is_merge_of(self, found, size)
+  }
+
+  if @left.is_empty() and @right.is_empty() { return }
+  own = copy gaps
+  gaps.overflowed.clear()
+  gaps.divided_by_zero.clear()
+  merge(self, view_of(own.overflowed, own.divided_by_zero), size, edit gaps)
+}
+
+// Whether this lists just the rows before `end` that the others do, each for its first reason.
+internal spec fn GapView.is_merge_of(self, inherited: Inherited, found: GapView, end: Int) -> Bool {
+  @is_ordered(0) and @ends_by(end) and every row in 0..end {
+    @reason(row) == (inherited.reason(row) else found.reason(row))
+  }
+}
+
+fn merge(inherited: Inherited, found: GapView, size: Size, edit gaps: Gaps) {
+  require gaps.overflowed.is_empty(), gaps.divided_by_zero.is_empty()
+  spec is_ordered = inherited.is_ordered() and found.is_ordered(0)
+  claim if is_ordered {
+    view_of(gaps.overflowed, gaps.divided_by_zero).is_merge_of(inherited, found, size)
+  }
+
+  var left = inherited.left, right = inherited.right, own = found
+  spec var done: Int = 0
+  loop {
+    invariant if is_ordered {
+      0 <= done <= size
+        and left.is_rest_of(inherited.left, done)
+        and right.is_rest_of(inherited.right, done)
+        and own.is_rest_of(found, done)
+        and view_of(gaps.overflowed, gaps.divided_by_zero).is_merge_of(inherited, found, done)
+    }
+
+    row = left.next_row(right.next_row(own.next_row(size)))
+    if row == size { return }
+    reasons = (left.pass(row), right.pass(row), own.pass(row))
+    match reasons.0 else reasons.1 else reasons.2 {
+      some(:overflowed) => gaps.overflowed.push(row)
+      some(:divided_by_zero) => gaps.divided_by_zero.push(row)
+      none => panic("the next row is in one of the lists")
+    }
+
+    spec done = row + 1
+  }
+}
+
+// Whether this is what's left of `whole` once the rows before `start` have been passed.
+spec fn GapView.is_rest_of(self, whole: GapView, start: Int) -> Bool {
+  @is_ordered(start) and every row: Int { row < start or @reason(row) == whole.reason(row) }
+}
+
+inline fn GapView.is_empty(self) -> Bool { @overflowed.is_empty() and @divided_by_zero.is_empty() }
+
+// The first row that's listed, or `end` if there's none before that.
+inline fn GapView.next_row(self, end: Int) -> Int {
+  claim result <= end and (result == end or @reason(result) is not none)
+  claim if @is_ordered(0) { @is_ordered(result) }
+
+  limit = @first + end
+  min(limit, min(@overflowed.first() else limit, @divided_by_zero.first() else limit)) - @first
+}
+
+// Moves past a row that no listed one comes before, and says why it has no result.
+inline fn GapView.pass(edit self, row: Int) -> Reason? {
+  claim if (old self).is_ordered(row) {
+    result == (old self).reason(row) and @is_rest_of(old self, row + 1)
+  }
+
+  if @overflowed.first() == @first + row {
+    @overflowed = @overflowed[1..]
+    return :overflowed
+  }
+
+  if @divided_by_zero.first() == @first + row {
+    @divided_by_zero = @divided_by_zero[1..]
+    return :divided_by_zero
+  }
+
+  none
+}
