@@ -79,13 +79,16 @@ The plain version in big integers takes 150 to 400. Checking a column takes 0.8 
 
 ## What's proved
 **A run's results.** For any types, operation, rounding and values, if `run` or `run_into` returns:
-- Each row holds the exact answer, rounded once to the result's scale in the mode that was asked for.
-- `overflowed` lists just the rows whose rounded answer doesn't fit, and `divided_by_zero` just those with a divisor of 0, each once and in order. Those rows hold 0.
+- A row that an operand has no result for is listed for the same reason, the left operand's first.
+- Of the other rows, `overflowed` lists just those whose rounded answer doesn't fit, and `divided_by_zero` just those with a divisor of 0.
+- A listed row is in one list, once and in order, and holds 0. Every other row holds the exact answer, rounded once to the result's scale in the mode that was asked for.
 - So a row's result depends on nothing but its plan and its own operands.
 
 That covers plans and conversions, the zeros that they add and the digits that they drop, all three widths, every shortcut, the handing over between them and the sharing among cores. planning/outcome.stet says what a row should get, and arithmetic/exact.stet what each rounding means.
 
 **Columns.** `Column(type, values)` accepts exactly the slices whose values all fit. Every column's values fit its type, including those of `results.column()`. A run accepts exactly the columns that match its plan, and if `run_into` refuses them, the results are unchanged.
+
+**Chains.** `results.column()` has just the rows without a result that its results list, a batch has just those in its range, and a column of plain values has none. So along a chain of any length, no number rests on a row that had no result, and the last plan lists every row that lost one, each once, and no other. kernels/chain_laws.stet says so for each link. In a claim of your own, `column.outcomes()` is each row's value or its reason for having none, and a run's results are `plan.outcomes(left.outcomes(), right.outcomes())`.
 
 **Plans.**
 - A plan or a conversion keeps the rounding and the result type that were asked for.
@@ -95,15 +98,15 @@ That covers plans and conversions, the zeros that they add and the digits that t
 - The bound can be too large even for four words: `decimal(38, 0)` divided by `decimal(38, 38)` into `decimal(38, 38)` has one of 114 digits. Four words still hold every number of each row that has a result, and any other row is listed.
 
 ### Where the proofs stop
-- **They assume that floats follow IEEE 754.** The prover can't see that a float's rounding is exact, or read its bits. So arithmetic/ieee.stet states the standard in whole numbers, and the claims on a run's results, and that every column's values fit, hold if it's true. That statement is only tested. The bounds on the vectors' errors are proved from it. To rely on those claims in one of your own, put it inside `if decimals.floats_follow_ieee() { … }`, as slow/importer.sh does.
+- **They assume that floats follow IEEE 754.** The prover can't see that a float's rounding is exact, or read its bits. So arithmetic/ieee.stet states the standard in whole numbers, and the claims on a run's results, on chains, and that every column's values fit, hold if it's true. That statement is only tested. The bounds on the vectors' errors are proved from it. To rely on those claims in one of your own, put it inside `if decimals.floats_follow_ieee() { … }`, as slow/importer.sh does.
 - **They're about calls that return.** That a run neither panics nor hangs is only tested.
 - **They're about the source.** They trust the compiler, std and the big integers of `big`, and that std's parallel loops give a plain loop's results.
 
 ## What's only tested
 - The statement of IEEE 754, on zeros, ties, the ends of the range and drawn floats (arithmetic/ieee.tests).
-- That built code agrees with a plain version in big integers (tests/model.stet): on awkward values, for all 606,841 pairs of types with an operation drawn for each, and on columns of thousands of rows of mixed lengths. test/any_machine.sh repeats some of the last with and without AVX-512, on one, two and three cores. No other kind of processor is tried.
+- That built code agrees with a plain version in big integers (tests/model.stet): on awkward values, for all 606,841 pairs of types with an operation drawn for each, on columns of thousands of rows of mixed lengths, and on drawn chains of plans and batches. test/any_machine.sh repeats some of the last two with and without AVX-512, on one, two and three cores. No other kind of processor is tried.
 - That the shortcuts answer short values themselves, and that the digits which a result asks for are those in the table above.
 - That a plan or a conversion keeps its overflow check only if some values overflow when they're rounded `:up`. So another rounding may keep a check that it never needs. A remainder may too, in any rounding.
-- Which position `Column(type, values)` names when it fails.
+- Which position `Column(type, values)` names when it fails, and when two columns are equal.
 - Reading and writing text.
-- That a program which imports this package can prove claims that rely on it. slow/importer.sh tries one. The gate doesn't run that script, so run it after changing a proof.
+- That a program which imports this package can prove claims that rely on it. slow/importer.sh tries one, which includes a chain of two plans. The gate doesn't run that script, so run it after changing a proof.

@@ -12,7 +12,7 @@ stet new "$folder/importer" tool empty
 cd "$folder/importer"
 stet add "$package" acme/decimals
 
-# It relies on what README.md calls proved of plans, conversions, columns and results.
+# It relies on what README.md calls proved of plans, conversions, columns, results and chains.
 cat > src/main.stet <<'PROGRAM'
 import acme/decimals {
   Column, Conversion, DecimalType, Operation, Plan, Results, floats_follow_ieee, result_type,
@@ -44,6 +44,25 @@ fn convert(source: Column, into: DecimalType, rounding: Round) -> Results {
   Conversion(source.declared, into, rounding).run(source)
 }
 
+// A chain of two plans. The second reads a batch of the first's results.
+fn bill(times: Plan, plus: Plan, prices: Column, rates: Column, fees: Column) -> Results {
+  require fees.values.size <= prices.values.size
+  spec gross = times.outcomes(prices.outcomes(), rates.outcomes())
+  claim if succeeds and floats_follow_ieee() {
+    result.are(plus.outcomes(gross[..fees.values.size], fees.outcomes()))
+  }
+
+  // A line that overflowed in the first plan is never billed, and the second plan says why.
+  claim if succeeds and floats_follow_ieee() {
+    every at in 0..fees.values.size {
+      if gross[at] is :overflowed { result.values[at] == 0 and result.overflowed.has(at) }
+    }
+  }
+
+  products = times.run(prices, rates)
+  plus.run(products.column().rows(0, fees.values.size), fees)
+}
+
 fn are_amounts(declared: DecimalType, values: [i128]) -> Bool {
   claim result == values.all(units => declared.holds(units))
 
@@ -57,7 +76,9 @@ fn main() {
   column = Column(money, prices)
   totals = calculate(plan_for(:add, money, money, :half_even), column, column)
   rounded = convert(totals.column().rows(0, 1), DecimalType(4, 0), :half_even)
-  Console.print("{are_amounts(money, rounded.values)}")
+  times = Plan(:multiply, money, money, :half_even, into: money)
+  billed = bill(times, plan_for(:add, money, money, :half_even), column, column, column)
+  Console.print("{billed.overflowed} {are_amounts(money, rounded.values)}")
 }
 PROGRAM
 

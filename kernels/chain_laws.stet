@@ -1,0 +1,63 @@
+// What a chain of plans must never do, in terms of the lists that its user reads. Each function is
+// one link, on any results, so its claims hold along a chain of any length. Nothing calls them.
+
+import ../arithmetic/ieee { floats_follow_ieee }
+import ../planning/outcome { calculated, converted }
+import ./plan { Conversion, Plan }
+import ./results { Results }
+
+spec fn is_listed(results: Results, at: Int) -> Bool {
+  results.overflowed.has(at) or results.divided_by_zero.has(at)
+}
+
+// Whether the lists name only rows that there are, and none of them twice.
+spec fn lists_each_once(results: Results) -> Bool {
+  listed = results.overflowed + results.divided_by_zero
+  every j in 0..listed.size {
+    0 <= listed[j] < results.values.size and every i in 0..j { listed[i] != listed[j] }
+  }
+}
+
+pub fn calculate_next(plan: Plan, left: Results, right: Results) -> Results {
+  // No number rests on a row that had no result.
+  claim if succeeds and floats_follow_ieee() {
+    every at in 0..result.values.size {
+      if is_listed(left, at) or is_listed(right, at) {
+        is_listed(result, at) and result.values[at] == 0
+      }
+    }
+  }
+
+  // No other row is listed, unless it lost its result here.
+  claim if succeeds and floats_follow_ieee() {
+    every at in 0..result.values.size {
+      if not is_listed(left, at) and not is_listed(right, at) {
+        (a, b, target) = (left.values[at], right.values[at], plan.result_type())
+        own = calculated(plan.operation, plan.left, a, plan.right, b, target, plan.rounding())
+        is_listed(result, at) == (own is not :units(_))
+      }
+    }
+  }
+
+  claim if succeeds and floats_follow_ieee() { lists_each_once(result) }
+
+  plan.run(left.column(), right.column())
+}
+
+pub fn convert_next(conversion: Conversion, source: Results) -> Results {
+  claim if succeeds and floats_follow_ieee() {
+    every at in 0..result.values.size {
+      if is_listed(source, at) {
+        is_listed(result, at) and result.values[at] == 0
+      } else {
+        (target, rounding) = (conversion.result_type(), conversion.rounding())
+        own = converted(conversion.source, source.values[at], target, rounding)
+        is_listed(result, at) == (own is not :units(_))
+      }
+    }
+  }
+
+  claim if succeeds and floats_follow_ieee() { lists_each_once(result) }
+
+  conversion.run(source.column())
+}
