@@ -179,6 +179,7 @@ internal spec fn GapView.is_merge_of(self, inherited: Inherited, found: GapView,
 
 fn merge(inherited: Inherited, found: GapView, size: Size, edit gaps: Gaps) {
   require gaps.overflowed.is_empty(), gaps.divided_by_zero.is_empty()
+  claim terminates
   spec is_ordered = inherited.is_ordered() and found.is_ordered(0)
   claim if is_ordered {
     view_of(gaps.overflowed, gaps.divided_by_zero).is_merge_of(inherited, found, size)
@@ -187,6 +188,8 @@ fn merge(inherited: Inherited, found: GapView, size: Size, edit gaps: Gaps) {
   var left = inherited.left, right = inherited.right, own = found
   spec var done: Int = 0
   loop {
+    // Each pass takes the row off at least one list.
+    decreases left.count() + right.count() + own.count()
     invariant if is_ordered {
       0 <= done <= size
         and left.is_rest_of(inherited.left, done)
@@ -198,10 +201,10 @@ fn merge(inherited: Inherited, found: GapView, size: Size, edit gaps: Gaps) {
     row = left.next_row(right.next_row(own.next_row(size)))
     if row == size { return }
     reasons = (left.pass(row), right.pass(row), own.pass(row))
-    match reasons.0 else reasons.1 else reasons.2 {
-      some(:overflowed) => gaps.overflowed.push(row)
-      some(:divided_by_zero) => gaps.divided_by_zero.push(row)
-      none => panic("the next row is in one of the lists")
+    if (reasons.0 else reasons.1 else reasons.2) is some(:overflowed) {
+      gaps.overflowed.push(row)
+    } else {
+      gaps.divided_by_zero.push(row)
     }
 
     spec done = row + 1
@@ -212,6 +215,8 @@ fn merge(inherited: Inherited, found: GapView, size: Size, edit gaps: Gaps) {
 spec fn GapView.is_rest_of(self, whole: GapView, start: Int) -> Bool {
   @is_ordered(start) and every row: Int { row < start or @reason(row) == whole.reason(row) }
 }
+
+spec fn GapView.count(self) -> Int { @overflowed.size + @divided_by_zero.size }
 
 inline fn GapView.is_empty(self) -> Bool { @overflowed.is_empty() and @divided_by_zero.is_empty() }
 
