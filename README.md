@@ -77,6 +77,8 @@ bench/main.stet times single plans. These are nanoseconds for each row on one co
 
 The plain version in big integers takes 150 to 400. Checking a column takes 0.8 for each value, and making a plan about 500, once. The vectors need a fused multiply-add, so they'll be slower than this in Wasm, in JavaScript and on x86 processors from before AVX2.
 
+bench/chain.stet times a chain of four cheap plans. If a row in a hundred has no result, it takes about a tenth longer on one core, and a quarter longer on four. `rows` finds a batch's rows without a result by a binary search, and never walks the others. That takes about 35 nanoseconds longer among ten million rows than among ten thousand.
+
 ## What's proved
 **A run's results.** For any types, operation, rounding and values, if `run` or `run_into` returns:
 - A row that an operand has no result for is listed for the same reason, the left operand's first.
