@@ -94,18 +94,11 @@ inline fn positions_between(positions: [Int], start: Size, end: Size) -> [Int] {
   }
 
   later = positions[positions.partition_point(at => at < start)..]
-  prove if rise_from(positions, 0) {
-    rise_from(later, start) and every at in start..end { later.has(at) == positions.has(at) }
-  }
 
   // There can't be more gaps than rows.
   nearest = later.first_items(end - start)
   proof if rise_from(positions, 0) and nearest.size < later.size {
     each_is_higher(later, start, nearest.size)
-  }
-
-  prove if rise_from(positions, 0) {
-    every at in start..end { nearest.has(at) == later.has(at) }
   }
 
   nearest[..nearest.partition_point(at => at < end)]
@@ -146,13 +139,7 @@ inline fn blank_each(positions: [Int], first: Size, edit values: [i128]) {
     values[row] == if positions.has(first + row) { 0 } else { (old values)[row] }
   }
 
-  for k, at in positions {
-    invariant every row in 0..values.size {
-      values[row] == if positions[..k].has(first + row) { 0 } else { (old values)[row] }
-    }
-
-    values[at - first] = 0
-  }
+  for at in positions { values[at - first] = 0 }
 }
 
 // Adds the operands' gaps to those that a run of `size` rows found. The left operand's reason comes

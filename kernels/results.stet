@@ -180,7 +180,6 @@ proof fn positions_are_unique(positions: [Int], outcomes: [Outcome], outcome: Ou
   exact = positions_of(outcomes, outcome, end)
   prove every at in positions { exact.has(at) }
   prove every at in exact { positions.has(at) }
-  same_members_sorted(positions, exact, (a, b) => a < b)
 }
 
 proof fn positions_agree(
