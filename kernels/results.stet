@@ -38,6 +38,7 @@ pub spec fn Results.are(self, outcomes: [Outcome]) -> Bool {
 spec fn positions_of(outcomes: [Outcome], outcome: Outcome, end: Int) -> [Int] {
   require end <= outcomes.size
   decreases max(end, 0)
+  claim are_positions(result, outcomes, outcome, end)
 
   if end <= 0 { return [] }
   earlier = positions_of(outcomes, outcome, end - 1)
@@ -131,8 +132,6 @@ proof fn own_gaps_are_listed(rows: Rows, recipe: Recipe, empty: Gaps, own: Gaps)
   outcomes = range_list(0, size).map(at => rows.outcome(recipe, at))
   positions_agree(rows, recipe, outcomes, :overflowed, size)
   positions_agree(rows, recipe, outcomes, :divided_by_zero, size)
-  positions_are_exact(outcomes, :overflowed, size)
-  positions_are_exact(outcomes, :divided_by_zero, size)
 }
 
 proof fn values_fit(rows: Rows, inherited: Inherited, kernel: Kernel, values: [i128]) {
@@ -164,19 +163,10 @@ spec fn are_positions(positions: [Int], outcomes: [Outcome], outcome: Outcome, e
     and every at in 0..end { positions.has(at) == (outcomes[at] == outcome) }
 }
 
-proof fn positions_are_exact(outcomes: [Outcome], outcome: Outcome, end: Int) {
-  require 0 <= end <= outcomes.size
-  decreases end
-  claim are_positions(positions_of(outcomes, outcome, end), outcomes, outcome, end)
-
-  if end > 0 { positions_are_exact(outcomes, outcome, end - 1) }
-}
-
 proof fn positions_are_unique(positions: [Int], outcomes: [Outcome], outcome: Outcome, end: Int) {
   require 0 <= end, are_positions(positions, outcomes, outcome, end)
   claim positions == positions_of(outcomes, outcome, end)
 
-  positions_are_exact(outcomes, outcome, end)
   exact = positions_of(outcomes, outcome, end)
   prove every at in positions { exact.has(at) }
   prove every at in exact { positions.has(at) }
