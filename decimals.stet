@@ -1,9 +1,11 @@
 // Decimals of up to 38 digits, with a declared precision and scale. Make a Plan for two types and
-// an operation, and then run it over Columns of values.
+// an operation, and then run it over Columns of values. For totals and averages, make an
+// Aggregation, and then feed Columns to a Tally of it.
 
 pub module
 
 import ./arithmetic/ieee
+import ./kernels/aggregation
 import ./kernels/column
 import ./kernels/plan
 import ./kernels/results
@@ -22,6 +24,8 @@ pub type Column = column.Column
 pub type Operation = derivation.Operation
 pub type Plan = plan.Plan
 pub type Conversion = plan.Conversion
+pub type Aggregate = derivation.Aggregate
+pub type Aggregation = aggregation.Aggregation
 pub type Width = recipe.Width
 pub type Results = results.Results
 
@@ -29,6 +33,7 @@ pub type InvalidType = decimal_type.InvalidType
 pub type InvalidText = decimal_type.InvalidText
 pub type OutOfRange = column.OutOfRange
 pub type Mismatch = plan.Mismatch
+pub type InvalidLimit = aggregation.InvalidLimit
 
 // The claims on a run's results have this condition, so a caller's claim that relies on them needs
 // it too.

@@ -6,7 +6,7 @@ part overflow_proofs
 import big { Integer }
 import ../arithmetic/exact { product_is_bounded, size_of }
 import ../types/decimal_type { DecimalType, Digits, power_of_ten }
-import ./result_type { Operation }
+import ./result_type { Operation, RowLimit }
 
 pub inline spec fn beyond_38_digits() -> Int {
   10_000_000_000_000_000 * 10_000_000_000_000_000 * 1_000_000
@@ -108,6 +108,11 @@ pub fn conversion_can_overflow(source: DecimalType, target: DecimalType) -> Bool
   claim if not result { always_converts(source, target) }
 
   exceeds(big_largest(source), big_power(source.scale), target)
+}
+
+// Returns false only if no sum of up to `limit` values is beyond the target's range.
+pub fn total_can_overflow(source: DecimalType, limit: RowLimit, target: DecimalType) -> Bool {
+  exceeds(big_largest(source).mul(Integer.from_i128(limit)), big_power(source.scale), target)
 }
 
 // Whether a fraction is larger than the largest value of a type.

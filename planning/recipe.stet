@@ -244,7 +244,7 @@ fn steps_for(
   }
 }
 
-fn rescaling(scale: Places, target: DecimalType) -> Steps {
+internal fn rescaling(scale: Places, target: DecimalType) -> Steps {
   if target.scale >= scale {
     Steps { padded: target.scale - scale }
   } else {
@@ -299,7 +299,7 @@ pub spec fn is_narrowest(width: Width, magnitude: Int) -> Bool {
   }
 }
 
-fn width_for(magnitude: Integer) -> Width {
+internal fn width_for(magnitude: Integer) -> Width {
   claim is_narrowest(result, magnitude.value())
 
   if magnitude.compare(Integer.from_i128(Int.max_value())) <= 0 { return :one_word }
@@ -307,13 +307,13 @@ fn width_for(magnitude: Integer) -> Width {
   :four_words
 }
 
-fn larger(take a: Integer, take b: Integer) -> Integer {
+internal fn larger(take a: Integer, take b: Integer) -> Integer {
   claim result.value() == max(a.value(), b.value())
 
   if a.compare(b) > 0 { a } else { b }
 }
 
-fn long_power(exponent: Places) -> Integer {
+internal fn long_power(exponent: Places) -> Integer {
   claim result.value() == pow10(exponent)
 
   half = exponent / 2

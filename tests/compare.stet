@@ -11,6 +11,12 @@ pub fn draw_type(edit rng: Rng) -> DecimalType {
   DecimalType { precision, scale }
 }
 
+// Most limits are at a power of ten, or next to one.
+pub fn draw_limit(edit rng: Rng) -> Int {
+  power = Int(ten_to(rng.below(19)))
+  [power, power + 1, max(power - 1, 1), 1 + rng.below(power), Int.max_value()][rng.below(5)]
+}
+
 // Most values are where something changes: at a type's limit, a word's limit, a carry or a tie.
 pub fn draw_value(edit rng: Rng, declared: DecimalType) -> i128 {
   limit = ten_to(declared.precision)

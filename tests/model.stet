@@ -2,7 +2,7 @@
 // round it once, and count its digits. It uses none of the package's arithmetic.
 
 import big { Integer }
-import decimals { DecimalType, Operation }
+import decimals { Aggregate, DecimalType, Operation }
 
 pub type Answer = units(i128) | overflowed | divided_by_zero
 
@@ -55,6 +55,17 @@ pub fn derived(operation: Operation, left: DecimalType, right: DecimalType) -> D
     :remainder => (min(w1, w2), max(s1, s2))
   }
 
+  shortened(asked)
+}
+
+// A total asks for as many more whole digits as it takes to count up to the limit from 0.
+pub fn derived_for(aggregate: Aggregate, source: DecimalType, limit: Int) -> DecimalType {
+  (w, s) = (source.precision - source.scale, source.scale)
+  d = if limit == 1 { 0 } else { "{limit - 1}".size }
+  shortened(if aggregate == :total { (w + d, s) } else { (w, s + 6) })
+}
+
+fn shortened(asked: (Int, Int)) -> DecimalType {
   var whole = asked.0, fractional = asked.1
   while whole + fractional > 38 {
     if fractional > 0 { fractional -= 1 } else { whole -= 1 }

@@ -1,0 +1,42 @@
+// A plan for totals or averages. It's made once for a type and a limit, and serves any number of
+// tallies.
+
+import ../planning/recipe { Width }
+import ../planning/result_type { Aggregate, aggregate_type }
+import ../planning/tally_recipe { TallyRecipe }
+import ../types/decimal_type { DecimalType }
+
+pub type Aggregation { internal readonly recipe: TallyRecipe }
+
+pub data InvalidLimit { limit: Int }
+
+pub InvalidLimit is Shown {
+  fn text(self) -> Text { "the limit on rows must be at least 1, but it's {@limit}" }
+}
+
+// `limit` is the most rows that a tally takes, in all of its groups together. The results get a
+// type that's derived from it and from the source's, unless `into` declares another.
+pub fn Aggregation.new(
+  aggregate: Aggregate,
+  source: DecimalType,
+  rounding: Round,
+  limit: Int,
+  into: DecimalType? = none,
+) -> Aggregation fails InvalidLimit {
+  if limit < 1 { fail InvalidLimit { limit } }
+  target = into else aggregate_type(aggregate, source, limit)
+  Aggregation { recipe: TallyRecipe(aggregate, source, limit, target, rounding) }
+}
+
+pub fn Aggregation.aggregate(self) -> Aggregate { @recipe.aggregate }
+
+pub fn Aggregation.source(self) -> DecimalType { @recipe.source }
+
+pub fn Aggregation.limit(self) -> Int { @recipe.limit }
+
+pub fn Aggregation.result_type(self) -> DecimalType { @recipe.target }
+
+pub fn Aggregation.width(self) -> Width { @recipe.width }
+
+// This is false only if no rows of the source's type, up to the limit, can overflow the result's.
+pub fn Aggregation.checks_overflow(self) -> Bool { @recipe.checks_overflow }
