@@ -431,13 +431,13 @@ inline fn scaled(n: i128, by: U128) -> U256 {
   U256 { ..product, high: product.high.wrapping_sub(by.bit_and(u128.wrap(sign_of(n)))) }
 }
 
-inline fn narrowed(n: U256) -> U128? {
+internal inline fn narrowed(n: U256) -> U128? {
   claim if result is some(low) { low.value() == n.value() } else { n.value() >= 1 << 128 }
 
   if is_zero(n.high) { n.low } else { none }
 }
 
-inline fn signed(magnitude: U128, sign: SignMask) -> i128? {
+internal inline fn signed(magnitude: U128, sign: SignMask) -> i128? {
   claim (result is none) == (magnitude.value() >= 1 << 127)
   claim if is_sign(sign) and result is some(units) { units == signed_by(sign, magnitude.value()) }
 
@@ -445,7 +445,7 @@ inline fn signed(magnitude: U128, sign: SignMask) -> i128? {
   if units >= 0 { with_sign(units, sign) } else { none }
 }
 
-fn factor(zeros: Digits) -> U128 {
+internal fn factor(zeros: Digits) -> U128 {
   claim result.value() == pow10(zeros) and result.value() <= beyond_38_digits()
 
   u128.wrap(power_of_ten(zeros))
