@@ -9,6 +9,7 @@ import ./kernels/aggregation
 import ./kernels/column
 import ./kernels/plan
 import ./kernels/results
+import ./kernels/tally
 import ./planning/recipe
 import ./planning/result_type as derivation
 import ./types/decimal_type
@@ -26,6 +27,7 @@ pub type Plan = plan.Plan
 pub type Conversion = plan.Conversion
 pub type Aggregate = derivation.Aggregate
 pub type Aggregation = aggregation.Aggregation
+pub type Tally = tally.Tally
 pub type Width = recipe.Width
 pub type Results = results.Results
 
@@ -34,6 +36,7 @@ pub type InvalidText = decimal_type.InvalidText
 pub type OutOfRange = column.OutOfRange
 pub type Mismatch = plan.Mismatch
 pub type InvalidLimit = aggregation.InvalidLimit
+pub type Refusal = tally.Refusal
 
 // The claims on a run's results have this condition, so a caller's claim that relies on them needs
 // it too.

@@ -48,6 +48,16 @@ spec fn positions_of(outcomes: [Outcome], outcome: Outcome, end: Int) -> [Int] {
 // Results with no rows yet, for `run_into` to fill.
 pub fn Results.new(declared: DecimalType) -> Results { Results { declared } }
 
+// For a tally, which has a row for each group.
+internal fn of_groups(declared: DecimalType, take values: List<i128>, take gaps: Gaps) -> Results {
+  Results {
+    declared,
+    values,
+    overflowed: take gaps.overflowed,
+    divided_by_zero: take gaps.divided_by_zero,
+  }
+}
+
 // The values, as an operand of another plan. A row that has no result gets none from that plan.
 pub fn Results.column(self) -> Column {
   claim result.declared == @declared and result.values == @values

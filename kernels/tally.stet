@@ -1,0 +1,84 @@
+// Adds up batches of rows by group. Its sums are exact, and are only rounded as they're read.
+
+import ../arithmetic/wide { U256 }
+import ../planning/tally_recipe { TallyRecipe, divisor_of }
+import ../types/decimal_type { DecimalType }
+import ./aggregation { Aggregation }
+import ./column { Column }
+import ./long_quotient { long_quotient }
+import ./results { Results }
+import ./rows { Gaps }
+import ./sums { Sums }
+
+pub type Tally {
+  pub readonly plan: Aggregation,
+  // How many rows each group has been fed.
+  pub readonly counts: List<Int>,
+  sums: Sums,
+  rows: Int = 0,
+}
+
+// Why a tally can't take a batch. If there are several reasons, it's the first of these.
+pub type Refusal =
+  | wrong_type(DecimalType, DecimalType)  // The type that was planned for, and the column's.
+  | different_sizes(Int, Int)  // How many rows there are, and how many group numbers.
+  | missing_group(Int)  // The position of the first row whose group doesn't exist.
+  | over_limit(Int)  // How many more rows the tally can take.
+
+pub Refusal is Shown {
+  fn text(self) -> Text {
+    match self {
+      :wrong_type(planned, given) => "the plan is for a {planned}, but the column is a {given}"
+      :different_sizes(rows, numbers) => "the batch has {rows.with_noun("row", "rows")}, but "
+        + numbers.with_noun("group number", "group numbers")
+      :missing_group(position) => "the group of the row at position {position} doesn't exist"
+      :over_limit(room) => "the plan's limit leaves room for {room.with_noun("row", "rows")}"
+    }
+  }
+}
+
+// The groups are numbered from 0.
+pub fn Tally.new(plan: Aggregation, groups: Size) -> Tally {
+  Tally { plan, counts: List.filled(groups, 0), sums: Sums(plan.width(), groups) }
+}
+
+// Adds each row to the group that has the same position. A batch that's refused changes nothing.
+pub fn Tally.feed(edit self, column: Column, groups: [Int]) fails Refusal {
+  size = column.values.size
+  if column.declared != @plan.source() { fail :wrong_type(@plan.source(), column.declared) }
+  if groups.size != size { fail :different_sizes(size, groups.size) }
+  if groups.find_where(group => not (0 <= group < @counts.size)) is some(position) {
+    fail :missing_group(position)
+  }
+
+  room = @plan.limit() - @rows
+  if size > room { fail :over_limit(room) }
+
+  @rows += size
+  for group in groups { @counts[group] += 1 }
+  @sums.add_each(column.values, groups)
+}
+
+// The total or the average of each group so far, in a row that has the group's number.
+pub fn Tally.results(self) -> Results {
+  recipe = @plan.recipe
+  var values = List.filled(@counts.size, i128(0)), gaps = Gaps {}
+  for group, count in @counts {
+    divisor = divisor_of(recipe.aggregate, count)
+    if divisor == 0 {
+      gaps.divided_by_zero.push(group)
+    } else if answer(recipe, @sums.get(group), divisor) is some(units) {
+      values[group] = units
+    } else {
+      gaps.overflowed.push(group)
+    }
+  }
+
+  results.of_groups(recipe.target, values, gaps)
+}
+
+// Returns none if the rounded answer doesn't fit.
+fn answer(recipe: TallyRecipe, sum: U256, divisor: Int) -> i128? {
+  units = try long_quotient(sum, divisor, recipe.steps, recipe.rounding)
+  if recipe.checks_overflow and not recipe.target.holds(units) { none } else { units }
+}

@@ -1,0 +1,142 @@
+import decimals { Aggregate, Aggregation, Column, DecimalType, Plan, Refusal, Results, Tally }
+
+const money = DecimalType { precision: 6, scale: 2 }
+const widest = DecimalType { precision: 38, scale: 0 }
+
+fn start(
+  aggregate: Aggregate,
+  groups: Size = 1,
+  source: DecimalType = money,
+  rounding: Round = :half_even,
+  limit: Int = 1000,
+  into: DecimalType? = none,
+) -> Tally {
+  Tally(Aggregation(aggregate, source, rounding, limit, into), groups)
+}
+
+fn feed(edit tally: Tally, values: [i128], groups: [Int]) {
+  tally.feed(Column(tally.plan.source(), values), groups)
+}
+
+fn expect_rows(
+  found: Results,
+  values: [i128],
+  overflowed: [Int] = [],
+  divided_by_zero: [Int] = [],
+) {
+  expect found.values == values
+  expect found.overflowed == overflowed
+  expect found.divided_by_zero == divided_by_zero
+}
+
+fn of_five_rows(take empty: Tally) -> Tally {
+  var tally = empty
+  feed(edit tally, [1999, 500, -350, 1, 1000], [0, 2, 0, 2, 2])
+  tally
+}
+
+test "each group gets its count, and a group with no rows has a total of 0" {
+  tally = of_five_rows(start(:total, 4))
+  expect tally.counts == [2, 0, 3, 0] and tally.results().declared == DecimalType(9, 2)
+  expect_rows(tally.results(), [1649, 0, 1501, 0])
+}
+
+test "an average has six more places, and is divided by zero if it has no rows" {
+  found = of_five_rows(start(:average, 4)).results()
+  expect found.declared == DecimalType(12, 8)
+  expect_rows(found, [824_500_000, 0, 500_333_333, 0], divided_by_zero: [1, 3])
+}
+
+test "an average is rounded as asked" {
+  (rounding, first) = each((Round.half_even, 824), (Round.half_up, 825))
+  found = of_five_rows(start(:average, 4, rounding: rounding, into: money)).results()
+  expect_rows(found, [first, 0, 500, 0], divided_by_zero: [1, 3])
+}
+
+test "reading rounds the exact sum, and leaves it exact" {
+  var tally = start(:total, source: DecimalType(5, 3), into: money)
+  for cents in [0, 1, 1, 2] {
+    feed(edit tally, [4], [0])
+    expect_rows(tally.results(), [cents])
+  }
+}
+
+test "a total that has given up places still adds them up" {
+  var tally = start(:total, source: DecimalType(38, 10))
+  feed(edit tally, [400, 400], [0, 0])
+  expect tally.results().declared == DecimalType(38, 7)
+  expect_rows(tally.results(), [1])
+}
+
+test "a total that has overflowed can come back" {
+  var tally = start(:total, into: money)
+  expect tally.plan.checks_overflow()
+  feed(edit tally, [999_999, 999_999], [0, 0])
+  expect_rows(tally.results(), [0], overflowed: [0])
+  feed(edit tally, [-999_999], [0])
+  expect_rows(tally.results(), [999_999])
+}
+
+test "the largest amounts cancel out in any order" {
+  most = widest.largest()
+  (first, second) = (each(0..5), each(0..4))
+  var rows = List.filled(3, most), tally = start(:total, source: widest)
+  rows.insert(second, -most)
+  rows.insert(first, -most)
+  feed(edit tally, rows, [0, 0, 0, 0, 0])
+  expect tally.plan.result_type() == widest and tally.plan.width() == :four_words
+  expect_rows(tally.results(), [most])
+}
+
+test "an average has a result if it fits, though the sum doesn't" {
+  most = widest.largest() * each(1, -1)
+  var total = start(:total, source: widest), average = start(:average, source: widest)
+  feed(edit total, [most, most, most], [0, 0, 0])
+  feed(edit average, [most, most, most], [0, 0, 0])
+  expect_rows(total.results(), [0], overflowed: [0])
+  expect_rows(average.results(), [most])
+}
+
+test "any plan can take a tally's results" {
+  var amounts = start(:total, 3), quantities = start(:total, 3, source: DecimalType(4, 0))
+  feed(edit amounts, [3000, 700, 1250], [0, 0, 1])
+  feed(edit quantities, [3, 1, 5], [0, 0, 1])
+  (a, b) = (amounts.results(), quantities.results())
+  prices =
+    Plan(:divide, a.declared, b.declared, :half_even, into: money).run(a.column(), b.column())
+  expect_rows(prices, [925, 250, 0], divided_by_zero: [2])
+}
+
+test "tallies of one plan are apart" {
+  plan = Aggregation(:total, money, :half_even, limit: 2)
+  var first = Tally(plan, 1), second = Tally(plan, 2)
+  feed(edit first, [100, 200], [0, 0])
+  feed(edit second, [400, 800], [1, 0])
+  expect_rows(first.results(), [300])
+  expect_rows(second.results(), [800, 400])
+}
+
+test "a batch is refused for its first fault, and changes nothing" {
+  var tally = start(:total, 2, limit: 3)
+  feed(edit tally, [100, 200], [0, 1])
+  expect tally.feed(Column(widest, [1, 2]), [9]) fails :wrong_type(money, widest)
+  expect feed(edit tally, [1, 2], [9]) fails :different_sizes(2, 1)
+  expect feed(edit tally, [1], [0, 0]) fails :different_sizes(1, 2)
+  expect feed(edit tally, [1], []) fails :different_sizes(1, 0)
+  expect feed(edit tally, [1, 2, 3], [0, each(2, -1, Int.min_value()), 9]) fails :missing_group(1)
+  expect feed(edit tally, [1, 2], [0, 1]) fails :over_limit(1)
+  expect tally.counts == [1, 1]
+  expect_rows(tally.results(), [100, 200])
+
+  feed(edit tally, [50], [1])
+  feed(edit tally, [], [])
+  expect_rows(tally.results(), [100, 250])
+}
+
+test "a refusal says what's wrong" {
+  expect "{Refusal.wrong_type(money, widest)}"
+    == "the plan is for a decimal(6, 2), but the column is a decimal(38, 0)"
+  expect "{Refusal.different_sizes(2, 1)}" == "the batch has 2 rows, but 1 group number"
+  expect "{Refusal.missing_group(7)}" == "the group of the row at position 7 doesn't exist"
+  expect "{Refusal.over_limit(1)}" == "the plan's limit leaves room for 1 row"
+}
