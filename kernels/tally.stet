@@ -5,6 +5,7 @@ import ../planning/tally_recipe { TallyRecipe, divisor_of }
 import ../types/decimal_type { DecimalType }
 import ./aggregation { Aggregation }
 import ./column { Column }
+import ./gaps { Reason }
 import ./long_quotient { long_quotient }
 import ./results { Results }
 import ./rows { Gaps }
@@ -12,9 +13,11 @@ import ./sums { Sums }
 
 pub type Tally {
   pub readonly plan: Aggregation,
-  // How many rows each group has been fed.
+  // How many rows each group has been fed, including those with no result.
   pub readonly counts: List<Int>,
   sums: Sums,
+  // Why a group has no result, if it was fed a row that had none.
+  losses: List<Reason?>,
   rows: Int = 0,
 }
 
@@ -39,7 +42,12 @@ pub Refusal is Shown {
 
 // The groups are numbered from 0.
 pub fn Tally.new(plan: Aggregation, groups: Size) -> Tally {
-  Tally { plan, counts: List.filled(groups, 0), sums: Sums(plan.width(), groups) }
+  Tally {
+    plan,
+    counts: List.filled(groups, 0),
+    sums: Sums(plan.width(), groups),
+    losses: List.filled(groups, none),
+  }
 }
 
 // Adds each row to the group that has the same position. A batch that's refused changes nothing.
@@ -57,15 +65,30 @@ pub fn Tally.feed(edit self, column: Column, groups: [Int]) fails Refusal {
   @rows += size
   for group in groups { @counts[group] += 1 }
   @sums.add_each(column.values, groups)
+  for at in column.gaps.overflowed {
+    lose(edit @losses[groups[at - column.gaps.first]], :overflowed)
+  }
+
+  for at in column.gaps.divided_by_zero {
+    lose(edit @losses[groups[at - column.gaps.first]], :divided_by_zero)
+  }
 }
 
-// The total or the average of each group so far, in a row that has the group's number.
+// An overflow outranks a division by zero, so the order of the rows makes no difference.
+inline fn lose(edit loss: Reason?, reason: Reason) {
+  if loss is not some(:overflowed) { loss = reason }
+}
+
+// The total or the average of each group so far, in a row that has the group's number. A group
+// that was fed a row with no result has none.
 pub fn Tally.results(self) -> Results {
   recipe = @plan.recipe
   var values = List.filled(@counts.size, i128(0)), gaps = Gaps {}
   for group, count in @counts {
     divisor = divisor_of(recipe.aggregate, count)
-    if divisor == 0 {
+    if @losses[group] is some(:overflowed) {
+      gaps.overflowed.push(group)
+    } else if @losses[group] is some(:divided_by_zero) or divisor == 0 {
       gaps.divided_by_zero.push(group)
     } else if answer(recipe, @sums.get(group), divisor) is some(units) {
       values[group] = units

@@ -107,6 +107,43 @@ test "any plan can take a tally's results" {
   expect_rows(prices, [925, 250, 0], divided_by_zero: [2])
 }
 
+// Row 1 overflows, and rows 2 and 4 have a divisor of zero.
+fn quotients() -> Results {
+  dividends: List<i128> = [1000, 999_999, 700, 300, 100, 800]
+  divisors: List<i128> = [400, 50, 0, 200, 0, 200]
+  Plan(:divide, money, money, :half_even, into: money)
+    .run(Column(money, dividends), Column(money, divisors))
+}
+
+test "a group that was fed a row with no result has none, and an overflow comes first" {
+  lines = quotients()
+  expect_rows(lines, [250, 0, 0, 150, 0, 400], overflowed: [1], divided_by_zero: [2, 4])
+
+  (aggregate, first) = each((Aggregate.total, 400), (Aggregate.average, 200_000_000))
+  groups: List<Int> = [0, 1, 2, 0, 1, 2]
+  cut = each(0..6)
+  var tally = start(aggregate, 3)
+  tally.feed(lines.column().rows(cut, 6), groups[cut..])
+  tally.feed(lines.column().rows(0, cut), groups[..cut])
+  expect tally.counts == [2, 2, 2]
+  expect_rows(tally.results(), [first, 0, 0], overflowed: [1], divided_by_zero: [2])
+}
+
+test "a row's reason is its group's, even if the other rows overflow" {
+  var tally = start(:total, into: money)
+  feed(edit tally, [999_999, 999_999], [0, 0])
+  tally.feed(quotients().column().rows(2, 3), [0])
+  expect_rows(tally.results(), [0], divided_by_zero: [0])
+}
+
+test "a refused batch's rows without a result cost no group its own" {
+  lines = quotients()
+  var tally = start(:total, limit: 2)
+  expect tally.feed(lines.column().rows(1, 3), [0, 1]) fails :missing_group(1)
+  expect tally.feed(lines.column().rows(0, 3), [0, 0, 0]) fails :over_limit(2)
+  expect_rows(tally.results(), [0])
+}
+
 test "tallies of one plan are apart" {
   plan = Aggregation(:total, money, :half_even, limit: 2)
   var first = Tally(plan, 1), second = Tally(plan, 2)
