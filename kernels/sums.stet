@@ -42,6 +42,14 @@ internal fn Sums.new(width: Width, groups: Size) -> Sums {
   }
 }
 
+internal fn Sums.add_groups(edit self, count: Size) {
+  match edit self {
+    :one_word(sums) => sums.grow_by(count, 0)
+    :two_words(sums) => sums.grow_by(count, 0)
+    :four_words(sums) => sums.grow_by(count, U256 {})
+  }
+}
+
 // A group's sum, in two's complement.
 internal fn Sums.get(self, group: Size) -> U256 {
   match self {

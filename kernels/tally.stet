@@ -50,6 +50,16 @@ pub fn Tally.new(plan: Aggregation, groups: Size) -> Tally {
   }
 }
 
+// The new groups have no rows, and get the next numbers.
+pub fn Tally.add_groups(edit self, count: Size) {
+  @counts.grow_by(count, 0)
+  @sums.add_groups(count)
+  @losses.grow_by(count, none)
+}
+
+// Forgets every row, so that the whole limit is free again. The groups stay.
+pub fn Tally.clear(edit self) { self = Tally(@plan, @counts.size) }
+
 // Adds each row to the group that has the same position. A batch that's refused changes nothing.
 pub fn Tally.feed(edit self, column: Column, groups: [Int]) fails Refusal {
   size = column.values.size

@@ -170,6 +170,36 @@ test "a batch is refused for its first fault, and changes nothing" {
   expect_rows(tally.results(), [100, 250])
 }
 
+test "a tally can get more groups, and be emptied and used again" {
+  var tally = start(:total, 2, limit: 5)
+  feed(edit tally, [100, 200], [0, 1])
+  expect feed(edit tally, [400, 800], [0, 2]) fails :missing_group(1)
+  expect tally.results().declared == DecimalType(7, 2)
+  expect_rows(tally.results(), [100, 200])
+
+  tally.add_groups(1)
+  feed(edit tally, [400, 800], [0, 2])
+  expect_rows(tally.results(), [500, 200, 800])
+  expect feed(edit tally, [1, 2], [0, 0]) fails :over_limit(1)
+  feed(edit tally, [50], [1])
+  expect_rows(tally.results(), [500, 250, 800])
+
+  tally.clear()
+  expect tally.counts == [0, 0, 0]
+  expect_rows(tally.results(), [0, 0, 0])
+  feed(edit tally, [1, 2, 3, 4, 5], [0, 1, 2, 0, 1])
+  expect_rows(tally.results(), [5, 7, 3])
+}
+
+test "emptying a tally forgets its rows without a result" {
+  var tally = start(:total, 0, into: each(money, DecimalType(38, 20), DecimalType(38, 38)))
+  tally.add_groups(2)
+  tally.feed(quotients().column().rows(1, 3), [0, 1])
+  expect_rows(tally.results(), [0, 0], overflowed: [0], divided_by_zero: [1])
+  tally.clear()
+  expect_rows(tally.results(), [0, 0])
+}
+
 test "a refusal says what's wrong" {
   expect "{Refusal.wrong_type(money, widest)}"
     == "the plan is for a decimal(6, 2), but the column is a decimal(38, 0)"
