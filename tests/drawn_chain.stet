@@ -7,9 +7,9 @@ import ./compare { answers_of, draw_column, draw_type }
 import ./model { Answer }
 
 // Some results, beside what the model says of each row.
-type Link { name: Text, found: Results, expected: List<Answer> }
+pub data Link { name: Text, found: Results, expected: List<Answer> }
 
-type Operand { column: Column, expected: List<Answer> }
+pub data Operand { column: Column, expected: List<Answer> }
 
 // Describes the first row that the model disputes, anywhere in the chain.
 pub fn chain_disagreement(edit rng: Rng, size: Size) -> Text? {
@@ -29,7 +29,7 @@ pub fn chain_disagreement(edit rng: Rng, size: Size) -> Text? {
 }
 
 // Drawn values divided by 1, apart from some rows that are made to lose their results.
-fn draw_start(edit rng: Rng, size: Size) -> Link {
+pub fn draw_start(edit rng: Rng, size: Size) -> Link {
   (target, digit) = (draw_type(edit rng), DecimalType(1, 0))
   long = DecimalType(38, target.scale)
   var dividends = draw_column(edit rng, target, size), divisors = List.filled(size, i128(1))
@@ -95,7 +95,7 @@ fn draw_link(edit rng: Rng, links: [Link]) -> Link {
 }
 
 // A batch of a batch of the link's column, or now and then of its plain values.
-fn draw_operand(edit rng: Rng, link: Link, size: Size) -> Operand {
+pub fn draw_operand(edit rng: Rng, link: Link, size: Size) -> Operand {
   from link
 
   is_plain = rng.below(5) == 0

@@ -44,6 +44,25 @@ pub fn chained(left: Answer, right: Answer, work_out: fn(i128, i128) -> Answer) 
   work_out(a, b)
 }
 
+// One group's total or average, from all of its rows.
+pub fn aggregated(
+  aggregate: Aggregate,
+  source: DecimalType,
+  rows: [Answer],
+  target: DecimalType,
+  rounding: Round,
+) -> Answer {
+  if rows.has(:overflowed) { return :overflowed }
+  var sum = Integer.from_int(0)
+  for row in rows {
+    :units(units) = row else return :divided_by_zero
+    sum = sum.add(Integer.from_i128(units))
+  }
+
+  count = if aggregate == :average { rows.size } else { 1 }
+  rounded(Fraction { top: sum, bottom: ten_to(source.scale).mul_int(count) }, target, rounding)
+}
+
 // Starts from the table in README.md, and gives up one digit at a time until 38 are left.
 pub fn derived(operation: Operation, left: DecimalType, right: DecimalType) -> DecimalType {
   (s1, s2) = (left.scale, right.scale)

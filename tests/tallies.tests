@@ -1,4 +1,6 @@
 import decimals { Aggregate, Aggregation, Column, DecimalType, Plan, Refusal, Results, Tally }
+import random
+import ./drawn_tally { tally_disagreement }
 
 const money = DecimalType { precision: 6, scale: 2 }
 const widest = DecimalType { precision: 38, scale: 0 }
@@ -206,4 +208,9 @@ test "a refusal says what's wrong" {
   expect "{Refusal.different_sizes(2, 1)}" == "the batch has 2 rows, but 1 group number"
   expect "{Refusal.missing_group(7)}" == "the group of the row at position 7 doesn't exist"
   expect "{Refusal.over_limit(1)}" == "the plan's limit leaves room for 1 row"
+}
+
+test "drawn tallies agree with the model" (seed: u32, size: u8) {
+  var rng = random.new(seed)
+  expect tally_disagreement(edit rng, size) is none
 }
