@@ -60,19 +60,40 @@ pub fn Tally.add_groups(edit self, count: Size) {
 // Forgets every row, so that the whole limit is free again. The groups stay.
 pub fn Tally.clear(edit self) { self = Tally(@plan, @counts.size) }
 
-// Adds each row to the group that has the same position. A batch that's refused changes nothing.
-pub fn Tally.feed(edit self, column: Column, groups: [Int]) fails Refusal {
+// Adds each row to the group that has the same position, or to group 0 if no groups are given. A
+// batch that's refused changes nothing.
+pub fn Tally.feed(edit self, column: Column, groups: [Int]? = none) fails Refusal {
   size = column.values.size
   if column.declared != @plan.source() { fail :wrong_type(@plan.source(), column.declared) }
-  if groups.size != size { fail :different_sizes(size, groups.size) }
-  if groups.find_where(group => not (0 <= group < @counts.size)) is some(position) {
-    fail :missing_group(position)
+  if groups is some(numbers) and numbers.size != size { fail :different_sizes(size, numbers.size) }
+  if size == 0 { return }
+  match groups {
+    none => @feed_one(column, 0)
+    some(numbers) if are_all(numbers, numbers[0]) => @feed_one(column, numbers[0])
+    some(numbers) => @feed_each(column, numbers)
   }
+}
 
-  room = @plan.limit() - @rows
-  if size > room { fail :over_limit(room) }
+simd fn are_all(numbers: [Int], group: Int) -> Bool { numbers.all(number => number == group) }
+
+// One group's rows can be added up apart from the tally, which is several times as fast.
+fn Tally.feed_one(edit self, column: Column, group: Int) fails Refusal {
+  size = column.values.size
+  if not (0 <= group < @counts.size) { fail :missing_group(0) }
+  @expect_room(size)
 
   @rows += size
+  @counts[group] += size
+  @sums.add_all(column.values, group)
+  if not column.gaps.overflowed.is_empty() { lose(edit @losses[group], :overflowed) }
+  if not column.gaps.divided_by_zero.is_empty() { lose(edit @losses[group], :divided_by_zero) }
+}
+
+fn Tally.feed_each(edit self, column: Column, groups: [Int]) fails Refusal {
+  if first_missing(groups, @counts.size) is some(position) { fail :missing_group(position) }
+  @expect_room(groups.size)
+
+  @rows += groups.size
   for group in groups { @counts[group] += 1 }
   @sums.add_each(column.values, groups)
   for at in column.gaps.overflowed {
@@ -82,6 +103,15 @@ pub fn Tally.feed(edit self, column: Column, groups: [Int]) fails Refusal {
   for at in column.gaps.divided_by_zero {
     lose(edit @losses[groups[at - column.gaps.first]], :divided_by_zero)
   }
+}
+
+simd fn first_missing(groups: [Int], count: Size) -> Int? {
+  groups.find_where(group => not (0 <= group < count))
+}
+
+fn Tally.expect_room(self, rows: Size) fails Refusal {
+  room = @plan.limit() - @rows
+  if rows > room { fail :over_limit(room) }
 }
 
 // An overflow outranks a division by zero, so the order of the rows makes no difference.

@@ -64,9 +64,15 @@ fn Pair.add_groups(edit self, count: Size) {
 }
 
 fn Pair.feed(edit self, edit rng: Rng, batch: Operand) -> Text? {
-  numbers = draw_numbers(edit rng, batch.expected.size, @groups.size)
-  expected = @refusal(batch.expected.size, numbers)
-  @tally.feed(batch.column, numbers) catch found {
+  (rows, has_numbers) = (batch.expected.size, rng.below(4) > 0)
+  numbers = if has_numbers {
+    draw_numbers(edit rng, rows, @groups.size)
+  } else {
+    List.filled(rows, 0)
+  }
+
+  expected = @refusal(rows, numbers)
+  @tally.feed(batch.column, if has_numbers { numbers[..] } else { none }) catch found {
     return if expected == found { none } else { "wrongly refused, as {found}" }
   }
 

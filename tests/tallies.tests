@@ -16,7 +16,7 @@ fn start(
   Tally(Aggregation(aggregate, source, rounding, limit, into), groups)
 }
 
-fn feed(edit tally: Tally, values: [i128], groups: [Int]) {
+fn feed(edit tally: Tally, values: [i128], groups: [Int]? = none) {
   tally.feed(Column(tally.plan.source(), values), groups)
 }
 
@@ -58,14 +58,14 @@ test "an average is rounded as asked" {
 test "reading rounds the exact sum, and leaves it exact" {
   var tally = start(:total, source: DecimalType(5, 3), into: money)
   for cents in [0, 1, 1, 2] {
-    feed(edit tally, [4], [0])
+    feed(edit tally, [4])
     expect_rows(tally.results(), [cents])
   }
 }
 
 test "a total that has given up places still adds them up" {
   var tally = start(:total, source: DecimalType(38, 10))
-  feed(edit tally, [400, 400], [0, 0])
+  feed(edit tally, [400, 400])
   expect tally.results().declared == DecimalType(38, 7)
   expect_rows(tally.results(), [1])
 }
@@ -73,9 +73,9 @@ test "a total that has given up places still adds them up" {
 test "a total that has overflowed can come back" {
   var tally = start(:total, into: money)
   expect tally.plan.checks_overflow()
-  feed(edit tally, [999_999, 999_999], [0, 0])
+  feed(edit tally, [999_999, 999_999])
   expect_rows(tally.results(), [0], overflowed: [0])
-  feed(edit tally, [-999_999], [0])
+  feed(edit tally, [-999_999])
   expect_rows(tally.results(), [999_999])
 }
 
@@ -200,6 +200,31 @@ test "emptying a tally forgets its rows without a result" {
   expect_rows(tally.results(), [0, 0], overflowed: [0], divided_by_zero: [1])
   tally.clear()
   expect_rows(tally.results(), [0, 0])
+}
+
+test "with no group numbers, every row is in group 0" {
+  var tally = start(:total, 0, limit: 4)
+  feed(edit tally, [])
+  expect feed(edit tally, [100]) fails :missing_group(0)
+
+  tally.add_groups(2)
+  feed(edit tally, [100, 200])
+  expect feed(edit tally, [1, 2, 3]) fails :over_limit(2)
+  expect_rows(tally.results(), [300, 0])
+  tally.feed(quotients().column().rows(2, 4))
+  expect tally.counts == [4, 0]
+  expect_rows(tally.results(), [0, 0], divided_by_zero: [0])
+}
+
+test "one group's sum keeps every carry, however its rows are shared out" {
+  size = each(1, 3, 4, 5, 1023, 1024, 1025, 2047, 2048, 2051)
+  for units in [widest.largest(), (1 << 96) - 1, 1 << 96, 1 << 64, 1] {
+    for signed in [units, -units] {
+      var tally = start(:average, source: widest, rounding: :up, limit: size)
+      feed(edit tally, List.filled(size, signed))
+      expect_rows(tally.results(), [signed])
+    }
+  }
 }
 
 test "a refusal says what's wrong" {
