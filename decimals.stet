@@ -16,6 +16,7 @@ import ./types/decimal_type
 import ./planning/outcome
 
 pub type Outcome = outcome.Outcome
+pub type FedRow = outcome.FedRow
 
 pub const max_precision = decimal_type.max_precision
 

@@ -1,9 +1,11 @@
 // A plan for totals or averages. It's made once for a type and a limit, and serves any number of
 // tallies.
 
-import ../planning/recipe { Width }
+import ../planning/outcome { FedRow, Outcome, aggregated }
+import ../planning/overflow { always_aggregates }
+import ../planning/recipe { Width, is_narrowest }
 import ../planning/result_type { Aggregate, aggregate_type }
-import ../planning/tally_recipe { TallyRecipe }
+import ../planning/tally_recipe { TallyRecipe, tally_peak }
 import ../types/decimal_type { DecimalType }
 
 pub type Aggregation { internal readonly recipe: TallyRecipe }
@@ -23,6 +25,23 @@ pub fn Aggregation.new(
   limit: Int,
   into: DecimalType? = none,
 ) -> Aggregation fails InvalidLimit {
+  claim succeeds == (limit >= 1)
+  claim if succeeds {
+    result.aggregate() == aggregate
+      and result.source() == source
+      and result.limit() == limit
+      and result.rounding() == rounding
+      and result.result_type() == (into else aggregate_type(aggregate, source, limit))
+  }
+
+  claim if succeeds and not result.checks_overflow() {
+    always_aggregates(aggregate, source, limit, result.result_type())
+  }
+
+  claim if succeeds {
+    is_narrowest(result.width(), tally_peak(aggregate, source, limit, result.recipe.steps))
+  }
+
   if limit < 1 { fail InvalidLimit { limit } }
   target = into else aggregate_type(aggregate, source, limit)
   Aggregation { recipe: TallyRecipe(aggregate, source, limit, target, rounding) }
@@ -36,7 +55,15 @@ pub fn Aggregation.limit(self) -> Int { @recipe.limit }
 
 pub fn Aggregation.result_type(self) -> DecimalType { @recipe.target }
 
+pub spec fn Aggregation.rounding(self) -> Round { @recipe.rounding }
+
 pub fn Aggregation.width(self) -> Width { @recipe.width }
 
 // This is false only if no rows of the source's type, up to the limit, can overflow the result's.
 pub fn Aggregation.checks_overflow(self) -> Bool { @recipe.checks_overflow }
+
+// What each of a tally's groups should get, given all of the rows that it has accepted.
+pub spec fn Aggregation.outcomes(self, rows: [FedRow], groups: Int) -> [Outcome] {
+  range_list(0, groups)
+    .map(group => aggregated(@aggregate(), @source(), rows, group, @result_type(), @rounding()))
+}

@@ -21,6 +21,7 @@ pub type Column {
     every units in @values { @declared.holds(units) }
   }
   claim if floats_follow_ieee() { @gaps.is_ordered(0) }
+  claim if floats_follow_ieee() { @gaps.is_blank_in(@values) }
 
 // Where a batch was cut from makes no difference.
 Column is Equal {
@@ -107,7 +108,9 @@ pub fn Column.rows(self, start: Size, end: Size) -> Column {
 internal fn of_results(declared: DecimalType, values: [i128], gaps: GapView) -> Column {
   from values, gaps
   proved require if floats_follow_ieee() {
-    gaps.is_ordered(0) and every units in values { declared.holds(units) }
+    gaps.is_ordered(0)
+      and gaps.is_blank_in(values)
+      and every units in values { declared.holds(units) }
   }
 
   claim result.declared == declared and result.values == values and result.gaps == gaps

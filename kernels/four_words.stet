@@ -27,7 +27,7 @@ spec fn value_of(exact: Exact?) -> Int? {
 }
 
 // Whether `found` is this number. It can only be none if no type holds the number.
-spec fn is_result(found: Int?, n: Int) -> Bool {
+internal spec fn is_result(found: Int?, n: Int) -> Bool {
   if found is some(units) { units == n } else { size_of(n) >= beyond_38_digits() }
 }
 

@@ -38,6 +38,11 @@ internal spec fn GapView.reason(self, row: Int) -> Reason? {
   none
 }
 
+// Whether each gap is one of these rows, and holds 0.
+internal spec fn GapView.is_blank_in(self, values: [i128]) -> Bool {
+  @ends_by(values.size) and every row in 0..values.size { @reason(row) is none or values[row] == 0 }
+}
+
 internal spec fn unless_lost(reason: Reason?, otherwise: Outcome) -> Outcome {
   match reason {
     some(:overflowed) => :overflowed
@@ -74,6 +79,7 @@ internal inline fn GapView.between(self, start: Size, end: Size) -> GapView {
   require start <= end
   claim if @is_ordered(0) {
     result.is_ordered(0)
+      and result.ends_by(end - start)
       and every row in 0..end - start { result.reason(row) == @reason(start + row) }
   }
 
@@ -89,7 +95,7 @@ inline fn positions_between(positions: [Int], start: Size, end: Size) -> [Int] {
   require start <= end
   claim if rise_from(positions, 0) {
     rise_from(result, start)
-      and (every at in result { positions.has(at) })
+      and (every at in result { positions.has(at) and at < end })
       and every at in start..end { result.has(at) == positions.has(at) }
   }
 

@@ -24,6 +24,7 @@ pub type Results {
     every units in @values { @declared.holds(units) }
   }
   claim if floats_follow_ieee() { view_of(@overflowed, @divided_by_zero).is_ordered(0) }
+  claim if floats_follow_ieee() { view_of(@overflowed, @divided_by_zero).is_blank_in(@values) }
 
 // Whether these are the results of rows with these outcomes, with each gap listed once and in
 // order.

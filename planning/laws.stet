@@ -3,11 +3,11 @@
 import ../arithmetic/exact { product_is_bounded, rounding_keeps_bounds, size_of }
 import ../types/decimal_type { DecimalType }
 import ./overflow {
-  always_fits, all_fit_if_the_largest_does, beyond_38_digits, has_38_digits_at_most, largest_fits,
-  largest_of,
+  all_groups_fit_if_the_largest_does, always_aggregates, largest_group_fits, always_fits,
+  all_fit_if_the_largest_does, beyond_38_digits, has_38_digits_at_most, largest_fits, largest_of,
 }
 import ./recipe { Recipe }
-import ./result_type { Operation, result_type }
+import ./result_type { Aggregate, Operation, RowLimit, aggregate_type, digits_for, result_type }
 
 // Nobody loses a row to overflow while the result has a fractional digit, or an unused one, that
 // could have made room for it.
@@ -87,6 +87,44 @@ proof fn operand_has_room(operand: DecimalType, other: DecimalType, target: Deci
   pow10_of_sum(operand.precision, target.scale)
   pow10_of_sum(target.precision, operand.scale)
   pow10_grows(operand.scale, target.scale)
+}
+
+// The same goes for a total. An average's derived type never overflows.
+pub proof fn fraction_never_costs_a_group(
+  aggregate: Aggregate,
+  source: DecimalType,
+  limit: RowLimit,
+) {
+  spec target = aggregate_type(aggregate, source, limit)
+  spec has_room = aggregate is :average or target.scale > 0 or target.precision < 38
+  claim if has_room { always_aggregates(aggregate, source, limit, target) }
+
+  if has_room {
+    match aggregate {
+      :total => total_has_room(source, limit, digits_for(limit), target)
+      :average => {
+        pow10_of_sum(source.precision, target.scale)
+        pow10_of_sum(target.precision, source.scale)
+        pow10_grows(source.scale, target.scale)
+      }
+    }
+
+    all_groups_fit_if_the_largest_does(aggregate, source, limit, target)
+  }
+}
+
+proof fn total_has_room(source: DecimalType, limit: Int, digits: Int, target: DecimalType) {
+  require digits >= 0, 1 <= limit <= pow10(digits)
+  require target.whole_digits() == source.whole_digits() + digits,
+    digits + target.scale >= source.scale
+  claim largest_group_fits(:total, source, limit, target)
+
+  pow10_of_sum(digits, target.scale)
+  pow10_of_sum(source.precision, digits + target.scale)
+  pow10_of_sum(target.precision, source.scale)
+  pow10_grows(source.scale, digits + target.scale)
+  factor = largest_of(source) * pow10(target.scale)
+  product_is_bounded(limit, pow10(digits), factor, factor)
 }
 
 // A padded product or a dividend can have up to 114 digits, which is more than four words hold. No

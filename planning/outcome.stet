@@ -3,8 +3,8 @@
 
 import ../arithmetic/exact { rounded, size_of }
 import ../types/decimal_type { DecimalType }
-import ./overflow { Ratio, exact_answer, has_answer, largest_of }
-import ./result_type { Operation }
+import ./overflow { Ratio, exact_aggregate, exact_answer, has_answer, largest_of }
+import ./result_type { Aggregate, Operation }
 
 pub spec type Outcome = units(Int) | overflowed | divided_by_zero
 
@@ -35,6 +35,32 @@ pub spec fn converted(
 // The left operand's comes first.
 pub spec fn chained(left: Outcome, right: Outcome, own: Outcome) -> Outcome {
   if left is not :units(_) { left } else if right is not :units(_) { right } else { own }
+}
+
+// A row that a tally has accepted.
+pub spec data FedRow { group: Int, outcome: Outcome }
+
+pub spec fn count_in(rows: [FedRow], group: Int) -> Int { rows.count(row => row.group == group) }
+
+pub spec fn sum_in(rows: [FedRow], group: Int) -> Int {
+  rows.sum(row => if row.group == group { row.outcome.value() } else { 0 })
+}
+
+// What one group of these rows should get. It has no result if one of its rows had none, and an
+// overflow comes first.
+pub spec fn aggregated(
+  aggregate: Aggregate,
+  source: DecimalType,
+  rows: [FedRow],
+  group: Int,
+  target: DecimalType,
+  rounding: Round,
+) -> Outcome {
+  if rows.has(FedRow { group, outcome: :overflowed }) { return :overflowed }
+  if rows.has(FedRow { group, outcome: :divided_by_zero }) { return :divided_by_zero }
+  answer = exact_aggregate(aggregate, source, sum_in(rows, group), count_in(rows, group))
+  if answer.denominator == 0 { return :divided_by_zero }
+  fitted(in_units(answer, target, rounding), target)
 }
 
 pub spec fn in_units(answer: Ratio, target: DecimalType, rounding: Round) -> Int {

@@ -6,7 +6,7 @@ part overflow_proofs
 import big { Integer }
 import ../arithmetic/exact { product_is_bounded, size_of }
 import ../types/decimal_type { DecimalType, Digits, power_of_ten }
-import ./result_type { Operation, RowLimit }
+import ./result_type { Aggregate, Operation, RowLimit }
 
 pub inline spec fn beyond_38_digits() -> Int {
   10_000_000_000_000_000 * 10_000_000_000_000_000 * 1_000_000
@@ -110,9 +110,54 @@ pub fn conversion_can_overflow(source: DecimalType, target: DecimalType) -> Bool
   exceeds(big_largest(source), big_power(source.scale), target)
 }
 
-// Returns false only if no sum of up to `limit` values is beyond the target's range.
-pub fn total_can_overflow(source: DecimalType, limit: RowLimit, target: DecimalType) -> Bool {
-  exceeds(big_largest(source).mul(Integer.from_i128(limit)), big_power(source.scale), target)
+// The answer of school arithmetic, for `count` values that add up to `sum` units. An average of
+// none has a denominator of 0.
+pub spec fn exact_aggregate(
+  aggregate: Aggregate,
+  source: DecimalType,
+  sum: Int,
+  count: Int,
+) -> Ratio {
+  match aggregate {
+    :total => Ratio { numerator: sum, denominator: pow10(source.scale) }
+    :average => Ratio { numerator: sum, denominator: count * pow10(source.scale) }
+  }
+}
+
+// Whether every answer fits the target, for up to `limit` values of the source's type.
+pub spec fn always_aggregates(
+  aggregate: Aggregate,
+  source: DecimalType,
+  limit: Int,
+  target: DecimalType,
+) -> Bool {
+  every count in 0..=limit {
+    every sum: Int {
+      if size_of(sum) <= count * largest_of(source) {
+        is_within(exact_aggregate(aggregate, source, sum, count), target)
+      }
+    }
+  }
+}
+
+// Returns false only if no group's answer can be beyond the target's range.
+pub fn aggregate_can_overflow(
+  aggregate: Aggregate,
+  source: DecimalType,
+  limit: RowLimit,
+  target: DecimalType,
+) -> Bool {
+  claim if not result { always_aggregates(aggregate, source, limit, target) }
+
+  // The largest average is the largest value.
+  rows = if aggregate == :total { limit } else { 1 }
+  is_too_large =
+    exceeds(big_largest(source).mul(Integer.from_i128(rows)), big_power(source.scale), target)
+  proof if not is_too_large {
+    all_groups_fit_if_the_largest_does(aggregate, source, limit, target)
+  }
+
+  is_too_large
 }
 
 // Whether a fraction is larger than the largest value of a type.

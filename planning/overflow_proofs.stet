@@ -82,6 +82,64 @@ proof fn one_fits(
   }
 }
 
+internal spec fn largest_group_fits(
+  aggregate: Aggregate,
+  source: DecimalType,
+  limit: Int,
+  target: DecimalType,
+) -> Bool {
+  rows = if aggregate is :total { limit } else { 1 }
+  is_at_most(largest_of(source) * rows, pow10(source.scale), target)
+}
+
+internal proof fn all_groups_fit_if_the_largest_does(
+  aggregate: Aggregate,
+  source: DecimalType,
+  limit: Int,
+  target: DecimalType,
+) {
+  require largest_group_fits(aggregate, source, limit, target)
+  claim always_aggregates(aggregate, source, limit, target)
+
+  prove every count in 0..=limit {
+    every sum: Int {
+      if size_of(sum) <= count * largest_of(source) {
+        is_within(exact_aggregate(aggregate, source, sum, count), target)
+      }
+    }
+  } by {
+    one_group_fits(aggregate, source, limit, sum, count, target)
+  }
+}
+
+proof fn one_group_fits(
+  aggregate: Aggregate,
+  source: DecimalType,
+  limit: Int,
+  sum: Int,
+  count: Int,
+  target: DecimalType,
+) {
+  require largest_group_fits(aggregate, source, limit, target), 0 <= count <= limit
+
+  spec answer = exact_aggregate(aggregate, source, sum, count)
+  claim if size_of(sum) <= count * largest_of(source) { is_within(answer, target) }
+
+  (most, unit) = (largest_of(source), pow10(source.scale))
+  if size_of(sum) <= count * most {
+    match aggregate {
+      :total => {
+        product_is_bounded(most, most, count, limit)
+        smaller_fits(answer, most * limit, unit, target)
+      }
+      :average => {
+        product_is_bounded(count, count, most * pow10(target.scale), largest_of(target) * unit)
+        smaller_fits(answer, count * most, count * unit, target)
+      }
+    }
+  }
+}
+
 proof fn smaller_fits(answer: Ratio, numerator: Int, denominator: Int, target: DecimalType) {
   require is_at_most(numerator, denominator, target)
   require size_of(answer.numerator) <= numerator, denominator <= size_of(answer.denominator)

@@ -48,7 +48,7 @@ proof fn conversion_is_served(recipe: Recipe, source: DecimalType, a: Int) {
   has_38_digits_at_most(source)
 }
 
-proof fn fits_however_rounded(answer: Ratio, target: DecimalType, rounding: Round) {
+internal proof fn fits_however_rounded(answer: Ratio, target: DecimalType, rounding: Round) {
   require answer.denominator != 0, is_within(answer, target)
   claim size_of(in_units(answer, target, rounding)) <= largest_of(target)
 }

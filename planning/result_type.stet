@@ -56,6 +56,12 @@ pub fn result_type(operation: Operation, left: DecimalType, right: DecimalType) 
 
 // The same, for a total or an average.
 pub fn aggregate_type(aggregate: Aggregate, source: DecimalType, limit: RowLimit) -> DecimalType {
+  spec wanted = wanted_by(aggregate, source, limit)
+
+  claim result.whole_digits() <= wanted.whole and result.scale <= wanted.fractional
+  claim if result.scale < wanted.fractional { result.precision == 38 }
+  claim if result.whole_digits() < wanted.whole { result.precision == 38 and result.scale == 0 }
+
   wanted_by(aggregate, source, limit).granted()
 }
 
@@ -70,9 +76,19 @@ fn wanted_by(aggregate: Aggregate, source: DecimalType, limit: RowLimit) -> Want
 }
 
 // The exponent of the smallest power of ten that's at least the limit.
-fn digits_for(limit: RowLimit) -> Digits {
+internal fn digits_for(limit: RowLimit) -> Digits {
+  claim never panics
+  claim terminates
+  claim limit <= pow10(result) and (result == 0 or pow10(result - 1) < limit)
+
   var digits: Digits = 0
-  while power_of_ten(digits) < limit { digits += 1 }
+  while power_of_ten(digits) < limit {
+    invariant digits == 0 or pow10(digits - 1) < limit
+    decreases max_precision - digits
+
+    digits += 1
+  }
+
   digits
 }
 
