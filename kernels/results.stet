@@ -50,13 +50,41 @@ spec fn positions_of(outcomes: [Outcome], outcome: Outcome, end: Int) -> [Int] {
 pub fn Results.new(declared: DecimalType) -> Results { Results { declared } }
 
 // For a tally, which has a row for each group.
-internal fn of_groups(declared: DecimalType, take values: List<i128>, take gaps: Gaps) -> Results {
+internal fn of_groups(
+  declared: DecimalType,
+  take values: List<i128>,
+  take gaps: Gaps,
+  outcomes: ProofOnly<List<Outcome>>,
+) -> Results {
+  proved require if floats_follow_ieee() {
+    are_gathered(values, gaps, outcomes, outcomes.size)
+      and every units in values { declared.holds(units) }
+  }
+
+  claim result.declared == declared and result.values.size == values.size
+  claim if floats_follow_ieee() { result.are(outcomes) }
+
+  proof if floats_follow_ieee() {
+    positions_are_unique(gaps.overflowed, outcomes, :overflowed, outcomes.size)
+    positions_are_unique(gaps.divided_by_zero, outcomes, :divided_by_zero, outcomes.size)
+  }
+
   Results {
     declared,
     values,
     overflowed: take gaps.overflowed,
     divided_by_zero: take gaps.divided_by_zero,
   }
+}
+
+// Whether the rows before `end` have their outcomes, and the later ones are still 0.
+internal spec fn are_gathered(values: [i128], gaps: Gaps, outcomes: [Outcome], end: Int) -> Bool {
+  values.size == outcomes.size
+    and (every at in 0..values.size {
+      values[at] == if at < end { outcomes[at].value() } else { 0 }
+    })
+    and are_positions(gaps.overflowed, outcomes, :overflowed, end)
+    and are_positions(gaps.divided_by_zero, outcomes, :divided_by_zero, end)
 }
 
 // The values, as an operand of another plan. A row that has no result gets none from that plan.

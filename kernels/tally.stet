@@ -1,15 +1,23 @@
 // Adds up batches of rows by group. Its sums are exact, and are only rounded as they're read.
 
+part tally_proofs
+
+import ../arithmetic/exact { size_of }
+import ../arithmetic/ieee { floats_follow_ieee }
 import ../arithmetic/wide { U256 }
-import ../planning/tally_recipe { TallyRecipe, divisor_of }
+import ../planning/outcome { FedRow, Outcome, aggregated, count_in, fitted, sum_in }
+import ../planning/overflow { has_38_digits_at_most, largest_of }
+import ../planning/tally_recipe {
+  TallyRecipe, divisor_of, group_is_served, peak_bounds_every_group,
+}
 import ../types/decimal_type { DecimalType }
 import ./aggregation { Aggregation }
 import ./column { Column }
-import ./gaps { Reason }
+import ./gaps { GapView, Reason, reason_for, unless_lost }
 import ./long_quotient { long_quotient }
-import ./results { Results }
+import ./results { Results, are_gathered }
 import ./rows { Gaps }
-import ./sums { Sums }
+import ./sums { Sums, agree, agreements_add, share_of }
 
 pub type Tally {
   pub readonly plan: Aggregation,
@@ -19,6 +27,23 @@ pub type Tally {
   // Why a group has no result, if it was fed a row that had none.
   losses: List<Reason?>,
   rows: Int = 0,
+  fed: ProofOnly<List<FedRow>> = proof_only([]),
+}
+  claim @rows == @fed.size and @rows <= @plan.limit()
+  claim @losses.size == @counts.size and @sums.numbers().size == @counts.size
+  claim @sums.width() == @plan.width()
+  claim are_counts(@counts, @fed)
+  claim if floats_follow_ieee() { all_fit(@fed, @plan.source()) }
+  claim if floats_follow_ieee() { are_sums(@sums, @fed) }
+  claim if floats_follow_ieee() { are_losses(@losses, @fed) }
+
+// Every row that it has accepted since it was last emptied. Only claims can see them.
+pub spec fn Tally.accepted(self) -> [FedRow] { @fed }
+
+// The rows of a batch. With no groups, they're all in group 0.
+pub spec fn batch_of(outcomes: [Outcome], groups: [Int]?) -> [FedRow] {
+  range_list(0, outcomes.size)
+    .map(at => FedRow { group: groups?.get(at) else 0, outcome: outcomes[at] })
 }
 
 // Why a tally can't take a batch. If there are several reasons, it's the first of these.
@@ -42,6 +67,8 @@ pub Refusal is Shown {
 
 // The groups are numbered from 0.
 pub fn Tally.new(plan: Aggregation, groups: Size) -> Tally {
+  claim result.plan == plan and result.counts.size == groups and result.accepted() == []
+
   Tally {
     plan,
     counts: List.filled(groups, 0),
@@ -52,56 +79,139 @@ pub fn Tally.new(plan: Aggregation, groups: Size) -> Tally {
 
 // The new groups have no rows, and get the next numbers.
 pub fn Tally.add_groups(edit self, count: Size) {
+  claim @plan == old @plan and @counts.size == old @counts.size + count
+  claim @accepted() == (old self).accepted()
+
+  proof every_later_group_is_empty(@fed, @counts.size)
   @counts.grow_by(count, 0)
   @sums.add_groups(count)
   @losses.grow_by(count, none)
 }
 
 // Forgets every row, so that the whole limit is free again. The groups stay.
-pub fn Tally.clear(edit self) { self = Tally(@plan, @counts.size) }
+pub fn Tally.clear(edit self) {
+  claim @plan == old @plan and @counts.size == old @counts.size and @accepted() == []
+
+  self = Tally(@plan, @counts.size)
+}
 
 // Adds each row to the group that has the same position, or to group 0 if no groups are given. A
 // batch that's refused changes nothing.
 pub fn Tally.feed(edit self, column: Column, groups: [Int]? = none) fails Refusal {
+  spec batch = batch_of(column.outcomes(), groups)
+  claim succeeds
+    == (column.declared == @plan.source()
+      and (groups?.size else batch.size) == batch.size
+      and are_among(batch, @counts.size)
+      and (old self).accepted().size + batch.size <= @plan.limit())
+  claim if fails :missing_group(at) { is_first_missing(batch, @counts.size, at) }
+  claim if fails { identical(self, old self) }
+  claim if succeeds { @accepted() == (old self).accepted() + batch }
+  claim @plan == old @plan and @counts.size == old @counts.size
+
   size = column.values.size
   if column.declared != @plan.source() { fail :wrong_type(@plan.source(), column.declared) }
   if groups is some(numbers) and numbers.size != size { fail :different_sizes(size, numbers.size) }
   if size == 0 { return }
   match groups {
-    none => @feed_one(column, 0)
-    some(numbers) if are_all(numbers, numbers[0]) => @feed_one(column, numbers[0])
-    some(numbers) => @feed_each(column, numbers)
+    none => @feed_one(column, 0, proof_only(batch))
+    some(numbers) if are_all(numbers, numbers[0]) =>
+      @feed_one(column, numbers[0], proof_only(batch))
+    some(numbers) => @feed_each(column, numbers, proof_only(batch))
   }
 }
 
 simd fn are_all(numbers: [Int], group: Int) -> Bool { numbers.all(number => number == group) }
 
 // One group's rows can be added up apart from the tally, which is several times as fast.
-fn Tally.feed_one(edit self, column: Column, group: Int) fails Refusal {
+fn Tally.feed_one(edit self, column: Column, group: Int, batch: ProofOnly<List<FedRow>>)
+    fails Refusal {
+  proved require column.declared == @plan.source(), is_batch(batch, column), batch.size > 0
+  proved require every row in batch { row.group == group }
+  claim succeeds == (are_among(batch, @counts.size) and old @rows + batch.size <= @plan.limit())
+  claim if fails :missing_group(at) { is_first_missing(batch, @counts.size, at) }
+  claim if fails { identical(self, old self) } else { @fed == old @fed + batch }
+  claim @plan == old @plan and @counts.size == old @counts.size
+
   size = column.values.size
   if not (0 <= group < @counts.size) { fail :missing_group(0) }
   @expect_room(size)
 
   @rows += size
+  @fed = proof_only(@fed + batch)
   @counts[group] += size
   @sums.add_all(column.values, group)
   if not column.gaps.overflowed.is_empty() { lose(edit @losses[group], :overflowed) }
   if not column.gaps.divided_by_zero.is_empty() { lose(edit @losses[group], :divided_by_zero) }
+  proof {
+    one_count_grows(old @fed, batch, group, old @counts, @counts)
+    if floats_follow_ieee() {
+      batch_has_its_values(batch, column)
+      one_sum_grows(old @fed, batch, column.values, group, old @sums, @sums)
+      one_loss_grows(old @fed, batch, column.gaps, group, old @losses, @losses)
+    }
+  }
 }
 
-fn Tally.feed_each(edit self, column: Column, groups: [Int]) fails Refusal {
+fn Tally.feed_each(edit self, column: Column, groups: [Int], batch: ProofOnly<List<FedRow>>)
+    fails Refusal {
+  proved require column.declared == @plan.source(), is_batch(batch, column)
+  proved require is_numbered(batch, groups)
+  claim succeeds == (are_among(batch, @counts.size) and old @rows + batch.size <= @plan.limit())
+  claim if fails :missing_group(at) { is_first_missing(batch, @counts.size, at) }
+  claim if fails { identical(self, old self) } else { @fed == old @fed + batch }
+  claim @plan == old @plan and @counts.size == old @counts.size
+
   if first_missing(groups, @counts.size) is some(position) { fail :missing_group(position) }
   @expect_room(groups.size)
 
   @rows += groups.size
-  for group in groups { @counts[group] += 1 }
+  @fed = proof_only(@fed + batch)
+  count_each(edit @counts, groups)
   @sums.add_each(column.values, groups)
-  for at in column.gaps.overflowed {
-    lose(edit @losses[groups[at - column.gaps.first]], :overflowed)
+  lose_each(edit @losses, column.gaps, groups)
+  proof {
+    each_count_grows(old @fed, batch, groups, old @counts, @counts)
+    if floats_follow_ieee() {
+      batch_has_its_values(batch, column)
+      each_sum_grows(old @fed, batch, column.values, groups, old @sums, @sums)
+      each_loss_grows(old @fed, batch, column.gaps, groups, old @losses, @losses)
+    }
   }
+}
 
-  for at in column.gaps.divided_by_zero {
-    lose(edit @losses[groups[at - column.gaps.first]], :divided_by_zero)
+fn count_each(edit counts: [Int], groups: [Int]) {
+  claim every group, count in counts { count == (old counts)[group] + groups.count_of(group) }
+
+  for at, group in groups {
+    invariant every other, count in counts {
+      count == (old counts)[other] + groups[..at].count_of(other)
+    }
+
+    counts[group] += 1
+  }
+}
+
+fn lose_each(edit losses: [Reason?], gaps: GapView, groups: [Int]) {
+  claim have_lost_each(losses, old losses, gaps, groups)
+
+  lose_rows(edit losses, gaps.overflowed, gaps.first, groups, :overflowed)
+  lose_rows(edit losses, gaps.divided_by_zero, gaps.first, groups, :divided_by_zero)
+}
+
+inline fn lose_rows(
+  edit losses: [Reason?],
+  positions: [Int],
+  first: Size,
+  groups: [Int],
+  reason: Reason,
+) {
+  claim have_lost(losses, old losses, positions, first, groups, reason)
+
+  for k, at in positions {
+    invariant have_lost(losses, old losses, positions[..k], first, groups, reason)
+
+    lose(edit losses[groups[at - first]], reason)
   }
 }
 
@@ -122,26 +232,51 @@ inline fn lose(edit loss: Reason?, reason: Reason) {
 // The total or the average of each group so far, in a row that has the group's number. A group
 // that was fed a row with no result has none.
 pub fn Tally.results(self) -> Results {
-  recipe = @plan.recipe
+  spec outcomes = @plan.outcomes(@accepted(), @counts.size)
+  claim result.declared == @plan.result_type() and result.values.size == @counts.size
+  claim if floats_follow_ieee() { result.are(outcomes) }
+
   var values = List.filled(@counts.size, i128(0)), gaps = Gaps {}
-  for group, count in @counts {
-    divisor = divisor_of(recipe.aggregate, count)
-    if @losses[group] is some(:overflowed) {
-      gaps.overflowed.push(group)
-    } else if @losses[group] is some(:divided_by_zero) or divisor == 0 {
-      gaps.divided_by_zero.push(group)
-    } else if answer(recipe, @sums.get(group), divisor) is some(units) {
-      values[group] = units
-    } else {
-      gaps.overflowed.push(group)
+  for group in 0..values.size {
+    invariant values.size == @counts.size
+    invariant if floats_follow_ieee() { are_gathered(values, gaps, outcomes, group) }
+    invariant if floats_follow_ieee() {
+      every units in values { @plan.result_type().holds(units) }
+    }
+
+    match @answer(group) {
+      :units(units) => values[group] = units
+      :lost(:overflowed) => gaps.overflowed.push(group)
+      :lost(:divided_by_zero) => gaps.divided_by_zero.push(group)
     }
   }
 
-  results.of_groups(recipe.target, values, gaps)
+  results.of_groups(@plan.result_type(), values, gaps, proof_only(outcomes))
 }
 
-// Returns none if the rounded answer doesn't fit.
-fn answer(recipe: TallyRecipe, sum: U256, divisor: Int) -> i128? {
-  units = try long_quotient(sum, divisor, recipe.steps, recipe.rounding)
-  if recipe.checks_overflow and not recipe.target.holds(units) { none } else { units }
+type Answer = units(i128) | lost(Reason)
+
+fn Tally.answer(self, group: Size) -> Answer {
+  require group < @counts.size
+  claim if floats_follow_ieee() {
+    result.outcome() == @plan.outcomes(@fed, @counts.size)[group]
+  }
+
+  claim if floats_follow_ieee() and result is :units(units) { @plan.result_type().holds(units) }
+
+  if @losses[group] is some(reason) { return :lost(reason) }
+  (recipe, sum) = (@plan.recipe, @sums.get(group))
+  divisor = divisor_of(recipe.aggregate, @counts[group])
+  proof if floats_follow_ieee() {
+    prove @counts[group] == count_in(@fed, group)
+    sum_is_exact(recipe, @fed, group, sum)
+    peak_bounds_every_group(recipe, sum_in(@fed, group), count_in(@fed, group))
+    group_is_served(recipe, sum_in(@fed, group), count_in(@fed, group))
+    has_38_digits_at_most(recipe.target)
+  }
+
+  if divisor == 0 { return :lost(:divided_by_zero) }
+  units = long_quotient(sum, divisor, recipe.steps, recipe.rounding) else return :lost(:overflowed)
+  if recipe.checks_overflow and not recipe.target.holds(units) { return :lost(:overflowed) }
+  :units(units)
 }

@@ -132,10 +132,8 @@ pub spec fn always_aggregates(
   target: DecimalType,
 ) -> Bool {
   every count in 0..=limit {
-    every sum: Int {
-      if size_of(sum) <= count * largest_of(source) {
-        is_within(exact_aggregate(aggregate, source, sum, count), target)
-      }
+    every sum in -count * largest_of(source)..=count * largest_of(source) {
+      is_within(exact_aggregate(aggregate, source, sum, count), target)
     }
   }
 }

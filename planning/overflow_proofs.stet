@@ -102,10 +102,8 @@ internal proof fn all_groups_fit_if_the_largest_does(
   claim always_aggregates(aggregate, source, limit, target)
 
   prove every count in 0..=limit {
-    every sum: Int {
-      if size_of(sum) <= count * largest_of(source) {
-        is_within(exact_aggregate(aggregate, source, sum, count), target)
-      }
+    every sum in -count * largest_of(source)..=count * largest_of(source) {
+      is_within(exact_aggregate(aggregate, source, sum, count), target)
     }
   } by {
     one_group_fits(aggregate, source, limit, sum, count, target)

@@ -1,0 +1,313 @@
+// Why a tally's counts, sums and losses are those of the rows that it has accepted.
+
+part of tally
+
+spec fn are_among(rows: [FedRow], groups: Int) -> Bool {
+  every row in rows { 0 <= row.group < groups }
+}
+
+spec fn is_first_missing(rows: [FedRow], groups: Int, at: Int) -> Bool {
+  0 <= at < rows.size and are_among(rows[..at], groups) and not (0 <= rows[at].group < groups)
+}
+
+spec fn all_fit(rows: [FedRow], source: DecimalType) -> Bool {
+  every row in rows { size_of(row.outcome.value()) <= largest_of(source) }
+}
+
+spec fn are_counts(counts: [Int], rows: [FedRow]) -> Bool {
+  are_among(rows, counts.size) and every group, count in counts { count == count_in(rows, group) }
+}
+
+spec fn are_sums(sums: Sums, rows: [FedRow]) -> Bool {
+  every group, number in sums.numbers() { agree(number, sum_in(rows, group), sums.width()) }
+}
+
+spec fn are_losses(losses: [Reason?], rows: [FedRow]) -> Bool {
+  every group, loss in losses { loss == loss_in(rows, group) }
+}
+
+spec fn loss_in(rows: [FedRow], group: Int) -> Reason? {
+  if rows.has(FedRow { group, outcome: :overflowed }) { return :overflowed }
+  if rows.has(FedRow { group, outcome: :divided_by_zero }) { return :divided_by_zero }
+  none
+}
+
+spec fn Answer.outcome(self) -> Outcome {
+  match self {
+    :units(units) => :units(units)
+    :lost(:overflowed) => :overflowed
+    :lost(:divided_by_zero) => :divided_by_zero
+  }
+}
+
+spec fn is_batch(batch: [FedRow], column: Column) -> Bool {
+  batch.size == column.values.size
+    and every at, row in batch { row.outcome == column.outcomes()[at] }
+}
+
+spec fn is_numbered(batch: [FedRow], groups: [Int]) -> Bool {
+  batch.size == groups.size and every at, row in batch { row.group == groups[at] }
+}
+
+spec fn has_values(batch: [FedRow], values: [i128]) -> Bool {
+  batch.size == values.size and every at, row in batch { row.outcome.value() == values[at] }
+}
+
+spec fn has_gaps(batch: [FedRow], gaps: GapView) -> Bool {
+  gaps.is_ordered(0)
+    and gaps.ends_by(batch.size)
+    and every at, row in batch { reason_for(row.outcome) == gaps.reason(at) }
+}
+
+proof fn batch_has_its_values(batch: [FedRow], column: Column) {
+  require floats_follow_ieee(), is_batch(batch, column)
+  claim has_values(batch, column.values) and has_gaps(batch, column.gaps)
+  claim all_fit(batch, column.declared)
+}
+
+proof fn every_later_group_is_empty(rows: [FedRow], groups: Int) {
+  require are_among(rows, groups)
+  claim every group: Int {
+    group < groups
+      or (count_in(rows, group) == 0 and sum_in(rows, group) == 0 and loss_in(rows, group) is none)
+  }
+}
+
+// What a group's loss becomes, if it's fed rows that overflowed or were divided by zero.
+spec fn loss_after(loss: Reason?, overflowed: Bool, divided_by_zero: Bool) -> Reason? {
+  if overflowed or loss is some(:overflowed) { return :overflowed }
+  if divided_by_zero { :divided_by_zero } else { loss }
+}
+
+// Whether the row at one of these positions is in the group.
+spec fn reaches(positions: [Int], first: Int, groups: [Int], group: Int) -> Bool {
+  any at in positions { groups.get(at - first) == some(group) }
+}
+
+spec fn have_lost(
+  losses: [Reason?],
+  before: [Reason?],
+  positions: [Int],
+  first: Int,
+  groups: [Int],
+  reason: Reason,
+) -> Bool {
+  losses.size == before.size and every group, loss in losses {
+    is_lost = reaches(positions, first, groups, group)
+    loss == loss_after(before[group], is_lost and reason is :overflowed, is_lost)
+  }
+}
+
+spec fn have_lost_each(losses: [Reason?], before: [Reason?], gaps: GapView, groups: [Int]) -> Bool {
+  losses.size == before.size and every group, loss in losses {
+    loss == loss_after(
+      before[group],
+      reaches(gaps.overflowed, gaps.first, groups, group),
+      reaches(gaps.divided_by_zero, gaps.first, groups, group),
+    )
+  }
+}
+
+proof fn rows_join(fed: [FedRow], batch: [FedRow], group: Int) {
+  claim count_in(fed + batch, group) == count_in(fed, group) + count_in(batch, group)
+  claim sum_in(fed + batch, group) == sum_in(fed, group) + sum_in(batch, group)
+  claim loss_in(fed + batch, group) == loss_after(
+    loss_in(fed, group),
+    batch.has(FedRow { group, outcome: :overflowed }),
+    batch.has(FedRow { group, outcome: :divided_by_zero }),
+  )
+}
+
+proof fn one_count_grows(fed: [FedRow], batch: [FedRow], group: Int, before: [Int], after: [Int]) {
+  require are_counts(before, fed),
+    0 <= group < before.size,
+    every row in batch { row.group == group }
+  require after == before.with_item_at(group, before[group] + batch.size)
+  claim are_counts(after, fed + batch)
+
+  prove every other, count in after { count == count_in(fed + batch, other) } by {
+    rows_join(fed, batch, other)
+    prove count_in(batch, other) == if other == group { batch.size } else { 0 }
+  }
+}
+
+proof fn each_count_grows(
+  fed: [FedRow],
+  batch: [FedRow],
+  groups: [Int],
+  before: [Int],
+  after: [Int],
+) {
+  require are_counts(before, fed), are_among(batch, before.size), is_numbered(batch, groups)
+  require after.size == before.size
+  require every group, count in after { count == before[group] + groups.count_of(group) }
+  claim are_counts(after, fed + batch)
+
+  prove every group, count in after { count == count_in(fed + batch, group) } by {
+    rows_join(fed, batch, group)
+    numbers_count(batch, groups, group, batch.size)
+  }
+}
+
+proof fn numbers_count(batch: [FedRow], groups: [Int], group: Int, end: Int) {
+  require is_numbered(batch, groups), 0 <= end <= batch.size
+  decreases end
+  claim count_in(batch[..end], group) == groups[..end].count_of(group)
+
+  if end > 0 { numbers_count(batch, groups, group, end - 1) }
+}
+
+proof fn one_sum_grows(
+  fed: [FedRow],
+  batch: [FedRow],
+  values: [i128],
+  group: Int,
+  before: Sums,
+  after: Sums,
+) {
+  spec (earlier, numbers, width) = (before.numbers(), after.numbers(), before.width())
+
+  require are_sums(before, fed),
+    has_values(batch, values),
+    every row in batch { row.group == group }
+  require after.width() == width, numbers.size == earlier.size, 0 <= group < numbers.size
+  require every other, number in numbers { other == group or number == earlier[other] }
+  require agree(numbers[group], earlier[group] + values.sum(), width)
+
+  claim are_sums(after, fed + batch)
+
+  prove every other, number in numbers { agree(number, sum_in(fed + batch, other), width) } by {
+    rows_join(fed, batch, other)
+    one_group_has_all(batch, values, group, other, batch.size)
+    if other == group {
+      agreements_add(number, earlier[group], sum_in(fed, group), values.sum(), values.sum(), width)
+    }
+  }
+}
+
+proof fn one_group_has_all(batch: [FedRow], values: [i128], group: Int, other: Int, end: Int) {
+  require has_values(batch, values),
+    0 <= end <= batch.size,
+    every row in batch { row.group == group }
+  decreases end
+  claim sum_in(batch[..end], other) == if other == group { values[..end].sum() } else { 0 }
+
+  if end > 0 { one_group_has_all(batch, values, group, other, end - 1) }
+}
+
+proof fn each_sum_grows(
+  fed: [FedRow],
+  batch: [FedRow],
+  values: [i128],
+  groups: [Int],
+  before: Sums,
+  after: Sums,
+) {
+  spec (earlier, numbers, width) = (before.numbers(), after.numbers(), before.width())
+
+  require are_sums(before, fed), has_values(batch, values), is_numbered(batch, groups)
+  require after.width() == width, numbers.size == earlier.size
+  require every group, number in numbers {
+    agree(number, earlier[group] + share_of(group, values, groups, groups.size), width)
+  }
+
+  claim are_sums(after, fed + batch)
+
+  prove every group, number in numbers { agree(number, sum_in(fed + batch, group), width) } by {
+    rows_join(fed, batch, group)
+    shares_add_up(batch, values, groups, group, batch.size)
+    agreements_add(
+      number,
+      earlier[group],
+      sum_in(fed, group),
+      sum_in(batch, group),
+      sum_in(batch, group),
+      width,
+    )
+  }
+}
+
+proof fn shares_add_up(batch: [FedRow], values: [i128], groups: [Int], group: Int, end: Int) {
+  require has_values(batch, values), is_numbered(batch, groups), 0 <= end <= batch.size
+  decreases end
+  claim sum_in(batch[..end], group) == share_of(group, values, groups, end)
+
+  if end > 0 { shares_add_up(batch, values, groups, group, end - 1) }
+}
+
+proof fn one_loss_grows(
+  fed: [FedRow],
+  batch: [FedRow],
+  gaps: GapView,
+  group: Int,
+  before: [Reason?],
+  after: [Reason?],
+) {
+  require are_losses(before, fed), has_gaps(batch, gaps), every row in batch { row.group == group }
+  require 0 <= group < before.size
+  require after == before.with_item_at(
+    group,
+    loss_after(before[group], gaps.overflowed.size > 0, gaps.divided_by_zero.size > 0),
+  )
+  claim are_losses(after, fed + batch)
+
+  groups = batch.map(row => row.group)
+  prove every other, loss in after { loss == loss_in(fed + batch, other) } by {
+    rows_join(fed, batch, other)
+    gaps_reach(batch, gaps, groups, other)
+    if gaps.overflowed.size > 0 { prove groups[gaps.overflowed[0] - gaps.first] == group }
+    if gaps.divided_by_zero.size > 0 { prove groups[gaps.divided_by_zero[0] - gaps.first] == group }
+  }
+}
+
+proof fn each_loss_grows(
+  fed: [FedRow],
+  batch: [FedRow],
+  gaps: GapView,
+  groups: [Int],
+  before: [Reason?],
+  after: [Reason?],
+) {
+  require are_losses(before, fed), has_gaps(batch, gaps), is_numbered(batch, groups)
+  require have_lost_each(after, before, gaps, groups)
+  claim are_losses(after, fed + batch)
+
+  prove every group, loss in after { loss == loss_in(fed + batch, group) } by {
+    rows_join(fed, batch, group)
+    gaps_reach(batch, gaps, groups, group)
+  }
+}
+
+proof fn gaps_reach(batch: [FedRow], gaps: GapView, groups: [Int], group: Int) {
+  require has_gaps(batch, gaps), is_numbered(batch, groups)
+  claim batch.has(FedRow { group, outcome: :overflowed })
+    == reaches(gaps.overflowed, gaps.first, groups, group)
+  claim batch.has(FedRow { group, outcome: :divided_by_zero })
+    == reaches(gaps.divided_by_zero, gaps.first, groups, group)
+
+  prove every at in gaps.overflowed { batch[at - gaps.first].outcome is :overflowed }
+  prove every at in gaps.divided_by_zero { batch[at - gaps.first].outcome is :divided_by_zero }
+}
+
+// The limit keeps the true sum within the width, so its words are all of it.
+proof fn sum_is_exact(recipe: TallyRecipe, fed: [FedRow], group: Int, sum: U256) {
+  spec (number, exact) = (sum.signed_value(), sum_in(fed, group))
+
+  require all_fit(fed, recipe.source), fed.size <= recipe.limit, agree(number, exact, recipe.width)
+  require recipe.width is not :one_word or -(1 << 63) <= number < 1 << 63
+  require recipe.width is not :two_words or -(1 << 127) <= number < 1 << 127
+
+  claim number == exact and recipe.admits(exact, count_in(fed, group))
+
+  sum_is_bounded(fed, recipe.source, group, fed.size)
+  peak_bounds_every_group(recipe, exact, count_in(fed, group))
+  unfold agree(number, exact, recipe.width)
+}
+
+proof fn sum_is_bounded(rows: [FedRow], source: DecimalType, group: Int, end: Int) {
+  require all_fit(rows, source), 0 <= end <= rows.size
+  decreases end
+  claim size_of(sum_in(rows[..end], group)) <= count_in(rows[..end], group) * largest_of(source)
+
+  if end > 0 { sum_is_bounded(rows, source, group, end - 1) }
+}
