@@ -43,6 +43,11 @@ pub type Refusal = tally.Refusal
 // it too.
 pub spec fn floats_follow_ieee() -> Bool { ieee.floats_follow_ieee() }
 
+// The rows that a tally accepts from a batch, for a caller's claims.
+pub spec fn batch_of(outcomes: [Outcome], groups: [Int]?) -> [FedRow] {
+  tally.batch_of(outcomes, groups)
+}
+
 // The type that an operation's results get, unless the caller declares another.
 pub fn result_type(operation: Operation, left: DecimalType, right: DecimalType) -> DecimalType {
   derivation.result_type(operation, left, right)

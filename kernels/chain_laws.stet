@@ -6,7 +6,7 @@ import ../planning/outcome { calculated, converted }
 import ./plan { Conversion, Plan }
 import ./results { Results }
 
-spec fn is_listed(results: Results, at: Int) -> Bool {
+internal spec fn is_listed(results: Results, at: Int) -> Bool {
   results.overflowed.has(at) or results.divided_by_zero.has(at)
 }
 

@@ -311,3 +311,23 @@ proof fn sum_is_bounded(rows: [FedRow], source: DecimalType, group: Int, end: In
 
   if end > 0 { sum_is_bounded(rows, source, group, end - 1) }
 }
+
+internal proof fn skipped_check_loses_nothing(tally: Tally) {
+  require floats_follow_ieee()
+
+  spec (rows, outcomes) =
+    (tally.accepted(), tally.plan.outcomes(tally.accepted(), tally.counts.size))
+  claim tally.plan.checks_overflow() or every group, count in tally.counts {
+    count == 0 or loss_in(rows, group) is not none or outcomes[group] is :units(_)
+  }
+
+  prove every group, count in tally.counts {
+    tally.plan.checks_overflow()
+      or count == 0
+      or loss_in(rows, group) is not none
+      or outcomes[group] is :units(_)
+  } by {
+    sum_is_bounded(rows, tally.plan.source(), group, rows.size)
+    group_is_served(tally.plan.recipe, sum_in(rows, group), count_in(rows, group))
+  }
+}

@@ -12,10 +12,12 @@ stet new "$folder/importer" tool empty
 cd "$folder/importer"
 stet add "$package" acme/decimals
 
-# It relies on what README.md calls proved of plans, conversions, columns, results and chains.
+# It relies on what README.md calls proved of plans, conversions, columns, results, chains and
+# tallies.
 cat > src/main.stet <<'PROGRAM'
 import acme/decimals {
-  Column, Conversion, DecimalType, Operation, Plan, Results, floats_follow_ieee, result_type,
+  Aggregation, Column, Conversion, DecimalType, Operation, Plan, Results, Tally, batch_of,
+  floats_follow_ieee, result_type,
 }
 
 fn plan_for(operation: Operation, left: DecimalType, right: DecimalType, rounding: Round) -> Plan {
@@ -63,6 +65,19 @@ fn bill(times: Plan, plus: Plan, prices: Column, rates: Column, fees: Column) ->
   plus.run(products.column().rows(0, fees.values.size), fees)
 }
 
+// The totals of two batches are those of all their rows.
+fn add_up(plan: Aggregation, first: Column, second: Column, customers: [Int]) -> Results {
+  spec rows = batch_of(first.outcomes(), none) + batch_of(second.outcomes(), customers)
+  claim if succeeds and floats_follow_ieee() { result.are(plan.outcomes(rows, 2)) }
+
+  var tally = Tally(plan, 1)
+  tally.feed(first)
+  tally.add_groups(1)
+  tally.feed(second, customers)
+  prove tally.accepted() == rows
+  tally.results()
+}
+
 fn are_amounts(declared: DecimalType, values: [i128]) -> Bool {
   claim result == values.all(units => declared.holds(units))
 
@@ -78,7 +93,8 @@ fn main() {
   rounded = convert(totals.column().rows(0, 1), DecimalType(4, 0), :half_even)
   times = Plan(:multiply, money, money, :half_even, into: money)
   billed = bill(times, plan_for(:add, money, money, :half_even), column, column, column)
-  Console.print("{billed.overflowed} {are_amounts(money, rounded.values)}")
+  sums = add_up(Aggregation(:total, money, :half_even, limit: 2), column, column, [1])
+  Console.print("{billed.overflowed} {sums.values} {are_amounts(money, rounded.values)}")
 }
 PROGRAM
 

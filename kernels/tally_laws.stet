@@ -1,0 +1,90 @@
+// What a tally must never do, in terms of the lists that its user reads. Nothing calls these.
+
+import ../arithmetic/ieee { floats_follow_ieee }
+import ../planning/outcome { FedRow, count_in, sum_in }
+import ./aggregation { Aggregation }
+import ./chain_laws { is_listed }
+import ./results { Results }
+import ./tally { Tally, skipped_check_loses_nothing }
+
+spec fn has_lost_row(tally: Tally, group: Int) -> Bool {
+  any row in tally.accepted() { row.group == group and row.outcome is not :units(_) }
+}
+
+pub fn read_any(tally: Tally) -> Results {
+  // No total or average rests on a row that had no result, however long ago that was fed.
+  claim if floats_follow_ieee() {
+    every group in 0..tally.counts.size {
+      if has_lost_row(tally, group) { is_listed(result, group) and result.values[group] == 0 }
+    }
+  }
+
+  // If the plan has no overflow check, no other group that has rows is ever listed.
+  claim if floats_follow_ieee() and not tally.plan.checks_overflow() {
+    every group, count in tally.counts {
+      if count > 0 and not has_lost_row(tally, group) { not is_listed(result, group) }
+    }
+  }
+
+  proof if floats_follow_ieee() { skipped_check_loses_nothing(tally) }
+  tally.results()
+}
+
+// A bill that lacks a line never looks fine.
+pub fn feed_lines(edit tally: Tally, lines: Results, groups: [Int]) -> Results {
+  claim if succeeds and floats_follow_ieee() {
+    every at, group in groups {
+      if is_listed(lines, at) { is_listed(result, group) and result.values[group] == 0 }
+    }
+  }
+
+  column = lines.column()
+  tally.feed(column, groups)
+  spec earlier = (old tally).accepted().size
+  prove if floats_follow_ieee() {
+    every at, group in groups {
+      if is_listed(lines, at) {
+        row = tally.accepted()[earlier + at]
+        row.group == group and row.outcome is not :units(_)
+      }
+    }
+  }
+
+  read_any(tally)
+}
+
+// A tally's results depend only on its accepted rows, which don't say where a batch ended. Their
+// order makes no difference either.
+pub proof fn order_is_ignored(plan: Aggregation, rows: [FedRow], reordered: [FedRow], groups: Int) {
+  require is_permutation(rows, reordered), groups >= 0
+  claim plan.outcomes(rows, groups) == plan.outcomes(reordered, groups)
+
+  prove every group in 0..groups {
+    plan.outcomes(rows, groups)[group] == plan.outcomes(reordered, groups)[group]
+  } by {
+    permutation_sum(rows, reordered, row => if row.group == group {
+      row.outcome.value()
+    } else {
+      0
+    })
+
+    prove sum_in(rows, group) == sum_in(reordered, group)
+    prove count_in(rows, group) == count_in(reordered, group)
+  }
+}
+
+// No row, with a result or without one, has any effect on another group.
+pub proof fn groups_are_apart(
+  plan: Aggregation,
+  rows: [FedRow],
+  batch: [FedRow],
+  groups: Int,
+  group: Int,
+) {
+  require 0 <= group < groups, every row in batch { row.group != group }
+  claim plan.outcomes(rows + batch, groups)[group] == plan.outcomes(rows, groups)[group]
+
+  prove sum_in(batch, group) == 0 and count_in(batch, group) == 0
+  prove sum_in(rows + batch, group) == sum_in(rows, group)
+  prove count_in(rows + batch, group) == count_in(rows, group)
+}
