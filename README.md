@@ -1,6 +1,6 @@
 # decimals
 
-Decimal arithmetic on columns of amounts, each with a declared precision (up to 38 digits) and scale. From two types and an operation, a `Plan` works out the result's type, picks arithmetic of one, two or four machine words, and leaves out the overflow check where it can tell from the types that it's needless. Each result is the exact answer, rounded once.
+Decimal arithmetic on columns of amounts, each with a declared precision (up to 38 digits) and scale. From two types and an operation, a `Plan` works out the result's type, picks arithmetic of one, two or four machine words, and leaves out the overflow check where it can tell from the types that it's needless. Each result is the exact answer, rounded once. An `Aggregation` plans totals and averages in the same way.
 
 Add it with `stet add DIR acme/decimals`, where DIR is this folder. A value is an `i128` that counts units of its last place, so 19.99 is 1999 at scale 2.
 
@@ -44,6 +44,53 @@ The column of some results knows which rows have no result, and why. Any plan or
 - `rows(start, end)` keeps them, with positions counted from the batch's start.
 - A column of plain values has none. To count them as 0 on purpose, pass `Column(results.declared, results.values)`.
 
+## Totals and averages
+A `Tally` adds up any number of batches by group, and can be read at any time. This is demo/by_group.stet:
+
+```stet
+import acme/decimals { Aggregation, Column, DecimalType, Plan, Tally }
+
+fn main() {
+  (money, quantity) = (DecimalType(6, 2), DecimalType(4, 0))
+  times = Plan(:multiply, money, quantity, :half_even, into: money)
+  var bills = Tally(Aggregation(:total, money, :half_even, limit: 1000), groups: 2)
+
+  first = times.run(Column(money, [1999, 500, 350]), Column(quantity, [2, 1, 4]))
+  bills.feed(first.column(), [0, 1, 0])
+
+  // There's a new customer, and one of customer 1's lines is too large.
+  bills.add_groups(1)
+  second = times.run(Column(money, [1250, 999_999]), Column(quantity, [3, 2]))
+  bills.feed(second.column(), [2, 1])
+
+  totals = bills.results()
+  for customer, lines in bills.counts {
+    is_lost = totals.overflowed.has(customer) or totals.divided_by_zero.has(customer)
+    total = if is_lost { "no total" } else { totals.declared.format(totals.values[customer]) }
+    Console.print("customer {customer}, {lines.with_noun("line", "lines")}: {total}")
+  }
+}
+```
+```text
+customer 0, 2 lines: 53.98
+customer 1, 2 lines: no total
+customer 2, 1 line: 37.50
+```
+
+| Call | What it does |
+|-|-|
+| `Aggregation(aggregate, source, rounding, limit)` | Plans a `:total` or an `:average` of up to `limit` rows, in all groups together. It fails if that's below 1. Like any plan, it takes `into: type`, and has `result_type()`, `width()` and `checks_overflow()`. |
+| `Tally(plan, groups)` | Starts a tally with that many groups, numbered from 0. One plan serves any number of them. |
+| `tally.feed(column, groups)` | Adds each row to the group whose number has the same position. Leave out `groups` to put every row in group 0. |
+| `tally.add_groups(count)`, `clear()` | Add groups after the last one, or forget every row and keep the groups. |
+| `tally.results()` | Returns `Results` with a row for each group, and changes nothing. |
+| `tally.counts` | Each group's number of rows, including those with no result. |
+
+- A total is the exact sum, and an average is that divided by the count. Each is rounded once, and only then judged for overflow.
+- A group with no rows has a total of 0. Its average is listed as divided by zero.
+- A group that was fed a row with no result has none, even if the plan doesn't check for overflow. It's listed as overflowed if any such row had overflowed, and otherwise as divided by zero.
+- `feed` fails with a `Refusal`, and changes nothing, if the column has the `:wrong_type`, the rows and the numbers have `:different_sizes`, a row names a `:missing_group`, or the batch would go `:over_limit`. A missing group comes with the first such row's position in the batch.
+
 ## Result types
 With p for an operand's precision, s for its scale and w = p - s, a result asks for these digits:
 
@@ -53,6 +100,8 @@ With p for an operand's precision, s for its scale and w = p - s, a result asks 
 | multiply | w1 + w2 | s1 + s2 |
 | divide | w1 + s2 | max(6, s1 + p2 + 1) |
 | remainder | min(w1, w2) | max(s1, s2) |
+| total | w + d, where 10^d is the smallest power of ten that's at least the limit | s |
+| average | w | s + 6 |
 
 If that's more than 38, fractional digits go first, all of them if need be. So `decimal(38, 10)` times itself is a `decimal(38, 0)`. To keep the places and be told of overflows instead, pass `into`.
 
@@ -79,6 +128,16 @@ The plain version in big integers takes 150 to 400. Checking a column takes 0.8 
 
 bench/chain.stet times a chain of four cheap plans. If a row in a hundred has no result, it takes about a tenth longer on one core, and a quarter longer on four. `rows` finds a batch's rows without a result by a binary search, and never walks the others. That takes about 35 nanoseconds longer among ten million rows than among ten thousand.
 
+bench/totals.stet times tallies. These are nanoseconds for each row on one core, in batches of 1,024 to 8,192:
+
+| The total's width | Adding two such columns | Totalling one | The same, with one group's number on every row |
+|-|-|-|-|
+| One word | 0.8 | 0.3 | 0.4 |
+| Two words | 0.8 to 1 | 0.4 to 0.5 | 0.5 to 0.7 |
+| Four words | 0.9 or more | 0.6 | 0.7 to 0.8 |
+
+A long batch for one group is added up on all idle cores, and stays faster than adding. Group numbers are checked on one core, though, so with them it only about keeps up with four cores' adding. A batch of several groups runs on one core, at about 4 for each row, or 15 to 30 among a million groups. Each group keeps a count, a sum in the plan's width and any reason for having no result, and nothing for each row. Reading takes about 25 for each group, in the same long arithmetic at every width.
+
 ## What's proved
 **A run's results.** For any types, operation, rounding and values, if `run` or `run_into` returns:
 - A row that an operand has no result for is listed for the same reason, the left operand's first.
@@ -92,6 +151,16 @@ That covers plans and conversions, the zeros that they add and the digits that t
 
 **Chains.** `results.column()` has just the rows without a result that its results list, a batch has just those in its range, and a column of plain values has none. So along a chain of any length, no number rests on a row that had no result, and the last plan lists every row that lost one, each once, and no other. kernels/chain_laws.stet says so for each link. In a claim of your own, `column.outcomes()` is each row's value or its reason for having none, and a run's results are `plan.outcomes(left.outcomes(), right.outcomes())`.
 
+**Totals and averages.** For any plan, and any sequence of batches, added groups and emptyings:
+- A tally accepts exactly the batches that have its type, a group number for each row if any are given, only groups that exist, and no more rows than the limit has left. A refused batch changes nothing, and a missing group's position is that of the first such row.
+- Each count is that of the group's accepted rows.
+- A reading lists just the groups that were fed a row with no result, that are an average of no rows, or whose rounded answer doesn't fit, each once and for the reason given above. Those hold 0. Every other group holds the exact answer for its accepted rows, rounded once.
+- So no total or average rests on a row that had no result, and none depends on the order of the rows, the batches, the cores or another group's rows. kernels/tally_laws.stet says so.
+- A plan is refused just if its limit is below 1, and keeps what was asked for. It says that it needs no overflow check only if no rows within its limit could overflow. Its derived type gives up digits as below, and can only overflow if it's a total that has reached 38 whole digits.
+- Its width is the narrowest that holds the largest sum with the zeros that the result's places add, and the largest divisor, or else it's four words.
+
+`aggregated` in planning/outcome.stet says what a group should get. In a claim of your own, `tally.accepted()` is the rows so far, a batch adds `batch_of(column.outcomes(), groups)` to them, and a reading is `plan.outcomes(tally.accepted(), tally.counts.size)`.
+
 **Plans.**
 - A plan or a conversion keeps the rounding and the result type that were asked for.
 - It says that it needs no overflow check only if every exact answer for its declared types is within the result's range.
@@ -100,15 +169,18 @@ That covers plans and conversions, the zeros that they add and the digits that t
 - The bound can be too large even for four words: `decimal(38, 0)` divided by `decimal(38, 38)` into `decimal(38, 38)` has one of 114 digits. Four words still hold every number of each row that has a result, and any other row is listed.
 
 ### Where the proofs stop
-- **They assume that floats follow IEEE 754.** The prover can't see that a float's rounding is exact, or read its bits. So arithmetic/ieee.stet states the standard in whole numbers, and the claims on a run's results, on chains, and that every column's values fit, hold if it's true. That statement is only tested. The bounds on the vectors' errors are proved from it. To rely on those claims in one of your own, put it inside `if decimals.floats_follow_ieee() { … }`, as slow/importer.sh does.
-- **They're about calls that return.** That a run neither panics nor hangs is only tested.
+- **They assume that floats follow IEEE 754.** The prover can't see that a float's rounding is exact, or read its bits. So arithmetic/ieee.stet states the standard in whole numbers, and the claims on a run's results, on chains, on a tally's readings, and that every column's values fit, hold if it's true. That statement is only tested. The bounds on the vectors' errors are proved from it. To rely on those claims in one of your own, put it inside `if decimals.floats_follow_ieee() { … }`, as slow/importer.sh does.
+- **They're about calls that return.** That a run or a tally neither panics nor hangs is only tested.
 - **They're about the source.** They trust the compiler, std and the big integers of `big`, and that std's parallel loops give a plain loop's results.
 
 ## What's only tested
 - The statement of IEEE 754, on zeros, ties, the ends of the range and drawn floats (arithmetic/ieee.tests).
 - That built code agrees with a plain version in big integers (tests/model.stet): on awkward values, for all 606,841 pairs of types with an operation drawn for each, on columns of thousands of rows of mixed lengths, and on drawn chains of plans and batches. test/any_machine.sh repeats some of the last two with and without AVX-512, on one, two and three cores. No other kind of processor is tried.
+- That built tallies agree with that plain version, over drawn batches, refusals, added groups and emptyings, and on ten million rows. test/any_machine.sh repeats the drawn ones too.
+- Which fault a refused batch is said to have, and the types and sizes that come with it.
+- That a batch does no work for groups that it doesn't name (test/long_tally.stet). A tally's speed and memory are only measured.
 - That the shortcuts answer short values themselves, and that the digits which a result asks for are those in the table above.
-- That a plan or a conversion keeps its overflow check only if some values overflow when they're rounded `:up`. So another rounding may keep a check that it never needs. A remainder may too, in any rounding.
+- That a plan of any kind keeps its overflow check only if some values overflow when they're rounded `:up`. So another rounding may keep a check that it never needs. A remainder may too, in any rounding.
 - Which position `Column(type, values)` names when it fails, and when two columns are equal.
 - Reading and writing text.
-- That a program which imports this package can prove claims that rely on it. slow/importer.sh tries one, which includes a chain of two plans. The gate doesn't run that script, so run it after changing a proof.
+- That a program which imports this package can prove claims that rely on it. slow/importer.sh tries one, which includes a chain of two plans and a tally. The gate doesn't run that script, so run it after changing a proof.

@@ -1,0 +1,24 @@
+// README.md's report by group. It bills three customers from two batches of order lines.
+
+import decimals { Aggregation, Column, DecimalType, Plan, Tally }
+
+fn main() {
+  (money, quantity) = (DecimalType(6, 2), DecimalType(4, 0))
+  times = Plan(:multiply, money, quantity, :half_even, into: money)
+  var bills = Tally(Aggregation(:total, money, :half_even, limit: 1000), groups: 2)
+
+  first = times.run(Column(money, [1999, 500, 350]), Column(quantity, [2, 1, 4]))
+  bills.feed(first.column(), [0, 1, 0])
+
+  // There's a new customer, and one of customer 1's lines is too large.
+  bills.add_groups(1)
+  second = times.run(Column(money, [1250, 999_999]), Column(quantity, [3, 2]))
+  bills.feed(second.column(), [2, 1])
+
+  totals = bills.results()
+  for customer, lines in bills.counts {
+    is_lost = totals.overflowed.has(customer) or totals.divided_by_zero.has(customer)
+    total = if is_lost { "no total" } else { totals.declared.format(totals.values[customer]) }
+    Console.print("customer {customer}, {lines.with_noun("line", "lines")}: {total}")
+  }
+}
