@@ -3,8 +3,7 @@
 
 import u128 { U128 }
 import ../arithmetic/exact {
-  is_rounded, keeps_order, rounded, rounded_follows_the_mode, rounding_keeps_bounds, rounds_to,
-  size_of,
+  keeps_order, rounded, rounded_follows_the_mode, rounding_keeps_bounds, rounds_to, size_of,
 }
 import ../arithmetic/rounding { rule_for, rule_rounds }
 import ../arithmetic/wide { SignMask, U256, is_sign, is_zero, multiply, signed_by, word }
@@ -43,7 +42,6 @@ internal fn long_quotient(sum: U256, count: Int, steps: Steps, rounding: Round) 
   halves = mean.wrapping_add(mean).wrapping_add(word(u64(not is_zero(rest))))
   proof if is_served {
     prove steps.dropped > 0 and count > 1 and dividend.value() == magnitude.value()
-    prove power.value() == 10 * pow10(steps.dropped - 1)
     keeps_order(beyond_38_digits(), mean.value(), count)
     half_stands_in(sign, mean.value(), rest.value(), count, power.value(), rounding)
   }
@@ -90,12 +88,13 @@ proof fn half_stands_in(sign: Int, mean: Int, rest: Int, count: Int, power: Int,
   error = quotient * power - signed_by(sign, mean)
   prove quotient * (count * power) - whole == error * count - signed_by(sign, rest)
   prove (whole < 0) == (marked < 0)
+
+  // These are all of the boundaries that any mode has.
   same_side(error, 0, signed_by(sign, rest), count)
   same_side(error, power, signed_by(sign, rest), count)
   same_side(error, -power, signed_by(sign, rest), count)
   same_side(error, power / 2, signed_by(sign, rest), count)
   same_side(error, -power / 2, signed_by(sign, rest), count)
-  prove is_rounded(quotient, whole, count * power, rounding)
   rounds_to(quotient, whole, count * power, rounding)
 }
 

@@ -64,6 +64,7 @@ internal fn of_groups(
   claim result.declared == declared and result.values.size == values.size
   claim if floats_follow_ieee() { result.are(outcomes) }
 
+  // Only one rising list names just the rows that have each reason.
   proof if floats_follow_ieee() {
     positions_are_unique(gaps.overflowed, outcomes, :overflowed, outcomes.size)
     positions_are_unique(gaps.divided_by_zero, outcomes, :divided_by_zero, outcomes.size)

@@ -24,11 +24,6 @@ internal spec fn agree(a: Int, b: Int, width: Width) -> Bool {
 internal proof fn agreements_add(sum: Int, a: Int, x: Int, b: Int, y: Int, width: Width) {
   require agree(sum, a + b, width), agree(a, x, width), agree(b, y, width)
   claim agree(sum, x + y, width)
-
-  unfold agree(sum, a + b, width)
-  unfold agree(a, x, width)
-  unfold agree(b, y, width)
-  unfold agree(sum, x + y, width)
 }
 
 // A signed number of one, two or four words.
@@ -77,8 +72,6 @@ U256 is Sum {
 proof fn addition_agrees<S: Sum>(a: S, x: Int, b: S, y: Int) {
   require agree(a.number(), x, S.width), agree(b.number(), y, S.width)
   claim agree(a.plus(b).number(), x + y, S.width)
-
-  agreements_add(a.plus(b).number(), a.number(), x, b.number(), y, S.width)
 }
 
 inline fn extended(n: i128) -> U256 {
@@ -172,8 +165,6 @@ fn add_each<S: Sum>(edit sums: [S], values: [i128], groups: [Int]) {
   claim have_shares(sums, old sums, values, groups, groups.size)
 
   for at, group in groups {
-    invariant have_shares(sums, old sums, values, groups, at)
-
     (sum, units) = (sums[group], S.from_units(values[at]))
     spec earlier = (old sums)[group].number() + share_of(group, values, groups, at)
     proof addition_agrees(sum, earlier, units, values[at])
@@ -214,9 +205,7 @@ fn add_all<S: Sum>(edit sum: S, values: [i128]) {
   claim agree(sum.number(), (old sum).number() + values.sum(), S.width)
 
   split = parts.split(values.size) else {
-    found = S.sum_of(values)
-    proof addition_agrees(sum, sum.number(), found, values.sum())
-    sum = sum.plus(found)
+    sum = sum.plus(S.sum_of(values))
     return
   }
 
@@ -239,11 +228,7 @@ fn sum_by_fours<S: Sum>(values: [i128]) -> S {
     invariant at <= values.size and agree(sum.number(), values[..at].sum(), S.width)
 
     four = sum_of_four<S>(values[at], values[at + 1], values[at + 2], values[at + 3])
-    proof {
-      four_more(values, at)
-      addition_agrees(sum, values[..at].sum(), four, values[..at + 4].sum() - values[..at].sum())
-    }
-
+    proof four_more(values, at)
     sum = sum.plus(four)
     at += 4
   }
@@ -251,7 +236,6 @@ fn sum_by_fours<S: Sum>(values: [i128]) -> S {
   for row in at..values.size {
     invariant agree(sum.number(), values[..row].sum(), S.width)
 
-    proof addition_agrees(sum, values[..row].sum(), S.from_units(values[row]), values[row])
     sum = sum.plus(S.from_units(values[row]))
   }
 
@@ -264,12 +248,6 @@ inline fn sum_of_four<S: Sum>(a: i128, b: i128, c: i128, d: i128) -> S {
 
   first = S.from_units(a).plus(S.from_units(b))
   second = S.from_units(c).plus(S.from_units(d))
-  proof {
-    addition_agrees(S.from_units(a), a, S.from_units(b), b)
-    addition_agrees(S.from_units(c), c, S.from_units(d), d)
-    addition_agrees(first, a + b, second, c + d)
-  }
-
   first.plus(second)
 }
 
@@ -277,10 +255,6 @@ proof fn four_more(values: [i128], at: Size) {
   require at + 4 <= values.size
   claim values[..at + 4].sum()
     == values[..at].sum() + values[at] + values[at + 1] + values[at + 2] + values[at + 3]
-
-  prove values[..at + 1].sum() == values[..at].sum() + values[at]
-  prove values[..at + 2].sum() == values[..at + 1].sum() + values[at + 1]
-  prove values[..at + 3].sum() == values[..at + 2].sum() + values[at + 2]
 }
 
 fn long_sum(values: [i128]) -> U256 {
@@ -293,7 +267,6 @@ fn long_sum(values: [i128]) -> U256 {
     end = min(start + stretch_size, values.size)
     stretch = sum_of_stretch(values[start..end])
     prove values[..end].sum() == values[..start].sum() + values[start..end].sum()
-    proof addition_agrees(sum, values[..start].sum(), stretch, values[start..end].sum())
     sum = sum.plus(stretch)
     start = end
   }
@@ -309,6 +282,7 @@ inline fn sum_of_stretch(values: [i128]) -> U256 {
 
   var wrapped: i128 = 0, tops = 0, at: Size = 0
   while at + 4 <= values.size {
+    // The estimate falls short by less than two words hold, so `wrapped` can make up the rest.
     invariant at <= values.size and pin_down(wrapped, tops, values[..at].sum(), at)
 
     (a, b, c, d) = (values[at], values[at + 1], values[at + 2], values[at + 3])
@@ -326,7 +300,6 @@ inline fn sum_of_stretch(values: [i128]) -> U256 {
   for row in at..values.size {
     invariant pin_down(wrapped, tops, values[..row].sum(), row)
 
-    proof addition_agrees(wrapped, values[..row].sum(), values[row], values[row])
     wrapped = wrapped.plus(values[row])
     tops +%= top_of(values[row])
   }
@@ -334,7 +307,6 @@ inline fn sum_of_stretch(values: [i128]) -> U256 {
   estimate = U256 { high: u128.wrap(tops >> 32), low: U128 { high: u64.wrap(tops) <<% 32 } }
   rest = u128.wrap(wrapped).wrapping_sub(estimate.low)
   prove estimate.signed_value() == tops * (1 << 96)
-  proof unfold agree(wrapped, values.sum(), :two_words)
   prove rest.value() == values.sum() - tops * (1 << 96)
   estimate.plus(U256 { low: rest })
 }

@@ -82,7 +82,6 @@ pub fn Tally.add_groups(edit self, count: Size) {
   claim @plan == old @plan and @counts.size == old @counts.size + count
   claim @accepted() == (old self).accepted()
 
-  proof every_later_group_is_empty(@fed, @counts.size)
   @counts.grow_by(count, 0)
   @sums.add_groups(count)
   @losses.grow_by(count, none)
@@ -143,13 +142,10 @@ fn Tally.feed_one(edit self, column: Column, group: Int, batch: ProofOnly<List<F
   @sums.add_all(column.values, group)
   if not column.gaps.overflowed.is_empty() { lose(edit @losses[group], :overflowed) }
   if not column.gaps.divided_by_zero.is_empty() { lose(edit @losses[group], :divided_by_zero) }
-  proof {
-    one_count_grows(old @fed, batch, group, old @counts, @counts)
-    if floats_follow_ieee() {
-      batch_has_its_values(batch, column)
-      one_sum_grows(old @fed, batch, column.values, group, old @sums, @sums)
-      one_loss_grows(old @fed, batch, column.gaps, group, old @losses, @losses)
-    }
+  proof if floats_follow_ieee() {
+    batch_has_its_values(batch, column)
+    one_sum_grows(old @fed, batch, column.values, group, old @sums, @sums)
+    one_loss_grows(old @fed, batch, column.gaps, group, old @losses, @losses)
   }
 }
 
@@ -173,6 +169,7 @@ fn Tally.feed_each(edit self, column: Column, groups: [Int], batch: ProofOnly<Li
   proof {
     each_count_grows(old @fed, batch, groups, old @counts, @counts)
     if floats_follow_ieee() {
+      // The values and the gaps that were just read say all that the batch's outcomes do.
       batch_has_its_values(batch, column)
       each_sum_grows(old @fed, batch, column.values, groups, old @sums, @sums)
       each_loss_grows(old @fed, batch, column.gaps, groups, old @losses, @losses)
@@ -183,13 +180,7 @@ fn Tally.feed_each(edit self, column: Column, groups: [Int], batch: ProofOnly<Li
 fn count_each(edit counts: [Int], groups: [Int]) {
   claim every group, count in counts { count == (old counts)[group] + groups.count_of(group) }
 
-  for at, group in groups {
-    invariant every other, count in counts {
-      count == (old counts)[other] + groups[..at].count_of(other)
-    }
-
-    counts[group] += 1
-  }
+  for group in groups { counts[group] += 1 }
 }
 
 fn lose_each(edit losses: [Reason?], gaps: GapView, groups: [Int]) {
@@ -208,11 +199,7 @@ inline fn lose_rows(
 ) {
   claim have_lost(losses, old losses, positions, first, groups, reason)
 
-  for k, at in positions {
-    invariant have_lost(losses, old losses, positions[..k], first, groups, reason)
-
-    lose(edit losses[groups[at - first]], reason)
-  }
+  for at in positions { lose(edit losses[groups[at - first]], reason) }
 }
 
 simd fn first_missing(groups: [Int], count: Size) -> Int? {
@@ -238,11 +225,7 @@ pub fn Tally.results(self) -> Results {
 
   var values = List.filled(@counts.size, i128(0)), gaps = Gaps {}
   for group in 0..values.size {
-    invariant values.size == @counts.size
     invariant if floats_follow_ieee() { are_gathered(values, gaps, outcomes, group) }
-    invariant if floats_follow_ieee() {
-      every units in values { @plan.result_type().holds(units) }
-    }
 
     match @answer(group) {
       :units(units) => values[group] = units

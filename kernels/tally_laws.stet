@@ -58,19 +58,6 @@ pub fn feed_lines(edit tally: Tally, lines: Results, groups: [Int]) -> Results {
 pub proof fn order_is_ignored(plan: Aggregation, rows: [FedRow], reordered: [FedRow], groups: Int) {
   require is_permutation(rows, reordered), groups >= 0
   claim plan.outcomes(rows, groups) == plan.outcomes(reordered, groups)
-
-  prove every group in 0..groups {
-    plan.outcomes(rows, groups)[group] == plan.outcomes(reordered, groups)[group]
-  } by {
-    permutation_sum(rows, reordered, row => if row.group == group {
-      row.outcome.value()
-    } else {
-      0
-    })
-
-    prove sum_in(rows, group) == sum_in(reordered, group)
-    prove count_in(rows, group) == count_in(reordered, group)
-  }
 }
 
 // No row, with a result or without one, has any effect on another group.
@@ -85,6 +72,4 @@ pub proof fn groups_are_apart(
   claim plan.outcomes(rows + batch, groups)[group] == plan.outcomes(rows, groups)[group]
 
   prove sum_in(batch, group) == 0 and count_in(batch, group) == 0
-  prove sum_in(rows + batch, group) == sum_in(rows, group)
-  prove count_in(rows + batch, group) == count_in(rows, group)
 }

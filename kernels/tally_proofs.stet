@@ -65,14 +65,6 @@ proof fn batch_has_its_values(batch: [FedRow], column: Column) {
   claim all_fit(batch, column.declared)
 }
 
-proof fn every_later_group_is_empty(rows: [FedRow], groups: Int) {
-  require are_among(rows, groups)
-  claim every group: Int {
-    group < groups
-      or (count_in(rows, group) == 0 and sum_in(rows, group) == 0 and loss_in(rows, group) is none)
-  }
-}
-
 // What a group's loss becomes, if it's fed rows that overflowed or were divided by zero.
 spec fn loss_after(loss: Reason?, overflowed: Bool, divided_by_zero: Bool) -> Reason? {
   if overflowed or loss is some(:overflowed) { return :overflowed }
@@ -118,19 +110,6 @@ proof fn rows_join(fed: [FedRow], batch: [FedRow], group: Int) {
   )
 }
 
-proof fn one_count_grows(fed: [FedRow], batch: [FedRow], group: Int, before: [Int], after: [Int]) {
-  require are_counts(before, fed),
-    0 <= group < before.size,
-    every row in batch { row.group == group }
-  require after == before.with_item_at(group, before[group] + batch.size)
-  claim are_counts(after, fed + batch)
-
-  prove every other, count in after { count == count_in(fed + batch, other) } by {
-    rows_join(fed, batch, other)
-    prove count_in(batch, other) == if other == group { batch.size } else { 0 }
-  }
-}
-
 proof fn each_count_grows(
   fed: [FedRow],
   batch: [FedRow],
@@ -142,19 +121,6 @@ proof fn each_count_grows(
   require after.size == before.size
   require every group, count in after { count == before[group] + groups.count_of(group) }
   claim are_counts(after, fed + batch)
-
-  prove every group, count in after { count == count_in(fed + batch, group) } by {
-    rows_join(fed, batch, group)
-    numbers_count(batch, groups, group, batch.size)
-  }
-}
-
-proof fn numbers_count(batch: [FedRow], groups: [Int], group: Int, end: Int) {
-  require is_numbered(batch, groups), 0 <= end <= batch.size
-  decreases end
-  claim count_in(batch[..end], group) == groups[..end].count_of(group)
-
-  if end > 0 { numbers_count(batch, groups, group, end - 1) }
 }
 
 proof fn one_sum_grows(
@@ -178,21 +144,10 @@ proof fn one_sum_grows(
 
   prove every other, number in numbers { agree(number, sum_in(fed + batch, other), width) } by {
     rows_join(fed, batch, other)
-    one_group_has_all(batch, values, group, other, batch.size)
     if other == group {
       agreements_add(number, earlier[group], sum_in(fed, group), values.sum(), values.sum(), width)
     }
   }
-}
-
-proof fn one_group_has_all(batch: [FedRow], values: [i128], group: Int, other: Int, end: Int) {
-  require has_values(batch, values),
-    0 <= end <= batch.size,
-    every row in batch { row.group == group }
-  decreases end
-  claim sum_in(batch[..end], other) == if other == group { values[..end].sum() } else { 0 }
-
-  if end > 0 { one_group_has_all(batch, values, group, other, end - 1) }
 }
 
 proof fn each_sum_grows(
@@ -214,7 +169,6 @@ proof fn each_sum_grows(
   claim are_sums(after, fed + batch)
 
   prove every group, number in numbers { agree(number, sum_in(fed + batch, group), width) } by {
-    rows_join(fed, batch, group)
     shares_add_up(batch, values, groups, group, batch.size)
     agreements_add(
       number,
@@ -253,8 +207,6 @@ proof fn one_loss_grows(
 
   groups = batch.map(row => row.group)
   prove every other, loss in after { loss == loss_in(fed + batch, other) } by {
-    rows_join(fed, batch, other)
-    gaps_reach(batch, gaps, groups, other)
     if gaps.overflowed.size > 0 { prove groups[gaps.overflowed[0] - gaps.first] == group }
     if gaps.divided_by_zero.size > 0 { prove groups[gaps.divided_by_zero[0] - gaps.first] == group }
   }
@@ -271,22 +223,6 @@ proof fn each_loss_grows(
   require are_losses(before, fed), has_gaps(batch, gaps), is_numbered(batch, groups)
   require have_lost_each(after, before, gaps, groups)
   claim are_losses(after, fed + batch)
-
-  prove every group, loss in after { loss == loss_in(fed + batch, group) } by {
-    rows_join(fed, batch, group)
-    gaps_reach(batch, gaps, groups, group)
-  }
-}
-
-proof fn gaps_reach(batch: [FedRow], gaps: GapView, groups: [Int], group: Int) {
-  require has_gaps(batch, gaps), is_numbered(batch, groups)
-  claim batch.has(FedRow { group, outcome: :overflowed })
-    == reaches(gaps.overflowed, gaps.first, groups, group)
-  claim batch.has(FedRow { group, outcome: :divided_by_zero })
-    == reaches(gaps.divided_by_zero, gaps.first, groups, group)
-
-  prove every at in gaps.overflowed { batch[at - gaps.first].outcome is :overflowed }
-  prove every at in gaps.divided_by_zero { batch[at - gaps.first].outcome is :divided_by_zero }
 }
 
 // The limit keeps the true sum within the width, so its words are all of it.
@@ -301,7 +237,6 @@ proof fn sum_is_exact(recipe: TallyRecipe, fed: [FedRow], group: Int, sum: U256)
 
   sum_is_bounded(fed, recipe.source, group, fed.size)
   peak_bounds_every_group(recipe, exact, count_in(fed, group))
-  unfold agree(number, exact, recipe.width)
 }
 
 proof fn sum_is_bounded(rows: [FedRow], source: DecimalType, group: Int, end: Int) {

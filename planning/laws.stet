@@ -123,8 +123,6 @@ proof fn total_has_room(source: DecimalType, limit: Int, digits: Int, target: De
   pow10_of_sum(source.precision, digits + target.scale)
   pow10_of_sum(target.precision, source.scale)
   pow10_grows(source.scale, digits + target.scale)
-  factor = largest_of(source) * pow10(target.scale)
-  product_is_bounded(limit, pow10(digits), factor, factor)
 }
 
 // A padded product or a dividend can have up to 114 digits, which is more than four words hold. No

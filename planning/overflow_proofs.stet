@@ -125,11 +125,9 @@ proof fn one_group_fits(
 
   (most, unit) = (largest_of(source), pow10(source.scale))
   if size_of(sum) <= count * most {
+    // An answer fits because it's no larger than that of the largest values.
     match aggregate {
-      :total => {
-        product_is_bounded(most, most, count, limit)
-        smaller_fits(answer, most * limit, unit, target)
-      }
+      :total => smaller_fits(answer, most * limit, unit, target)
       :average => {
         product_is_bounded(count, count, most * pow10(target.scale), largest_of(target) * unit)
         smaller_fits(answer, count * most, count * unit, target)

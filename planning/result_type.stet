@@ -83,7 +83,6 @@ internal fn digits_for(limit: RowLimit) -> Digits {
 
   var digits: Digits = 0
   while power_of_ten(digits) < limit {
-    invariant digits == 0 or pow10(digits - 1) < limit
     decreases max_precision - digits
 
     digits += 1

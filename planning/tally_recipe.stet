@@ -97,14 +97,7 @@ pub proof fn peak_bounds_every_group(recipe: TallyRecipe, sum: Int, count: Int) 
   claim divisor_of(recipe.aggregate, count) * pow10(recipe.steps.dropped) <= bound
   claim size_of(sum) <= count * beyond_38_digits()
 
-  (most, padding, power) =
-    (largest_of(recipe.source), pow10(recipe.steps.padded), pow10(recipe.steps.dropped))
   has_38_digits_at_most(recipe.source)
-  product_is_bounded(most, beyond_38_digits(), count, count)
-  product_is_bounded(most, most, count, recipe.limit)
-  product_is_bounded(sum, most * recipe.limit, 1, padding)
-  product_is_bounded(sum, most * recipe.limit, padding, padding)
-  product_is_bounded(count, recipe.limit, power, power)
 }
 
 // The steps give the exact answer, rounded once, and it fits if the recipe has no check.
