@@ -1,7 +1,7 @@
 # Notes
 
 ## Open questions about the spec
-None.
+- What should picking a row that has no result give, such as a total that overflowed? The ticket only refuses a position that doesn't exist, and rule 8 says that its 0 mustn't be used. So the pick succeeds, and the single value has no result either. A run then lists every row, as it would for a column of copies.
 
 ## Rules that must always hold
 1. Each result is the exact answer, rounded once to the result's scale in the way that I asked for.
@@ -18,6 +18,9 @@ None.
 12. No total or average rests on a row that had no result.
 13. A refused batch changes nothing, and nor does reading a tally.
 14. A tally's memory doesn't grow with its rows, and a batch does no work for groups that it doesn't name.
+15. With a single value, each result is the exact answer for its row and that value, in the order that I gave them, rounded once. Rules 2, 8 and 9 hold as if it were a column of copies.
+16. A single value never changes, whatever becomes of the results that it came from.
+17. Apart from its results, a run with a single value needs no memory that grows with the rows, even if none of them has a result.
 
 ## Other rules
 - Reading text never rounds. A number with more places or whole digits than its type is refused, though zeros at either end don't count.
@@ -34,3 +37,5 @@ None.
 - A tally may have no groups yet. Then it refuses any row, even with no group numbers, since group 0 is missing. A negative group is always missing.
 - A row with no result counts toward the limit, and has to name a group that exists.
 - A group that was fed a row with no result is listed for that row's reason, even if its other rows would overflow.
+- A single value of the wrong type gets the same `Mismatch` as a column, whose message calls it a column. If both operands have the wrong type, the left one is named.
+- A single value with no result loses nothing on an empty column, which has no rows to list.
