@@ -9,6 +9,7 @@ import ./kernels/aggregation
 import ./kernels/column
 import ./kernels/plan
 import ./kernels/results
+import ./kernels/single
 import ./kernels/tally
 import ./planning/recipe
 import ./planning/result_type as derivation
@@ -23,6 +24,7 @@ pub const max_precision = decimal_type.max_precision
 pub type DecimalType = decimal_type.DecimalType
 pub type Digits = decimal_type.Digits
 pub type Column = column.Column
+pub type Single = single.Single
 pub type Operation = derivation.Operation
 pub type Plan = plan.Plan
 pub type Conversion = plan.Conversion
@@ -35,6 +37,8 @@ pub type Results = results.Results
 pub type InvalidType = decimal_type.InvalidType
 pub type InvalidText = decimal_type.InvalidText
 pub type OutOfRange = column.OutOfRange
+pub type SingleOutOfRange = single.SingleOutOfRange
+pub type MissingRow = results.MissingRow
 pub type Mismatch = plan.Mismatch
 pub type InvalidLimit = aggregation.InvalidLimit
 pub type Refusal = tally.Refusal

@@ -90,6 +90,14 @@ internal inline fn GapView.between(self, start: Size, end: Size) -> GapView {
   }
 }
 
+// Why one row has no result, if it's a gap.
+internal fn GapView.find(self, row: Size) -> Reason? {
+  claim if @is_ordered(0) { result == @reason(row) }
+
+  var own = @between(row, row + 1)
+  own.pass(0)
+}
+
 // It searches by halves, so a batch never walks the gaps that are outside it.
 inline fn positions_between(positions: [Int], start: Size, end: Size) -> [Int] {
   require start <= end

@@ -11,6 +11,7 @@ import ./goal { part_is_covered }
 import ./kernel { Kernel }
 import ./parts { Parts }
 import ./rows { Gaps, Rows, none_listed_yet, part_is_stored }
+import ./single { Single }
 
 // There's a value for each row. A row that has no result holds 0, and its position is in one of the
 // lists, which are in rising order.
@@ -96,6 +97,24 @@ pub fn Results.column(self) -> Column {
   }
 
   column.of_results(@declared, @values, view_of(@overflowed, @divided_by_zero))
+}
+
+pub data MissingRow { position: Int, rows: Int }
+
+pub MissingRow is Shown {
+  fn text(self) -> Text {
+    "there is no position {@position} in results of {@rows.with_noun("row", "rows")}"
+  }
+}
+
+// One row, as an operand for every row of another plan. If it has no result, they'll get none.
+pub fn Results.pick(self, position: Int) -> Single fails MissingRow {
+  claim succeeds == (0 <= position < @values.size)
+  claim if succeeds { result.declared == @declared }
+  claim if succeeds and floats_follow_ieee() { result.outcome() == @column().outcomes()[position] }
+
+  if not (0 <= position < @values.size) { fail MissingRow { position, rows: @values.size } }
+  single.of_row(@declared, @values[position], view_of(@overflowed, @divided_by_zero).find(position))
 }
 
 // Replaces these results with what the kernel makes of the rows, in the memory that's left from the

@@ -1,0 +1,48 @@
+// One value that stands for every row of a run, such as a tax rate or a grand total.
+
+import ../arithmetic/ieee { floats_follow_ieee }
+import ../planning/outcome { Outcome }
+import ../types/decimal_type { DecimalType }
+import ./gaps { Reason, unless_lost }
+
+// It borrows nothing, so it outlives any results that it was picked from. If that row had no result
+// then nor has this, and it holds 0 as the row did.
+pub type Single { pub readonly declared: DecimalType, units: i128, loss: Reason? = none }
+  claim if floats_follow_ieee() { @declared.holds(@units) and (@loss is none or @units == 0) }
+
+// Its value, or why it has none.
+pub spec fn Single.outcome(self) -> Outcome { unless_lost(@loss, :units(@units)) }
+
+pub data SingleOutOfRange { units: i128, declared: DecimalType }
+
+pub SingleOutOfRange is Shown {
+  fn text(self) -> Text { "{@declared.format(@units)} doesn't fit in a {@declared}" }
+}
+
+pub fn Single.new(declared: DecimalType, units: i128) -> Single fails SingleOutOfRange {
+  claim succeeds == declared.holds(units)
+  claim if succeeds {
+    result.declared == declared and result.outcome() == :units(units)
+  }
+
+  if not declared.holds(units) { fail SingleOutOfRange { units, declared } }
+  Single { declared, units }
+}
+
+// This is none if it was picked from a row that had no result.
+pub fn Single.value(self) -> i128? {
+  claim match result {
+    some(units) => @outcome() == :units(units)
+    none => @outcome() is not :units(_)
+  }
+
+  if @loss is none { @units } else { none }
+}
+
+// For a row of some results, which fits its type without being checked again.
+internal fn of_row(declared: DecimalType, units: i128, loss: Reason?) -> Single {
+  proved require if floats_follow_ieee() { declared.holds(units) and (loss is none or units == 0) }
+  claim result.declared == declared and result.outcome() == unless_lost(loss, :units(units))
+
+  Single { declared, units, loss }
+}
