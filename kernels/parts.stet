@@ -4,7 +4,7 @@
 import ./stretch { stretch_size }
 
 // This is enough to keep any number of cores evenly busy.
-const most_parts = 512
+internal const most_parts = 512
 
 // A part is a whole number of stretches, apart from the last.
 internal data Parts { rows: Size, part_size: Size } where part_size > 0

@@ -12,6 +12,7 @@ import ./goal { Shape }
 import ./kernel { Kernel }
 import ./results { Results, answers_have_their_outcomes }
 import ./rows { Rows }
+import ./single { Single }
 
 pub type Plan {
   pub readonly operation: Operation,
@@ -22,9 +23,9 @@ pub type Plan {
   claim @kernel.recipe.calculates(@operation, @left, @right)
   claim @kernel.given_goal().shape == Shape { left: @left, right: @right }
 
-// Why a plan can't run on the columns that it was given.
+// Why a plan can't run on the operands that it was given.
 pub type Mismatch =
-  | wrong_type(DecimalType, DecimalType)  // The type that was planned for, and the column's.
+  | wrong_type(DecimalType, DecimalType)  // The type that was planned for, and the operand's.
   | different_sizes(Int, Int)
 
 pub Mismatch is Shown {
@@ -114,8 +115,8 @@ pub fn Plan.run_into(self, left: Column, right: Column, edit out: Results) fails
     out.are(@outcomes(left.outcomes(), right.outcomes()))
   }
 
-  expect_type(@left, left)
-  expect_type(@right, right)
+  expect_type(@left, left.declared)
+  expect_type(@right, right.declared)
   if left.values.size != right.values.size {
     fail :different_sizes(left.values.size, right.values.size)
   }
@@ -132,6 +133,34 @@ pub fn Plan.run_into(self, left: Column, right: Column, edit out: Results) fails
       @outcomes(left.outcomes(), right.outcomes()),
     )
   }
+}
+
+// Like `run`, with one value as the left operand of every row. If that has no result, no row does.
+pub fn Plan.run_single_left(self, left: Single, right: Column) -> Results fails Mismatch {
+  var out = Results(@kernel.recipe.target)
+  @run_single_left_into(left, right, edit out)
+  out
+}
+
+pub fn Plan.run_single_left_into(self, left: Single, right: Column, edit out: Results)
+    fails Mismatch {
+  expect_type(@left, left.declared)
+  expect_type(@right, right.declared)
+  out.fill_with_single(@kernel, right, left, :left)
+}
+
+// The same, with one value as the right operand.
+pub fn Plan.run_single_right(self, left: Column, right: Single) -> Results fails Mismatch {
+  var out = Results(@kernel.recipe.target)
+  @run_single_right_into(left, right, edit out)
+  out
+}
+
+pub fn Plan.run_single_right_into(self, left: Column, right: Single, edit out: Results)
+    fails Mismatch {
+  expect_type(@left, left.declared)
+  expect_type(@right, right.declared)
+  out.fill_with_single(@kernel, left, right, :right)
 }
 
 // A plan with one operand, which brings values of one type to another, like SQL's CAST.
@@ -189,7 +218,7 @@ pub fn Conversion.run_into(self, source: Column, edit out: Results) fails Mismat
   claim if succeeds { out.declared == @result_type() }
   claim if succeeds and floats_follow_ieee() { out.are(@outcomes(source.outcomes())) }
 
-  expect_type(@source, source)
+  expect_type(@source, source.declared)
   rows = Rows { left: source.values, right: source.values }
   inherited = Inherited { left: source.gaps, right: source.gaps }
   out.fill(@kernel, rows, inherited)
@@ -198,6 +227,6 @@ pub fn Conversion.run_into(self, source: Column, edit out: Results) fails Mismat
   }
 }
 
-fn expect_type(planned: DecimalType, given: Column) fails Mismatch {
-  if given.declared != planned { fail :wrong_type(planned, given.declared) }
+fn expect_type(planned: DecimalType, given: DecimalType) fails Mismatch {
+  if given != planned { fail :wrong_type(planned, given) }
 }

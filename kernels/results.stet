@@ -1,5 +1,7 @@
 // The results of a plan, and how a run fills them.
 
+part with_single
+
 import parallel
 import ../arithmetic/ieee { floats_follow_ieee }
 import ../planning/outcome { Outcome }
@@ -9,9 +11,10 @@ import ./column { Column }
 import ./gaps { Inherited, reason_for, rise_from, unless_lost, view_of }
 import ./goal { part_is_covered }
 import ./kernel { Kernel }
-import ./parts { Parts }
+import ./parts { Parts, most_parts }
 import ./rows { Gaps, Rows, none_listed_yet, part_is_stored }
 import ./single { Single }
+import ./stretch { stretch_size }
 
 // There's a value for each row. A row that has no result holds 0, and its position is in one of the
 // lists, which are in rising order.
@@ -128,11 +131,7 @@ internal fn Results.fill(edit self, kernel: Kernel, rows: Rows, inherited: Inher
   claim if floats_follow_ieee() { @answer(rows, inherited, kernel.recipe) }
 
   @declared = kernel.recipe.target
-  @values.truncate(rows.left.size)
-  @values.grow_to(rows.left.size, 0)
-  var gaps = Gaps { overflowed: @overflowed.take(), divided_by_zero: @divided_by_zero.take() }
-  gaps.overflowed.clear()
-  gaps.divided_by_zero.clear()
+  var gaps = make_room(rows.left.size, edit @values, @overflowed.take(), @divided_by_zero.take())
   spec empty = gaps
   match parts.split(rows.left.size) {
     none => fill_part(kernel, rows, inherited, edit @values, edit gaps)
@@ -148,6 +147,20 @@ internal fn Results.fill(edit self, kernel: Kernel, rows: Rows, inherited: Inher
 
   @overflowed = take gaps.overflowed
   @divided_by_zero = take gaps.divided_by_zero
+}
+
+// Readies the memory of earlier results for a run of `size` rows, and returns its empty lists.
+inline fn make_room(
+  size: Size,
+  edit values: List<i128>,
+  take overflowed: List<Int>,
+  take divided_by_zero: List<Int>,
+) -> Gaps {
+  values.truncate(size)
+  values.grow_to(size, 0)
+  overflowed.clear()
+  divided_by_zero.clear()
+  Gaps { overflowed, divided_by_zero }
 }
 
 spec fn outcome_at(rows: Rows, inherited: Inherited, recipe: Recipe, at: Int) -> Outcome {

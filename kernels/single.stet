@@ -7,7 +7,11 @@ import ./gaps { Reason, unless_lost }
 
 // It borrows nothing, so it outlives any results that it was picked from. If that row had no result
 // then nor has this, and it holds 0 as the row did.
-pub type Single { pub readonly declared: DecimalType, units: i128, loss: Reason? = none }
+pub type Single {
+  pub readonly declared: DecimalType,
+  internal readonly units: i128,
+  internal readonly loss: Reason? = none,
+}
   claim if floats_follow_ieee() { @declared.holds(@units) and (@loss is none or @units == 0) }
 
 // Its value, or why it has none.

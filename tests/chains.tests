@@ -1,6 +1,7 @@
 import decimals { Column, Conversion, DecimalType, Operation, Plan, Results }
 import random
 import ./drawn_chain { chain_disagreement }
+import ./helpers { expect_rows }
 
 const money = DecimalType { precision: 6, scale: 2 }
 const rate = DecimalType { precision: 5, scale: 4 }
@@ -28,17 +29,6 @@ fn calculate(
   into: DecimalType? = none,
 ) -> Results {
   Plan(operation, left.declared, right.declared, :half_even, into).run(left, right)
-}
-
-fn expect_rows(
-  found: Results,
-  values: [i128],
-  overflowed: [Int] = [],
-  divided_by_zero: [Int] = [],
-) {
-  expect found.values == values
-  expect found.overflowed == overflowed
-  expect found.divided_by_zero == divided_by_zero
 }
 
 test "a row that overflowed gets no result from a plan that can't overflow" {
