@@ -1,12 +1,13 @@
-// How a run with a single value fills its results. One stretch of copies stands beside each stretch
-// of the column in turn. So the kernels see two columns, and the copies stay in the cache.
+// How a run with a single value fills its results. Each stretch of the column gets its own copies
+// of the value, so the kernels see two columns. Making them again costs little in the cache, and
+// far less than passing one set from core to core in a batch of a few thousand rows.
 
 part of results
 
 // Which operand the single value is.
 internal type Side = left | right
 
-data Pairing { column: Column, copies: Column, side: Side }
+data Pairing { column: Column, single: Single, side: Side }
 
 // Each stretch lists its own gaps until they're joined. Doing that after this many rows keeps those
 // lists from growing with the column.
@@ -21,8 +22,7 @@ internal fn Results.fill_with_single(
   side: Side,
 ) {
   size = column.values.size
-  copies = copies_of(single, min(size, stretch_size))
-  pairing = Pairing { column, copies: copies.column(), side }
+  pairing = Pairing { column, single, side }
   @declared = kernel.recipe.target
   var gaps = make_room(size, edit @values, @overflowed.take(), @divided_by_zero.take())
   for start in 0..size by round_size {
@@ -63,7 +63,8 @@ fn Pairing.fill_round(self, kernel: Kernel, first: Size, edit values: [i128], ed
 
 // Answers the column's rows from `start` on, and returns their gaps, counted from there.
 fn Pairing.fill_stretch(self, kernel: Kernel, start: Size, edit values: [i128]) -> Gaps {
-  (batch, copies) = (@column.rows(start, start + values.size), @copies.rows(0, values.size))
+  repeated = copies_of(@single, values.size)
+  (batch, copies) = (@column.rows(start, start + values.size), repeated.column())
   (left, right) = if @side == :left { (copies, batch) } else { (batch, copies) }
   rows = Rows { left: left.values, right: right.values }
   inherited = Inherited { left: left.gaps, right: right.gaps }
