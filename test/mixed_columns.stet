@@ -1,10 +1,11 @@
 // Compares the built program's vector code with the model, on columns of several parts whose
-// values have mixed lengths, and then on chains of plans and on tallies. An argument says how many
-// plans to try.
+// values have mixed lengths, and then on chains of plans, on tallies and on single values. An
+// argument says how many plans to try.
 
 import decimals { Conversion, Operation, Plan }
 import random
 import ../tests/drawn_chain { chain_disagreement }
+import ../tests/drawn_single { single_disagreement }
 import ../tests/drawn_tally { tally_disagreement }
 import ../tests/compare { conversion_disagreement, draw_column, draw_type, row_disagreement }
 
@@ -35,6 +36,13 @@ fn main() -> u8 {
 
   for _ in 0..plans / 2 {
     if tally_disagreement(edit rng, rng.below(6000)) is some(text) {
+      Console.print(text)
+      return 1
+    }
+  }
+
+  for _ in 0..plans / 2 {
+    if single_disagreement(edit rng, rng.below(6000)) is some(text) {
       Console.print(text)
       return 1
     }

@@ -15,13 +15,15 @@ pub data Operand { column: Column, expected: List<Answer> }
 pub fn chain_disagreement(edit rng: Rng, size: Size) -> Text? {
   var links = List.filled_by(3, _ => draw_start(edit rng, size))
   for _ in 0..6 { links.push(draw_link(edit rng, links)) }
-  for link in links {
-    found = answers_of(link.found)
-    if found.size != link.expected.size { return "{link.name}: found {found.size} rows" }
-    for at, expected in link.expected {
-      if found[at] != expected {
-        return "{link.name}, row {at}: found {found[at]}, expected {expected}"
-      }
+  links.filter_map(link => link.disagreement()).first()
+}
+
+pub fn Link.disagreement(self) -> Text? {
+  found = answers_of(@found)
+  if found.size != @expected.size { return "{@name}: found {found.size} rows" }
+  for at, expected in @expected {
+    if found[at] != expected {
+      return "{@name}, row {at}: found {found[at]}, expected {expected}"
     }
   }
 

@@ -2,6 +2,8 @@ import decimals {
   Aggregation, Column, DecimalType, Mismatch, MissingRow, Plan, Results, Single, SingleOutOfRange,
   Tally,
 }
+import random
+import ./drawn_single { single_disagreement }
 import ./helpers { expect_rows }
 
 const money = DecimalType { precision: 6, scale: 2 }
@@ -137,4 +139,15 @@ test "a single value with no result gives none to any row, and the left reason c
   expect_rows(plan.run_single_right(column, too_large), zeros, [0, 1, 3], divided_by_zero: [2])
   expect_rows(plan.run_single_right(column, undefined), zeros, [1], divided_by_zero: [0, 2, 3])
   expect_rows(plan.run_single_right(column.rows(0, 0), too_large), [])
+}
+
+test "any plan with a single value agrees with the model" (seed: u32, size: u8) {
+  var rng = random.new(seed)
+  expect single_disagreement(edit rng, size) is none
+}
+
+test "a column of several stretches agrees with the model" {
+  (size, seed) = (each(1023, 1024, 1025, 3100), each(0..4))
+  var rng = random.new(u32(size + 10 * seed))
+  expect single_disagreement(edit rng, size) is none
 }
