@@ -10,7 +10,7 @@ import ./column { Column }
 import ./gaps { Inherited }
 import ./goal { Shape }
 import ./kernel { Kernel }
-import ./results { Results, answers_have_their_outcomes }
+import ./results { Pairing, Results, answers_have_their_outcomes }
 import ./rows { Rows }
 import ./single { Single }
 
@@ -137,6 +137,12 @@ pub fn Plan.run_into(self, left: Column, right: Column, edit out: Results) fails
 
 // Like `run`, with one value as the left operand of every row. If that has no result, no row does.
 pub fn Plan.run_single_left(self, left: Single, right: Column) -> Results fails Mismatch {
+  claim succeeds == (left.declared == @left and right.declared == @right)
+  claim if succeeds { result.declared == @result_type() }
+  claim if succeeds and floats_follow_ieee() {
+    result.are(@outcomes(left.outcomes(right.values.size), right.outcomes()))
+  }
+
   var out = Results(@kernel.recipe.target)
   @run_single_left_into(left, right, edit out)
   out
@@ -144,13 +150,26 @@ pub fn Plan.run_single_left(self, left: Single, right: Column) -> Results fails 
 
 pub fn Plan.run_single_left_into(self, left: Single, right: Column, edit out: Results)
     fails Mismatch {
+  spec outcomes = @outcomes(left.outcomes(right.values.size), right.outcomes())
+  claim succeeds == (left.declared == @left and right.declared == @right)
+  claim if fails { identical(out, old out) }
+  claim if succeeds { out.declared == @result_type() }
+  claim if succeeds and floats_follow_ieee() { out.are(outcomes) }
+
   expect_type(@left, left.declared)
   expect_type(@right, right.declared)
-  out.fill_with_single(@kernel, right, left, :left)
+  pairing = Pairing { column: right, single: left, side: :left }
+  out.fill_with_single(@kernel, pairing, proof_only(outcomes))
 }
 
 // The same, with one value as the right operand.
 pub fn Plan.run_single_right(self, left: Column, right: Single) -> Results fails Mismatch {
+  claim succeeds == (left.declared == @left and right.declared == @right)
+  claim if succeeds { result.declared == @result_type() }
+  claim if succeeds and floats_follow_ieee() {
+    result.are(@outcomes(left.outcomes(), right.outcomes(left.values.size)))
+  }
+
   var out = Results(@kernel.recipe.target)
   @run_single_right_into(left, right, edit out)
   out
@@ -158,9 +177,16 @@ pub fn Plan.run_single_right(self, left: Column, right: Single) -> Results fails
 
 pub fn Plan.run_single_right_into(self, left: Column, right: Single, edit out: Results)
     fails Mismatch {
+  spec outcomes = @outcomes(left.outcomes(), right.outcomes(left.values.size))
+  claim succeeds == (left.declared == @left and right.declared == @right)
+  claim if fails { identical(out, old out) }
+  claim if succeeds { out.declared == @result_type() }
+  claim if succeeds and floats_follow_ieee() { out.are(outcomes) }
+
   expect_type(@left, left.declared)
   expect_type(@right, right.declared)
-  out.fill_with_single(@kernel, left, right, :right)
+  pairing = Pairing { column: left, single: right, side: :right }
+  out.fill_with_single(@kernel, pairing, proof_only(outcomes))
 }
 
 // A plan with one operand, which brings values of one type to another, like SQL's CAST.

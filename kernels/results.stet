@@ -1,6 +1,6 @@
 // The results of a plan, and how a run fills them.
 
-part with_single
+part with_single, with_single_proofs
 
 import parallel
 import ../arithmetic/ieee { floats_follow_ieee }

@@ -17,6 +17,11 @@ pub type Single {
 // Its value, or why it has none.
 pub spec fn Single.outcome(self) -> Outcome { unless_lost(@loss, :units(@units)) }
 
+// The outcomes of a column of this many copies.
+pub spec fn Single.outcomes(self, rows: Int) -> [Outcome] {
+  range_list(0, rows).map(_ => @outcome())
+}
+
 pub data SingleOutOfRange { units: i128, declared: DecimalType }
 
 pub SingleOutOfRange is Shown {
