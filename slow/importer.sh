@@ -12,8 +12,8 @@ stet new "$folder/importer" tool empty
 cd "$folder/importer"
 stet add "$package" acme/decimals
 
-# It relies on what README.md calls proved of plans, conversions, columns, results, chains and
-# tallies.
+# It relies on what README.md calls proved of plans, conversions, columns, results, chains,
+# tallies and single values.
 cat > src/main.stet <<'PROGRAM'
 import acme/decimals {
   Aggregation, Column, Conversion, DecimalType, Operation, Plan, Results, Tally, batch_of,
@@ -78,6 +78,16 @@ fn add_up(plan: Aggregation, first: Column, second: Column, customers: [Int]) ->
   tally.results()
 }
 
+// If the total has no result, no line has a share of it.
+fn share_out(plan: Plan, lines: Column, totals: Results) -> Results {
+  spec total = totals.column().outcomes().first()
+  claim if succeeds and floats_follow_ieee() and total is some(:overflowed) {
+    result.values.size == lines.values.size and every units in result.values { units == 0 }
+  }
+
+  plan.run_single_right(lines, totals.pick(0))
+}
+
 fn are_amounts(declared: DecimalType, values: [i128]) -> Bool {
   claim result == values.all(units => declared.holds(units))
 
@@ -94,7 +104,8 @@ fn main() {
   times = Plan(:multiply, money, money, :half_even, into: money)
   billed = bill(times, plan_for(:add, money, money, :half_even), column, column, column)
   sums = add_up(Aggregation(:total, money, :half_even, limit: 2), column, column, [1])
-  Console.print("{billed.overflowed} {sums.values} {are_amounts(money, rounded.values)}")
+  shares = share_out(plan_for(:divide, money, sums.declared, :half_even), column, sums)
+  Console.print("{billed.overflowed} {shares.values} {are_amounts(money, rounded.values)}")
 }
 PROGRAM
 
