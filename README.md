@@ -91,6 +91,51 @@ customer 2, 1 line: 37.50
 - A group that was fed a row with no result has none, even if the plan doesn't check for overflow. It's listed as overflowed if any such row had overflowed, and otherwise as divided by zero.
 - `feed` fails with a `Refusal`, and changes nothing, if the column has the `:wrong_type`, the rows and the numbers have `:different_sizes`, a row names a `:missing_group`, or the batch would go `:over_limit`. A missing group comes with the first such row's position in the batch.
 
+## One value for every row
+A `Single` stands for every row of one operand, in the same plan as for two columns. This is demo/tax_and_shares.stet:
+
+```stet
+import acme/decimals { Aggregation, Column, DecimalType, Plan, Results, Single, Tally }
+
+fn main() {
+  (money, rate) = (DecimalType(6, 2), DecimalType(5, 4))
+  prices = ["30.00", "7.00", "12.50"].map(text => money.parse(text))
+  lines = Column(money, prices)
+
+  tax = Single(rate, rate.parse("1.0825"))
+  taxed = Plan(:multiply, money, rate, :half_even, into: money).run_single_right(lines, tax)
+
+  var tally = Tally(Aggregation(:total, money, :half_even, limit: 1000), groups: 1)
+  tally.feed(lines)
+  total = tally.results().pick(0)
+  over = Plan(:divide, money, total.declared, :half_even, into: rate)
+  shares = over.run_single_right(lines, total)
+
+  for at, price in prices {
+    Console.print("{money.format(price)}: {show(taxed, at)} with tax, share {show(shares, at)}")
+  }
+}
+
+fn show(found: Results, at: Int) -> Text {
+  found.pick(at).value().map(units => found.declared.format(units)) else "none"
+}
+```
+```text
+30.00: 32.48 with tax, share 0.6061
+7.00: 7.58 with tax, share 0.1414
+12.50: 13.53 with tax, share 0.2525
+```
+
+| Call | What it does |
+|-|-|
+| `Single(type, units)` | Makes one, and fails with `SingleOutOfRange` if the number doesn't fit the type. |
+| `results.pick(position)` | Makes one from a row, and fails with `MissingRow` if there's no such position. It borrows nothing, so the results can be reused. |
+| `single.declared`, `value()` | Its type, and its number, which is none if the picked row had no result. |
+| `plan.run_single_left(single, column)`, `run_single_right(column, single)` | Return `Results` with a row for each of the column's. They fail if either operand has the wrong type. |
+| `plan.run_single_left_into(single, column, edit results)`, `run_single_right_into(column, single, edit results)` | Do the same in the memory of earlier results. |
+
+The results are those of a column of copies. So dividing by a single 0 lists every row. **A value picked from a row with no result has none**, and then every row is listed too, as in any chain of plans.
+
 ## Result types
 With p for an operand's precision, s for its scale and w = p - s, a result asks for these digits:
 
@@ -128,6 +173,8 @@ The plain version in big integers takes 150 to 400. Checking a column takes 0.8 
 
 bench/chain.stet times a chain of four cheap plans. If a row in a hundred has no result, it takes about a tenth longer on one core, and a quarter longer on four. `rows` finds a batch's rows without a result by a binary search, and never walks the others. That takes about 35 nanoseconds longer among ten million rows than among ten thousand.
 
+bench/single.stet times a single value beside a column of copies that's ready. On ten million rows it takes 0.8 to 1.1 times as long, or up to 1.25 if every row is listed. In batches of 4,096 it takes up to 1.15 times as long, and in batches of 64 about 80 nanoseconds more for each. Beside its results, a run needs 1,024 copies for each core. If rows have no result, it also keeps the positions of up to half a million rows at a time, which took at most 12 MB.
+
 bench/totals.stet times tallies. These are nanoseconds for each row on one core, in batches of 1,024 to 8,192:
 
 | The total's width | Adding two such columns | Totalling one | The same, with one group's number on every row |
@@ -151,6 +198,11 @@ That covers plans and conversions, the zeros that they add and the digits that t
 
 **Chains.** `results.column()` has just the rows without a result that its results list, a batch has just those in its range, and a column of plain values has none. So along a chain of any length, no number rests on a row that had no result, and the last plan lists every row that lost one, each once, and no other. kernels/chain_laws.stet says so for each link. In a claim of your own, `column.outcomes()` is each row's value or its reason for having none, and a run's results are `plan.outcomes(left.outcomes(), right.outcomes())`.
 
+**Single values.**
+- `Single(type, units)` accepts exactly the numbers that fit. `pick` accepts exactly the positions that exist, and gives that row's type, and its value or its reason for having none.
+- A run with one accepts exactly the operands that have its plan's types, and if it refuses them, earlier results are unchanged.
+- Its results are all that's said above of a run's, with the single value on every row of the side that it was given on. So no number rests on a picked row that had no result. kernels/single_laws.stet says so. In a claim of your own, that operand is `single.outcomes(rows)`.
+
 **Totals and averages.** For any plan, and any sequence of batches, added groups and emptyings:
 - A tally accepts exactly the batches that have its type, a group number for each row if any are given, only groups that exist, and no more rows than the limit has left. A refused batch changes nothing, and a missing group's position is that of the first such row.
 - Each count is that of the group's accepted rows.
@@ -169,7 +221,7 @@ That covers plans and conversions, the zeros that they add and the digits that t
 - The bound can be too large even for four words: `decimal(38, 0)` divided by `decimal(38, 38)` into `decimal(38, 38)` has one of 114 digits. Four words still hold every number of each row that has a result, and any other row is listed.
 
 ### Where the proofs stop
-- **They assume that floats follow IEEE 754.** The prover can't see that a float's rounding is exact, or read its bits. So arithmetic/ieee.stet states the standard in whole numbers, and the claims on a run's results, on chains, on a tally's readings, and that every column's values fit, hold if it's true. That statement is only tested. The bounds on the vectors' errors are proved from it. To rely on those claims in one of your own, put it inside `if decimals.floats_follow_ieee() { … }`, as slow/importer.sh does.
+- **They assume that floats follow IEEE 754.** The prover can't see that a float's rounding is exact, or read its bits. So arithmetic/ieee.stet states the standard in whole numbers, and the claims on a run's results, on chains, on picked values, on a tally's readings, and that every column's values fit, hold if it's true. That statement is only tested. The bounds on the vectors' errors are proved from it. To rely on those claims in one of your own, put it inside `if decimals.floats_follow_ieee() { … }`, as slow/importer.sh does.
 - **They're about calls that return.** That a run or a tally neither panics nor hangs is only tested.
 - **They're about the source.** They trust the compiler, std and the big integers of `big`, and that std's parallel loops give a plain loop's results.
 
@@ -177,10 +229,12 @@ That covers plans and conversions, the zeros that they add and the digits that t
 - The statement of IEEE 754, on zeros, ties, the ends of the range and drawn floats (arithmetic/ieee.tests).
 - That built code agrees with a plain version in big integers (tests/model.stet): on awkward values, for all 606,841 pairs of types with an operation drawn for each, on columns of thousands of rows of mixed lengths, and on drawn chains of plans and batches. test/any_machine.sh repeats some of the last two with and without AVX-512, on one, two and three cores. No other kind of processor is tried.
 - That built tallies agree with that plain version, over drawn batches, refusals, added groups and emptyings, and on ten million rows. test/any_machine.sh repeats the drawn ones too.
+- That built runs with a single value agree with that plain version, on drawn plans, which test/any_machine.sh repeats. On ten million rows they're compared with known answers, and with runs on a column of copies (test/long_single.stet). Their speed and memory are only measured.
+- What a failure says when a single value or a position is refused.
 - Which fault a refused batch is said to have, and the types and sizes that come with it.
 - That a batch does no work for groups that it doesn't name (test/long_tally.stet). A tally's speed and memory are only measured.
 - That the shortcuts answer short values themselves, and that the digits which a result asks for are those in the table above.
 - That a plan of any kind keeps its overflow check only if some values overflow when they're rounded `:up`. So another rounding may keep a check that it never needs. A remainder may too, in any rounding.
 - Which position `Column(type, values)` names when it fails, and when two columns are equal.
 - Reading and writing text.
-- That a program which imports this package can prove claims that rely on it. slow/importer.sh tries one, which includes a chain of two plans and a tally. The gate doesn't run that script, so run it after changing a proof.
+- That a program which imports this package can prove claims that rely on it. slow/importer.sh tries one, which includes a chain of two plans, a tally and a single value. The gate doesn't run that script, so run it after changing a proof.
