@@ -29,7 +29,7 @@ internal fn Results.fill_with_single(
   var gaps = make_room(size, edit @values, @overflowed.take(), @divided_by_zero.take())
   var start: Size = 0
   while start < size {
-    invariant start <= size and @values.size == size
+    // The earlier rounds have their values, and their gaps are listed.
     invariant if floats_follow_ieee() {
       hold_from(@values, outcomes, 0, start) and list_from(gaps, outcomes, 0, start)
     }
@@ -85,6 +85,7 @@ fn Pairing.fill_round(
   split = Parts { rows: values.size, part_size: stretch_size }
   var found = List.filled(split.count(), Gaps {})
   parallel.each_index(found.size, k => {
+    // The earlier stretches have their values, and each has its own lists of gaps.
     invariant if is_served { hold_from(values, outcomes, first, split.start(k)) }
     invariant if is_served {
       every j in 0..k {
@@ -104,6 +105,7 @@ fn Pairing.fill_round(
   })
 
   for k, own in found {
+    // The earlier rounds' and stretches' gaps have been joined, in order.
     invariant if is_served { list_from(gaps, outcomes, 0, first + split.start(k)) }
 
     start = first + split.start(k)

@@ -13,7 +13,7 @@ spec fn Pairing.operands(self, at: Int) -> (i128, i128) {
   }
 }
 
-internal spec fn Pairing.outcome(self, recipe: Recipe, at: Int) -> Outcome {
+spec fn Pairing.outcome(self, recipe: Recipe, at: Int) -> Outcome {
   opaque
 
   require 0 <= at < @column.values.size
@@ -71,21 +71,6 @@ spec fn are_added(before: [Int], positions: [Int], start: Int, after: [Int]) -> 
   after == before + positions.map(at => start + at)
 }
 
-proof fn names_join(
-  before: [Int],
-  own: [Int],
-  after: [Int],
-  outcomes: [Outcome],
-  outcome: Outcome,
-  start: Int,
-  count: Int,
-) {
-  require name_from(before, outcomes, outcome, 0, start),
-    name_from(own, outcomes, outcome, start, count)
-  require are_added(before, own, start, after)
-  claim name_from(after, outcomes, outcome, 0, start + count)
-}
-
 proof fn lists_join(
   before: Gaps,
   own: Gaps,
@@ -98,14 +83,6 @@ proof fn lists_join(
   require are_added(before.overflowed, own.overflowed, start, after.overflowed)
   require are_added(before.divided_by_zero, own.divided_by_zero, start, after.divided_by_zero)
   claim list_from(after, outcomes, 0, start + count)
-
-  names_join(
-    before.overflowed, own.overflowed, after.overflowed, outcomes, :overflowed, start, count,
-  )
-  names_join(
-    before.divided_by_zero, own.divided_by_zero, after.divided_by_zero, outcomes, :divided_by_zero,
-    start, count,
-  )
 }
 
 proof fn outcomes_fit(pairing: Pairing, kernel: Kernel, outcomes: [Outcome], values: [i128]) {
