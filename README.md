@@ -173,7 +173,7 @@ The plain version in big integers takes 150 to 400. Checking a column takes 0.8 
 
 bench/chain.stet times a chain of four cheap plans. If a row in a hundred has no result, it takes about a tenth longer on one core, and a quarter longer on four. `rows` finds a batch's rows without a result by a binary search, and never walks the others. That takes about 35 nanoseconds longer among ten million rows than among ten thousand.
 
-bench/single.stet times a single value beside a column of copies that's ready. On ten million rows it takes 0.8 to 1.1 times as long, or up to 1.25 if every row is listed. In batches of 4,096 it takes up to 1.15 times as long, and in batches of 64 about 80 nanoseconds more for each. Beside its results, a run needs 1,024 copies for each core. If rows have no result, it also keeps the positions of up to half a million rows at a time, which took at most 12 MB.
+bench/single.stet times a single value beside a column of copies that's ready. On ten million rows it takes 0.8 to 1.1 times as long, or up to 1.25 if every row is listed. In batches of 4,096 it takes up to 1.15 times as long, and in batches of 64 about 80 nanoseconds more for each. Beside its results, a run needs 1,024 copies for each core. If rows have no result, it also keeps the positions of up to half a million rows at a time, which took up to about 12 MB.
 
 bench/totals.stet times tallies. These are nanoseconds for each row on one core, in batches of 1,024 to 8,192:
 
