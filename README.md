@@ -186,44 +186,61 @@ bench/totals.stet times tallies. These are nanoseconds for each row on one core,
 A long batch for one group is added up on all idle cores, and stays faster than adding. Group numbers are checked on one core, though, so with them it only about keeps up with four cores' adding. A batch of several groups runs on one core, at about 4 for each row, or 15 to 30 among a million groups. Each group keeps a count, a sum in the plan's width and any reason for having no result, and nothing for each row. Reading takes about 25 for each group, in the same long arithmetic at every width.
 
 ## What's proved
-**A run's results.** For any types, operation, rounding and values, if `run` or `run_into` returns:
-- A row that an operand has no result for is listed for the same reason, the left operand's first.
-- Of the other rows, `overflowed` lists just those whose rounded answer doesn't fit, and `divided_by_zero` just those with a divisor of 0.
-- A listed row is in one list, once and in order, and holds 0. Every other row holds the exact answer, rounded once to the result's scale in the mode that was asked for.
-- So a row's result depends on nothing but its plan and its own operands.
+These rules hold for any types, operation, rounding and values, within the three limits under "Where the proofs stop".
 
-That covers plans and conversions, the zeros that they add and the digits that they drop, all three widths, every shortcut, the handing over between them and the sharing among cores. planning/outcome.stet says what a row should get, and arithmetic/exact.stet what each rounding means.
+**A run's results.** For every plan and conversion, by `run` or `run_into`:
+- A row that has no result in an operand is listed for the same reason. If it has none in both, the left one's reason is given.
+- Any other row is in `divided_by_zero` exactly when its divisor is 0, and in `overflowed` exactly when its rounded answer doesn't fit.
+- A listed row holds 0, and is listed once. Each list is in rising order.
+- Every other row holds the exact answer, rounded once to the result's scale in the way that you asked for.
+- So a row's result depends only on its plan and its own operands, whichever width, shortcut or core works it out.
 
-**Columns.** `Column(type, values)` accepts exactly the slices whose values all fit. Every column's values fit its type, including those of `results.column()`. A run accepts exactly the columns that match its plan, and if `run_into` refuses them, the results are unchanged.
+**Columns.**
+- `Column(type, values)` accepts a slice exactly when all of its values fit. Every column's values fit its type, including those of `results.column()`.
+- A run accepts columns exactly when they have its plan's types and the same size. If `run_into` refuses them, the earlier results are unchanged.
 
-**Chains.** `results.column()` has just the rows without a result that its results list, a batch has just those in its range, and a column of plain values has none. So along a chain of any length, no number rests on a row that had no result, and the last plan lists every row that lost one, each once, and no other. kernels/chain_laws.stet says so for each link. In a claim of your own, `column.outcomes()` is each row's value or its reason for having none, and a run's results are `plan.outcomes(left.outcomes(), right.outcomes())`.
+**Chains.**
+- In `results.column()`, the rows with no result are exactly those that the results list. A batch keeps those in its range, and a column of plain values has none.
+- So in a chain of any length, no number rests on a row that had no result. The last plan lists every row that lost its result, once, and no other row.
 
 **Single values.**
-- `Single(type, units)` accepts exactly the numbers that fit. `pick` accepts exactly the positions that exist, and gives that row's type, and its value or its reason for having none.
-- A run with one accepts exactly the operands that have its plan's types, and if it refuses them, earlier results are unchanged.
-- Its results are all that's said above of a run's, with the single value on every row of the side that it was given on. So no number rests on a picked row that had no result. kernels/single_laws.stet says so. In a claim of your own, that operand is `single.outcomes(rows)`.
+- `Single(type, units)` accepts a number exactly when it fits, and `pick` accepts a position exactly when it exists. A picked value has its row's type, and that row's number or its reason for having none.
+- A run accepts a single value and a column exactly when they have its plan's types. If it refuses them, the earlier results are unchanged.
+- Its results are those of a column of copies, on the side where you gave the value. So no number rests on a picked row that had no result.
 
-**Totals and averages.** For any plan, and any sequence of batches, added groups and emptyings:
-- A tally accepts exactly the batches that have its type, a group number for each row if any are given, only groups that exist, and no more rows than the limit has left. A refused batch changes nothing, and a missing group's position is that of the first such row.
-- Each count is that of the group's accepted rows.
-- A reading lists just the groups that were fed a row with no result, that are an average of no rows, or whose rounded answer doesn't fit, each once and for the reason given above. Those hold 0. Every other group holds the exact answer for its accepted rows, rounded once.
-- So no total or average rests on a row that had no result, and none depends on the order of the rows, the batches, the cores or another group's rows. kernels/tally_laws.stet says so.
-- A plan is refused just if its limit is below 1, and keeps what was asked for. It says that it needs no overflow check only if no rows within its limit could overflow. Its derived type gives up digits as below, and can only overflow if it's a total that has reached 38 whole digits.
-- Its width is the narrowest that holds the largest sum with the zeros that the result's places add, and the largest divisor, or else it's four words.
+**Totals and averages.** However you feed a tally, add groups to it and empty it:
+- It accepts a batch exactly when the type is right, any group numbers are one to a row, every group exists and the limit has room. A refused batch changes nothing. If it's refused for a missing group, the position is that of the first such row.
+- Each count is the number of rows that its group has accepted.
+- A group is listed exactly when it was fed a row with no result, is an average of no rows, or has a rounded answer that doesn't fit. It holds 0, and is listed once, for the reason given under "Totals and averages" above.
+- Every other group holds the exact answer for its accepted rows, rounded once.
+- So no total or average rests on a row that had no result. None depends on the order of the rows, the batches, the cores or another group's rows.
 
-`aggregated` in planning/outcome.stet says what a group should get. In a claim of your own, `tally.accepted()` is the rows so far, a batch adds `batch_of(column.outcomes(), groups)` to them, and a reading is `plan.outcomes(tally.accepted(), tally.counts.size)`.
-
-**Plans.**
-- A plan or a conversion keeps the rounding and the result type that were asked for.
-- It says that it needs no overflow check only if every exact answer for its declared types is within the result's range.
-- A derived type loses a fractional digit only at 38 digits, and a whole digit only when no fractional one is left. While it has a fractional digit or fewer than 38 in all, no answer can overflow it.
-- Its width is one word if that holds its bound on the scaled operands, the exact answer and the power of ten that's divided by, or else two if they do, or else four. No values of its types pass that bound.
-- The bound can be too large even for four words: `decimal(38, 0)` divided by `decimal(38, 38)` into `decimal(38, 38)` has one of 114 digits. Four words still hold every number of each row that has a result, and any other row is listed.
+**Plans,** including conversions and aggregations:
+- A plan keeps the rounding and the result type that you asked for. An aggregation keeps its limit too, and is refused exactly when that's below 1.
+- It skips its overflow check only if no values of its types could overflow. For an aggregation, that's in any number of rows up to its limit.
+- A derived type gives up a fractional digit only at 38 digits, and a whole digit only when no fractional one is left. That it starts from the digits in the table under "Result types" is only tested.
+- A plan's own arithmetic can overflow a derived type only if that's `decimal(38, 0)`. An average never overflows its derived type.
+- The width is the narrowest that holds a bound worked out from the types, or else four words. No scaled operand, exact answer or divisor is larger than that bound. For an aggregation, it covers the largest sum with any zeros that the result's places add, and the largest divisor.
+- The bound can be too large even for four words: `decimal(38, 0)` divided by `decimal(38, 38)` into `decimal(38, 38)` has one of 114 digits. That loses nothing, since four words hold every number of a row that has a result.
 
 ### Where the proofs stop
-- **They assume that floats follow IEEE 754.** The prover can't see that a float's rounding is exact, or read its bits. So arithmetic/ieee.stet states the standard in whole numbers, and the claims on a run's results, on chains, on picked values, on a tally's readings, and that every column's values fit, hold if it's true. That statement is only tested. The bounds on the vectors' errors are proved from it. To rely on those claims in one of your own, put it inside `if decimals.floats_follow_ieee() { … }`, as slow/importer.sh does.
-- **They're about calls that return.** That a run or a tally neither panics nor hangs is only tested.
+- **They assume that floats follow IEEE 754,** because some shortcuts use floats. arithmetic/ieee.stet states that assumption, which is only tested. The rules on a run's results, chains, picked values and a tally's readings rest on it, and so does the rule that every column's values fit.
+- **They're about calls that return.** That planning, checking a column, running and tallying neither panic nor hang is only tested. `rows(start, end)` does panic if its range isn't within the column, and so does a negative number of groups.
 - **They're about the source.** They trust the compiler, std and the big integers of `big`, and that std's parallel loops give a plain loop's results.
+
+### Relying on them in your own claims
+Put your claim inside `if decimals.floats_follow_ieee() { … }`, as slow/importer.sh does. An outcome is a row's value, or its reason for having none.
+
+| To speak of | Write |
+|-|-|
+| A column's rows | `column.outcomes()` |
+| A single value on every row | `single.outcomes(rows)` |
+| A run's results | `results.are(plan.outcomes(left.outcomes(), right.outcomes()))` |
+| The rows that a tally has accepted | `tally.accepted()` |
+| The rows that a batch adds to those | `batch_of(column.outcomes(), groups)` |
+| A tally's reading | `results.are(plan.outcomes(tally.accepted(), tally.counts.size))` |
+
+planning/outcome.stet defines what a row or a group should get, and arithmetic/exact.stet what each rounding means. The claims on what must never happen are in chain_laws.stet, single_laws.stet and tally_laws.stet, in kernels/.
 
 ## What's only tested
 - The statement of IEEE 754, on zeros, ties, the ends of the range and drawn floats (arithmetic/ieee.tests).
