@@ -14,3 +14,17 @@ These follow README.md or NOTES.md, so they aren't bugs, but each could hurt a u
 2. **Should `rows(start, end)` fail instead of panicking?** `rows(2, 4)` of three rows stops the program, as a slice would. So a loop over batches of 4,096 has to shorten the last one. A missing position or group is a failure that the caller can catch.
 3. **Should picking a row with no result be refused?** This is NOTES.md's open question. Total [9999.99, 0.01] into `decimal(6, 2)`, pick it and divide by it. Every share is 0 and is listed as overflowed. That's safe if the lists are read, but they blame each line when only the total overflowed.
 4. **Should a single value of the wrong type be named as one?** With a right column and a wrong single value, the message is "the plan is for a decimal(6, 2), but the column is a decimal(5, 4)". That points at the operand that was fine.
+
+## 2027-01-07, at e0146ee
+**I found no bug.** I looked where the review above didn't, again from programs that add the package:
+- The answers of the 118 million plans: every pair of types, operation and result scale, with a drawn precision and rounding, on four drawn rows that were repeated to reach the shortcuts. All agreed with tests/model.stet, and so did about 4 million in a release and a million in a `--min` build. For 1.2 million of them, the width and the overflow check matched a rule that I worked out in Python.
+- The assumption about floats, from a C host that changes the rounding mode, flushes tiny floats to zero or traps on float errors. That host also called from 16 threads with small stacks, and after a fork. No value changed.
+- Runs in a canceled task, and runs stopped by a limit on CPU time or memory, with `STET_CORES` at 1, 4 and 64. Every run that finished had the same results, as did the runs after a stop.
+- Totals and averages of 9 billion rows of 38 nines, half of them negative, at the largest limit. Also a copied tally, group numbers and positions at the ends of Int, exponents beyond 64 bits, and writing and reading back values of every type.
+- The ticket's promises of speed. Over 300 drawn plans on two million rows, a single value took about as long as a column of copies, and at worst 1.3 times as long. bench/report.stet and bench/chain.stet take about as long as before the ticket. With eight programs sharing four cores, results were the same, though batches took 1.7 times as long as with `STET_CORES=1`.
+- README.md's three programs print what it says. slow/importer.sh passes, and so does `stet release`, of the package and of an importer.
+
+### For the owner to decide
+The four questions above are still open, and this is a fifth.
+
+5. **Should README.md's report by group use `pick`?** It asks `totals.overflowed.has(customer) or totals.divided_by_zero.has(customer)` for each customer, which walks both lists each time. I copied that loop for the averages of a million customers, half of whom had no lines. It took 108 seconds, where `totals.pick(customer).value()` took 0.035. The package isn't slow and the answers are right, but users will copy the example.
