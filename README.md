@@ -16,9 +16,13 @@ fn main() {
   rates = [rate.parse("1.0825"), rate.parse("1.2")]
   totals = plan.run(Column(money, prices), Column(rate, rates))
 
-  Console.print(money.format(totals.values[0]))    // 21.64
-  Console.print("overflowed: {totals.overflowed}")  // overflowed: [1]
+  Console.print(money.format(totals.values[0]))
+  Console.print("overflowed: {totals.overflowed}")
 }
+```
+```text
+21.64
+overflowed: [1]
 ```
 
 demo/main.stet is a longer example. Build it with `stet build demo/main.stet -o tmp/demo`.
@@ -254,4 +258,5 @@ planning/outcome.stet defines what a row or a group should get, and arithmetic/e
 - That a plan of any kind keeps its overflow check only if some values overflow when they're rounded `:up`. So another rounding may keep a check that it never needs. A remainder may too, in any rounding.
 - Which position `Column(type, values)` names when it fails, and when two columns are equal.
 - Reading and writing text.
+- That each program on this page prints what's shown below it (test/readme.sh).
 - That a program which imports this package can prove claims that rely on it. slow/importer.sh tries one, which includes a chain of two plans, a tally and a single value. The gate doesn't run that script, so run it after changing a proof.
