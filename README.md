@@ -90,10 +90,53 @@ customer 2, 1 line: 37.50
 | `tally.results()` | Returns `Results` with a row for each group, and changes nothing. |
 | `tally.counts` | Each group's number of rows, including those with no result. |
 
-- A total is the exact sum, and an average is that divided by the count. Each is rounded once, and only then judged for overflow.
+- A total is the exact sum, and an average is that divided by the count. Each is rounded once, and only then judged for overflow. **A total's derived type can have fewer places than its column,** as the next section shows.
 - A group with no rows has a total of 0. Its average is listed as divided by zero.
 - A group that was fed a row with no result has none, even if the plan doesn't check for overflow. It's listed as overflowed if any such row had overflowed, and otherwise as divided by zero.
 - `feed` fails with a `Refusal`, and changes nothing, if the column has the `:wrong_type`, the rows and the numbers have `:different_sizes`, a row names a `:missing_group`, or the batch would go `:over_limit`. A missing group comes with the first such row's position in the batch.
+
+### When a total gives up places
+**A total of a long type can lose its cents, and nothing is listed when it does.** Its derived type makes room for the whole digits of `limit` rows first, however few you feed, and the sum is rounded to the places that are left.
+
+The total of a `decimal(p, s)` with any places keeps them all exactly when the limit is at most 10^(38 - p). It gives up one for each further power of ten that the limit needs, until none is left. So a limit of 1,000 keeps the cents of a `decimal(35, 2)`, and a limit of a billion only those of a `decimal(29, 2)` or a shorter type. With a limit of 1,000, the amounts 19.99 and 0.50 total:
+
+| As amounts of | Derived type | Total |
+|-|-|-|
+| `decimal(35, 2)` | `decimal(38, 2)` | 20.49 |
+| `decimal(36, 2)` | `decimal(38, 1)` | 20.5 |
+| `decimal(38, 2)` | `decimal(38, 0)` | 20 |
+
+Later plans use the rounded total, so these amounts' shares of 20 add up to 1.0245. To keep the places, declare the result's type with `into`, and give it at least the column's scale. Then a total is exact, or else it's listed as overflowed. This is demo/long_total.stet:
+
+```stet
+import acme/decimals { Aggregation, Column, DecimalType, Tally }
+
+fn main() {
+  long = DecimalType(38, 2)
+  derived = Aggregation(:total, long, :half_even, limit: 1000)
+  declared = Aggregation(:total, long, :half_even, limit: 1000, into: long)
+
+  amounts = [long.parse("19.99"), long.parse("0.50")]
+  print_total(derived, amounts)
+  print_total(declared, amounts)
+  print_total(declared, amounts + [long.largest()])
+}
+
+fn print_total(plan: Aggregation, amounts: [i128]) {
+  var tally = Tally(plan, groups: 1)
+  tally.feed(Column(plan.source(), amounts))
+  totals = tally.results()
+  total = totals.pick(0).value().map(units => totals.declared.format(units)) else "no total"
+  Console.print("{totals.declared}: {total}, overflowed: {totals.overflowed}")
+}
+```
+```text
+decimal(38, 0): 20, overflowed: []
+decimal(38, 2): 20.49, overflowed: []
+decimal(38, 2): no total, overflowed: [0]
+```
+
+An average's derived type always keeps its column's places, though it may get fewer than six more.
 
 ## One value for every row
 A `Single` stands for every row of one operand, in the same plan as for two columns. This is demo/tax_and_shares.stet:
@@ -138,7 +181,7 @@ fn show(found: Results, at: Int) -> Text {
 | `plan.run_single_left(single, column)`, `run_single_right(column, single)` | Return `Results` with a row for each of the column's. They fail if either operand has the wrong type. |
 | `plan.run_single_left_into(single, column, edit results)`, `run_single_right_into(column, single, edit results)` | Do the same in the memory of earlier results. |
 
-The results are those of a column of copies. So dividing by a single 0 lists every row. **A value picked from a row with no result has none**, and then every row is listed too, as in any chain of plans.
+The results are those of a column of copies. So dividing by a single 0 lists every row. **A value picked from a row with no result has none**, and then every row is listed too, as in any chain of plans. Before you take shares of a long type's total, see "When a total gives up places".
 
 ## Result types
 With p for an operand's precision, s for its scale and w = p - s, a result asks for these digits:
@@ -223,6 +266,7 @@ These rules hold for any types, operation, rounding and values, within the three
 - A plan keeps the rounding and the result type that you asked for. An aggregation keeps its limit too, and is refused exactly when that's below 1.
 - It skips its overflow check only if no values of its types could overflow. For an aggregation, that's in any number of rows up to its limit.
 - A derived type gives up a fractional digit only at 38 digits, and a whole digit only when no fractional one is left. That it starts from the digits in the table under "Result types" is only tested.
+- A total's derived type keeps all of its column's places exactly when there are none or the limit is at most 10^(38 - p). An average's always keeps them.
 - A plan's own arithmetic can overflow a derived type only if that's `decimal(38, 0)`. An average never overflows its derived type.
 - The width is the narrowest that holds a bound worked out from the types, or else four words. No scaled operand, exact answer or divisor is larger than that bound. For an aggregation, it covers the largest sum with any zeros that the result's places add, and the largest divisor.
 - The bound can be too large even for four words: `decimal(38, 0)` divided by `decimal(38, 38)` into `decimal(38, 38)` has one of 114 digits. That loses nothing, since four words hold every number of a row that has a result.

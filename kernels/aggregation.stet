@@ -17,7 +17,9 @@ pub InvalidLimit is Shown {
 }
 
 // `limit` is the most rows that a tally takes, in all of its groups together. The results get a
-// type that's derived from it and from the source's, unless `into` declares another.
+// type that's derived from it and from the source's, unless `into` declares another. A
+// long type's total may get fewer places than its rows have, and is then rounded with nothing
+// listed.
 pub fn Aggregation.new(
   aggregate: Aggregate,
   source: DecimalType,
@@ -32,6 +34,12 @@ pub fn Aggregation.new(
       and result.limit() == limit
       and result.rounding() == rounding
       and result.result_type() == (into else aggregate_type(aggregate, source, limit))
+  }
+
+  // When a derived type keeps all of its column's places.
+  claim if succeeds and into is none {
+    (result.result_type().scale >= source.scale)
+      == (aggregate == :average or source.scale == 0 or limit <= pow10(38 - source.precision))
   }
 
   claim if succeeds and not result.checks_overflow() {

@@ -70,6 +70,37 @@ test "a total that has given up places still adds them up" {
   expect_rows(tally.results(), [1])
 }
 
+test "a long type's total is rounded to the places that are left, and nothing is listed" {
+  (precision, limit, scale, total) = each(
+    (35, 1000, 2, 2049),
+    (35, 1001, 1, 205),
+    (36, 1000, 1, 205),
+    (37, 1000, 0, 20),
+    (38, 1000, 0, 20),
+    (29, 1_000_000_000, 2, 2049),
+    (30, 1_000_000_000, 1, 205),
+  )
+
+  var tally = start(:total, source: DecimalType(precision, 2), limit: limit)
+  feed(edit tally, [1999, 50])
+  expect tally.results().declared == DecimalType(38, scale)
+  expect_rows(tally.results(), [total])
+}
+
+test "a declared type keeps a long total's cents for its shares, and lists an overflow" {
+  long = DecimalType(38, 2)
+  amounts: List<i128> = [1999, 50]
+  var tally = start(:total, source: long, into: long)
+  feed(edit tally, amounts)
+  expect_rows(tally.results(), [2049])
+
+  over = Plan(:divide, long, long, :half_even, into: DecimalType(5, 4))
+  expect_rows(over.run_single_right(Column(long, amounts), tally.results().pick(0)), [9756, 244])
+
+  feed(edit tally, [long.largest()])
+  expect_rows(tally.results(), [0], overflowed: [0])
+}
+
 test "a total that has overflowed can come back" {
   var tally = start(:total, into: money)
   expect tally.plan.checks_overflow()
