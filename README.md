@@ -66,7 +66,10 @@ fn main() {
   bills.add_groups(1)
   second = times.run(Column(money, [1250, 999_999]), Column(quantity, [3, 2]))
   bills.feed(second.column(), [2, 1])
+  print_bills(bills)
+}
 
+fn print_bills(bills: Tally) {
   totals = bills.results()
   for customer, lines in bills.counts {
     is_lost = totals.overflowed.has(customer) or totals.divided_by_zero.has(customer)

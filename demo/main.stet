@@ -21,6 +21,11 @@ fn main() {
   describe("billed", billed)
 
   lines = [("1.7990", "42.105"), ("0.125", "1"), ("-19.99", "2.5"), ("99999", "9999")]
+  print_lines(lines, exact, billed)
+}
+
+fn print_lines(lines: [(Str, Str)], exact: Plan, billed: Plan) {
+  (price, quantity, money) = (billed.left, billed.right, billed.result_type())
   prices = lines.map(line => price.parse(line.0))
   quantities = lines.map(line => quantity.parse(line.1))
 

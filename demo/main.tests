@@ -13,3 +13,15 @@ test "the demo bills three lines, and reports the fourth" {
     "99999 x 9999 = 999890001.0000000, billed as too large",
   ]
 }
+
+// A report that searched the list for each line would run out of time.
+test "a long order is billed in time, though every line is too large" {
+  set_time_limit(60s)
+  (digit, size) = (DecimalType(1, 0), 500_000)
+  exact = Plan(:multiply, digit, digit, :half_even)
+  billed = Plan(:multiply, digit, digit, :half_even, into: digit)
+
+  var stdout = FakeStdout.new()
+  with Console = edit stdout { print_lines(List.filled(size, ("9", "2")), exact, billed) }
+  expect stdout.out.utf8_lossy().count("9 x 2 = 18, billed as too large\n") == size
+}

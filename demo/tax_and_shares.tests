@@ -10,3 +10,12 @@ test "each line gets its tax and its share" {
     "12.50: 13.53 with tax, share 0.2525",
   ]
 }
+
+// Searching the list for each row would run out of time.
+test "a long column is shown in time, though every row is listed" {
+  set_time_limit(60s)
+  (money, size) = (DecimalType(6, 2), 500_000)
+  shares = Plan(:divide, money, money, :half_even)
+    .run_single_right(Column(money, List.filled(size, i128(100))), Single(money, 0))
+  for at in 0..size { expect show(shares, at) == "none" }
+}
