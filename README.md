@@ -37,6 +37,7 @@ demo/main.stet is a longer example. Build it with `stet build demo/main.stet -o 
 | `plan.run(left, right)` | Returns `Results`. It fails if a column has the wrong type, or their sizes differ. |
 | `plan.run_into(left, right, edit results)` | Does the same in the memory of earlier results, or of a new `Results(type)`. |
 | `results.values`, `overflowed`, `divided_by_zero` | A value for each row, and the positions that have no result. **Those rows hold 0, so read the lists.** |
+| `results.pick(position).value()` | One row's value, or none if it's listed. Use it to read row by row, since it searches the lists by halves, where `has` would walk them for every row. |
 | `results.column()` | The values as an operand for the next plan. A row that has no result stays that way. |
 
 The roundings are std's `Round`: `:half_even`, `:half_up`, `:half_down`, `:up` (away from 0), `:down`, `:ceiling` and `:floor`. A remainder has the dividend's sign.
@@ -72,8 +73,7 @@ fn main() {
 fn print_bills(bills: Tally) {
   totals = bills.results()
   for customer, lines in bills.counts {
-    is_lost = totals.overflowed.has(customer) or totals.divided_by_zero.has(customer)
-    total = if is_lost { "no total" } else { totals.declared.format(totals.values[customer]) }
+    total = totals.pick(customer).value().map(sum => totals.declared.format(sum)) else "no total"
     Console.print("customer {customer}, {lines.with_noun("line", "lines")}: {total}")
   }
 }
@@ -305,5 +305,5 @@ planning/outcome.stet defines what a row or a group should get, and arithmetic/e
 - That a plan of any kind keeps its overflow check only if some values overflow when they're rounded `:up`. So another rounding may keep a check that it never needs. A remainder may too, in any rounding.
 - Which position `Column(type, values)` names when it fails, and when two columns are equal.
 - Reading and writing text.
-- That each program on this page prints what's shown below it (test/readme.sh).
+- That each program on this page prints what's shown below it (test/readme.sh). The demos' tests also read half a million listed rows under a time limit, which a walk of the lists for each row wouldn't meet.
 - That a program which imports this package can prove claims that rely on it. slow/importer.sh tries one, which includes a chain of two plans, a tally and a single value. The gate doesn't run that script, so run it after changing a proof.

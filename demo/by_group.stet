@@ -20,8 +20,7 @@ fn main() {
 fn print_bills(bills: Tally) {
   totals = bills.results()
   for customer, lines in bills.counts {
-    is_lost = totals.overflowed.has(customer) or totals.divided_by_zero.has(customer)
-    total = if is_lost { "no total" } else { totals.declared.format(totals.values[customer]) }
+    total = totals.pick(customer).value().map(sum => totals.declared.format(sum)) else "no total"
     Console.print("customer {customer}, {lines.with_noun("line", "lines")}: {total}")
   }
 }

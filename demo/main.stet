@@ -33,7 +33,7 @@ fn print_lines(lines: [(Str, Str)], exact: Plan, billed: Plan) {
   (left, right) = (Column(price, prices), Column(quantity, quantities))
   (products, totals) = (exact.run(left, right), billed.run(left, right))
   for at, (price_text, quantity_text) in lines {
-    total = if totals.overflowed.has(at) { "too large" } else { money.format(totals.values[at]) }
+    total = totals.pick(at).value().map(units => money.format(units)) else "too large"
     product = products.declared.format(products.values[at])
     Console.print("{price_text} x {quantity_text} = {product}, billed as {total}")
   }
