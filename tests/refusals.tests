@@ -1,0 +1,78 @@
+// What a user is told when an operand has the wrong type.
+
+import decimals { Column, DecimalType, Mismatch, Plan, Results, Single }
+
+const money = DecimalType { precision: 6, scale: 2 }
+const rate = DecimalType { precision: 5, scale: 4 }
+
+type Operand = column(Column) | single(Single)
+
+// Returns what the refusal says, if there is one. It has to be the same for new results as for
+// reused ones, and those have to stay as they were.
+fn refusal(plan: Plan, left: Operand, right: Operand) -> Text? {
+  said = refusal_of(() => {
+    _ = match (left, right) {
+      (:column(a), :column(b)) => plan.run(a, b)
+      (:single(a), :column(b)) => plan.run_single_left(a, b)
+      (:column(a), :single(b)) => plan.run_single_right(a, b)
+      (:single(_), :single(_)) => panic("a run needs a column")
+    }
+  })
+
+  var out = earlier_results()
+  expect said == refusal_of(() => match (left, right) {
+    (:column(a), :column(b)) => plan.run_into(a, b, edit out)
+    (:single(a), :column(b)) => plan.run_single_left_into(a, b, edit out)
+    (:column(a), :single(b)) => plan.run_single_right_into(a, b, edit out)
+    (:single(_), :single(_)) => panic("a run needs a column")
+  })
+
+  if said is not none { expect out.column() == earlier_results().column() }
+  said
+}
+
+fn refusal_of(run: fn() fails Mismatch) -> Text? {
+  run() catch why { return "{why}" }
+  none
+}
+
+// These are rates. Row 0 is 1.0825, row 1 overflows, and row 2 has a divisor of zero.
+fn earlier_results() -> Results {
+  dividends: List<i128> = [10_825, 99_999, 1]
+  divisors: List<i128> = [10_000, 1, 0]
+  Plan(:divide, rate, rate, :half_even, into: rate)
+    .run(Column(rate, dividends), Column(rate, divisors))
+}
+
+test "a single value of the wrong type is called one, even with no rows or no result" {
+  amounts: List<i128> = [100]
+  plan = Plan(:add, money, money, :half_even)
+  column = Operand.column(Column(money, amounts[..each(1, 0)]))
+  (made, earlier) = (Single(rate, 10_825), earlier_results())
+  single = Operand.single(each(made, earlier.pick(1), earlier.pick(2)))
+  said = "the plan is for a decimal(6, 2), but the single value is a decimal(5, 4)"
+  expect refusal(plan, column, single) == said
+  expect refusal(plan, single, column) == said
+}
+
+test "a column of the wrong type is called one, beside a single value" {
+  rates: List<i128> = [10_825]
+  plan = Plan(:add, money, money, :half_even)
+  (column, single) = (Operand.column(Column(rate, rates)), Operand.single(Single(money, 100)))
+  said = "the plan is for a decimal(6, 2), but the column is a decimal(5, 4)"
+  expect refusal(plan, column, single) == said
+  expect refusal(plan, single, column) == said
+}
+
+test "the left operand is named if it's wrong, and otherwise the right one" {
+  amounts: List<i128> = [100]
+  plan = Plan(:multiply, money, rate, :half_even)
+  long = Operand.column(Column(DecimalType(38, 2), amounts))
+  single = Operand.single(Single(DecimalType(4, 0), 1))
+  expect refusal(plan, long, single)
+    == "the plan is for a decimal(6, 2), but the column is a decimal(38, 2)"
+  expect refusal(plan, single, long)
+    == "the plan is for a decimal(6, 2), but the single value is a decimal(4, 0)"
+  expect refusal(plan, :column(Column(money, amounts)), single)
+    == "the plan is for a decimal(5, 4), but the single value is a decimal(4, 0)"
+}
