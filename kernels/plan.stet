@@ -25,16 +25,28 @@ pub type Plan {
 
 // Why a plan can't run on the operands that it was given.
 pub type Mismatch =
-  | wrong_type(DecimalType, DecimalType)  // The type that was planned for, and the operand's.
+  | wrong_type(DecimalType, DecimalType)  // The type that was planned for, and the column's.
   | different_sizes(Int, Int)
+  | wrong_single_type(DecimalType, DecimalType)  // The type that was planned for, and the value's.
 
 pub Mismatch is Shown {
   fn text(self) -> Text {
     match self {
       :wrong_type(planned, given) => "the plan is for a {planned}, but the column is a {given}"
       :different_sizes(left, right) => "the columns have different sizes, {left} and {right}"
+      :wrong_single_type(planned, given) =>
+        "the plan is for a {planned}, but the single value is a {given}"
     }
   }
+}
+
+// Whether it names this operand, as the kind that it is, and that really has the wrong type.
+spec fn Mismatch.blames_column(self, planned: DecimalType, column: Column) -> Bool {
+  self == :wrong_type(planned, column.declared) and column.declared != planned
+}
+
+spec fn Mismatch.blames_single(self, planned: DecimalType, single: Single) -> Bool {
+  self == :wrong_single_type(planned, single.declared) and single.declared != planned
 }
 
 // The results get the type that `result_type` derives, unless `into` declares another. Either way,
@@ -92,6 +104,12 @@ pub fn Plan.run(self, left: Column, right: Column) -> Results fails Mismatch {
     == (left.declared == @left
       and right.declared == @right
       and left.values.size == right.values.size)
+  claim if fails why {
+    why.blames_column(@left, left)
+      or (left.declared == @left and why.blames_column(@right, right))
+      or (left.declared == @left and right.declared == @right and why is :different_sizes(_, _))
+  }
+
   claim if succeeds { result.declared == @result_type() }
   claim if succeeds and floats_follow_ieee() {
     result.are(@outcomes(left.outcomes(), right.outcomes()))
@@ -109,6 +127,12 @@ pub fn Plan.run_into(self, left: Column, right: Column, edit out: Results) fails
     == (left.declared == @left
       and right.declared == @right
       and left.values.size == right.values.size)
+  claim if fails why {
+    why.blames_column(@left, left)
+      or (left.declared == @left and why.blames_column(@right, right))
+      or (left.declared == @left and right.declared == @right and why is :different_sizes(_, _))
+  }
+
   claim if fails { identical(out, old out) }
   claim if succeeds { out.declared == @result_type() }
   claim if succeeds and floats_follow_ieee() {
@@ -138,6 +162,10 @@ pub fn Plan.run_into(self, left: Column, right: Column, edit out: Results) fails
 // Like `run`, with one value as the left operand of every row. If that has no result, no row does.
 pub fn Plan.run_single_left(self, left: Single, right: Column) -> Results fails Mismatch {
   claim succeeds == (left.declared == @left and right.declared == @right)
+  claim if fails why {
+    why.blames_single(@left, left) or (left.declared == @left and why.blames_column(@right, right))
+  }
+
   claim if succeeds { result.declared == @result_type() }
   claim if succeeds and floats_follow_ieee() {
     result.are(@outcomes(left.outcomes(right.values.size), right.outcomes()))
@@ -152,6 +180,10 @@ pub fn Plan.run_single_left_into(self, left: Single, right: Column, edit out: Re
     fails Mismatch {
   spec outcomes = @outcomes(left.outcomes(right.values.size), right.outcomes())
   claim succeeds == (left.declared == @left and right.declared == @right)
+  claim if fails why {
+    why.blames_single(@left, left) or (left.declared == @left and why.blames_column(@right, right))
+  }
+
   claim if fails { identical(out, old out) }
   claim if succeeds { out.declared == @result_type() }
   claim if succeeds and floats_follow_ieee() { out.are(outcomes) }
@@ -165,6 +197,10 @@ pub fn Plan.run_single_left_into(self, left: Single, right: Column, edit out: Re
 // The same, with one value as the right operand.
 pub fn Plan.run_single_right(self, left: Column, right: Single) -> Results fails Mismatch {
   claim succeeds == (left.declared == @left and right.declared == @right)
+  claim if fails why {
+    why.blames_column(@left, left) or (left.declared == @left and why.blames_single(@right, right))
+  }
+
   claim if succeeds { result.declared == @result_type() }
   claim if succeeds and floats_follow_ieee() {
     result.are(@outcomes(left.outcomes(), right.outcomes(left.values.size)))
@@ -179,6 +215,10 @@ pub fn Plan.run_single_right_into(self, left: Column, right: Single, edit out: R
     fails Mismatch {
   spec outcomes = @outcomes(left.outcomes(), right.outcomes(left.values.size))
   claim succeeds == (left.declared == @left and right.declared == @right)
+  claim if fails why {
+    why.blames_column(@left, left) or (left.declared == @left and why.blames_single(@right, right))
+  }
+
   claim if fails { identical(out, old out) }
   claim if succeeds { out.declared == @result_type() }
   claim if succeeds and floats_follow_ieee() { out.are(outcomes) }
@@ -228,6 +268,7 @@ pub spec fn Conversion.outcomes(self, source: [Outcome]) -> [Outcome] {
 
 pub fn Conversion.run(self, source: Column) -> Results fails Mismatch {
   claim succeeds == (source.declared == @source)
+  claim if fails why { why.blames_column(@source, source) }
   claim if succeeds { result.declared == @result_type() }
   claim if succeeds and floats_follow_ieee() { result.are(@outcomes(source.outcomes())) }
 
@@ -240,6 +281,7 @@ pub fn Conversion.run(self, source: Column) -> Results fails Mismatch {
 // was.
 pub fn Conversion.run_into(self, source: Column, edit out: Results) fails Mismatch {
   claim succeeds == (source.declared == @source)
+  claim if fails why { why.blames_column(@source, source) }
   claim if fails { identical(out, old out) }
   claim if succeeds { out.declared == @result_type() }
   claim if succeeds and floats_follow_ieee() { out.are(@outcomes(source.outcomes())) }

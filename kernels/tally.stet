@@ -103,6 +103,10 @@ pub fn Tally.feed(edit self, column: Column, groups: [Int]? = none) fails Refusa
       and (groups?.size else batch.size) == batch.size
       and are_among(batch, @counts.size)
       and (old self).accepted().size + batch.size <= @plan.limit())
+  claim if fails :wrong_type(planned, given) {
+    planned == @plan.source() and given == column.declared and given != planned
+  }
+
   claim if fails :missing_group(at) { is_first_missing(batch, @counts.size, at) }
   claim if fails { identical(self, old self) }
   claim if succeeds { @accepted() == (old self).accepted() + batch }

@@ -76,3 +76,26 @@ test "the left operand is named if it's wrong, and otherwise the right one" {
   expect refusal(plan, :column(Column(money, amounts)), single)
     == "the plan is for a decimal(5, 4), but the single value is a decimal(4, 0)"
 }
+
+// The other two differ from money in just the precision, or just the scale.
+const few_types: List<DecimalType> = [
+  money,
+  DecimalType { precision: 7, scale: 2 },
+  DecimalType { precision: 6, scale: 3 },
+]
+
+test "any refusal for a type describes the first operand that is wrong" {
+  amounts: List<i128> = [100]
+  plan = Plan(:add, each(few_types), each(few_types), :half_even)
+  kinds = each(["column", "column"], ["single value", "column"], ["column", "single value"])
+  (planned, given) = ([plan.left, plan.right], [each(few_types), each(few_types)])
+  operands = [0, 1].map(side => if kinds[side] == "column" {
+    Operand.column(Column(given[side], amounts))
+  } else {
+    Operand.single(Single(given[side], 100))
+  })
+
+  wrong = [0, 1].find_where(side => given[side] != planned[side])
+  expect refusal(plan, operands[0], operands[1])
+    == wrong.map(at => "the plan is for a {planned[at]}, but the {kinds[at]} is a {given[at]}")
+}
