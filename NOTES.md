@@ -21,6 +21,7 @@
 15. With a single value, each result is the exact answer for its row and that value, in the order that I gave them, rounded once. Rules 2, 8 and 9 hold as if it were a column of copies.
 16. A single value never changes, whatever becomes of the results that it came from.
 17. Apart from its results, a run with a single value needs no memory that grows with the rows, even if none of them has a result.
+18. A refusal for a wrong type names an operand that really has the wrong type, as the kind of operand that it is. If both have, it names the left one.
 
 ## Other rules
 - Reading text never rounds. A number with more places or whole digits than its type is refused, though zeros at either end don't count.
@@ -37,5 +38,4 @@
 - A tally may have no groups yet. Then it refuses any row, even with no group numbers, since group 0 is missing. A negative group is always missing.
 - A row with no result counts toward the limit, and has to name a group that exists.
 - A group that was fed a row with no result is listed for that row's reason, even if its other rows would overflow.
-- A single value of the wrong type gets the same `Mismatch` as a column, whose message calls it a column. If both operands have the wrong type, the left one is named.
 - A single value with no result loses nothing on an empty column, which has no rows to list.

@@ -181,7 +181,7 @@ fn show(found: Results, at: Int) -> Text {
 | `Single(type, units)` | Makes one, and fails with `SingleOutOfRange` if the number doesn't fit the type. |
 | `results.pick(position)` | Makes one from a row, and fails with `MissingRow` if there's no such position. It borrows nothing, so the results can be reused. |
 | `single.declared`, `value()` | Its type, and its number, which is none if the picked row had no result. |
-| `plan.run_single_left(single, column)`, `run_single_right(column, single)` | Return `Results` with a row for each of the column's. They fail if either operand has the wrong type. |
+| `plan.run_single_left(single, column)`, `run_single_right(column, single)` | Return `Results` with a row for each of the column's. They fail with a `Mismatch` if either operand has the wrong type. That's `:wrong_type(planned, given)` for the column, and `:wrong_single_type(planned, given)` for the single value. If both are wrong, it's for the left one. |
 | `plan.run_single_left_into(single, column, edit results)`, `run_single_right_into(column, single, edit results)` | Do the same in the memory of earlier results. |
 
 The results are those of a column of copies. So dividing by a single 0 lists every row. **A value picked from a row with no result has none**, and then every row is listed too, as in any chain of plans. Before you take shares of a long type's total, see "When a total gives up places".
@@ -258,6 +258,9 @@ These rules hold for any types, operation, rounding and values, within the three
 - A run accepts a single value and a column exactly when they have its plan's types. If it refuses them, the earlier results are unchanged.
 - Its results are those of a column of copies, on the side where you gave the value. So no number rests on a picked row that had no result.
 
+**Refusals.**
+- If a plan, a conversion or a tally refuses a type, the failure holds the planned type and that of an operand which doesn't have it. Its case says whether that's a column or a single value. If both operands are wrong, it's the left one.
+
 **Totals and averages.** However you feed a tally, add groups to it and empty it:
 - It accepts a batch exactly when the type is right, any group numbers are one to a row, every group exists and the limit has room. A refused batch changes nothing. If it's refused for a missing group, the position is that of the first such row.
 - Each count is the number of rows that its group has accepted.
@@ -298,8 +301,8 @@ planning/outcome.stet defines what a row or a group should get, and arithmetic/e
 - That built code agrees with a plain version in big integers (tests/model.stet): on awkward values, for all 606,841 pairs of types with an operation drawn for each, on columns of thousands of rows of mixed lengths, and on drawn chains of plans and batches. test/any_machine.sh repeats some of the last two with and without AVX-512, on one, two and three cores. No other kind of processor is tried.
 - That built tallies agree with that plain version, over drawn batches, refusals, added groups and emptyings, and on ten million rows. test/any_machine.sh repeats the drawn ones too.
 - That built runs with a single value agree with that plain version, on drawn plans, which test/any_machine.sh repeats. On ten million rows they're compared with known answers, and with runs on a column of copies (test/long_single.stet). Their speed and memory are only measured.
-- What a failure says when a single value or a position is refused.
-- Which fault a refused batch is said to have, and the types and sizes that come with it.
+- The words of a failure's message, and the numbers in it when a value, a position or columns of different sizes are refused.
+- Which fault a refused batch is said to have, and the sizes that come with it.
 - That a batch does no work for groups that it doesn't name (test/long_tally.stet). A tally's speed and memory are only measured.
 - That the shortcuts answer short values themselves, and that the digits which a result asks for are those in the table above.
 - That a plan of any kind keeps its overflow check only if some values overflow when they're rounded `:up`. So another rounding may keep a check that it never needs. A remainder may too, in any rounding.

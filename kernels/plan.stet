@@ -139,8 +139,8 @@ pub fn Plan.run_into(self, left: Column, right: Column, edit out: Results) fails
     out.are(@outcomes(left.outcomes(), right.outcomes()))
   }
 
-  expect_type(@left, left.declared)
-  expect_type(@right, right.declared)
+  expect_column(@left, left)
+  expect_column(@right, right)
   if left.values.size != right.values.size {
     fail :different_sizes(left.values.size, right.values.size)
   }
@@ -188,8 +188,8 @@ pub fn Plan.run_single_left_into(self, left: Single, right: Column, edit out: Re
   claim if succeeds { out.declared == @result_type() }
   claim if succeeds and floats_follow_ieee() { out.are(outcomes) }
 
-  expect_type(@left, left.declared)
-  expect_type(@right, right.declared)
+  expect_single(@left, left)
+  expect_column(@right, right)
   pairing = Pairing { column: right, single: left, side: :left }
   out.fill_with_single(@kernel, pairing, proof_only(outcomes))
 }
@@ -223,8 +223,8 @@ pub fn Plan.run_single_right_into(self, left: Column, right: Single, edit out: R
   claim if succeeds { out.declared == @result_type() }
   claim if succeeds and floats_follow_ieee() { out.are(outcomes) }
 
-  expect_type(@left, left.declared)
-  expect_type(@right, right.declared)
+  expect_column(@left, left)
+  expect_single(@right, right)
   pairing = Pairing { column: left, single: right, side: :right }
   out.fill_with_single(@kernel, pairing, proof_only(outcomes))
 }
@@ -286,7 +286,7 @@ pub fn Conversion.run_into(self, source: Column, edit out: Results) fails Mismat
   claim if succeeds { out.declared == @result_type() }
   claim if succeeds and floats_follow_ieee() { out.are(@outcomes(source.outcomes())) }
 
-  expect_type(@source, source.declared)
+  expect_column(@source, source)
   rows = Rows { left: source.values, right: source.values }
   inherited = Inherited { left: source.gaps, right: source.gaps }
   out.fill(@kernel, rows, inherited)
@@ -295,6 +295,10 @@ pub fn Conversion.run_into(self, source: Column, edit out: Results) fails Mismat
   }
 }
 
-fn expect_type(planned: DecimalType, given: DecimalType) fails Mismatch {
-  if given != planned { fail :wrong_type(planned, given) }
+fn expect_column(planned: DecimalType, column: Column) fails Mismatch {
+  if column.declared != planned { fail :wrong_type(planned, column.declared) }
+}
+
+fn expect_single(planned: DecimalType, single: Single) fails Mismatch {
+  if single.declared != planned { fail :wrong_single_type(planned, single.declared) }
 }

@@ -105,9 +105,9 @@ test "an operand of the wrong type is refused, even with no rows, and the result
   (wrong, size) = (Single(wide, 10_825), each(0, 1))
   (amounts, rates) = (Column(money, prices[..size]), Column(rate, prices[..size]))
   var out = quotients()
-  expect plan.run_single_right_into(amounts, wrong, edit out) fails Mismatch.wrong_type(rate, wide)
+  expect plan.run_single_right_into(amounts, wrong, edit out) fails :wrong_single_type(rate, wide)
   expect plan.run_single_right_into(rates, wrong, edit out) fails Mismatch.wrong_type(money, rate)
-  expect plan.run_single_left_into(wrong, amounts, edit out) fails Mismatch.wrong_type(money, wide)
+  expect plan.run_single_left_into(wrong, amounts, edit out) fails :wrong_single_type(money, wide)
   expect plan.run_single_left_into(Single(money, 1), amounts, edit out) fails Mismatch.wrong_type(
     rate, money,
   )
