@@ -30,7 +30,7 @@ demo/main.stet is a longer example. Build it with `stet build demo/main.stet -o 
 | Call | What it does |
 |-|-|
 | `DecimalType(precision, scale)` | Declares a type. It has `parse`, `format`, `holds` and `largest`. |
-| `Column(type, values)` | Borrows a slice, and fails if a value doesn't fit the type. `rows(start, end)` takes a batch of it, whose positions count from 0. |
+| `Column(type, values)` | Borrows a slice, and fails if a value doesn't fit the type. `rows(start, end)` takes a batch of it, and **panics if that isn't within the column,** so shorten the last one as under "Batches". |
 | `Plan(operation, left, right, rounding)` | Plans `:add`, `:subtract`, `:multiply`, `:divide` or `:remainder`. Add `into: type` to declare the result's type yourself. |
 | `Conversion(source, into, rounding)` | Plans a change of type, like SQL's CAST. It runs on one column. |
 | `plan.result_type()`, `width()`, `checks_overflow()` | Say what was planned. |
@@ -41,6 +41,32 @@ demo/main.stet is a longer example. Build it with `stet build demo/main.stet -o 
 | `results.column()` | The values as an operand for the next plan. A row that has no result stays that way. |
 
 The roundings are std's `Round`: `:half_even`, `:half_up`, `:half_down`, `:up` (away from 0), `:down`, `:ceiling` and `:floor`. A remainder has the dividend's sign.
+
+## Batches
+`column.rows(start, end)` is the rows from `start` up to but not including `end`, with positions that count from 0. Like a slice, it stops the program with a panic if that range isn't within the column, which `catch` doesn't handle. So end the last batch at the column's size. This is demo/batches.stet:
+
+```stet
+import acme/decimals { Column, DecimalType }
+
+const batch_size = 2
+
+fn main() {
+  money = DecimalType(6, 2)
+  amounts: List<i128> = [100, 200, 300, 400, 500]
+  column = Column(money, amounts)
+
+  for start in 0..column.values.size by batch_size {
+    end = min(start + batch_size, column.values.size)  // The last batch may be short.
+    batch = column.rows(start, end)
+    Console.print(batch.values.map(units => money.format(units)).join(", "))
+  }
+}
+```
+```text
+1.00, 2.00
+3.00, 4.00
+5.00
+```
 
 ## Chains of plans
 The column of some results knows which rows have no result, and why. Any plan or conversion that reads such a row, on either side, gives it no result: it holds 0, and is listed for the same reason. So the last plan's lists name every row that lost its result on the way.

@@ -95,7 +95,7 @@ fn first_misfit(declared: DecimalType, values: [i128]) -> Size {
 }
 
 // The rows from `start` up to `end`, without checking them again. Those that have no result stay
-// that way.
+// that way. Like a slice, it panics if `end` is past the size, so a loop shortens its last batch.
 pub fn Column.rows(self, start: Size, end: Size) -> Column {
   require start <= end <= @values.size
   claim result.declared == @declared and result.values == @values[start..end]
