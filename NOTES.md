@@ -1,7 +1,7 @@
 # Notes
 
 ## Open questions about the spec
-- What should picking a row that has no result give, such as a total that overflowed? The ticket only refuses a position that doesn't exist, and rule 8 says that its 0 mustn't be used. So the pick succeeds, and the single value has no result either. A run then lists every row, as it would for a column of copies.
+None.
 
 ## Rules that must always hold
 1. Each result is the exact answer, rounded once to the result's scale in the way that I asked for.

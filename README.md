@@ -205,7 +205,7 @@ fn show(found: Results, at: Int) -> Text {
 | Call | What it does |
 |-|-|
 | `Single(type, units)` | Makes one, and fails with `SingleOutOfRange` if the number doesn't fit the type. |
-| `results.pick(position)` | Makes one from a row, and fails with `MissingRow` if there's no such position. It borrows nothing, so the results can be reused. |
+| `results.pick(position)` | Makes one from a row, even one with no result, and fails with `MissingRow` if there's no such position. It borrows nothing, so the results can be reused. |
 | `single.declared`, `value()` | Its type, and its number, which is none if the picked row had no result. |
 | `plan.run_single_left(single, column)`, `run_single_right(column, single)` | Return `Results` with a row for each of the column's. They fail with a `Mismatch` if either operand has the wrong type. That's `:wrong_type(planned, given)` for the column, and `:wrong_single_type(planned, given)` for the single value. If both are wrong, it's for the left one. |
 | `plan.run_single_left_into(single, column, edit results)`, `run_single_right_into(column, single, edit results)` | Do the same in the memory of earlier results. |

@@ -28,3 +28,5 @@ These follow README.md or NOTES.md, so they aren't bugs, but each could hurt a u
 The four questions above are still open, and this is a fifth.
 
 5. **Should README.md's report by group use `pick`?** It asks `totals.overflowed.has(customer) or totals.divided_by_zero.has(customer)` for each customer, which walks both lists each time. I copied that loop for the averages of a million customers, half of whom had no lines. It took 108 seconds, where `totals.pick(customer).value()` took 0.035. The package isn't slow and the answers are right, but users will copy the example.
+
+The owner has since settled all five. README.md now warns of the first two, the third stays as built, and the last two are mended.
