@@ -127,7 +127,7 @@ customer 2, 1 line: 37.50
 ### When a total gives up places
 **A total of a long type can lose its cents, and nothing is listed when it does.** Its derived type makes room for the whole digits of `limit` rows first, however few you feed, and the sum is rounded to the places that are left.
 
-The total of a `decimal(p, s)` with any places keeps them all exactly when the limit is at most 10^(38 - p). It gives up one for each further power of ten that the limit needs, until none is left. So a limit of 1,000 keeps the cents of a `decimal(35, 2)`, and a limit of a billion only those of a `decimal(29, 2)` or a shorter type. With a limit of 1,000, the amounts 19.99 and 0.50 total:
+The total of a `decimal(p, s)` keeps all s places exactly when the limit is at most 10^(38 - p), or s is 0. Otherwise it gives up one for each further power of ten that the limit needs, until none is left. So a limit of 1,000 keeps the cents of a `decimal(35, 2)`, and a limit of a billion only those of a `decimal(29, 2)` or a shorter type. With a limit of 1,000, the amounts 19.99 and 0.50 total:
 
 | As amounts of | Derived type | Total |
 |-|-|-|
