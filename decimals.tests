@@ -189,3 +189,16 @@ test "a conversion rounds, pads and lists what doesn't fit" {
   expect not longer.checks_overflow() and longer.width() == :two_words
   expect longer.run(Column(money, values)) fails Mismatch.wrong_type(rate, money)
 }
+
+test "a conversion rounds before it looks for an overflow, and never writes a negative zero" {
+  (source, into) = (DecimalType(5, 3), DecimalType(4, 2))
+  values: List<i128> = [-4, -5, -6, 99_995]
+  (rounding, written, overflowed) = each<(Round, List<Text>, List<Int>)>(
+    (:half_even, ["0.00", "0.00", "-0.01", "0.00"], [3]),
+    (:floor, ["-0.01", "-0.01", "-0.01", "99.99"], []),
+  )
+
+  found = Conversion(source, into, rounding).run(Column(source, values))
+  expect found.values.map(units => into.format(units)) == written
+  expect found.overflowed == overflowed and found.divided_by_zero.is_empty()
+}

@@ -1,6 +1,7 @@
 // What a user is told when an operand has the wrong type.
 
-import decimals { Column, DecimalType, Mismatch, Plan, Results, Single }
+import decimals { Column, Conversion, DecimalType, Mismatch, Plan, Results, Single }
+import ./helpers { expect_rows }
 
 const money = DecimalType { precision: 6, scale: 2 }
 const rate = DecimalType { precision: 5, scale: 4 }
@@ -98,4 +99,23 @@ test "any refusal for a type describes the first operand that is wrong" {
   wrong = [0, 1].find_where(side => given[side] != planned[side])
   expect refusal(plan, operands[0], operands[1])
     == wrong.map(at => "the plan is for a {planned[at]}, but the {kinds[at]} is a {given[at]}")
+}
+
+test "columns are refused for a type before their sizes" {
+  (amounts, rates): (List<i128>, List<i128>) = ([100, 200], [10_825])
+  plan = Plan(:add, money, money, :half_even)
+  expect refusal(plan, :column(Column(money, amounts)), :column(Column(rate, rates)))
+    == "the plan is for a decimal(6, 2), but the column is a decimal(5, 4)"
+}
+
+test "a conversion that refuses a column leaves the earlier results as they were" {
+  (source, into) = (DecimalType(5, 3), DecimalType(4, 2))
+  (values, amounts): (List<i128>, List<i128>) = ([-4, -5, -6, 99_995], [100])
+  conversion = Conversion(source, into, :half_even)
+  var out = conversion.run(Column(source, values))
+  wrong = Column(money, amounts)
+  expect refusal_of(() => conversion.run_into(wrong, edit out))
+    == "the plan is for a decimal(5, 3), but the column is a decimal(6, 2)"
+  expect out.declared == into
+  expect_rows(out, [0, 0, -1, 0], overflowed: [3])
 }

@@ -151,3 +151,21 @@ test "a column of several stretches agrees with the model" {
   var rng = random.new(u32(size + 10 * seed))
   expect single_disagreement(edit rng, size) is none
 }
+
+// A run's first round ends after 524,288 rows.
+test "gaps keep their positions at the ends of a stretch and of a round" {
+  set_time_limit(120s)
+  (size, zeros) = (524_289, [1023, 1024, 524_287])
+  var divisors = List.filled(size, i128(400)), expected = List.filled(size, i128(2500))
+  for at in zeros { (divisors[at], expected[at]) = (0, 0) }
+  (divisors[524_288], expected[524_288]) = (1, 0)
+
+  (plan, column) = (Plan(:divide, money, money, :half_even, into: money), Column(money, divisors))
+  for found in [
+    plan.run_single_left(Single(money, 10_000), column),
+    plan.run(Column(money, List.filled(size, i128(10_000))), column),
+  ] {
+    expect found.declared == money
+    expect_rows(found, expected, overflowed: [524_288], divided_by_zero: zeros)
+  }
+}

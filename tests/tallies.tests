@@ -140,6 +140,30 @@ test "any plan can take a tally's results" {
   expect_rows(prices, [925, 250, 0], divided_by_zero: [2])
 }
 
+test "a tally can take another's results, and an average of no rows costs its group a total" {
+  var means = start(:average, 3)
+  feed(edit means, [100, 200, 400], [0, 0, 2])
+  averages = means.results()
+  expect averages.declared == DecimalType(12, 8)
+  expect_rows(averages, [150_000_000, 0, 400_000_000], divided_by_zero: [1])
+
+  var tally = start(:total, 2, source: averages.declared)
+  tally.feed(averages.column(), [0, 0, 1])
+  expect tally.counts == [2, 1] and tally.results().declared == DecimalType(15, 8)
+  expect_rows(tally.results(), [0, 400_000_000], divided_by_zero: [0])
+}
+
+test "a copy of a tally and a picked total stay the same when the tally is used again" {
+  var tally = start(:total)
+  feed(edit tally, [100, 200])
+  (picked, copied) = (tally.results().pick(0), copy tally)
+  tally.clear()
+  feed(edit tally, [500])
+  expect_rows(tally.results(), [500])
+  expect_rows(copied.results(), [300])
+  expect picked.declared == DecimalType(9, 2) and picked.value() == 300
+}
+
 // Row 1 overflows, and rows 2 and 4 have a divisor of zero.
 fn quotients() -> Results {
   dividends: List<i128> = [1000, 999_999, 700, 300, 100, 800]

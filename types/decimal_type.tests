@@ -33,6 +33,16 @@ test "text is read exactly, or refused" {
   expect "{InvalidText.too_large}" == "that number has more whole digits than its type allows"
 }
 
+test "a refusal of text says what's wrong with it" {
+  (text, said) = each(
+    ("1.005", "that number has more places than its type's scale"),
+    ("1,000", "that isn't a number"),
+  )
+
+  found = "{DecimalType(6, 2).parse(text)}" catch why { "{why}" }
+  expect found == said
+}
+
 test "a value is written with all of its places" {
   expect DecimalType(5, 2).format(1250) == "12.50"
   expect DecimalType(5, 2).format(-5) == "-0.05"
