@@ -15,7 +15,8 @@ import ../arithmetic/wide {
 import ../planning/overflow { beyond_38_digits }
 import ../planning/recipe { Recipe, terms_keep_their_signs }
 import ../types/decimal_type { Digits, max_precision, power_of_ten }
-import ./rows { Gaps, Rows, is_answer, is_exact }
+import ./gaps { Gaps }
+import ./rows { Rows, is_answer, is_exact }
 
 type Exact { magnitude: U256, sign: SignMask }
   claim is_sign(@sign)

@@ -2,8 +2,9 @@
 
 import ../planning/recipe { Recipe }
 import ./four_words
+import ./gaps { Gaps }
 import ./one_word
-import ./rows { Gaps, Rows }
+import ./rows { Rows }
 import ./two_words
 
 internal fn run(recipe: Recipe, rows: Rows, edit out: [i128], edit gaps: Gaps) {

@@ -1,8 +1,14 @@
-// How the rows that have no result get from a plan's operands to its own results. The kernels know
-// nothing of them. They answer such a row from the 0 that it holds, and that answer is replaced.
+// A gap is a row that has no result. It holds 0, and its position is listed under its reason.
+//
+// A run inherits its operands' gaps, which the kernels know nothing of. They answer such a row from
+// the 0 that it holds, and that answer is replaced.
 
 import ../planning/outcome { Outcome }
-import ./rows { Gaps }
+
+internal type Reason = overflowed | divided_by_zero
+
+// The positions of the gaps that a run has found so far, in rising order.
+internal data Gaps { overflowed: List<Int> = [], divided_by_zero: List<Int> = [] }
 
 // The gaps in some rows, borrowed from the lists of the results that they came from. Row 0 is
 // position `first` there, so that taking a batch renumbers nothing.
@@ -10,8 +16,6 @@ internal data GapView { overflowed: [Int] = [], divided_by_zero: [Int] = [], fir
 
 // The gaps of a run's operands. A conversion's one column is on both sides.
 internal data Inherited { left: GapView, right: GapView }
-
-internal type Reason = overflowed | divided_by_zero
 
 // Whether each position is higher than the last, and none is below `start`.
 internal spec fn rise_from(positions: [Int], start: Int) -> Bool {
@@ -65,8 +69,8 @@ internal spec fn Inherited.reason(self, row: Int) -> Reason? {
   @left.reason(row) else @right.reason(row)
 }
 
-internal inline fn view_of(overflowed: [Int], divided_by_zero: [Int]) -> GapView {
-  GapView { overflowed, divided_by_zero }
+internal inline fn Gaps.view(self) -> GapView {
+  GapView { overflowed: @overflowed, divided_by_zero: @divided_by_zero }
 }
 
 // Whether the same rows have no result, for the same reasons.
@@ -159,16 +163,16 @@ inline fn blank_each(positions: [Int], first: Size, edit values: [i128]) {
 // Adds the operands' gaps to those that a run of `size` rows found. The left operand's reason comes
 // first, then the right's, and then the run's own.
 internal inline fn Inherited.add_to(self, size: Size, edit gaps: Gaps) {
-  spec found = view_of((old gaps).overflowed, (old gaps).divided_by_zero)
+  spec found = (old gaps).view()
   claim if @is_ordered() and found.is_ordered(0) and found.ends_by(size) {
-    view_of(gaps.overflowed, gaps.divided_by_zero).is_merge_of(self, found, size)
+    gaps.view().is_merge_of(self, found, size)
   }
 
   if @left.is_empty() and @right.is_empty() { return }
   own = copy gaps
   gaps.overflowed.clear()
   gaps.divided_by_zero.clear()
-  merge(self, view_of(own.overflowed, own.divided_by_zero), size, edit gaps)
+  merge(self, own.view(), size, edit gaps)
 }
 
 // Whether this lists just the rows before `end` that the others do, each for its first reason.
@@ -182,9 +186,7 @@ fn merge(inherited: Inherited, found: GapView, size: Size, edit gaps: Gaps) {
   require gaps.overflowed.is_empty(), gaps.divided_by_zero.is_empty()
   claim terminates
   spec is_ordered = inherited.is_ordered() and found.is_ordered(0)
-  claim if is_ordered {
-    view_of(gaps.overflowed, gaps.divided_by_zero).is_merge_of(inherited, found, size)
-  }
+  claim if is_ordered { gaps.view().is_merge_of(inherited, found, size) }
 
   var left = inherited.left, right = inherited.right, own = found
   spec var done: Int = 0
@@ -196,7 +198,7 @@ fn merge(inherited: Inherited, found: GapView, size: Size, edit gaps: Gaps) {
         and left.is_rest_of(inherited.left, done)
         and right.is_rest_of(inherited.right, done)
         and own.is_rest_of(found, done)
-        and view_of(gaps.overflowed, gaps.divided_by_zero).is_merge_of(inherited, found, done)
+        and gaps.view().is_merge_of(inherited, found, done)
     }
 
     row = left.next_row(right.next_row(own.next_row(size)))

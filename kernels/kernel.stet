@@ -6,8 +6,9 @@ part kernel_proofs
 import ../planning/outcome { Outcome }
 import ../planning/recipe { Recipe }
 import ./full_width
+import ./gaps { Gaps }
 import ./goal { Goal, Shape, part_is_covered }
-import ./rows { Gaps, Rows, none_listed_yet, part_is_done, results_are_not_listed }
+import ./rows { Rows, none_listed_yet, part_is_done, results_are_not_listed }
 import ./shortcut { Shortcut }
 import ./stretch { Missed, Patience, group_size, stretch_size }
 

@@ -7,7 +7,8 @@ import ../arithmetic/shortener { Shortener }
 import ../arithmetic/wide { word }
 import ../planning/recipe { Recipe, terms_keep_their_signs }
 import ../types/decimal_type { Digits, power_of_ten }
-import ./rows { Gaps, Rows, is_answer, is_exact }
+import ./gaps { Gaps }
+import ./rows { Rows, is_answer, is_exact }
 
 internal fn run(recipe: Recipe, rows: Rows, edit out: [i128], edit gaps: Gaps) {
   proved require recipe.width == :one_word

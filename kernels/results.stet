@@ -8,11 +8,11 @@ import ../planning/outcome { Outcome }
 import ../planning/recipe { Recipe }
 import ../types/decimal_type { DecimalType }
 import ./column { Column }
-import ./gaps { Inherited, reason_for, rise_from, unless_lost, view_of }
+import ./gaps { GapView, Gaps, Inherited, reason_for, rise_from, unless_lost }
 import ./goal { part_is_covered }
 import ./kernel { Kernel }
 import ./parts { Parts, most_parts }
-import ./rows { Gaps, Rows, none_listed_yet, part_is_stored }
+import ./rows { Rows, none_listed_yet, part_is_stored }
 import ./single { Single }
 import ./stretch { stretch_size }
 
@@ -27,8 +27,8 @@ pub type Results {
   claim if floats_follow_ieee() {
     every units in @values { @declared.holds(units) }
   }
-  claim if floats_follow_ieee() { view_of(@overflowed, @divided_by_zero).is_ordered(0) }
-  claim if floats_follow_ieee() { view_of(@overflowed, @divided_by_zero).is_blank_in(@values) }
+  claim if floats_follow_ieee() { @gaps().is_ordered(0) }
+  claim if floats_follow_ieee() { @gaps().is_blank_in(@values) }
 
 // Whether these are the results of rows with these outcomes, with each gap listed once and in
 // order.
@@ -52,6 +52,10 @@ spec fn positions_of(outcomes: [Outcome], outcome: Outcome, end: Int) -> [Int] {
 
 // Results with no rows yet, for `run_into` to fill.
 pub fn Results.new(declared: DecimalType) -> Results { Results { declared } }
+
+inline fn Results.gaps(self) -> GapView {
+  GapView { overflowed: @overflowed, divided_by_zero: @divided_by_zero }
+}
 
 // For a tally, which has a row for each group.
 internal fn of_groups(
@@ -99,7 +103,7 @@ pub fn Results.column(self) -> Column {
     if @are(outcomes) { result.outcomes() == outcomes }
   }
 
-  column.of_results(@declared, @values, view_of(@overflowed, @divided_by_zero))
+  column.of_results(@declared, @values, @gaps())
 }
 
 pub data MissingRow { position: Int, rows: Int }
@@ -117,7 +121,7 @@ pub fn Results.pick(self, position: Int) -> Single fails MissingRow {
   claim if succeeds and floats_follow_ieee() { result.outcome() == @column().outcomes()[position] }
 
   if not (0 <= position < @values.size) { fail MissingRow { position, rows: @values.size } }
-  single.of_row(@declared, @values[position], view_of(@overflowed, @divided_by_zero).find(position))
+  single.of_row(@declared, @values[position], @gaps().find(position))
 }
 
 // Replaces these results with what the kernel makes of the rows, in the memory that's left from the
@@ -183,7 +187,7 @@ spec fn are_filled(
 }
 
 internal spec fn Results.answer(self, rows: Rows, inherited: Inherited, recipe: Recipe) -> Bool {
-  gaps = view_of(@overflowed, @divided_by_zero)
+  gaps = @gaps()
   are_filled(rows, inherited, recipe, rows.left.size, @values)
     and gaps.is_ordered(0)
     and gaps.ends_by(rows.left.size)
@@ -193,7 +197,7 @@ internal spec fn Results.answer(self, rows: Rows, inherited: Inherited, recipe: 
 }
 
 proof fn own_gaps_are_listed(rows: Rows, recipe: Recipe, empty: Gaps, own: Gaps) {
-  spec (size, found) = (rows.left.size, view_of(own.overflowed, own.divided_by_zero))
+  spec (size, found) = (rows.left.size, own.view())
 
   require rows.first == 0, rows.are_listed(recipe, size, empty, own)
   require empty.overflowed.size == 0, empty.divided_by_zero.size == 0

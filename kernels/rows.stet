@@ -9,13 +9,11 @@ import ../planning/outcome { Outcome }
 import ../planning/overflow { beyond_38_digits }
 import ../planning/recipe { Recipe, admitted_row }
 import ../types/range { Range }
+import ./gaps { Gaps }
 
 // `first` is the position of these rows in their columns. A conversion's one column is on both
 // sides.
 internal data Rows { left: [i128], right: [i128], first: Size = 0 } where left.size == right.size
-
-// The positions that have no result, in rising order.
-internal data Gaps { overflowed: List<Int> = [], divided_by_zero: List<Int> = [] }
 
 internal inline fn Rows.between(self, start: Size, end: Size) -> Rows {
   claim result.is_part_of(self, start, end)

@@ -13,10 +13,9 @@ import ../planning/tally_recipe {
 import ../types/decimal_type { DecimalType }
 import ./aggregation { Aggregation }
 import ./column { Column }
-import ./gaps { GapView, Reason, reason_for, unless_lost }
+import ./gaps { GapView, Gaps, Reason, reason_for, unless_lost }
 import ./long_quotient { long_quotient }
 import ./results { Results, are_gathered }
-import ./rows { Gaps }
 import ./sums { Sums, agree, agreements_add, share_of }
 
 pub type Tally {

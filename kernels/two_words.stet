@@ -7,7 +7,8 @@ import ../arithmetic/shortener { Shortener }
 import ../arithmetic/wide { U256, is_zero, joint_sign, magnitude_of, sign_of, with_sign }
 import ../planning/recipe { Recipe, terms_keep_their_signs }
 import ../types/decimal_type { power_of_ten }
-import ./rows { Gaps, Rows, is_answer, is_exact }
+import ./gaps { Gaps }
+import ./rows { Rows, is_answer, is_exact }
 
 internal fn run(recipe: Recipe, rows: Rows, edit out: [i128], edit gaps: Gaps) {
   proved require recipe.width == :two_words

@@ -52,8 +52,7 @@ internal fn Results.fill_with_single(
 fn copies_of(single: Single, count: Size) -> Results {
   claim result.declared == single.declared and result.values.size == count
   claim every at in 0..count {
-    result.values[at] == single.units
-      and view_of(result.overflowed, result.divided_by_zero).reason(at) == single.loss
+    result.values[at] == single.units and result.gaps().reason(at) == single.loss
   }
 
   var copies = Results { declared: single.declared, values: List.filled(count, single.units) }
