@@ -1,5 +1,5 @@
-// Times a chain of four plans in which every row has a result, and then one in which a row in a
-// hundred has none. It also times small batches of short and long results.
+// Times a chain of four plans with no gaps, and then one in which a row in a hundred is a gap.
+// It also times small batches of short and long results.
 
 import decimals { Column, DecimalType, Plan, Results }
 import random
@@ -10,11 +10,11 @@ const rate = DecimalType { precision: 5, scale: 4 }
 type Lines { prices: List<i128>, rates: List<i128> }
 
 // Each rate is at least 1.1, so the largest price overflows.
-fn draw_lines(size: Size, percent_lost: Int) -> Lines {
+fn draw_lines(size: Size, percent_gaps: Int) -> Lines {
   var rng = random.new(1)
   Lines {
     prices: List.filled_by(size, _ => {
-      if rng.below(100) < percent_lost { money.largest() } else { i128(100 + rng.below(99_900)) }
+      if rng.below(100) < percent_gaps { money.largest() } else { i128(100 + rng.below(99_900)) }
     }),
     rates: List.filled_by(size, _ => i128(11_000 + rng.below(9000))),
   }
@@ -32,8 +32,8 @@ fn time_each<E>(count: Int, work: fn() fails E) -> Text fails E {
   (best.float_seconds() * 1e9 / F64(count)).to_fixed(2).pad_start(8)
 }
 
-fn time_chain(batch_size: Size, percent_lost: Int) -> Text {
-  lines = draw_lines(1 << 22, percent_lost)
+fn time_chain(batch_size: Size, percent_gaps: Int) -> Text {
+  lines = draw_lines(1 << 22, percent_gaps)
   (prices, rates) = (Column(money, lines.prices), Column(rate, lines.rates))
   times = Plan(:multiply, money, rate, :half_even, into: money)
   plus = Plan(:add, money, money, :half_even)
@@ -67,7 +67,7 @@ fn time_batches(size: Size) -> Text {
 }
 
 fn main() {
-  Console.print("{"ns for each row, with no result in".pad_end(36)}    none      1%")
+  Console.print("{"ns for each row, with gaps in".pad_end(36)}    none      1%")
   for size in [1024, 4096, 1 << 22] {
     name = "batches of {size.with_commas()}"
     Console.print("{name.pad_end(36)}{time_chain(size, 0)}{time_chain(size, 1)}")

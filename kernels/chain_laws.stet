@@ -6,7 +6,7 @@ import ../planning/outcome { calculated, converted }
 import ./plan { Conversion, Plan }
 import ./results { Results }
 
-internal spec fn is_listed(results: Results, at: Int) -> Bool {
+internal spec fn is_gap(results: Results, at: Int) -> Bool {
   results.overflowed.has(at) or results.divided_by_zero.has(at)
 }
 
@@ -19,22 +19,20 @@ spec fn lists_each_once(results: Results) -> Bool {
 }
 
 pub fn calculate_next(plan: Plan, left: Results, right: Results) -> Results {
-  // No number rests on a row that had no result.
+  // No number rests on a gap.
   claim if succeeds and floats_follow_ieee() {
     every at in 0..result.values.size {
-      if is_listed(left, at) or is_listed(right, at) {
-        is_listed(result, at) and result.values[at] == 0
-      }
+      if is_gap(left, at) or is_gap(right, at) { is_gap(result, at) and result.values[at] == 0 }
     }
   }
 
-  // No other row is listed, unless it lost its result here.
+  // No other row is a gap, unless this plan has no answer for it.
   claim if succeeds and floats_follow_ieee() {
     every at in 0..result.values.size {
-      if not is_listed(left, at) and not is_listed(right, at) {
+      if not is_gap(left, at) and not is_gap(right, at) {
         (a, b, target) = (left.values[at], right.values[at], plan.result_type())
         own = calculated(plan.operation, plan.left, a, plan.right, b, target, plan.rounding())
-        is_listed(result, at) == (own is not :units(_))
+        is_gap(result, at) == (own is not :units(_))
       }
     }
   }
@@ -47,12 +45,12 @@ pub fn calculate_next(plan: Plan, left: Results, right: Results) -> Results {
 pub fn convert_next(conversion: Conversion, source: Results) -> Results {
   claim if succeeds and floats_follow_ieee() {
     every at in 0..result.values.size {
-      if is_listed(source, at) {
-        is_listed(result, at) and result.values[at] == 0
+      if is_gap(source, at) {
+        is_gap(result, at) and result.values[at] == 0
       } else {
         (target, rounding) = (conversion.result_type(), conversion.rounding())
         own = converted(conversion.source, source.values[at], target, rounding)
-        is_listed(result, at) == (own is not :units(_))
+        is_gap(result, at) == (own is not :units(_))
       }
     }
   }

@@ -6,11 +6,10 @@ import ../arithmetic/ieee { floats_follow_ieee }
 import ../planning/outcome { Outcome }
 import ../types/decimal_type { DecimalType }
 import ../types/range { Range }
-import ./gaps { GapView, unless_lost }
+import ./gaps { GapView, unless_gap }
 import ./parts
 
-// It borrows its values, so making one copies nothing. A column of results also knows which rows
-// have none, and why.
+// It borrows its values, so making one copies nothing. A column of results also knows its gaps.
 pub type Column {
   pub readonly declared: DecimalType,
   pub readonly values: [i128],
@@ -32,7 +31,7 @@ Column is Equal {
 
 // Each row's value, or why it has none.
 pub spec fn Column.outcomes(self) -> [Outcome] {
-  range_list(0, @values.size).map(at => unless_lost(@gaps.reason(at), :units(@values[at])))
+  range_list(0, @values.size).map(at => unless_gap(@gaps.reason(at), :units(@values[at])))
 }
 
 pub data OutOfRange { position: Int, declared: DecimalType }
@@ -94,8 +93,8 @@ fn first_misfit(declared: DecimalType, values: [i128]) -> Size {
   at
 }
 
-// The rows from `start` up to `end`, without checking them again. Those that have no result stay
-// that way. Like a slice, it panics if `end` is past the size, so a loop shortens its last batch.
+// The rows from `start` up to `end`, without checking them again. It keeps their gaps. Like a
+// slice, it panics if `end` is past the size, so a loop shortens its last batch.
 pub fn Column.rows(self, start: Size, end: Size) -> Column {
   require start <= end <= @values.size
   claim result.declared == @declared and result.values == @values[start..end]

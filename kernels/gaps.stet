@@ -47,7 +47,7 @@ internal spec fn GapView.is_blank_in(self, values: [i128]) -> Bool {
   @ends_by(values.size) and every row in 0..values.size { @reason(row) is none or values[row] == 0 }
 }
 
-internal spec fn unless_lost(reason: Reason?, otherwise: Outcome) -> Outcome {
+internal spec fn unless_gap(reason: Reason?, otherwise: Outcome) -> Outcome {
   match reason {
     some(:overflowed) => :overflowed
     some(:divided_by_zero) => :divided_by_zero
@@ -73,7 +73,7 @@ internal inline fn Gaps.view(self) -> GapView {
   GapView { overflowed: @overflowed, divided_by_zero: @divided_by_zero }
 }
 
-// Whether the same rows have no result, for the same reasons.
+// Whether the same rows are gaps, for the same reasons.
 internal fn GapView.matches(self, other: GapView) -> Bool {
   @overflowed.map(at => at - @first) == other.overflowed.map(at => at - other.first)
     and @divided_by_zero.map(at => at - @first) == other.divided_by_zero.map(at => at - other.first)
@@ -140,7 +140,7 @@ internal inline fn Inherited.between(self, start: Size, end: Size) -> Inherited 
   Inherited { left: @left.between(start, end), right: @right.between(start, end) }
 }
 
-// Puts 0 in each row that either operand has no result for.
+// Puts 0 in each row that's a gap in either operand.
 internal inline fn Inherited.blank(self, edit values: [i128]) {
   claim every row in 0..values.size {
     values[row] == if @reason(row) is none { (old values)[row] } else { 0 }

@@ -97,8 +97,8 @@ pub spec fn Plan.outcomes(self, left: [Outcome], right: [Outcome]) -> [Outcome] 
   })
 }
 
-// Applies the operation to each pair of values that have the same position. A row that has no
-// result in either column gets none.
+// Applies the operation to each pair of values that have the same position. A gap in either column
+// stays one.
 pub fn Plan.run(self, left: Column, right: Column) -> Results fails Mismatch {
   claim succeeds
     == (left.declared == @left
@@ -159,7 +159,7 @@ pub fn Plan.run_into(self, left: Column, right: Column, edit out: Results) fails
   }
 }
 
-// Like `run`, with one value as the left operand of every row. If that has no result, no row does.
+// Like `run`, with one value as the left operand of every row. If that's a gap, so is every row.
 pub fn Plan.run_single_left(self, left: Single, right: Column) -> Results fails Mismatch {
   claim succeeds == (left.declared == @left and right.declared == @right)
   claim if fails why {

@@ -8,7 +8,7 @@ import ../planning/outcome { Outcome }
 import ../planning/recipe { Recipe }
 import ../types/decimal_type { DecimalType }
 import ./column { Column }
-import ./gaps { GapView, Gaps, Inherited, reason_for, rise_from, unless_lost }
+import ./gaps { GapView, Gaps, Inherited, reason_for, rise_from, unless_gap }
 import ./goal { part_is_covered }
 import ./kernel { Kernel }
 import ./parts { Parts, most_parts }
@@ -16,8 +16,8 @@ import ./rows { Rows, none_listed_yet, part_is_stored }
 import ./single { Single }
 import ./stretch { stretch_size }
 
-// There's a value for each row. A row that has no result holds 0, and its position is in one of the
-// lists, which are in rising order.
+// There's a value for each row. A row that has no result is a gap. It holds 0, and its position is
+// in one of the lists, which are in rising order.
 pub type Results {
   pub readonly declared: DecimalType,
   pub readonly values: List<i128> = [],
@@ -96,7 +96,7 @@ internal spec fn are_gathered(values: [i128], gaps: Gaps, outcomes: [Outcome], e
     and are_positions(gaps.divided_by_zero, outcomes, :divided_by_zero, end)
 }
 
-// The values, as an operand of another plan. A row that has no result gets none from that plan.
+// The values, as an operand of another plan. Each gap stays one in that plan's results.
 pub fn Results.column(self) -> Column {
   claim result.declared == @declared and result.values == @values
   claim every outcomes: [Outcome] {
@@ -114,7 +114,7 @@ pub MissingRow is Shown {
   }
 }
 
-// One row, as an operand for every row of another plan. If it has no result, they'll get none.
+// One row, as an operand for every row of another plan. If it's a gap, they'll all be gaps.
 pub fn Results.pick(self, position: Int) -> Single fails MissingRow {
   claim succeeds == (0 <= position < @values.size)
   claim if succeeds { result.declared == @declared }
@@ -170,7 +170,7 @@ inline fn make_room(
 spec fn outcome_at(rows: Rows, inherited: Inherited, recipe: Recipe, at: Int) -> Outcome {
   require 0 <= at < rows.left.size
 
-  unless_lost(inherited.reason(at), rows.outcome(recipe, at))
+  unless_gap(inherited.reason(at), rows.outcome(recipe, at))
 }
 
 // Whether the rows before `end` have their values, with 0 for those that an operand has none for.

@@ -88,7 +88,7 @@ internal spec fn Rows.are_done(
   @are_stored(recipe, end, out) and @are_listed(recipe, end, before, after)
 }
 
-// What each kernel promises: every row has its value, and those with no result have been listed.
+// What each kernel promises: every row has its value, and the gaps have been listed.
 internal spec fn Rows.are_answered(
   self,
   recipe: Recipe,
@@ -186,7 +186,7 @@ inline fn Rows.store_each(
   }
 }
 
-// Stores rows until one has no result, and returns where it stopped. Noting that row is left to the
+// Stores rows until one is a gap, and returns where it stopped. Noting that row is left to the
 // caller, since a call in this loop would push its numbers out of registers.
 inline fn Rows.store_run(
   self,

@@ -1,6 +1,6 @@
 // Most amounts are far shorter than their types allow, and a shortcut answers such rows for less
 // than the plan's full width would cost. It misses any row that it can't be sure of, and that
-// includes every row that has no result.
+// includes every gap.
 
 import ../arithmetic/scaler { FewDropped, Scaler }
 import ../planning/recipe { Recipe }

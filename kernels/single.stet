@@ -3,19 +3,19 @@
 import ../arithmetic/ieee { floats_follow_ieee }
 import ../planning/outcome { Outcome }
 import ../types/decimal_type { DecimalType }
-import ./gaps { Reason, unless_lost }
+import ./gaps { Reason, unless_gap }
 
-// It borrows nothing, so it outlives any results that it was picked from. If that row had no result
-// then nor has this, and it holds 0 as the row did.
+// It borrows nothing, so it outlives any results that it was picked from. If that row was a gap
+// then so is this, for the same reason, and it holds 0 as the row did.
 pub type Single {
   pub readonly declared: DecimalType,
   internal readonly units: i128,
-  internal readonly loss: Reason? = none,
+  internal readonly reason: Reason? = none,
 }
-  claim if floats_follow_ieee() { @declared.holds(@units) and (@loss is none or @units == 0) }
+  claim if floats_follow_ieee() { @declared.holds(@units) and (@reason is none or @units == 0) }
 
 // Its value, or why it has none.
-pub spec fn Single.outcome(self) -> Outcome { unless_lost(@loss, :units(@units)) }
+pub spec fn Single.outcome(self) -> Outcome { unless_gap(@reason, :units(@units)) }
 
 // The outcomes of a column of this many copies.
 pub spec fn Single.outcomes(self, rows: Int) -> [Outcome] {
@@ -38,20 +38,23 @@ pub fn Single.new(declared: DecimalType, units: i128) -> Single fails SingleOutO
   Single { declared, units }
 }
 
-// This is none if it was picked from a row that had no result.
+// This is none if it was picked from a gap.
 pub fn Single.value(self) -> i128? {
   claim match result {
     some(units) => @outcome() == :units(units)
     none => @outcome() is not :units(_)
   }
 
-  if @loss is none { @units } else { none }
+  if @reason is none { @units } else { none }
 }
 
 // For a row of some results, which fits its type without being checked again.
-internal fn of_row(declared: DecimalType, units: i128, loss: Reason?) -> Single {
-  proved require if floats_follow_ieee() { declared.holds(units) and (loss is none or units == 0) }
-  claim result.declared == declared and result.outcome() == unless_lost(loss, :units(units))
+internal fn of_row(declared: DecimalType, units: i128, reason: Reason?) -> Single {
+  proved require if floats_follow_ieee() {
+    declared.holds(units) and (reason is none or units == 0)
+  }
 
-  Single { declared, units, loss }
+  claim result.declared == declared and result.outcome() == unless_gap(reason, :units(units))
+
+  Single { declared, units, reason }
 }

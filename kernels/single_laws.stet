@@ -3,15 +3,15 @@
 
 import ../arithmetic/ieee { floats_follow_ieee }
 import ../planning/outcome { Outcome, calculated }
-import ./chain_laws { is_listed }
+import ./chain_laws { is_gap }
 import ./plan { Plan }
 import ./results { Results }
 
-// Whether the row shows the answer for these numbers in this order, and is listed just if there's
+// Whether the row shows the answer for these numbers in this order, and is a gap just if there's
 // none.
 spec fn shows_answer(found: Results, at: Int, plan: Plan, a: Int, b: Int) -> Bool {
   own = calculated(plan.operation, plan.left, a, plan.right, b, plan.result_type(), plan.rounding())
-  found.values.get(at) == own.value() and is_listed(found, at) == (own is not :units(_))
+  found.values.get(at) == own.value() and is_gap(found, at) == (own is not :units(_))
 }
 
 pub fn calculate_with_picked_left(
@@ -20,12 +20,12 @@ pub fn calculate_with_picked_left(
   position: Int,
   lines: Results,
 ) -> Results {
-  // No line is dropped, no number rests on a line or a total that had no result, and the operands
+  // No line is dropped, no number rests on a line or a total that was a gap, and the operands
   // never change places.
   claim if succeeds and floats_follow_ieee() {
     result.values.size == lines.values.size and every at in 0..lines.values.size {
-      if is_listed(totals, position) or is_listed(lines, at) {
-        is_listed(result, at) and result.values[at] == 0
+      if is_gap(totals, position) or is_gap(lines, at) {
+        is_gap(result, at) and result.values[at] == 0
       } else {
         shows_answer(result, at, plan, totals.values[position], lines.values[at])
       }
@@ -43,8 +43,8 @@ pub fn calculate_with_picked_right(
 ) -> Results {
   claim if succeeds and floats_follow_ieee() {
     result.values.size == lines.values.size and every at in 0..lines.values.size {
-      if is_listed(totals, position) or is_listed(lines, at) {
-        is_listed(result, at) and result.values[at] == 0
+      if is_gap(totals, position) or is_gap(lines, at) {
+        is_gap(result, at) and result.values[at] == 0
       } else {
         shows_answer(result, at, plan, lines.values[at], totals.values[position])
       }

@@ -13,28 +13,28 @@ import ../planning/tally_recipe {
 import ../types/decimal_type { DecimalType }
 import ./aggregation { Aggregation }
 import ./column { Column }
-import ./gaps { GapView, Gaps, Reason, reason_for, unless_lost }
+import ./gaps { GapView, Gaps, Reason, reason_for, unless_gap }
 import ./long_quotient { long_quotient }
 import ./results { Results, are_gathered }
 import ./sums { Sums, agree, agreements_add, share_of }
 
 pub type Tally {
   pub readonly plan: Aggregation,
-  // How many rows each group has been fed, including those with no result.
+  // How many rows each group has been fed, including gaps.
   pub readonly counts: List<Int>,
   sums: Sums,
-  // Why a group has no result, if it was fed a row that had none.
-  losses: List<Reason?>,
+  // Why each group is a gap, if it was fed one.
+  reasons: List<Reason?>,
   rows: Int = 0,
   fed: ProofOnly<List<FedRow>> = proof_only([]),
 }
   claim @rows == @fed.size and @rows <= @plan.limit()
-  claim @losses.size == @counts.size and @sums.numbers().size == @counts.size
+  claim @reasons.size == @counts.size and @sums.numbers().size == @counts.size
   claim @sums.width() == @plan.width()
   claim are_counts(@counts, @fed)
   claim if floats_follow_ieee() { all_fit(@fed, @plan.source()) }
   claim if floats_follow_ieee() { are_sums(@sums, @fed) }
-  claim if floats_follow_ieee() { are_losses(@losses, @fed) }
+  claim if floats_follow_ieee() { are_reasons(@reasons, @fed) }
 
 // Every row that it has accepted since it was last emptied. Only claims can see them.
 pub spec fn Tally.accepted(self) -> [FedRow] { @fed }
@@ -72,7 +72,7 @@ pub fn Tally.new(plan: Aggregation, groups: Size) -> Tally {
     plan,
     counts: List.filled(groups, 0),
     sums: Sums(plan.width(), groups),
-    losses: List.filled(groups, none),
+    reasons: List.filled(groups, none),
   }
 }
 
@@ -83,7 +83,7 @@ pub fn Tally.add_groups(edit self, count: Size) {
 
   @counts.grow_by(count, 0)
   @sums.add_groups(count)
-  @losses.grow_by(count, none)
+  @reasons.grow_by(count, none)
 }
 
 // Forgets every row, so that the whole limit is free again. The groups stay.
@@ -143,12 +143,12 @@ fn Tally.feed_one(edit self, column: Column, group: Int, batch: ProofOnly<List<F
   @fed = proof_only(@fed + batch)
   @counts[group] += size
   @sums.add_all(column.values, group)
-  if not column.gaps.overflowed.is_empty() { lose(edit @losses[group], :overflowed) }
-  if not column.gaps.divided_by_zero.is_empty() { lose(edit @losses[group], :divided_by_zero) }
+  if not column.gaps.overflowed.is_empty() { mark(edit @reasons[group], :overflowed) }
+  if not column.gaps.divided_by_zero.is_empty() { mark(edit @reasons[group], :divided_by_zero) }
   proof if floats_follow_ieee() {
     batch_has_its_values(batch, column)
     one_sum_grows(old @fed, batch, column.values, group, old @sums, @sums)
-    one_loss_grows(old @fed, batch, column.gaps, group, old @losses, @losses)
+    one_reason_follows(old @fed, batch, column.gaps, group, old @reasons, @reasons)
   }
 }
 
@@ -168,14 +168,14 @@ fn Tally.feed_each(edit self, column: Column, groups: [Int], batch: ProofOnly<Li
   @fed = proof_only(@fed + batch)
   count_each(edit @counts, groups)
   @sums.add_each(column.values, groups)
-  lose_each(edit @losses, column.gaps, groups)
+  mark_each(edit @reasons, column.gaps, groups)
   proof {
     each_count_grows(old @fed, batch, groups, old @counts, @counts)
     if floats_follow_ieee() {
       // The values and the gaps that were just read say all that the batch's outcomes do.
       batch_has_its_values(batch, column)
       each_sum_grows(old @fed, batch, column.values, groups, old @sums, @sums)
-      each_loss_grows(old @fed, batch, column.gaps, groups, old @losses, @losses)
+      each_reason_follows(old @fed, batch, column.gaps, groups, old @reasons, @reasons)
     }
   }
 }
@@ -186,23 +186,23 @@ fn count_each(edit counts: [Int], groups: [Int]) {
   for group in groups { counts[group] += 1 }
 }
 
-fn lose_each(edit losses: [Reason?], gaps: GapView, groups: [Int]) {
-  claim have_lost_each(losses, old losses, gaps, groups)
+fn mark_each(edit reasons: [Reason?], gaps: GapView, groups: [Int]) {
+  claim are_all_marked(reasons, old reasons, gaps, groups)
 
-  lose_rows(edit losses, gaps.overflowed, gaps.first, groups, :overflowed)
-  lose_rows(edit losses, gaps.divided_by_zero, gaps.first, groups, :divided_by_zero)
+  mark_rows(edit reasons, gaps.overflowed, gaps.first, groups, :overflowed)
+  mark_rows(edit reasons, gaps.divided_by_zero, gaps.first, groups, :divided_by_zero)
 }
 
-inline fn lose_rows(
-  edit losses: [Reason?],
+inline fn mark_rows(
+  edit reasons: [Reason?],
   positions: [Int],
   first: Size,
   groups: [Int],
   reason: Reason,
 ) {
-  claim have_lost(losses, old losses, positions, first, groups, reason)
+  claim are_marked(reasons, old reasons, positions, first, groups, reason)
 
-  for at in positions { lose(edit losses[groups[at - first]], reason) }
+  for at in positions { mark(edit reasons[groups[at - first]], reason) }
 }
 
 simd fn first_missing(groups: [Int], count: Size) -> Int? {
@@ -215,12 +215,12 @@ fn Tally.expect_room(self, rows: Size) fails Refusal {
 }
 
 // An overflow outranks a division by zero, so the order of the rows makes no difference.
-inline fn lose(edit loss: Reason?, reason: Reason) {
-  if loss is not some(:overflowed) { loss = reason }
+inline fn mark(edit kept: Reason?, reason: Reason) {
+  if kept is not some(:overflowed) { kept = reason }
 }
 
 // The total or the average of each group so far, in a row that has the group's number. A group
-// that was fed a row with no result has none.
+// that was fed a gap is one too.
 pub fn Tally.results(self) -> Results {
   spec outcomes = @plan.outcomes(@accepted(), @counts.size)
   claim result.declared == @plan.result_type() and result.values.size == @counts.size
@@ -232,15 +232,15 @@ pub fn Tally.results(self) -> Results {
 
     match @answer(group) {
       :units(units) => values[group] = units
-      :lost(:overflowed) => gaps.overflowed.push(group)
-      :lost(:divided_by_zero) => gaps.divided_by_zero.push(group)
+      :gap(:overflowed) => gaps.overflowed.push(group)
+      :gap(:divided_by_zero) => gaps.divided_by_zero.push(group)
     }
   }
 
   results.of_groups(@plan.result_type(), values, gaps, proof_only(outcomes))
 }
 
-type Answer = units(i128) | lost(Reason)
+type Answer = units(i128) | gap(Reason)
 
 fn Tally.answer(self, group: Size) -> Answer {
   require group < @counts.size
@@ -250,7 +250,7 @@ fn Tally.answer(self, group: Size) -> Answer {
 
   claim if floats_follow_ieee() and result is :units(units) { @plan.result_type().holds(units) }
 
-  if @losses[group] is some(reason) { return :lost(reason) }
+  if @reasons[group] is some(reason) { return :gap(reason) }
   (recipe, sum) = (@plan.recipe, @sums.get(group))
   divisor = divisor_of(recipe.aggregate, @counts[group])
   proof if floats_follow_ieee() {
@@ -261,8 +261,8 @@ fn Tally.answer(self, group: Size) -> Answer {
     has_38_digits_at_most(recipe.target)
   }
 
-  if divisor == 0 { return :lost(:divided_by_zero) }
-  units = long_quotient(sum, divisor, recipe.steps, recipe.rounding) else return :lost(:overflowed)
-  if recipe.checks_overflow and not recipe.target.holds(units) { return :lost(:overflowed) }
+  if divisor == 0 { return :gap(:divided_by_zero) }
+  units = long_quotient(sum, divisor, recipe.steps, recipe.rounding) else return :gap(:overflowed)
+  if recipe.checks_overflow and not recipe.target.holds(units) { return :gap(:overflowed) }
   :units(units)
 }

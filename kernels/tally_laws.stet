@@ -3,30 +3,30 @@
 import ../arithmetic/ieee { floats_follow_ieee }
 import ../planning/outcome { FedRow, count_in, sum_in }
 import ./aggregation { Aggregation }
-import ./chain_laws { is_listed }
+import ./chain_laws { is_gap }
 import ./results { Results }
-import ./tally { Tally, skipped_check_loses_nothing }
+import ./tally { Tally, skipped_check_makes_no_gap }
 
-spec fn has_lost_row(tally: Tally, group: Int) -> Bool {
+spec fn was_fed_a_gap(tally: Tally, group: Int) -> Bool {
   any row in tally.accepted() { row.group == group and row.outcome is not :units(_) }
 }
 
 pub fn read_any(tally: Tally) -> Results {
-  // No total or average rests on a row that had no result, however long ago that was fed.
+  // No total or average rests on a gap, however long ago that was fed.
   claim if floats_follow_ieee() {
     every group in 0..tally.counts.size {
-      if has_lost_row(tally, group) { is_listed(result, group) and result.values[group] == 0 }
+      if was_fed_a_gap(tally, group) { is_gap(result, group) and result.values[group] == 0 }
     }
   }
 
-  // If the plan has no overflow check, no other group that has rows is ever listed.
+  // If the plan has no overflow check, no other group that has rows is ever a gap.
   claim if floats_follow_ieee() and not tally.plan.checks_overflow() {
     every group, count in tally.counts {
-      if count > 0 and not has_lost_row(tally, group) { not is_listed(result, group) }
+      if count > 0 and not was_fed_a_gap(tally, group) { not is_gap(result, group) }
     }
   }
 
-  proof if floats_follow_ieee() { skipped_check_loses_nothing(tally) }
+  proof if floats_follow_ieee() { skipped_check_makes_no_gap(tally) }
   tally.results()
 }
 
@@ -34,7 +34,7 @@ pub fn read_any(tally: Tally) -> Results {
 pub fn feed_lines(edit tally: Tally, lines: Results, groups: [Int]) -> Results {
   claim if succeeds and floats_follow_ieee() {
     every at, group in groups {
-      if is_listed(lines, at) { is_listed(result, group) and result.values[group] == 0 }
+      if is_gap(lines, at) { is_gap(result, group) and result.values[group] == 0 }
     }
   }
 
@@ -43,7 +43,7 @@ pub fn feed_lines(edit tally: Tally, lines: Results, groups: [Int]) -> Results {
   spec earlier = (old tally).accepted().size
   prove if floats_follow_ieee() {
     every at, group in groups {
-      if is_listed(lines, at) {
+      if is_gap(lines, at) {
         row = tally.accepted()[earlier + at]
         row.group == group and row.outcome is not :units(_)
       }

@@ -1,4 +1,4 @@
-// Why a tally's counts, sums and losses are those of the rows that it has accepted.
+// Why a tally's counts, sums and reasons are those of the rows that it has accepted.
 
 part of tally
 
@@ -22,11 +22,11 @@ spec fn are_sums(sums: Sums, rows: [FedRow]) -> Bool {
   every group, number in sums.numbers() { agree(number, sum_in(rows, group), sums.width()) }
 }
 
-spec fn are_losses(losses: [Reason?], rows: [FedRow]) -> Bool {
-  every group, loss in losses { loss == loss_in(rows, group) }
+spec fn are_reasons(reasons: [Reason?], rows: [FedRow]) -> Bool {
+  every group, kept in reasons { kept == reason_in(rows, group) }
 }
 
-spec fn loss_in(rows: [FedRow], group: Int) -> Reason? {
+spec fn reason_in(rows: [FedRow], group: Int) -> Reason? {
   if rows.has(FedRow { group, outcome: :overflowed }) { return :overflowed }
   if rows.has(FedRow { group, outcome: :divided_by_zero }) { return :divided_by_zero }
   none
@@ -35,8 +35,8 @@ spec fn loss_in(rows: [FedRow], group: Int) -> Reason? {
 spec fn Answer.outcome(self) -> Outcome {
   match self {
     :units(units) => :units(units)
-    :lost(:overflowed) => :overflowed
-    :lost(:divided_by_zero) => :divided_by_zero
+    :gap(:overflowed) => :overflowed
+    :gap(:divided_by_zero) => :divided_by_zero
   }
 }
 
@@ -65,10 +65,10 @@ proof fn batch_has_its_values(batch: [FedRow], column: Column) {
   claim all_fit(batch, column.declared)
 }
 
-// What a group's loss becomes, if it's fed rows that overflowed or were divided by zero.
-spec fn loss_after(loss: Reason?, overflowed: Bool, divided_by_zero: Bool) -> Reason? {
-  if overflowed or loss is some(:overflowed) { return :overflowed }
-  if divided_by_zero { :divided_by_zero } else { loss }
+// What a group's reason becomes, if it's fed rows that overflowed or were divided by zero.
+spec fn reason_after(kept: Reason?, overflowed: Bool, divided_by_zero: Bool) -> Reason? {
+  if overflowed or kept is some(:overflowed) { return :overflowed }
+  if divided_by_zero { :divided_by_zero } else { kept }
 }
 
 // Whether the row at one of these positions is in the group.
@@ -76,23 +76,28 @@ spec fn reaches(positions: [Int], first: Int, groups: [Int], group: Int) -> Bool
   any at in positions { groups.get(at - first) == some(group) }
 }
 
-spec fn have_lost(
-  losses: [Reason?],
+spec fn are_marked(
+  reasons: [Reason?],
   before: [Reason?],
   positions: [Int],
   first: Int,
   groups: [Int],
   reason: Reason,
 ) -> Bool {
-  losses.size == before.size and every group, loss in losses {
-    is_lost = reaches(positions, first, groups, group)
-    loss == loss_after(before[group], is_lost and reason is :overflowed, is_lost)
+  reasons.size == before.size and every group, kept in reasons {
+    is_reached = reaches(positions, first, groups, group)
+    kept == reason_after(before[group], is_reached and reason is :overflowed, is_reached)
   }
 }
 
-spec fn have_lost_each(losses: [Reason?], before: [Reason?], gaps: GapView, groups: [Int]) -> Bool {
-  losses.size == before.size and every group, loss in losses {
-    loss == loss_after(
+spec fn are_all_marked(
+  reasons: [Reason?],
+  before: [Reason?],
+  gaps: GapView,
+  groups: [Int],
+) -> Bool {
+  reasons.size == before.size and every group, kept in reasons {
+    kept == reason_after(
       before[group],
       reaches(gaps.overflowed, gaps.first, groups, group),
       reaches(gaps.divided_by_zero, gaps.first, groups, group),
@@ -103,8 +108,8 @@ spec fn have_lost_each(losses: [Reason?], before: [Reason?], gaps: GapView, grou
 proof fn rows_join(fed: [FedRow], batch: [FedRow], group: Int) {
   claim count_in(fed + batch, group) == count_in(fed, group) + count_in(batch, group)
   claim sum_in(fed + batch, group) == sum_in(fed, group) + sum_in(batch, group)
-  claim loss_in(fed + batch, group) == loss_after(
-    loss_in(fed, group),
+  claim reason_in(fed + batch, group) == reason_after(
+    reason_in(fed, group),
     batch.has(FedRow { group, outcome: :overflowed }),
     batch.has(FedRow { group, outcome: :divided_by_zero }),
   )
@@ -189,7 +194,7 @@ proof fn shares_add_up(batch: [FedRow], values: [i128], groups: [Int], group: In
   if end > 0 { shares_add_up(batch, values, groups, group, end - 1) }
 }
 
-proof fn one_loss_grows(
+proof fn one_reason_follows(
   fed: [FedRow],
   batch: [FedRow],
   gaps: GapView,
@@ -197,22 +202,22 @@ proof fn one_loss_grows(
   before: [Reason?],
   after: [Reason?],
 ) {
-  require are_losses(before, fed), has_gaps(batch, gaps), every row in batch { row.group == group }
+  require are_reasons(before, fed), has_gaps(batch, gaps), every row in batch { row.group == group }
   require 0 <= group < before.size
   require after == before.with_item_at(
     group,
-    loss_after(before[group], gaps.overflowed.size > 0, gaps.divided_by_zero.size > 0),
+    reason_after(before[group], gaps.overflowed.size > 0, gaps.divided_by_zero.size > 0),
   )
-  claim are_losses(after, fed + batch)
+  claim are_reasons(after, fed + batch)
 
   groups = batch.map(row => row.group)
-  prove every other, loss in after { loss == loss_in(fed + batch, other) } by {
+  prove every other, kept in after { kept == reason_in(fed + batch, other) } by {
     if gaps.overflowed.size > 0 { prove groups[gaps.overflowed[0] - gaps.first] == group }
     if gaps.divided_by_zero.size > 0 { prove groups[gaps.divided_by_zero[0] - gaps.first] == group }
   }
 }
 
-proof fn each_loss_grows(
+proof fn each_reason_follows(
   fed: [FedRow],
   batch: [FedRow],
   gaps: GapView,
@@ -220,9 +225,9 @@ proof fn each_loss_grows(
   before: [Reason?],
   after: [Reason?],
 ) {
-  require are_losses(before, fed), has_gaps(batch, gaps), is_numbered(batch, groups)
-  require have_lost_each(after, before, gaps, groups)
-  claim are_losses(after, fed + batch)
+  require are_reasons(before, fed), has_gaps(batch, gaps), is_numbered(batch, groups)
+  require are_all_marked(after, before, gaps, groups)
+  claim are_reasons(after, fed + batch)
 }
 
 // The limit keeps the true sum within the width, so its words are all of it.
@@ -247,19 +252,19 @@ proof fn sum_is_bounded(rows: [FedRow], source: DecimalType, group: Int, end: In
   if end > 0 { sum_is_bounded(rows, source, group, end - 1) }
 }
 
-internal proof fn skipped_check_loses_nothing(tally: Tally) {
+internal proof fn skipped_check_makes_no_gap(tally: Tally) {
   require floats_follow_ieee()
 
   spec (rows, outcomes) =
     (tally.accepted(), tally.plan.outcomes(tally.accepted(), tally.counts.size))
   claim tally.plan.checks_overflow() or every group, count in tally.counts {
-    count == 0 or loss_in(rows, group) is not none or outcomes[group] is :units(_)
+    count == 0 or reason_in(rows, group) is not none or outcomes[group] is :units(_)
   }
 
   prove every group, count in tally.counts {
     tally.plan.checks_overflow()
       or count == 0
-      or loss_in(rows, group) is not none
+      or reason_in(rows, group) is not none
       or outcomes[group] is :units(_)
   } by {
     sum_is_bounded(rows, tally.plan.source(), group, rows.size)

@@ -52,11 +52,11 @@ internal fn Results.fill_with_single(
 fn copies_of(single: Single, count: Size) -> Results {
   claim result.declared == single.declared and result.values.size == count
   claim every at in 0..count {
-    result.values[at] == single.units and result.gaps().reason(at) == single.loss
+    result.values[at] == single.units and result.gaps().reason(at) == single.reason
   }
 
   var copies = Results { declared: single.declared, values: List.filled(count, single.units) }
-  match single.loss {
+  match single.reason {
     some(:overflowed) => copies.overflowed = List.filled_by(count, at => at)
     some(:divided_by_zero) => copies.divided_by_zero = List.filled_by(count, at => at)
     none => {}

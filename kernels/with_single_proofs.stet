@@ -19,9 +19,9 @@ spec fn Pairing.outcome(self, recipe: Recipe, at: Int) -> Outcome {
   require 0 <= at < @column.values.size
 
   (a, b) = @operands(at)
-  loss = @column.gaps.reason(at)
-  unless_lost(
-    if @side == :left { @single.loss else loss } else { loss else @single.loss },
+  reason = @column.gaps.reason(at)
+  unless_gap(
+    if @side == :left { @single.reason else reason } else { reason else @single.reason },
     recipe.outcome(a, b),
   )
 }

@@ -6,6 +6,7 @@ import ../types/decimal_type { DecimalType }
 import ./overflow { Ratio, exact_aggregate, exact_answer, has_answer, largest_of }
 import ./result_type { Aggregate, Operation }
 
+// The last two are the reasons for a gap, which is a row that has no result.
 pub spec type Outcome = units(Int) | overflowed | divided_by_zero
 
 pub spec fn calculated(
@@ -31,8 +32,8 @@ pub spec fn converted(
   fitted(in_units(answer, target, rounding), target)
 }
 
-// In a chain of plans, a row that either operand has no result for has none, for the same reason.
-// The left operand's comes first.
+// In a chain of plans, a gap in either operand stays one, for the same reason. The left operand's
+// comes first.
 pub spec fn chained(left: Outcome, right: Outcome, own: Outcome) -> Outcome {
   if left is not :units(_) { left } else if right is not :units(_) { right } else { own }
 }
@@ -46,8 +47,8 @@ pub spec fn sum_in(rows: [FedRow], group: Int) -> Int {
   rows.sum(row => if row.group == group { row.outcome.value() } else { 0 })
 }
 
-// What one group of these rows should get. It has no result if one of its rows had none, and an
-// overflow comes first.
+// What one group of these rows should get. It's a gap if one of its rows was, and an overflow comes
+// first.
 pub spec fn aggregated(
   aggregate: Aggregate,
   source: DecimalType,
@@ -71,7 +72,7 @@ pub spec fn fitted(units: Int, target: DecimalType) -> Outcome {
   if size_of(units) <= largest_of(target) { :units(units) } else { :overflowed }
 }
 
-// A row that has no result holds 0.
+// A gap holds 0.
 pub spec fn Outcome.value(self) -> Int {
   if self is :units(units) { units } else { 0 }
 }

@@ -48,8 +48,8 @@ fn meet_customers() {
     if found.values[customer] != expected { panic("an average is wrong") }
   }
 
-  lost = List.filled_by(tally.counts.size.ceil_div(7), k => 7 * k)
-  if found.divided_by_zero != lost or not found.overflowed.is_empty() { panic("a list is wrong") }
+  gaps = List.filled_by(tally.counts.size.ceil_div(7), k => 7 * k)
+  if found.divided_by_zero != gaps or not found.overflowed.is_empty() { panic("a list is wrong") }
 
   var whole = Tally(plan, size / batch_size)
   whole.feed(lines.column(), customers)

@@ -30,7 +30,7 @@ pub fn Link.disagreement(self) -> Text? {
   none
 }
 
-// Drawn values divided by 1, apart from some rows that are made to lose their results.
+// Drawn values divided by 1, apart from some rows that are made to be gaps.
 pub fn draw_start(edit rng: Rng, size: Size) -> Link {
   (target, digit) = (draw_type(edit rng), DecimalType(1, 0))
   long = DecimalType(38, target.scale)
