@@ -1,5 +1,6 @@
 // What a chain of plans must never do, in terms of the lists that its user reads. Each function is
 // one link, on any results, so its claims hold along a chain of any length. Nothing calls them.
+// That no row is listed twice is a claim of `Results` itself.
 
 import ../arithmetic/ieee { floats_follow_ieee }
 import ../planning/outcome { calculated, converted }
@@ -8,14 +9,6 @@ import ./results { Results }
 
 internal spec fn is_gap(results: Results, at: Int) -> Bool {
   results.overflowed.has(at) or results.divided_by_zero.has(at)
-}
-
-// Whether the lists name only rows that there are, and none of them twice.
-spec fn lists_each_once(results: Results) -> Bool {
-  listed = results.overflowed + results.divided_by_zero
-  every j in 0..listed.size {
-    0 <= listed[j] < results.values.size and every i in 0..j { listed[i] != listed[j] }
-  }
 }
 
 pub fn calculate_next(plan: Plan, left: Results, right: Results) -> Results {
@@ -37,8 +30,6 @@ pub fn calculate_next(plan: Plan, left: Results, right: Results) -> Results {
     }
   }
 
-  claim if succeeds and floats_follow_ieee() { lists_each_once(result) }
-
   plan.run(left.column(), right.column())
 }
 
@@ -54,8 +45,6 @@ pub fn convert_next(conversion: Conversion, source: Results) -> Results {
       }
     }
   }
-
-  claim if succeeds and floats_follow_ieee() { lists_each_once(result) }
 
   conversion.run(source.column())
 }

@@ -29,6 +29,18 @@ pub type Results {
   }
   claim if floats_follow_ieee() { @gaps().is_ordered(0) }
   claim if floats_follow_ieee() { @gaps().is_blank_in(@values) }
+  claim if floats_follow_ieee() {
+    lists_each_once(@overflowed + @divided_by_zero, @values.size)
+  }
+
+// Whether the list names only rows that there are, and none of them twice.
+spec fn lists_each_once(listed: [Int], rows: Int) -> Bool {
+  opaque
+
+  every j in 0..listed.size {
+    0 <= listed[j] < rows and every i in 0..j { listed[i] != listed[j] }
+  }
+}
 
 // Whether these are the results of rows with these outcomes, with each gap listed once and in
 // order.
