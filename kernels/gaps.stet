@@ -3,6 +3,8 @@
 // A run inherits its operands' gaps, which the kernels know nothing of. They answer such a row from
 // the 0 that it holds, and that answer is replaced.
 
+part positions
+
 import ../planning/outcome { Outcome }
 
 internal type Reason = overflowed | divided_by_zero

@@ -7,23 +7,6 @@ proof fn factors_commute(recipe: Recipe, a: i128, b: i128) {
   claim recipe.admits(b, a) and recipe.outcome(b, a) == recipe.outcome(a, b)
 }
 
-proof fn same_outcomes_have_the_same_positions(
-  given: Rows,
-  rows: Rows,
-  recipe: Recipe,
-  outcome: Outcome,
-  end: Size,
-) {
-  require rows.first == given.first, rows.left.size == given.left.size, end <= rows.left.size
-  require every at in 0..rows.left.size { rows.outcome(recipe, at) == given.outcome(recipe, at) }
-  decreases end
-  claim rows.positions(recipe, outcome, 0, end) == given.positions(recipe, outcome, 0, end)
-
-  if end > 0 {
-    same_outcomes_have_the_same_positions(given, rows, recipe, outcome, end - 1)
-  }
-}
-
 proof fn sides_can_be_swapped(
   kernel: Kernel,
   given: Rows,
@@ -47,6 +30,5 @@ proof fn sides_can_be_swapped(
     factors_commute(recipe, given.left[at], given.right[at])
   }
 
-  same_outcomes_have_the_same_positions(given, rows, recipe, :overflowed, size)
-  same_outcomes_have_the_same_positions(given, rows, recipe, :divided_by_zero, size)
+  prove rows.outcomes(recipe) == given.outcomes(recipe)
 }

@@ -8,7 +8,10 @@ import ../planning/outcome { Outcome }
 import ../planning/recipe { Recipe }
 import ../types/decimal_type { DecimalType }
 import ./column { Column }
-import ./gaps { GapView, Gaps, Inherited, reason_for, rise_from, unless_gap }
+import ./gaps {
+  GapView, Gaps, Inherited, positions_join, positions_of, reason_for, reasons_decide_the_lists,
+  rise_from, unless_gap,
+}
 import ./goal { part_is_covered }
 import ./kernel { Kernel }
 import ./parts { Parts, most_parts }
@@ -47,19 +50,8 @@ spec fn lists_each_once(listed: [Int], rows: Int) -> Bool {
 pub spec fn Results.are(self, outcomes: [Outcome]) -> Bool {
   @values.size == outcomes.size
     and (every at in 0..outcomes.size { @values[at] == outcomes[at].value() })
-    and @overflowed == positions_of(outcomes, :overflowed, outcomes.size)
-    and @divided_by_zero == positions_of(outcomes, :divided_by_zero, outcomes.size)
-}
-
-// The positions before `end` that have this outcome.
-spec fn positions_of(outcomes: [Outcome], outcome: Outcome, end: Int) -> [Int] {
-  require end <= outcomes.size
-  decreases max(end, 0)
-  claim are_positions(result, outcomes, outcome, end)
-
-  if end <= 0 { return [] }
-  earlier = positions_of(outcomes, outcome, end - 1)
-  if outcomes[end - 1] == outcome { earlier + [end - 1] } else { earlier }
+    and @overflowed == positions_of(outcomes, :overflowed, 0, outcomes.size)
+    and @divided_by_zero == positions_of(outcomes, :divided_by_zero, 0, outcomes.size)
 }
 
 // Results with no rows yet, for `run_into` to fill.
@@ -84,12 +76,6 @@ internal fn of_groups(
   claim result.declared == declared and result.values.size == values.size
   claim if floats_follow_ieee() { result.are(outcomes) }
 
-  // Only one rising list names just the rows that have each reason.
-  proof if floats_follow_ieee() {
-    positions_are_unique(gaps.overflowed, outcomes, :overflowed, outcomes.size)
-    positions_are_unique(gaps.divided_by_zero, outcomes, :divided_by_zero, outcomes.size)
-  }
-
   Results {
     declared,
     values,
@@ -104,8 +90,7 @@ internal spec fn are_gathered(values: [i128], gaps: Gaps, outcomes: [Outcome], e
     and (every at in 0..values.size {
       values[at] == if at < end { outcomes[at].value() } else { 0 }
     })
-    and are_positions(gaps.overflowed, outcomes, :overflowed, end)
-    and are_positions(gaps.divided_by_zero, outcomes, :divided_by_zero, end)
+    and gaps.view().lists(outcomes, end)
 }
 
 // The values, as an operand of another plan. Each gap stays one in that plan's results.
@@ -216,10 +201,6 @@ proof fn own_gaps_are_listed(rows: Rows, recipe: Recipe, empty: Gaps, own: Gaps)
 
   claim found.is_ordered(0) and found.ends_by(size)
   claim every at in 0..size { found.reason(at) == reason_for(rows.outcome(recipe, at)) }
-
-  outcomes = range_list(0, size).map(at => rows.outcome(recipe, at))
-  positions_agree(rows, recipe, outcomes, :overflowed, size)
-  positions_agree(rows, recipe, outcomes, :divided_by_zero, size)
 }
 
 proof fn values_fit(rows: Rows, inherited: Inherited, kernel: Kernel, values: [i128]) {
@@ -239,40 +220,7 @@ internal proof fn answers_have_their_outcomes(
   require every at in 0..outcomes.size { outcomes[at] == outcome_at(rows, inherited, recipe, at) }
   claim results.are(outcomes)
 
-  positions_are_unique(results.overflowed, outcomes, :overflowed, outcomes.size)
-  positions_are_unique(results.divided_by_zero, outcomes, :divided_by_zero, outcomes.size)
-}
-
-// Whether these rise, and are just the positions before `end` that have this outcome.
-spec fn are_positions(positions: [Int], outcomes: [Outcome], outcome: Outcome, end: Int) -> Bool {
-  end <= outcomes.size
-    and rise_from(positions, 0)
-    and (every at in positions { at < end })
-    and every at in 0..end { positions.has(at) == (outcomes[at] == outcome) }
-}
-
-proof fn positions_are_unique(positions: [Int], outcomes: [Outcome], outcome: Outcome, end: Int) {
-  require 0 <= end, are_positions(positions, outcomes, outcome, end)
-  claim positions == positions_of(outcomes, outcome, end)
-
-  exact = positions_of(outcomes, outcome, end)
-  prove every at in positions { exact.has(at) }
-  prove every at in exact { positions.has(at) }
-}
-
-proof fn positions_agree(
-  rows: Rows,
-  recipe: Recipe,
-  outcomes: [Outcome],
-  outcome: Outcome,
-  end: Size,
-) {
-  require rows.first == 0, outcomes.size == rows.left.size, end <= outcomes.size
-  require every at in 0..outcomes.size { outcomes[at] == rows.outcome(recipe, at) }
-  decreases end
-  claim positions_of(outcomes, outcome, end) == rows.positions(recipe, outcome, 0, end)
-
-  if end > 0 { positions_agree(rows, recipe, outcomes, outcome, end - 1) }
+  reasons_decide_the_lists(results.gaps(), outcomes)
 }
 
 // Whether these are just the gaps of one part.
@@ -280,9 +228,10 @@ spec fn are_gaps_of(rows: Rows, recipe: Recipe, split: Parts, part: Size, gaps: 
   opaque
 
   (start, end) = (split.start(part), split.end(part))
-  end <= rows.left.size
-    and gaps.overflowed == rows.positions(recipe, :overflowed, start, end)
-    and gaps.divided_by_zero == rows.positions(recipe, :divided_by_zero, start, end)
+  if not (start <= end <= rows.left.size) { return false }
+  (own, first) = (rows.outcomes(recipe)[start..end], rows.first + start)
+  gaps.overflowed == positions_of(own, :overflowed, first, own.size)
+    and gaps.divided_by_zero == positions_of(own, :divided_by_zero, first, own.size)
 }
 
 proof fn part_is_filled(
@@ -311,36 +260,7 @@ proof fn part_is_filled(
   claim are_filled(rows, inherited, recipe, end, values)
     and are_gaps_of(rows, recipe, split, k, own)
 
-  positions_move(rows, part, recipe, :overflowed, start, end, end - start)
-  positions_move(rows, part, recipe, :divided_by_zero, start, end, end - start)
-}
-
-proof fn positions_move(
-  rows: Rows,
-  part: Rows,
-  recipe: Recipe,
-  outcome: Outcome,
-  start: Size,
-  end: Size,
-  count: Size,
-) {
-  require part.is_part_of(rows, start, end), count <= end - start
-  decreases count
-  claim rows.positions(recipe, outcome, start, start + count)
-    == part.positions(recipe, outcome, 0, count)
-
-  if count > 0 {
-    positions_move(rows, part, recipe, outcome, start, end, count - 1)
-  }
-}
-
-proof fn positions_split(rows: Rows, recipe: Recipe, outcome: Outcome, start: Size, end: Size) {
-  require start <= end <= rows.left.size
-  decreases end
-  claim rows.positions(recipe, outcome, 0, end)
-    == rows.positions(recipe, outcome, 0, start) + rows.positions(recipe, outcome, start, end)
-
-  if start < end { positions_split(rows, recipe, outcome, start, end - 1) }
+  prove part.outcomes(recipe) == rows.outcomes(recipe)[start..end]
 }
 
 proof fn gaps_join(
@@ -360,7 +280,10 @@ proof fn gaps_join(
   claim rows.are_listed(recipe, split.end(k), first, after)
 
   unfold are_gaps_of(rows, recipe, split, k, own)
-  positions_split(rows, recipe, :overflowed, split.start(k), split.end(k))
+  (start, end) = (split.start(k), split.end(k))
+  whole = rows.outcomes(recipe)
+  positions_join(whole, whole[start..end], :overflowed, rows.first, start, end - start)
+  positions_join(whole, whole[start..end], :divided_by_zero, rows.first, start, end - start)
 }
 
 // Stores each row's value, and lists the gaps that the kernel finds. The inherited ones are blanked

@@ -9,7 +9,7 @@ import ../planning/outcome { Outcome }
 import ../planning/overflow { beyond_38_digits }
 import ../planning/recipe { Recipe, admitted_row }
 import ../types/range { Range }
-import ./gaps { Gaps }
+import ./gaps { Gaps, positions_join, positions_of }
 
 // `first` is the position of these rows in their columns. A conversion's one column is on both
 // sides.
@@ -34,24 +34,12 @@ internal spec fn Rows.outcome(self, recipe: Recipe, at: Int) -> Outcome {
   recipe.outcome(@left[at], @right[at])
 }
 
-internal spec fn Rows.are_admitted(self, recipe: Recipe) -> Bool {
-  every at in 0..@left.size { recipe.admits(@left[at], @right[at]) }
+internal spec fn Rows.outcomes(self, recipe: Recipe) -> [Outcome] {
+  range_list(0, @left.size).map(at => @outcome(recipe, at))
 }
 
-// The positions of the rows from `start` up to `end` that have this outcome.
-internal spec fn Rows.positions(
-  self,
-  recipe: Recipe,
-  outcome: Outcome,
-  start: Int,
-  end: Int,
-) -> [Int] {
-  require 0 <= start, end <= @left.size
-  decreases max(end - start, 0)
-
-  if end <= start { return [] }
-  earlier = @positions(recipe, outcome, start, end - 1)
-  if @outcome(recipe, end - 1) == outcome { earlier + [@first + end - 1] } else { earlier }
+internal spec fn Rows.are_admitted(self, recipe: Recipe) -> Bool {
+  every at in 0..@left.size { recipe.admits(@left[at], @right[at]) }
 }
 
 // Whether the gaps have grown by just those of the rows before `end`, each once and in order.
@@ -64,10 +52,11 @@ internal spec fn Rows.are_listed(
 ) -> Bool {
   opaque
 
+  outcomes = @outcomes(recipe)
   end <= @left.size
-    and after.overflowed == before.overflowed + @positions(recipe, :overflowed, 0, end)
+    and after.overflowed == before.overflowed + positions_of(outcomes, :overflowed, @first, end)
     and after.divided_by_zero
-      == before.divided_by_zero + @positions(recipe, :divided_by_zero, 0, end)
+      == before.divided_by_zero + positions_of(outcomes, :divided_by_zero, @first, end)
 }
 
 internal spec fn Rows.are_stored(self, recipe: Recipe, end: Int, out: [i128]) -> Bool {

@@ -60,26 +60,6 @@ internal proof fn results_are_not_listed(
   }
 }
 
-// A part's gaps follow on from those of the rows before it.
-internal proof fn positions_join(
-  rows: Rows,
-  part: Rows,
-  recipe: Recipe,
-  outcome: Outcome,
-  start: Size,
-  end: Size,
-  count: Size,
-) {
-  require part.is_part_of(rows, start, end), count <= end - start
-  decreases count
-  claim rows.positions(recipe, outcome, 0, start + count)
-    == rows.positions(recipe, outcome, 0, start) + part.positions(recipe, outcome, 0, count)
-
-  if count > 0 {
-    positions_join(rows, part, recipe, outcome, start, end, count - 1)
-  }
-}
-
 internal proof fn part_is_admitted(rows: Rows, part: Rows, recipe: Recipe, start: Size, end: Size) {
   require part.is_part_of(rows, start, end), rows.are_admitted(recipe)
   claim part.are_admitted(recipe)
@@ -114,8 +94,9 @@ internal proof fn part_is_listed(
   require part.are_listed(recipe, end - start, before, after)
   claim rows.are_listed(recipe, end, first, after)
 
-  positions_join(rows, part, recipe, :overflowed, start, end, end - start)
-  positions_join(rows, part, recipe, :divided_by_zero, start, end, end - start)
+  (whole, own) = (rows.outcomes(recipe), part.outcomes(recipe))
+  positions_join(whole, own, :overflowed, rows.first, start, end - start)
+  positions_join(whole, own, :divided_by_zero, rows.first, start, end - start)
 }
 
 // Answering the next part takes a run that much further.

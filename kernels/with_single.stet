@@ -41,8 +41,7 @@ internal fn Results.fill_with_single(
 
   proof if floats_follow_ieee() {
     outcomes_fit(pairing, kernel, outcomes, @values)
-    positions_are_unique(gaps.overflowed, outcomes, :overflowed, size)
-    positions_are_unique(gaps.divided_by_zero, outcomes, :divided_by_zero, size)
+    reasons_decide_the_lists(gaps.view(), outcomes)
   }
 
   @overflowed = take gaps.overflowed
