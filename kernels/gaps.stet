@@ -71,8 +71,15 @@ internal spec fn Inherited.reason(self, row: Int) -> Reason? {
   @left.reason(row) else @right.reason(row)
 }
 
-internal inline fn Gaps.view(self) -> GapView {
-  GapView { overflowed: @overflowed, divided_by_zero: @divided_by_zero }
+internal inline fn Gaps.view(self, first: Size = 0) -> GapView {
+  GapView { overflowed: @overflowed, divided_by_zero: @divided_by_zero, first }
+}
+
+internal inline fn Gaps.is_empty(self) -> Bool { @view().is_empty() }
+
+internal inline fn Gaps.clear(edit self) {
+  @overflowed.clear()
+  @divided_by_zero.clear()
 }
 
 // Whether the same rows are gaps, for the same reasons.
@@ -132,49 +139,33 @@ proof fn each_is_higher(positions: [Int], start: Int, k: Int) {
   if k > 0 { each_is_higher(positions, start, k - 1) }
 }
 
-internal inline fn Inherited.between(self, start: Size, end: Size) -> Inherited {
-  require start <= end
-  claim if @is_ordered() {
-    result.is_ordered()
-      and every row in 0..end - start { result.reason(row) == @reason(start + row) }
-  }
-
-  Inherited { left: @left.between(start, end), right: @right.between(start, end) }
-}
-
-// Puts 0 in each row that's a gap in either operand.
-internal inline fn Inherited.blank(self, edit values: [i128]) {
-  claim every row in 0..values.size {
-    values[row] == if @reason(row) is none { (old values)[row] } else { 0 }
-  }
-
-  blank_each(@left.overflowed, @left.first, edit values)
-  blank_each(@left.divided_by_zero, @left.first, edit values)
-  blank_each(@right.overflowed, @right.first, edit values)
-  blank_each(@right.divided_by_zero, @right.first, edit values)
-}
-
-inline fn blank_each(positions: [Int], first: Size, edit values: [i128]) {
-  claim every row in 0..values.size {
-    values[row] == if positions.has(first + row) { 0 } else { (old values)[row] }
-  }
-
-  for at in positions { values[at - first] = 0 }
-}
-
-// Adds the operands' gaps to those that a run of `size` rows found. The left operand's reason comes
-// first, then the right's, and then the run's own.
-internal inline fn Inherited.add_to(self, size: Size, edit gaps: Gaps) {
-  spec found = (old gaps).view()
-  claim if @is_ordered() and found.is_ordered(0) and found.ends_by(size) {
-    gaps.view().is_merge_of(self, found, size)
+// Overrules a kernel's answers for the rows that are gaps in an operand. Its first row is position
+// `first`. The left operand's reason comes first, then the right's, and then the kernel's own.
+internal inline fn Inherited.apply(self, first: Size, edit values: [i128], edit gaps: Gaps) {
+  spec found = (old gaps).view(first)
+  claim if @is_ordered() and found.is_ordered(0) and found.is_blank_in(old values) {
+    gaps.view(first).is_merge_of(self, found, values.size)
+      and gaps.view(first).has_blanked(old values, values)
   }
 
   if @left.is_empty() and @right.is_empty() { return }
   own = copy gaps
-  gaps.overflowed.clear()
-  gaps.divided_by_zero.clear()
-  merge(self, own.view(), size, edit gaps)
+  gaps.clear()
+
+  // A part's lists are new, and would otherwise grow several times.
+  gaps.overflowed.reserve(@left.overflowed.size + @right.overflowed.size + own.overflowed.size)
+  gaps.divided_by_zero.reserve(
+    @left.divided_by_zero.size + @right.divided_by_zero.size + own.divided_by_zero.size
+  )
+
+  merge(self, own.view(first), edit values, edit gaps)
+}
+
+// Whether these gaps now hold 0, and no other value has changed.
+internal spec fn GapView.has_blanked(self, before: [i128], after: [i128]) -> Bool {
+  after.size == before.size and every row in 0..after.size {
+    after[row] == if @reason(row) is none { before[row] } else { 0 }
+  }
 }
 
 // Whether this lists just the rows before `end` that the others do, each for its first reason.
@@ -184,12 +175,16 @@ internal spec fn GapView.is_merge_of(self, inherited: Inherited, found: GapView,
   }
 }
 
-fn merge(inherited: Inherited, found: GapView, size: Size, edit gaps: Gaps) {
-  require gaps.overflowed.is_empty(), gaps.divided_by_zero.is_empty()
+fn merge(inherited: Inherited, found: GapView, edit values: [i128], edit gaps: Gaps) {
+  require gaps.is_empty()
   claim terminates
   spec is_ordered = inherited.is_ordered() and found.is_ordered(0)
-  claim if is_ordered { gaps.view().is_merge_of(inherited, found, size) }
+  claim if is_ordered {
+    gaps.view(found.first).is_merge_of(inherited, found, values.size)
+      and gaps.view(found.first).has_blanked(old values, values)
+  }
 
+  size = values.size
   var left = inherited.left, right = inherited.right, own = found
   spec var done: Int = 0
   loop {
@@ -200,16 +195,18 @@ fn merge(inherited: Inherited, found: GapView, size: Size, edit gaps: Gaps) {
         and left.is_rest_of(inherited.left, done)
         and right.is_rest_of(inherited.right, done)
         and own.is_rest_of(found, done)
-        and gaps.view().is_merge_of(inherited, found, done)
+        and gaps.view(found.first).is_merge_of(inherited, found, done)
+        and gaps.view(found.first).has_blanked(old values, values)
     }
 
     row = left.next_row(right.next_row(own.next_row(size)))
     if row == size { return }
+    values[row] = 0
     reasons = (left.pass(row), right.pass(row), own.pass(row))
     if (reasons.0 else reasons.1 else reasons.2) is some(:overflowed) {
-      gaps.overflowed.push(row)
+      gaps.overflowed.push(found.first + row)
     } else {
-      gaps.divided_by_zero.push(row)
+      gaps.divided_by_zero.push(found.first + row)
     }
 
     spec done = row + 1

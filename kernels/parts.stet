@@ -1,5 +1,5 @@
-// Cuts a column into parts for the cores to share. Every check and every plan cuts a column of one
-// size in the same places, so that a core tends to find its part in its own cache.
+// Cuts a column into parts for the cores to share. Checks, totals and runs on two columns all cut a
+// column of one size in the same places, so that a core tends to find its part in its own cache.
 
 import ./stretch { stretch_size }
 

@@ -7,11 +7,9 @@ import ../planning/recipe { Recipe, Width, conversion_peak, is_narrowest, peak }
 import ../planning/result_type { Operation, result_type }
 import ../types/decimal_type { DecimalType }
 import ./column { Column }
-import ./gaps { Inherited }
 import ./goal { Shape }
 import ./kernel { Kernel }
-import ./results { Pairing, Results, answers_have_their_outcomes }
-import ./rows { Rows }
+import ./results { Results }
 import ./single { Single }
 
 pub type Plan {
@@ -145,18 +143,7 @@ pub fn Plan.run_into(self, left: Column, right: Column, edit out: Results) fails
     fail :different_sizes(left.values.size, right.values.size)
   }
 
-  rows = Rows { left: left.values, right: right.values }
-  inherited = Inherited { left: left.gaps, right: right.gaps }
-  out.fill(@kernel, rows, inherited)
-  proof if floats_follow_ieee() {
-    answers_have_their_outcomes(
-      out,
-      rows,
-      inherited,
-      @kernel.recipe,
-      @outcomes(left.outcomes(), right.outcomes()),
-    )
-  }
+  out.fill(@kernel, :columns(left, right))
 }
 
 // Like `run`, with one value as the left operand of every row. If that's a gap, so is every row.
@@ -190,8 +177,7 @@ pub fn Plan.run_single_left_into(self, left: Single, right: Column, edit out: Re
 
   expect_single(@left, left)
   expect_column(@right, right)
-  pairing = Pairing { column: right, single: left, side: :left }
-  out.fill_with_single(@kernel, pairing, proof_only(outcomes))
+  out.fill(@kernel, :single_left(left, right))
 }
 
 // The same, with one value as the right operand.
@@ -225,8 +211,7 @@ pub fn Plan.run_single_right_into(self, left: Column, right: Single, edit out: R
 
   expect_column(@left, left)
   expect_single(@right, right)
-  pairing = Pairing { column: left, single: right, side: :right }
-  out.fill_with_single(@kernel, pairing, proof_only(outcomes))
+  out.fill(@kernel, :single_right(left, right))
 }
 
 // A plan with one operand, which brings values of one type to another, like SQL's CAST.
@@ -287,12 +272,7 @@ pub fn Conversion.run_into(self, source: Column, edit out: Results) fails Mismat
   claim if succeeds and floats_follow_ieee() { out.are(@outcomes(source.outcomes())) }
 
   expect_column(@source, source)
-  rows = Rows { left: source.values, right: source.values }
-  inherited = Inherited { left: source.gaps, right: source.gaps }
-  out.fill(@kernel, rows, inherited)
-  proof if floats_follow_ieee() {
-    answers_have_their_outcomes(out, rows, inherited, @kernel.recipe, @outcomes(source.outcomes()))
-  }
+  out.fill(@kernel, :columns(source, source))
 }
 
 fn expect_column(planned: DecimalType, column: Column) fails Mismatch {
