@@ -7,6 +7,8 @@ pub module
 import ./arithmetic/ieee
 import ./kernels/aggregation
 import ./kernels/column
+import ./kernels/conversion
+import ./kernels/mismatch
 import ./kernels/plan
 import ./kernels/results
 import ./kernels/single
@@ -27,7 +29,7 @@ pub type Column = column.Column
 pub type Single = single.Single
 pub type Operation = derivation.Operation
 pub type Plan = plan.Plan
-pub type Conversion = plan.Conversion
+pub type Conversion = conversion.Conversion
 pub type Aggregate = derivation.Aggregate
 pub type Aggregation = aggregation.Aggregation
 pub type Tally = tally.Tally
@@ -39,7 +41,7 @@ pub type InvalidText = decimal_type.InvalidText
 pub type OutOfRange = column.OutOfRange
 pub type SingleOutOfRange = single.SingleOutOfRange
 pub type MissingRow = results.MissingRow
-pub type Mismatch = plan.Mismatch
+pub type Mismatch = mismatch.Mismatch
 pub type InvalidLimit = aggregation.InvalidLimit
 pub type Refusal = tally.Refusal
 

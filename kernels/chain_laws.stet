@@ -4,7 +4,8 @@
 
 import ../arithmetic/ieee { floats_follow_ieee }
 import ../planning/outcome { calculated, converted }
-import ./plan { Conversion, Plan }
+import ./conversion { Conversion }
+import ./plan { Plan }
 import ./results { Results }
 
 internal spec fn is_gap(results: Results, at: Int) -> Bool {

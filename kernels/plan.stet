@@ -1,14 +1,18 @@
 // A plan is made once for a pair of types, and then runs over any number of rows.
 
 import ../arithmetic/ieee { floats_follow_ieee }
-import ../planning/outcome { Outcome, calculated, chained, converted }
-import ../planning/overflow { always_converts, always_fits }
-import ../planning/recipe { Recipe, Width, conversion_peak, is_narrowest, peak }
+import ../planning/outcome { Outcome, calculated, chained }
+import ../planning/overflow { always_fits }
+import ../planning/recipe { Width, is_narrowest, peak }
 import ../planning/result_type { Operation, result_type }
 import ../types/decimal_type { DecimalType }
 import ./column { Column }
 import ./goal { Shape }
 import ./kernel { Kernel }
+import ./mismatch {
+  Mismatch, expect_column, expect_single, wrong_column, wrong_single, wrong_sizes,
+}
+import ./operands { Operands }
 import ./results { Results }
 import ./single { Single }
 
@@ -20,32 +24,6 @@ pub type Plan {
 }
   claim @kernel.recipe.calculates(@operation, @left, @right)
   claim @kernel.given_goal().shape == Shape { left: @left, right: @right }
-
-// Why a plan can't run on the operands that it was given.
-pub type Mismatch =
-  | wrong_type(DecimalType, DecimalType)  // The type that was planned for, and the column's.
-  | different_sizes(Int, Int)
-  | wrong_single_type(DecimalType, DecimalType)  // The type that was planned for, and the value's.
-
-pub Mismatch is Shown {
-  fn text(self) -> Text {
-    match self {
-      :wrong_type(planned, given) => "the plan is for a {planned}, but the column is a {given}"
-      :different_sizes(left, right) => "the columns have different sizes, {left} and {right}"
-      :wrong_single_type(planned, given) =>
-        "the plan is for a {planned}, but the single value is a {given}"
-    }
-  }
-}
-
-// Whether it names this operand, as the kind that it is, and that really has the wrong type.
-spec fn Mismatch.blames_column(self, planned: DecimalType, column: Column) -> Bool {
-  self == :wrong_type(planned, column.declared) and column.declared != planned
-}
-
-spec fn Mismatch.blames_single(self, planned: DecimalType, single: Single) -> Bool {
-  self == :wrong_single_type(planned, single.declared) and single.declared != planned
-}
 
 // The results get the type that `result_type` derives, unless `into` declares another. Either way,
 // each is rounded only once, straight from the exact answer.
@@ -95,19 +73,20 @@ pub spec fn Plan.outcomes(self, left: [Outcome], right: [Outcome]) -> [Outcome] 
   })
 }
 
+// What a run fails with, or none if it accepts these operands. The left one is blamed first, and a
+// type before the sizes.
+spec fn Plan.refusal(self, operands: Operands) -> Mismatch? {
+  match operands {
+    :columns(a, b) => wrong_column(@left, a) else wrong_column(@right, b) else wrong_sizes(a, b)
+    :single_left(a, b) => wrong_single(@left, a) else wrong_column(@right, b)
+    :single_right(a, b) => wrong_column(@left, a) else wrong_single(@right, b)
+  }
+}
+
 // Applies the operation to each pair of values that have the same position. A gap in either column
 // stays one.
 pub fn Plan.run(self, left: Column, right: Column) -> Results fails Mismatch {
-  claim succeeds
-    == (left.declared == @left
-      and right.declared == @right
-      and left.values.size == right.values.size)
-  claim if fails why {
-    why.blames_column(@left, left)
-      or (left.declared == @left and why.blames_column(@right, right))
-      or (left.declared == @left and right.declared == @right and why is :different_sizes(_, _))
-  }
-
+  claim @refusal(:columns(left, right)) == if fails why { some(why) } else { none }
   claim if succeeds { result.declared == @result_type() }
   claim if succeeds and floats_follow_ieee() {
     result.are(@outcomes(left.outcomes(), right.outcomes()))
@@ -121,16 +100,7 @@ pub fn Plan.run(self, left: Column, right: Column) -> Results fails Mismatch {
 // Like `run`, but it replaces what's in `out` and reuses its memory. If it fails, `out` is as it
 // was.
 pub fn Plan.run_into(self, left: Column, right: Column, edit out: Results) fails Mismatch {
-  claim succeeds
-    == (left.declared == @left
-      and right.declared == @right
-      and left.values.size == right.values.size)
-  claim if fails why {
-    why.blames_column(@left, left)
-      or (left.declared == @left and why.blames_column(@right, right))
-      or (left.declared == @left and right.declared == @right and why is :different_sizes(_, _))
-  }
-
+  claim @refusal(:columns(left, right)) == if fails why { some(why) } else { none }
   claim if fails { identical(out, old out) }
   claim if succeeds { out.declared == @result_type() }
   claim if succeeds and floats_follow_ieee() {
@@ -148,11 +118,7 @@ pub fn Plan.run_into(self, left: Column, right: Column, edit out: Results) fails
 
 // Like `run`, with one value as the left operand of every row. If that's a gap, so is every row.
 pub fn Plan.run_single_left(self, left: Single, right: Column) -> Results fails Mismatch {
-  claim succeeds == (left.declared == @left and right.declared == @right)
-  claim if fails why {
-    why.blames_single(@left, left) or (left.declared == @left and why.blames_column(@right, right))
-  }
-
+  claim @refusal(:single_left(left, right)) == if fails why { some(why) } else { none }
   claim if succeeds { result.declared == @result_type() }
   claim if succeeds and floats_follow_ieee() {
     result.are(@outcomes(left.outcomes(right.values.size), right.outcomes()))
@@ -166,11 +132,7 @@ pub fn Plan.run_single_left(self, left: Single, right: Column) -> Results fails 
 pub fn Plan.run_single_left_into(self, left: Single, right: Column, edit out: Results)
     fails Mismatch {
   spec outcomes = @outcomes(left.outcomes(right.values.size), right.outcomes())
-  claim succeeds == (left.declared == @left and right.declared == @right)
-  claim if fails why {
-    why.blames_single(@left, left) or (left.declared == @left and why.blames_column(@right, right))
-  }
-
+  claim @refusal(:single_left(left, right)) == if fails why { some(why) } else { none }
   claim if fails { identical(out, old out) }
   claim if succeeds { out.declared == @result_type() }
   claim if succeeds and floats_follow_ieee() { out.are(outcomes) }
@@ -182,11 +144,7 @@ pub fn Plan.run_single_left_into(self, left: Single, right: Column, edit out: Re
 
 // The same, with one value as the right operand.
 pub fn Plan.run_single_right(self, left: Column, right: Single) -> Results fails Mismatch {
-  claim succeeds == (left.declared == @left and right.declared == @right)
-  claim if fails why {
-    why.blames_column(@left, left) or (left.declared == @left and why.blames_single(@right, right))
-  }
-
+  claim @refusal(:single_right(left, right)) == if fails why { some(why) } else { none }
   claim if succeeds { result.declared == @result_type() }
   claim if succeeds and floats_follow_ieee() {
     result.are(@outcomes(left.outcomes(), right.outcomes(left.values.size)))
@@ -200,11 +158,7 @@ pub fn Plan.run_single_right(self, left: Column, right: Single) -> Results fails
 pub fn Plan.run_single_right_into(self, left: Column, right: Single, edit out: Results)
     fails Mismatch {
   spec outcomes = @outcomes(left.outcomes(), right.outcomes(left.values.size))
-  claim succeeds == (left.declared == @left and right.declared == @right)
-  claim if fails why {
-    why.blames_column(@left, left) or (left.declared == @left and why.blames_single(@right, right))
-  }
-
+  claim @refusal(:single_right(left, right)) == if fails why { some(why) } else { none }
   claim if fails { identical(out, old out) }
   claim if succeeds { out.declared == @result_type() }
   claim if succeeds and floats_follow_ieee() { out.are(outcomes) }
@@ -212,73 +166,4 @@ pub fn Plan.run_single_right_into(self, left: Column, right: Single, edit out: R
   expect_column(@left, left)
   expect_single(@right, right)
   out.fill(@kernel, :single_right(left, right))
-}
-
-// A plan with one operand, which brings values of one type to another, like SQL's CAST.
-pub type Conversion { pub readonly source: DecimalType, kernel: Kernel }
-  claim @kernel.recipe.converts(@source)
-  claim @kernel.given_goal().shape == Shape { left: @source, right: @source }
-
-pub fn Conversion.new(source: DecimalType, into: DecimalType, rounding: Round) -> Conversion {
-  claim result.source == source and result.result_type() == into and result.rounding() == rounding
-  claim is_narrowest(result.width(), conversion_peak(source, result.kernel.recipe.steps))
-  claim if not result.checks_overflow() { always_converts(source, into) }
-
-  Conversion {
-    source,
-    kernel: Kernel(
-      Shape { left: source, right: source },
-      recipe.for_conversion(source, into, rounding),
-    ),
-  }
-}
-
-pub fn Conversion.result_type(self) -> DecimalType { @kernel.recipe.target }
-
-pub spec fn Conversion.rounding(self) -> Round { @kernel.recipe.rounding }
-
-pub fn Conversion.width(self) -> Width { @kernel.recipe.width }
-
-// This is false only if no value of the source's type can overflow the result's.
-pub fn Conversion.checks_overflow(self) -> Bool { @kernel.recipe.checks_overflow }
-
-// What each row should get, given its value or its reason for having none.
-pub spec fn Conversion.outcomes(self, source: [Outcome]) -> [Outcome] {
-  source.map(row => if row is :units(units) {
-    converted(@source, units, @result_type(), @rounding())
-  } else {
-    row
-  })
-}
-
-pub fn Conversion.run(self, source: Column) -> Results fails Mismatch {
-  claim succeeds == (source.declared == @source)
-  claim if fails why { why.blames_column(@source, source) }
-  claim if succeeds { result.declared == @result_type() }
-  claim if succeeds and floats_follow_ieee() { result.are(@outcomes(source.outcomes())) }
-
-  var out = Results(@kernel.recipe.target)
-  @run_into(source, edit out)
-  out
-}
-
-// Like `run`, but it replaces what's in `out` and reuses its memory. If it fails, `out` is as it
-// was.
-pub fn Conversion.run_into(self, source: Column, edit out: Results) fails Mismatch {
-  claim succeeds == (source.declared == @source)
-  claim if fails why { why.blames_column(@source, source) }
-  claim if fails { identical(out, old out) }
-  claim if succeeds { out.declared == @result_type() }
-  claim if succeeds and floats_follow_ieee() { out.are(@outcomes(source.outcomes())) }
-
-  expect_column(@source, source)
-  out.fill(@kernel, :columns(source, source))
-}
-
-fn expect_column(planned: DecimalType, column: Column) fails Mismatch {
-  if column.declared != planned { fail :wrong_type(planned, column.declared) }
-}
-
-fn expect_single(planned: DecimalType, single: Single) fails Mismatch {
-  if single.declared != planned { fail :wrong_single_type(planned, single.declared) }
 }

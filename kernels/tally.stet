@@ -15,6 +15,7 @@ import ./aggregation { Aggregation }
 import ./column { Column }
 import ./gaps { GapView, Gaps, Reason, reason_for, unless_gap }
 import ./long_quotient { long_quotient }
+import ./mismatch { Mismatch }
 import ./results { Results, are_gathered }
 import ./sums { Sums, agree, agreements_add, share_of }
 
@@ -55,7 +56,7 @@ pub type Refusal =
 pub Refusal is Shown {
   fn text(self) -> Text {
     match self {
-      :wrong_type(planned, given) => "the plan is for a {planned}, but the column is a {given}"
+      :wrong_type(planned, given) => Mismatch.wrong_type(planned, given).text()
       :different_sizes(rows, numbers) => "the batch has {rows.with_noun("row", "rows")}, but "
         + numbers.with_noun("group number", "group numbers")
       :missing_group(position) => "the group of the row at position {position} doesn't exist"
