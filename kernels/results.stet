@@ -36,13 +36,35 @@ pub type Results {
     lists_each_once(@overflowed + @divided_by_zero, @values.size)
   }
 
-// Whether the list names only rows that there are, and none of them twice.
-spec fn lists_each_once(listed: [Int], rows: Int) -> Bool {
-  opaque
+// Results with no rows yet, for `run_into` to fill.
+pub fn Results.new(declared: DecimalType) -> Results { Results { declared } }
 
-  every j in 0..listed.size {
-    0 <= listed[j] < rows and every i in 0..j { listed[i] != listed[j] }
+// The values, as an operand of another plan. Each gap stays one in that plan's results.
+pub fn Results.column(self) -> Column {
+  claim result.declared == @declared and result.values == @values
+  claim every outcomes: [Outcome] {
+    if @are(outcomes) { result.outcomes() == outcomes }
   }
+
+  column.of_results(@declared, @values, @gaps())
+}
+
+pub data MissingRow { position: Int, rows: Int }
+
+pub MissingRow is Shown {
+  fn text(self) -> Text {
+    "there is no position {@position} in results of {@rows.with_noun("row", "rows")}"
+  }
+}
+
+// One row, as an operand for every row of another plan. If it's a gap, they'll all be gaps.
+pub fn Results.pick(self, position: Int) -> Single fails MissingRow {
+  claim succeeds == (0 <= position < @values.size)
+  claim if succeeds { result.declared == @declared }
+  claim if succeeds and floats_follow_ieee() { result.outcome() == @column().outcomes()[position] }
+
+  if not (0 <= position < @values.size) { fail MissingRow { position, rows: @values.size } }
+  single.of_row(@declared, @values[position], @gaps().find(position))
 }
 
 // Whether these are the results of rows with these outcomes, with each gap listed once and in
@@ -54,8 +76,14 @@ pub spec fn Results.are(self, outcomes: [Outcome]) -> Bool {
     and @divided_by_zero == positions_of(outcomes, :divided_by_zero, 0, outcomes.size)
 }
 
-// Results with no rows yet, for `run_into` to fill.
-pub fn Results.new(declared: DecimalType) -> Results { Results { declared } }
+// Whether the list names only rows that there are, and none of them twice.
+spec fn lists_each_once(listed: [Int], rows: Int) -> Bool {
+  opaque
+
+  every j in 0..listed.size {
+    0 <= listed[j] < rows and every i in 0..j { listed[i] != listed[j] }
+  }
+}
 
 inline fn Results.gaps(self) -> GapView {
   GapView { overflowed: @overflowed, divided_by_zero: @divided_by_zero }
@@ -91,32 +119,4 @@ internal spec fn are_gathered(values: [i128], gaps: Gaps, outcomes: [Outcome], e
       values[at] == if at < end { outcomes[at].value() } else { 0 }
     })
     and gaps.view().lists(outcomes, end)
-}
-
-// The values, as an operand of another plan. Each gap stays one in that plan's results.
-pub fn Results.column(self) -> Column {
-  claim result.declared == @declared and result.values == @values
-  claim every outcomes: [Outcome] {
-    if @are(outcomes) { result.outcomes() == outcomes }
-  }
-
-  column.of_results(@declared, @values, @gaps())
-}
-
-pub data MissingRow { position: Int, rows: Int }
-
-pub MissingRow is Shown {
-  fn text(self) -> Text {
-    "there is no position {@position} in results of {@rows.with_noun("row", "rows")}"
-  }
-}
-
-// One row, as an operand for every row of another plan. If it's a gap, they'll all be gaps.
-pub fn Results.pick(self, position: Int) -> Single fails MissingRow {
-  claim succeeds == (0 <= position < @values.size)
-  claim if succeeds { result.declared == @declared }
-  claim if succeeds and floats_follow_ieee() { result.outcome() == @column().outcomes()[position] }
-
-  if not (0 <= position < @values.size) { fail MissingRow { position, rows: @values.size } }
-  single.of_row(@declared, @values[position], @gaps().find(position))
 }
