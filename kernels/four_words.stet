@@ -3,10 +3,10 @@
 
 import u128 { U128 }
 import ../arithmetic/exact {
-  is_rounded, keeps_order, product_is_bounded, rounded, rounded_follows_the_mode,
-  rounding_keeps_bounds, rounds_to, size_of, size_of_product,
+  is_rounded, product_is_bounded, rounded, rounded_follows_the_mode, rounding_keeps_bounds,
+  rounds_to, size_of, size_of_product,
 }
-import ../arithmetic/rounding { Rule, carry_by_quarters_rounds, rule_for, rule_rounds }
+import ../arithmetic/rounding { Rule, carry_by_quarters_rounds, rule_for }
 import ../arithmetic/shortener { Shortener }
 import ../arithmetic/wide {
   SignMask, U256, is_division, is_sign, is_zero, joint_sign, magnitude_of, multiply, sign_of,
@@ -14,8 +14,9 @@ import ../arithmetic/wide {
 }
 import ../planning/overflow { beyond_38_digits }
 import ../planning/recipe { Recipe, terms_keep_their_signs }
-import ../types/decimal_type { Digits, max_precision, power_of_ten }
+import ../types/decimal_type { max_precision }
 import ./gaps { Gaps }
+import ./magnitudes { factor, is_result, narrowed, rounded_quotient, signed }
 import ./rows { Rows, is_answer, is_exact }
 
 type Exact { magnitude: U256, sign: SignMask }
@@ -25,11 +26,6 @@ spec fn Exact.value(self) -> Int { signed_by(@sign, @magnitude.value()) }
 
 spec fn value_of(exact: Exact?) -> Int? {
   if exact is some(found) { found.value() } else { none }
-}
-
-// Whether `found` is this number. It can only be none if no type holds the number.
-internal spec fn is_result(found: Int?, n: Int) -> Bool {
-  if found is some(units) { units == n } else { size_of(n) >= beyond_38_digits() }
 }
 
 internal fn run(recipe: Recipe, rows: Rows, edit out: [i128], edit gaps: Gaps) {
@@ -221,17 +217,7 @@ inline fn Division.quotient_of(self, recipe: Recipe, a: i128, b: i128) -> i128? 
     return with_sign(i128(@rule.cutoff(4).carry(0, u64(a != 0), sign)), sign)
   }
 
-  if not dividend.high.less(divisor) { return none }
-  (quotient, remainder) = dividend.divide(divisor)
-
-  // Rounding up mustn't wrap a quotient that's already too large.
-  proof if is_served { keeps_order(quotient.value(), 1 << 127, size_of(y)) }
-  if quotient.high >= 1 << 63 { return none }
-  proof if is_served {
-    rule_rounds(recipe.rounding, sign, size_of(x), divisor, quotient, remainder)
-  }
-
-  signed(@rule.rounded(quotient, remainder, divisor, sign), sign)
+  rounded_quotient(dividend, divisor, sign, @rule, proof_only(recipe.rounding))
 }
 
 fn remainders(recipe: Recipe, rows: Rows, edit out: [i128], edit gaps: Gaps) {
@@ -430,24 +416,4 @@ inline fn scaled(n: i128, by: U128) -> U256 {
   product = multiply(u128.wrap(n), by)
   prove by.bit_and(u128.wrap(sign_of(n))).value() == if n < 0 { by.value() } else { 0 }
   U256 { ..product, high: product.high.wrapping_sub(by.bit_and(u128.wrap(sign_of(n)))) }
-}
-
-internal inline fn narrowed(n: U256) -> U128? {
-  claim if result is some(low) { low.value() == n.value() } else { n.value() >= 1 << 128 }
-
-  if is_zero(n.high) { n.low } else { none }
-}
-
-internal inline fn signed(magnitude: U128, sign: SignMask) -> i128? {
-  claim (result is none) == (magnitude.value() >= 1 << 127)
-  claim if is_sign(sign) and result is some(units) { units == signed_by(sign, magnitude.value()) }
-
-  units = magnitude.wrap_to_i128()
-  if units >= 0 { with_sign(units, sign) } else { none }
-}
-
-internal fn factor(zeros: Digits) -> U128 {
-  claim result.value() == pow10(zeros) and result.value() <= beyond_38_digits()
-
-  u128.wrap(power_of_ten(zeros))
 }

@@ -5,12 +5,12 @@ import u128 { U128 }
 import ../arithmetic/exact {
   keeps_order, rounded, rounded_follows_the_mode, rounding_keeps_bounds, rounds_to, size_of,
 }
-import ../arithmetic/rounding { rule_for, rule_rounds }
-import ../arithmetic/wide { SignMask, U256, is_sign, is_zero, multiply, signed_by, word }
+import ../arithmetic/rounding { rule_for }
+import ../arithmetic/wide { U256, is_zero, multiply, signed_by, word }
 import ../planning/overflow { beyond_38_digits }
 import ../planning/recipe { Steps }
 import ../types/decimal_type { max_precision }
-import ./four_words { factor, is_result, narrowed, signed }
+import ./magnitudes { factor, is_result, narrowed, rounded_quotient }
 
 // The sum is in two's complement. It's of `count` values, unless the count is 1. This returns none
 // only if no type holds the answer.
@@ -24,7 +24,7 @@ internal fn long_quotient(sum: U256, count: Int, steps: Steps, rounding: Round) 
   claim if is_served { is_result(result, rounded(top, bottom, rounding)) }
 
   (sign, rows, power) = (sum.sign(), word(u64(count)), factor(steps.dropped))
-  magnitude = sum.with_sign(sign)
+  (magnitude, rule) = (sum.with_sign(sign), rule_for(rounding))
   proof {
     prove magnitude.value() == size_of(sum.signed_value())
     prove top == signed_by(sign, magnitude.value() * pow10(steps.padded))
@@ -33,7 +33,7 @@ internal fn long_quotient(sum: U256, count: Int, steps: Steps, rounding: Round) 
 
   dividend = try product(magnitude, factor(steps.padded))
   if narrowed(multiply(rows, power)) is some(divisor) {
-    return rounded_quotient(dividend, divisor, sign, rounding)
+    return rounded_quotient(dividend, divisor, sign, rule, proof_only(rounding))
   }
 
   // The divisor is too long, so the count goes first. The power of ten is even, so all that matters
@@ -46,7 +46,13 @@ internal fn long_quotient(sum: U256, count: Int, steps: Steps, rounding: Round) 
     half_stands_in(sign, mean.value(), rest.value(), count, power.value(), rounding)
   }
 
-  rounded_quotient(U256 { low: halves }, power.wrapping_add(power), sign, rounding)
+  rounded_quotient(
+    U256 { low: halves },
+    power.wrapping_add(power),
+    sign,
+    rule,
+    proof_only(rounding),
+  )
 }
 
 // Returns none if the product doesn't fit in four words.
@@ -57,22 +63,6 @@ inline fn product(n: U256, by: U128) -> U256? {
   lower = multiply(n.low, by)
   upper = try narrowed(multiply(n.high, by))
   U256 { ..lower, high: try lower.high.checked_add(upper) }
-}
-
-fn rounded_quotient(dividend: U256, divisor: U128, sign: SignMask, rounding: Round) -> i128? {
-  proved require is_sign(sign), divisor.value() > 0
-  spec top = signed_by(sign, dividend.value())
-  claim is_result(result, rounded(top, divisor.value(), rounding))
-
-  proof rounding_keeps_bounds(top, divisor.value(), rounding, 1 << 127)
-  if not dividend.high.less(divisor) { return none }
-  (quotient, remainder) = dividend.divide(divisor)
-
-  // Rounding up mustn't wrap a quotient that's already too large.
-  proof keeps_order(quotient.value(), 1 << 127, divisor.value())
-  if quotient.high >= 1 << 63 { return none }
-  proof rule_rounds(rounding, sign, dividend.value(), divisor, quotient, remainder)
-  signed(rule_for(rounding).rounded(quotient, remainder, divisor, sign), sign)
 }
 
 // Every boundary of a rounding is a whole number, so the half and the rest are on one side of it.
