@@ -32,8 +32,7 @@ internal fn run(recipe: Recipe, rows: Rows, edit out: [i128], edit gaps: Gaps) {
   claim rows.are_answered(recipe, out, old gaps, gaps)
 
   match recipe.operation {
-    some(:add) => sums(recipe, rows, 0, edit out, edit gaps)
-    some(:subtract) => sums(recipe, rows, -1, edit out, edit gaps)
+    some(:add | :subtract) => sums(recipe, rows, edit out, edit gaps)
     some(:multiply) => products(recipe, rows, edit out, edit gaps)
     some(:divide) => quotients(recipe, rows, edit out, edit gaps)
     some(:remainder) => remainders(recipe, rows, edit out, edit gaps)
@@ -51,10 +50,11 @@ fn convert(recipe: Recipe, rows: Rows, edit out: [i128], edit gaps: Gaps) {
   })
 }
 
-fn sums(recipe: Recipe, rows: Rows, right_sign: SignMask, edit out: [i128], edit gaps: Gaps) {
-  proved require is_sum(recipe, right_sign)
+fn sums(recipe: Recipe, rows: Rows, edit out: [i128], edit gaps: Gaps) {
+  proved require recipe.operation is some(:add | :subtract)
   claim rows.are_answered(recipe, out, old gaps, gaps)
 
+  right_sign = recipe.right_sign()
   if recipe.steps.left_zeros == 0 and recipe.steps.right_zeros == 0 {
     rescale_each(
       recipe,
@@ -78,7 +78,7 @@ fn sums(recipe: Recipe, rows: Rows, right_sign: SignMask, edit out: [i128], edit
 }
 
 spec fn is_sum(recipe: Recipe, right_sign: SignMask) -> Bool {
-  is_sign(right_sign) and recipe.operation == some(if right_sign == 0 { :add } else { :subtract })
+  recipe.operation is some(:add | :subtract) and right_sign == recipe.right_sign()
 }
 
 inline fn plain_sum_of(recipe: Recipe, a: i128, b: i128, right_sign: SignMask) -> Exact {

@@ -4,7 +4,7 @@
 import ../arithmetic/exact { rounding_keeps_bounds, size_of, size_of_product }
 import ../arithmetic/rounding { Rule, rule_for, rule_rounds }
 import ../arithmetic/shortener { Shortener }
-import ../arithmetic/wide { U256, is_zero, joint_sign, magnitude_of, sign_of, with_sign }
+import ../arithmetic/wide { U256, is_zero, joint_sign, magnitude_of, sign_of, signed_by, with_sign }
 import ../planning/recipe { Recipe, terms_keep_their_signs }
 import ../types/decimal_type { power_of_ten }
 import ./gaps { Gaps }
@@ -15,8 +15,7 @@ internal fn run(recipe: Recipe, rows: Rows, edit out: [i128], edit gaps: Gaps) {
   claim rows.are_answered(recipe, out, old gaps, gaps)
 
   match recipe.operation {
-    some(:add) => sums(recipe, rows, 1, edit out, edit gaps)
-    some(:subtract) => sums(recipe, rows, -1, edit out, edit gaps)
+    some(:add | :subtract) => sums(recipe, rows, edit out, edit gaps)
     some(:multiply) => products(recipe, rows, edit out, edit gaps)
     some(:divide) => quotients(recipe, rows, edit out, edit gaps)
     some(:remainder) => remainders(recipe, rows, edit out, edit gaps)
@@ -31,23 +30,21 @@ fn convert(recipe: Recipe, rows: Rows, edit out: [i128], edit gaps: Gaps) {
   rescale_each(recipe, rows, edit out, edit gaps, (a, _) => a)
 }
 
-// `direction` is 1 to add and -1 to subtract. A two-word multiplication takes three of the
-// machine's, so operands that have the same scale get loops without any.
-fn sums(recipe: Recipe, rows: Rows, direction: Int, edit out: [i128], edit gaps: Gaps) {
-  proved require recipe.width == :two_words, direction == 1 or direction == -1
-  proved require recipe.operation == some(if direction == 1 { :add } else { :subtract })
+// A two-word multiplication takes three of the machine's, so operands that have the same scale get
+// loops without any.
+fn sums(recipe: Recipe, rows: Rows, edit out: [i128], edit gaps: Gaps) {
+  proved require recipe.width == :two_words, recipe.operation is some(:add | :subtract)
   claim rows.are_answered(recipe, out, old gaps, gaps)
 
+  right_sign = recipe.right_sign()
   left_factor = power_of_ten(recipe.steps.left_zeros)
-  right_factor = power_of_ten(recipe.steps.right_zeros) * direction
+  right_factor = with_sign(power_of_ten(recipe.steps.right_zeros), right_sign)
   prove every a: i128 {
     every b: i128 {
-      if recipe.admits(a, b) {
-        is_sum_of(recipe, a, left_factor, b, right_factor, direction)
-      }
+      if recipe.admits(a, b) { is_sum_of(recipe, a, left_factor, b, right_factor) }
     }
   } by {
-    terms_add_up(recipe, a, left_factor, b, right_factor, direction)
+    terms_add_up(recipe, a, left_factor, b, right_factor)
   }
 
   if left_factor != 1 {
@@ -56,7 +53,7 @@ fn sums(recipe: Recipe, rows: Rows, direction: Int, edit out: [i128], edit gaps:
       rows,
       edit out,
       edit gaps,
-      (a, b) => a *% left_factor +% with_sign(b, direction >> 1),
+      (a, b) => a *% left_factor +% with_sign(b, right_sign),
     )
   } else if right_factor == 1 {
     rescale_each(recipe, rows, edit out, edit gaps, (a, b) => a +% b)
@@ -67,39 +64,23 @@ fn sums(recipe: Recipe, rows: Rows, direction: Int, edit out: [i128], edit gaps:
   }
 }
 
-spec fn is_sum_of(
-  recipe: Recipe,
-  a: i128,
-  left_factor: i128,
-  b: i128,
-  right_factor: i128,
-  direction: Int,
-) -> Bool {
+spec fn is_sum_of(recipe: Recipe, a: i128, left_factor: i128, b: i128, right_factor: i128) -> Bool {
   exact = recipe.exact(a, b)
   if left_factor != 1 {
-    a *% left_factor +% with_sign(b, if direction == 1 { 0 } else { -1 }) == exact
+    a *% left_factor +% with_sign(b, recipe.right_sign()) == exact
   } else {
     a +% b *% right_factor == exact and a + b * right_factor == exact
   }
 }
 
-proof fn terms_add_up(
-  recipe: Recipe,
-  a: i128,
-  left_factor: i128,
-  b: i128,
-  right_factor: i128,
-  direction: Int,
-) {
-  require recipe.width == :two_words, direction == 1 or direction == -1
-  require recipe.operation == some(if direction == 1 { :add } else { :subtract })
-  require recipe.scales_by(left_factor, right_factor * direction)
-  claim if recipe.admits(a, b) {
-    is_sum_of(recipe, a, left_factor, b, right_factor, direction)
-  }
+proof fn terms_add_up(recipe: Recipe, a: i128, left_factor: i128, b: i128, right_factor: i128) {
+  require recipe.width == :two_words, recipe.operation is some(:add | :subtract)
+  require recipe.scales_by(left_factor, signed_by(recipe.right_sign(), right_factor))
+  claim if recipe.admits(a, b) { is_sum_of(recipe, a, left_factor, b, right_factor) }
 
   if recipe.admits(a, b) {
-    (x, y, exact) = (recipe.left_term(a), recipe.right_term(b) * direction, recipe.exact(a, b))
+    (x, y) = (recipe.left_term(a), signed_by(recipe.right_sign(), recipe.right_term(b)))
+    exact = recipe.exact(a, b)
     prove a *% left_factor == x and b *% right_factor == y and exact == x + y
 
     size_of_product(exact, pow10(recipe.steps.padded))

@@ -7,6 +7,7 @@ import ../arithmetic/exact {
   factors_cancel, keeps_order, product_is_bounded, remainder_follows_the_dividend, rounded,
   rounding_keeps_bounds, signs_cancel, size_of, size_of_product,
 }
+import ../arithmetic/wide { SignMask }
 import ../types/decimal_type { DecimalType, Digits, max_precision }
 import ./outcome { Outcome, calculated, converted, fitted, in_units }
 import ./overflow {
@@ -47,6 +48,11 @@ pub data Recipe {
 }
 
 pub inline fn Recipe.divides(self) -> Bool { @operation is some(:divide | :remainder) }
+
+// The sign that a sum gives its right operand, which makes it a difference if that's negative.
+pub inline fn Recipe.right_sign(self) -> SignMask {
+  if @operation is some(:subtract) { -1 } else { 0 }
+}
 
 pub fn for_operation(
   operation: Operation,
