@@ -24,35 +24,32 @@ internal fn long_quotient(sum: U256, count: Int, steps: Steps, rounding: Round) 
   claim if is_served { is_result(result, rounded(top, bottom, rounding)) }
 
   (sign, rows, power) = (sum.sign(), word(u64(count)), factor(steps.dropped))
-  (magnitude, rule) = (sum.with_sign(sign), rule_for(rounding))
+  magnitude = sum.with_sign(sign)
   proof {
     prove magnitude.value() == size_of(sum.signed_value())
     prove top == signed_by(sign, magnitude.value() * pow10(steps.padded))
     rounding_keeps_bounds(top, bottom, rounding, 1 << 127)
   }
 
-  dividend = try product(magnitude, factor(steps.padded))
-  if narrowed(multiply(rows, power)) is some(divisor) {
-    return rounded_quotient(dividend, divisor, sign, rule, proof_only(rounding))
+  var dividend = try product(magnitude, factor(steps.padded))
+  divisor = if narrowed(multiply(rows, power)) is some(whole) {
+    whole
+  } else {
+    // The divisor is too long, so the count goes first. The power of ten is even, so all that
+    // matters of that remainder is whether there is one, and half a unit can stand in for it.
+    (mean, rest) = dividend.divide(rows)
+    proof if is_served {
+      prove steps.dropped > 0 and count > 1 and dividend.value() == magnitude.value()
+      keeps_order(beyond_38_digits(), mean.value(), count)
+      half_stands_in(sign, mean.value(), rest.value(), count, power.value(), rounding)
+    }
+
+    dividend = U256 { low: mean.wrapping_add(mean).wrapping_add(word(u64(not is_zero(rest)))) }
+    power.wrapping_add(power)
   }
 
-  // The divisor is too long, so the count goes first. The power of ten is even, so all that matters
-  // of that remainder is whether there is one, and half a unit can stand in for it.
-  (mean, rest) = dividend.divide(rows)
-  halves = mean.wrapping_add(mean).wrapping_add(word(u64(not is_zero(rest))))
-  proof if is_served {
-    prove steps.dropped > 0 and count > 1 and dividend.value() == magnitude.value()
-    keeps_order(beyond_38_digits(), mean.value(), count)
-    half_stands_in(sign, mean.value(), rest.value(), count, power.value(), rounding)
-  }
-
-  rounded_quotient(
-    U256 { low: halves },
-    power.wrapping_add(power),
-    sign,
-    rule,
-    proof_only(rounding),
-  )
+  // This is inlined, and reading a tally is a tenth more work if each case has its own call.
+  rounded_quotient(dividend, divisor, sign, rule_for(rounding), proof_only(rounding))
 }
 
 // Returns none if the product doesn't fit in four words.
