@@ -32,7 +32,8 @@ internal fn run(recipe: Recipe, rows: Rows, edit out: [i128], edit gaps: Gaps) {
   claim rows.are_answered(recipe, out, old gaps, gaps)
 
   match recipe.operation {
-    some(:add | :subtract) => sums(recipe, rows, edit out, edit gaps)
+    some(:add) => sums(recipe, rows, 0, edit out, edit gaps)
+    some(:subtract) => sums(recipe, rows, -1, edit out, edit gaps)
     some(:multiply) => products(recipe, rows, edit out, edit gaps)
     some(:divide) => quotients(recipe, rows, edit out, edit gaps)
     some(:remainder) => remainders(recipe, rows, edit out, edit gaps)
@@ -50,11 +51,10 @@ fn convert(recipe: Recipe, rows: Rows, edit out: [i128], edit gaps: Gaps) {
   })
 }
 
-fn sums(recipe: Recipe, rows: Rows, edit out: [i128], edit gaps: Gaps) {
-  proved require recipe.operation is some(:add | :subtract)
+fn sums(recipe: Recipe, rows: Rows, right_sign: SignMask, edit out: [i128], edit gaps: Gaps) {
+  proved require recipe.is_sum(right_sign)
   claim rows.are_answered(recipe, out, old gaps, gaps)
 
-  right_sign = recipe.right_sign()
   if recipe.steps.left_zeros == 0 and recipe.steps.right_zeros == 0 {
     rescale_each(
       recipe,
@@ -77,13 +77,9 @@ fn sums(recipe: Recipe, rows: Rows, edit out: [i128], edit gaps: Gaps) {
   )
 }
 
-spec fn is_sum(recipe: Recipe, right_sign: SignMask) -> Bool {
-  recipe.operation is some(:add | :subtract) and right_sign == recipe.right_sign()
-}
-
 inline fn plain_sum_of(recipe: Recipe, a: i128, b: i128, right_sign: SignMask) -> Exact {
   spec is_served =
-    is_sum(recipe, right_sign) and recipe.steps.left_zeros == 0 and recipe.steps.right_zeros == 0
+    recipe.is_sum(right_sign) and recipe.steps.left_zeros == 0 and recipe.steps.right_zeros == 0
   claim if is_served { is_exact(recipe, a, b, result.value()) }
 
   plain_sum(a, with_sign(b, right_sign))
@@ -97,7 +93,7 @@ inline fn scaled_sum_of(
   right_factor: U128,
   right_sign: SignMask,
 ) -> Exact {
-  spec is_served = is_sum(recipe, right_sign)
+  spec is_served = recipe.is_sum(right_sign)
     and recipe.scales_by(left_factor.value(), right_factor.value())
     and max(left_factor.value(), right_factor.value()) <= beyond_38_digits()
   claim if is_served { is_exact(recipe, a, b, result.value()) }

@@ -4,7 +4,7 @@
 import ../arithmetic/exact { rounding_keeps_bounds, size_of }
 import ../arithmetic/rounding { Rule, carry_rounds, rule_for }
 import ../arithmetic/shortener { Shortener }
-import ../arithmetic/wide { with_sign, word }
+import ../arithmetic/wide { SignMask, word }
 import ../planning/recipe { Recipe, terms_keep_their_signs }
 import ../types/decimal_type { Digits, power_of_ten }
 import ./gaps { Gaps }
@@ -15,7 +15,8 @@ internal fn run(recipe: Recipe, rows: Rows, edit out: [i128], edit gaps: Gaps) {
   claim rows.are_answered(recipe, out, old gaps, gaps)
 
   match recipe.operation {
-    some(:add | :subtract) => sums(recipe, rows, edit out, edit gaps)
+    some(:add) => sums(recipe, rows, 0, edit out, edit gaps)
+    some(:subtract) => sums(recipe, rows, -1, edit out, edit gaps)
     some(:multiply) => products(recipe, rows, edit out, edit gaps)
     some(:divide) => quotients(recipe, rows, edit out, edit gaps)
     some(:remainder) => remainders(recipe, rows, edit out, edit gaps)
@@ -30,12 +31,12 @@ fn convert(recipe: Recipe, rows: Rows, edit out: [i128], edit gaps: Gaps) {
   rescale_each(recipe, rows, edit out, edit gaps, (a, _) => a)
 }
 
-fn sums(recipe: Recipe, rows: Rows, edit out: [i128], edit gaps: Gaps) {
-  proved require recipe.width == :one_word, recipe.operation is some(:add | :subtract)
+fn sums(recipe: Recipe, rows: Rows, right_sign: SignMask, edit out: [i128], edit gaps: Gaps) {
+  proved require recipe.width == :one_word, recipe.is_sum(right_sign)
   claim rows.are_answered(recipe, out, old gaps, gaps)
 
   left_factor = factor(recipe.steps.left_zeros)
-  right_factor = Int(with_sign(factor(recipe.steps.right_zeros), recipe.right_sign()))
+  right_factor = factor(recipe.steps.right_zeros) * if right_sign < 0 { -1 } else { 1 }
   rescale_each(recipe, rows, edit out, edit gaps, (a, b) => a *% left_factor +% b *% right_factor)
 }
 

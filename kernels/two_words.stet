@@ -4,7 +4,9 @@
 import ../arithmetic/exact { rounding_keeps_bounds, size_of, size_of_product }
 import ../arithmetic/rounding { Rule, rule_for, rule_rounds }
 import ../arithmetic/shortener { Shortener }
-import ../arithmetic/wide { U256, is_zero, joint_sign, magnitude_of, sign_of, signed_by, with_sign }
+import ../arithmetic/wide {
+  SignMask, U256, is_zero, joint_sign, magnitude_of, sign_of, signed_by, with_sign,
+}
 import ../planning/recipe { Recipe, terms_keep_their_signs }
 import ../types/decimal_type { power_of_ten }
 import ./gaps { Gaps }
@@ -15,7 +17,8 @@ internal fn run(recipe: Recipe, rows: Rows, edit out: [i128], edit gaps: Gaps) {
   claim rows.are_answered(recipe, out, old gaps, gaps)
 
   match recipe.operation {
-    some(:add | :subtract) => sums(recipe, rows, edit out, edit gaps)
+    some(:add) => sums(recipe, rows, 0, edit out, edit gaps)
+    some(:subtract) => sums(recipe, rows, -1, edit out, edit gaps)
     some(:multiply) => products(recipe, rows, edit out, edit gaps)
     some(:divide) => quotients(recipe, rows, edit out, edit gaps)
     some(:remainder) => remainders(recipe, rows, edit out, edit gaps)
@@ -32,19 +35,20 @@ fn convert(recipe: Recipe, rows: Rows, edit out: [i128], edit gaps: Gaps) {
 
 // A two-word multiplication takes three of the machine's, so operands that have the same scale get
 // loops without any.
-fn sums(recipe: Recipe, rows: Rows, edit out: [i128], edit gaps: Gaps) {
-  proved require recipe.width == :two_words, recipe.operation is some(:add | :subtract)
+fn sums(recipe: Recipe, rows: Rows, right_sign: SignMask, edit out: [i128], edit gaps: Gaps) {
+  proved require recipe.width == :two_words, recipe.is_sum(right_sign)
   claim rows.are_answered(recipe, out, old gaps, gaps)
 
-  right_sign = recipe.right_sign()
   left_factor = power_of_ten(recipe.steps.left_zeros)
   right_factor = with_sign(power_of_ten(recipe.steps.right_zeros), right_sign)
   prove every a: i128 {
     every b: i128 {
-      if recipe.admits(a, b) { is_sum_of(recipe, a, left_factor, b, right_factor) }
+      if recipe.admits(a, b) {
+        is_sum_of(recipe, a, left_factor, b, right_factor, right_sign)
+      }
     }
   } by {
-    terms_add_up(recipe, a, left_factor, b, right_factor)
+    terms_add_up(recipe, a, left_factor, b, right_factor, right_sign)
   }
 
   if left_factor != 1 {
@@ -64,22 +68,38 @@ fn sums(recipe: Recipe, rows: Rows, edit out: [i128], edit gaps: Gaps) {
   }
 }
 
-spec fn is_sum_of(recipe: Recipe, a: i128, left_factor: i128, b: i128, right_factor: i128) -> Bool {
+spec fn is_sum_of(
+  recipe: Recipe,
+  a: i128,
+  left_factor: i128,
+  b: i128,
+  right_factor: i128,
+  right_sign: SignMask,
+) -> Bool {
   exact = recipe.exact(a, b)
   if left_factor != 1 {
-    a *% left_factor +% with_sign(b, recipe.right_sign()) == exact
+    a *% left_factor +% with_sign(b, right_sign) == exact
   } else {
     a +% b *% right_factor == exact and a + b * right_factor == exact
   }
 }
 
-proof fn terms_add_up(recipe: Recipe, a: i128, left_factor: i128, b: i128, right_factor: i128) {
-  require recipe.width == :two_words, recipe.operation is some(:add | :subtract)
-  require recipe.scales_by(left_factor, signed_by(recipe.right_sign(), right_factor))
-  claim if recipe.admits(a, b) { is_sum_of(recipe, a, left_factor, b, right_factor) }
+proof fn terms_add_up(
+  recipe: Recipe,
+  a: i128,
+  left_factor: i128,
+  b: i128,
+  right_factor: i128,
+  right_sign: SignMask,
+) {
+  require recipe.width == :two_words, recipe.is_sum(right_sign)
+  require recipe.scales_by(left_factor, signed_by(right_sign, right_factor))
+  claim if recipe.admits(a, b) {
+    is_sum_of(recipe, a, left_factor, b, right_factor, right_sign)
+  }
 
   if recipe.admits(a, b) {
-    (x, y) = (recipe.left_term(a), signed_by(recipe.right_sign(), recipe.right_term(b)))
+    (x, y) = (recipe.left_term(a), signed_by(right_sign, recipe.right_term(b)))
     exact = recipe.exact(a, b)
     prove a *% left_factor == x and b *% right_factor == y and exact == x + y
 

@@ -49,9 +49,10 @@ pub data Recipe {
 
 pub inline fn Recipe.divides(self) -> Bool { @operation is some(:divide | :remainder) }
 
-// The sign that a sum gives its right operand, which makes it a difference if that's negative.
-pub inline fn Recipe.right_sign(self) -> SignMask {
-  if @operation is some(:subtract) { -1 } else { 0 }
+// Whether it adds its right operand with this sign, which is how each width is told to subtract.
+pub spec fn Recipe.is_sum(self, right_sign: SignMask) -> Bool {
+  (@operation is some(:add) and right_sign == 0)
+    or (@operation is some(:subtract) and right_sign == -1)
 }
 
 pub fn for_operation(
