@@ -1,10 +1,8 @@
 import decimals { Column, Conversion, DecimalType, Operation, Plan, Results }
 import random
 import ./drawn_chain { chain_disagreement }
-import ./helpers { expect_rows }
+import ./helpers { divide, expect_rows, money, rate }
 
-const money = DecimalType { precision: 6, scale: 2 }
-const rate = DecimalType { precision: 5, scale: 4 }
 const fives: List<i128> = [500, 500, 500, 500]
 
 // Rows 1 and 3 overflow, and row 2 is a real 0.
@@ -16,11 +14,7 @@ fn products() -> Results {
 }
 
 // Rows 2 and 3 have a divisor of zero.
-fn quotients() -> Results {
-  dividends: List<i128> = [1000, 300, 700, 100]
-  divisors: List<i128> = [400, 200, 0, 0]
-  calculate(:divide, Column(money, dividends), Column(money, divisors), into: money)
-}
+fn quotients() -> Results { divide(money, [1000, 300, 700, 100], [400, 200, 0, 0]) }
 
 fn calculate(
   operation: Operation,

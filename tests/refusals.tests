@@ -1,10 +1,7 @@
 // What a user is told when an operand has the wrong type.
 
-import decimals { Column, Conversion, DecimalType, Mismatch, Plan, Results, Single }
-import ./helpers { expect_rows }
-
-const money = DecimalType { precision: 6, scale: 2 }
-const rate = DecimalType { precision: 5, scale: 4 }
+import decimals { Column, Conversion, DecimalType, Mismatch, Plan, Single }
+import ./helpers { expect_rows, money, one_of_each, rate }
 
 type Operand = column(Column) | single(Single)
 
@@ -20,7 +17,7 @@ fn refusal(plan: Plan, left: Operand, right: Operand) -> Text? {
     }
   })
 
-  var out = earlier_results()
+  var out = one_of_each(rate)
   expect said == refusal_of(() => match (left, right) {
     (:column(a), :column(b)) => plan.run_into(a, b, edit out)
     (:single(a), :column(b)) => plan.run_single_left_into(a, b, edit out)
@@ -28,7 +25,7 @@ fn refusal(plan: Plan, left: Operand, right: Operand) -> Text? {
     (:single(_), :single(_)) => panic("a run needs a column")
   })
 
-  if said is not none { expect out.column() == earlier_results().column() }
+  if said is not none { expect out.column() == one_of_each(rate).column() }
   said
 }
 
@@ -37,19 +34,11 @@ fn refusal_of(run: fn() fails Mismatch) -> Text? {
   none
 }
 
-// These are rates. Row 0 is 1.0825, row 1 overflows, and row 2 has a divisor of zero.
-fn earlier_results() -> Results {
-  dividends: List<i128> = [10_825, 99_999, 1]
-  divisors: List<i128> = [10_000, 1, 0]
-  Plan(:divide, rate, rate, :half_even, into: rate)
-    .run(Column(rate, dividends), Column(rate, divisors))
-}
-
 test "a single value of the wrong type is called one, even with no rows or no result" {
   amounts: List<i128> = [100]
   plan = Plan(:add, money, money, :half_even)
   column = Operand.column(Column(money, amounts[..each(1, 0)]))
-  (made, earlier) = (Single(rate, 10_825), earlier_results())
+  (made, earlier) = (Single(rate, 10_825), one_of_each(rate))
   single = Operand.single(each(made, earlier.pick(1), earlier.pick(2)))
   said = "the plan is for a decimal(6, 2), but the single value is a decimal(5, 4)"
   expect refusal(plan, column, single) == said

@@ -4,19 +4,9 @@ import decimals {
 }
 import random
 import ./drawn_single { single_disagreement }
-import ./helpers { expect_rows }
+import ./helpers { expect_rows, money, one_of_each, rate }
 
-const money = DecimalType { precision: 6, scale: 2 }
-const rate = DecimalType { precision: 5, scale: 4 }
 const prices: List<i128> = [1999, 999_999, -500, 0]
-
-// Row 0 is 2.50, row 1 overflows, row 2 has a divisor of zero, and row 3 is a real 0.
-fn quotients() -> Results {
-  dividends: List<i128> = [1000, 999_999, 700, 0]
-  divisors: List<i128> = [400, 1, 0, 100]
-  Plan(:divide, money, money, :half_even, into: money)
-    .run(Column(money, dividends), Column(money, divisors))
-}
 
 test "a single value has to fit its type" {
   sign = each(1, -1)
@@ -29,14 +19,17 @@ test "a single value has to fit its type" {
 }
 
 test "a picked row keeps its type, and has no value if it had no result" {
-  found = quotients()
+  found = one_of_each(money)
   expect found.pick(0).declared == money
   expect found.pick(0).value() == 250 and found.pick(3).value() == 0
   expect found.pick(1).value() is none and found.pick(2).value() is none
 }
 
 test "a position that doesn't exist is refused" {
-  expect quotients().pick(each(4, -1, Int.max_value(), Int.min_value())) fails MissingRow { .. }
+  expect one_of_each(money).pick(each(4, -1, Int.max_value(), Int.min_value())) fails MissingRow {
+    ..,
+  }
+
   expect Results(money).pick(0) fails MissingRow { position: 0, rows: 0 }
   expect "{MissingRow { position: 4, rows: 1 }}" == "there is no position 4 in results of 1 row"
 }
@@ -104,14 +97,14 @@ test "an operand of the wrong type is refused, even with no rows, and the result
   (wide, tax) = (DecimalType(6, 4), Single(rate, 10_825))
   (wrong, size) = (Single(wide, 10_825), each(0, 1))
   (amounts, rates) = (Column(money, prices[..size]), Column(rate, prices[..size]))
-  var out = quotients()
+  var out = one_of_each(money)
   expect plan.run_single_right_into(amounts, wrong, edit out) fails :wrong_single_type(rate, wide)
   expect plan.run_single_right_into(rates, wrong, edit out) fails Mismatch.wrong_type(money, rate)
   expect plan.run_single_left_into(wrong, amounts, edit out) fails :wrong_single_type(money, wide)
   expect plan.run_single_left_into(Single(money, 1), amounts, edit out) fails Mismatch.wrong_type(
     rate, money,
   )
-  expect out.column() == quotients().column()
+  expect out.column() == one_of_each(money).column()
 
   plan.run_single_right_into(amounts.rows(0, 0), tax, edit out)
   expect_rows(out, [])
@@ -124,14 +117,14 @@ test "a column of one row is still a column" {
 }
 
 test "a row that had no result gets none from a single value" {
-  (earlier, five) = (quotients(), Single(money, 500))
+  (earlier, five) = (one_of_each(money), Single(money, 500))
   found =
     Plan(:divide, money, money, :half_even, into: money).run_single_left(five, earlier.column())
   expect_rows(found, [200, 0, 0, 0], overflowed: [1], divided_by_zero: [2, 3])
 }
 
 test "a single value with no result gives none to any row, and the left reason comes first" {
-  (earlier, plan) = (quotients(), Plan(each(:add, :divide), money, money, :half_even))
+  (earlier, plan) = (one_of_each(money), Plan(each(:add, :divide), money, money, :half_even))
   (column, too_large, undefined) = (earlier.column(), earlier.pick(1), earlier.pick(2))
   zeros: List<i128> = [0, 0, 0, 0]
   expect_rows(plan.run_single_left(too_large, column), zeros, overflowed: [0, 1, 2, 3])
@@ -152,7 +145,7 @@ test "a column of several stretches agrees with the model" {
   expect single_disagreement(edit rng, size) is none
 }
 
-// A run's first round ends after 524,288 rows.
+// With a single value, the first round ends after 524,288 rows.
 test "gaps keep their positions at the ends of a stretch and of a round" {
   set_time_limit(120s)
   (size, zeros) = (524_289, [1023, 1024, 524_287])

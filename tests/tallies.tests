@@ -1,8 +1,8 @@
-import decimals { Aggregate, Aggregation, Column, DecimalType, Plan, Refusal, Results, Tally }
+import decimals { Aggregate, Aggregation, Column, DecimalType, Plan, Refusal, Tally }
 import random
 import ./drawn_tally { tally_disagreement }
+import ./helpers { divide, expect_rows, money, one_of_each }
 
-const money = DecimalType { precision: 6, scale: 2 }
 const widest = DecimalType { precision: 38, scale: 0 }
 
 fn start(
@@ -18,17 +18,6 @@ fn start(
 
 fn feed(edit tally: Tally, values: [i128], groups: [Int]? = none) {
   tally.feed(Column(tally.plan.source(), values), groups)
-}
-
-fn expect_rows(
-  found: Results,
-  values: [i128],
-  overflowed: [Int] = [],
-  divided_by_zero: [Int] = [],
-) {
-  expect found.values == values
-  expect found.overflowed == overflowed
-  expect found.divided_by_zero == divided_by_zero
 }
 
 fn of_five_rows(take empty: Tally) -> Tally {
@@ -164,16 +153,8 @@ test "a copy of a tally and a picked total stay the same when the tally is used 
   expect picked.declared == DecimalType(9, 2) and picked.value() == 300
 }
 
-// Row 1 overflows, and rows 2 and 4 have a divisor of zero.
-fn quotients() -> Results {
-  dividends: List<i128> = [1000, 999_999, 700, 300, 100, 800]
-  divisors: List<i128> = [400, 50, 0, 200, 0, 200]
-  Plan(:divide, money, money, :half_even, into: money)
-    .run(Column(money, dividends), Column(money, divisors))
-}
-
 test "a group that was fed a row with no result has none, and an overflow comes first" {
-  lines = quotients()
+  lines = divide(money, [1000, 999_999, 700, 300, 100, 800], [400, 50, 0, 200, 0, 200])
   expect_rows(lines, [250, 0, 0, 150, 0, 400], overflowed: [1], divided_by_zero: [2, 4])
 
   (aggregate, first) = each((Aggregate.total, 400), (Aggregate.average, 200_000_000))
@@ -189,12 +170,12 @@ test "a group that was fed a row with no result has none, and an overflow comes 
 test "a row's reason is its group's, even if the other rows overflow" {
   var tally = start(:total, into: money)
   feed(edit tally, [999_999, 999_999], [0, 0])
-  tally.feed(quotients().column().rows(2, 3), [0])
+  tally.feed(one_of_each(money).column().rows(2, 3), [0])
   expect_rows(tally.results(), [0], divided_by_zero: [0])
 }
 
 test "a refused batch's rows without a result cost no group its own" {
-  lines = quotients()
+  lines = one_of_each(money)
   var tally = start(:total, limit: 2)
   expect tally.feed(lines.column().rows(1, 3), [0, 1]) fails :missing_group(1)
   expect tally.feed(lines.column().rows(0, 3), [0, 0, 0]) fails :over_limit(2)
@@ -251,7 +232,7 @@ test "a tally can get more groups, and be emptied and used again" {
 test "emptying a tally forgets its rows without a result" {
   var tally = start(:total, 0, into: each(money, DecimalType(38, 20), DecimalType(38, 38)))
   tally.add_groups(2)
-  tally.feed(quotients().column().rows(1, 3), [0, 1])
+  tally.feed(one_of_each(money).column().rows(1, 3), [0, 1])
   expect_rows(tally.results(), [0, 0], overflowed: [0], divided_by_zero: [1])
   tally.clear()
   expect_rows(tally.results(), [0, 0])
@@ -266,7 +247,7 @@ test "with no group numbers, every row is in group 0" {
   feed(edit tally, [100, 200])
   expect feed(edit tally, [1, 2, 3]) fails :over_limit(2)
   expect_rows(tally.results(), [300, 0])
-  tally.feed(quotients().column().rows(2, 4))
+  tally.feed(divide(money, [1000, 700, 300], [400, 0, 200]).column().rows(1, 3))
   expect tally.counts == [4, 0]
   expect_rows(tally.results(), [0, 0], divided_by_zero: [0])
 }
