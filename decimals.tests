@@ -162,20 +162,6 @@ test "a column of several parts has its gaps listed in order, however often it's
   }
 }
 
-test "a plan refuses columns that it wasn't made for" {
-  values: List<i128> = [1, 2]
-  (amounts, rates) = (Column(money, values), Column(rate, values))
-  plan = Plan(:add, money, rate, :down)
-  var out = plan.run(amounts, rates)
-  expect plan.run_into(rates, rates, edit out) fails Mismatch.wrong_type(money, rate)
-  expect plan.run_into(amounts, amounts, edit out) fails Mismatch.wrong_type(rate, money)
-  expect plan.run_into(amounts, rates.rows(0, 1), edit out) fails :different_sizes(2, 1)
-  expect out.values == [101, 202]
-  expect "{Mismatch.wrong_type(money, rate)}"
-    == "the plan is for a decimal(12, 2), but the column is a decimal(6, 4)"
-  expect "{Mismatch.different_sizes(2, 1)}" == "the columns have different sizes, 2 and 1"
-}
-
 test "a conversion rounds, pads and lists what doesn't fit" {
   values: List<i128> = [12_350, -12_250, 999_950]
   rates = Column(rate, values)
@@ -187,7 +173,6 @@ test "a conversion rounds, pads and lists what doesn't fit" {
   longer = Conversion(rate, DecimalType(22, 20), :half_even)
   expect longer.result_type().format(longer.run(rates).values[1]) == "-1.22500000000000000000"
   expect not longer.checks_overflow() and longer.width() == :two_words
-  expect longer.run(Column(money, values)) fails Mismatch.wrong_type(rate, money)
 }
 
 test "a conversion rounds before it looks for an overflow, and never writes a negative zero" {

@@ -1,14 +1,14 @@
-// What a user is told when an operand has the wrong type.
+// What a user is told when a plan or a conversion refuses its operands.
 
 import decimals { Column, Conversion, DecimalType, Mismatch, Plan, Single }
 import ./helpers { expect_rows, money, one_of_each, rate }
 
 type Operand = column(Column) | single(Single)
 
-// Returns what the refusal says, if there is one. It has to be the same for new results as for
+// Returns the refusal, if there is one. It has to be the same for new results as for
 // reused ones, and those have to stay as they were.
-fn refusal(plan: Plan, left: Operand, right: Operand) -> Text? {
-  said = refusal_of(() => {
+fn refusal(plan: Plan, left: Operand, right: Operand) -> Mismatch? {
+  found = refusal_of(() => {
     _ = match (left, right) {
       (:column(a), :column(b)) => plan.run(a, b)
       (:single(a), :column(b)) => plan.run_single_left(a, b)
@@ -18,20 +18,38 @@ fn refusal(plan: Plan, left: Operand, right: Operand) -> Text? {
   })
 
   var out = one_of_each(rate)
-  expect said == refusal_of(() => match (left, right) {
+  expect found == refusal_of(() => match (left, right) {
     (:column(a), :column(b)) => plan.run_into(a, b, edit out)
     (:single(a), :column(b)) => plan.run_single_left_into(a, b, edit out)
     (:column(a), :single(b)) => plan.run_single_right_into(a, b, edit out)
     (:single(_), :single(_)) => panic("a run needs a column")
   })
 
-  if said is not none { expect out.column() == one_of_each(rate).column() }
-  said
+  if found is not none { expect out.column() == one_of_each(rate).column() }
+  found
 }
 
-fn refusal_of(run: fn() fails Mismatch) -> Text? {
-  run() catch why { return "{why}" }
+fn refusal_of(run: fn() fails Mismatch) -> Mismatch? {
+  run() catch why { return why }
   none
+}
+
+fn message(plan: Plan, left: Operand, right: Operand) -> Text? {
+  refusal(plan, left, right).map(why => "{why}")
+}
+
+test "a refusal holds the planned type and the given one, even with no rows" {
+  values: List<i128> = [1999]
+  (plan, wide) = (Plan(:multiply, money, rate, :half_even, into: money), DecimalType(6, 4))
+  rows = values[..each(0, 1)]
+  (amounts, rates) = (Operand.column(Column(money, rows)), Operand.column(Column(rate, rows)))
+  wrong = Operand.single(Single(wide, 10_825))
+  expect refusal(plan, rates, rates) == :wrong_type(money, rate)
+  expect refusal(plan, amounts, amounts) == :wrong_type(rate, money)
+  expect refusal(plan, amounts, wrong) == :wrong_single_type(rate, wide)
+  expect refusal(plan, rates, wrong) == :wrong_type(money, rate)
+  expect refusal(plan, wrong, amounts) == :wrong_single_type(money, wide)
+  expect refusal(plan, :single(Single(money, 1)), amounts) == :wrong_type(rate, money)
 }
 
 test "a single value of the wrong type is called one, even with no rows or no result" {
@@ -41,8 +59,8 @@ test "a single value of the wrong type is called one, even with no rows or no re
   (made, earlier) = (Single(rate, 10_825), one_of_each(rate))
   single = Operand.single(each(made, earlier.pick(1), earlier.pick(2)))
   said = "the plan is for a decimal(6, 2), but the single value is a decimal(5, 4)"
-  expect refusal(plan, column, single) == said
-  expect refusal(plan, single, column) == said
+  expect message(plan, column, single) == said
+  expect message(plan, single, column) == said
 }
 
 test "a column of the wrong type is called one, beside a single value" {
@@ -50,8 +68,8 @@ test "a column of the wrong type is called one, beside a single value" {
   plan = Plan(:add, money, money, :half_even)
   (column, single) = (Operand.column(Column(rate, rates)), Operand.single(Single(money, 100)))
   said = "the plan is for a decimal(6, 2), but the column is a decimal(5, 4)"
-  expect refusal(plan, column, single) == said
-  expect refusal(plan, single, column) == said
+  expect message(plan, column, single) == said
+  expect message(plan, single, column) == said
 }
 
 test "the left operand is named if it's wrong, and otherwise the right one" {
@@ -59,11 +77,11 @@ test "the left operand is named if it's wrong, and otherwise the right one" {
   plan = Plan(:multiply, money, rate, :half_even)
   long = Operand.column(Column(DecimalType(38, 2), amounts))
   single = Operand.single(Single(DecimalType(4, 0), 1))
-  expect refusal(plan, long, single)
+  expect message(plan, long, single)
     == "the plan is for a decimal(6, 2), but the column is a decimal(38, 2)"
-  expect refusal(plan, single, long)
+  expect message(plan, single, long)
     == "the plan is for a decimal(6, 2), but the single value is a decimal(4, 0)"
-  expect refusal(plan, :column(Column(money, amounts)), single)
+  expect message(plan, :column(Column(money, amounts)), single)
     == "the plan is for a decimal(5, 4), but the single value is a decimal(4, 0)"
 }
 
@@ -86,14 +104,22 @@ test "any refusal for a type describes the first operand that is wrong" {
   })
 
   wrong = [0, 1].find_where(side => given[side] != planned[side])
-  expect refusal(plan, operands[0], operands[1])
+  expect message(plan, operands[0], operands[1])
     == wrong.map(at => "the plan is for a {planned[at]}, but the {kinds[at]} is a {given[at]}")
+}
+
+test "columns of different sizes are refused" {
+  values: List<i128> = [1, 2]
+  plan = Plan(:add, money, rate, :down)
+  (amounts, rates) = (Column(money, values), Column(rate, values).rows(0, 1))
+  expect refusal(plan, :column(amounts), :column(rates)) == :different_sizes(2, 1)
+  expect "{Mismatch.different_sizes(2, 1)}" == "the columns have different sizes, 2 and 1"
 }
 
 test "columns are refused for a type before their sizes" {
   (amounts, rates): (List<i128>, List<i128>) = ([100, 200], [10_825])
   plan = Plan(:add, money, money, :half_even)
-  expect refusal(plan, :column(Column(money, amounts)), :column(Column(rate, rates)))
+  expect message(plan, :column(Column(money, amounts)), :column(Column(rate, rates)))
     == "the plan is for a decimal(6, 2), but the column is a decimal(5, 4)"
 }
 
@@ -103,7 +129,8 @@ test "a conversion that refuses a column leaves the earlier results as they were
   conversion = Conversion(source, into, :half_even)
   var out = conversion.run(Column(source, values))
   wrong = Column(money, amounts)
-  expect refusal_of(() => conversion.run_into(wrong, edit out))
+  expect conversion.run(wrong) fails Mismatch.wrong_type(source, money)
+  expect refusal_of(() => conversion.run_into(wrong, edit out)).map(why => "{why}")
     == "the plan is for a decimal(5, 3), but the column is a decimal(6, 2)"
   expect out.declared == into
   expect_rows(out, [0, 0, -1, 0], overflowed: [3])

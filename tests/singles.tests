@@ -1,6 +1,5 @@
 import decimals {
-  Aggregation, Column, DecimalType, Mismatch, MissingRow, Plan, Results, Single, SingleOutOfRange,
-  Tally,
+  Aggregation, Column, DecimalType, MissingRow, Plan, Results, Single, SingleOutOfRange, Tally,
 }
 import random
 import ./drawn_single { single_disagreement }
@@ -92,21 +91,10 @@ test "a picked value stays the same when its results are reused" {
   }
 }
 
-test "an operand of the wrong type is refused, even with no rows, and the results stay" {
+test "a run on no rows leaves nothing of earlier results" {
   plan = Plan(:multiply, money, rate, :half_even, into: money)
-  (wide, tax) = (DecimalType(6, 4), Single(rate, 10_825))
-  (wrong, size) = (Single(wide, 10_825), each(0, 1))
-  (amounts, rates) = (Column(money, prices[..size]), Column(rate, prices[..size]))
   var out = one_of_each(money)
-  expect plan.run_single_right_into(amounts, wrong, edit out) fails :wrong_single_type(rate, wide)
-  expect plan.run_single_right_into(rates, wrong, edit out) fails Mismatch.wrong_type(money, rate)
-  expect plan.run_single_left_into(wrong, amounts, edit out) fails :wrong_single_type(money, wide)
-  expect plan.run_single_left_into(Single(money, 1), amounts, edit out) fails Mismatch.wrong_type(
-    rate, money,
-  )
-  expect out.column() == one_of_each(money).column()
-
-  plan.run_single_right_into(amounts.rows(0, 0), tax, edit out)
+  plan.run_single_right_into(Column(money, prices[..0]), Single(rate, 10_825), edit out)
   expect_rows(out, [])
 }
 
