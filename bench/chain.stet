@@ -3,6 +3,9 @@
 
 import decimals { Column, DecimalType, Plan, Results }
 import random
+import ./measure { cell, time_each }
+
+const rounds = 25
 
 const money = DecimalType { precision: 12, scale: 2 }
 const rate = DecimalType { precision: 5, scale: 4 }
@@ -20,26 +23,14 @@ fn draw_lines(size: Size, percent_gaps: Int) -> Lines {
   }
 }
 
-// The best of many rounds, in nanoseconds for each of `count` things.
-fn time_each<E>(count: Int, work: fn() fails E) -> Text fails E {
-  var best = 1h
-  for _ in 0..25 {
-    start = Clock.monotonic()
-    work()
-    best = min(best, Clock.monotonic() - start)
-  }
-
-  (best.float_seconds() * 1e9 / F64(count)).to_fixed(2).pad_start(8)
-}
-
-fn time_chain(batch_size: Size, percent_gaps: Int) -> Text {
+fn time_chain(batch_size: Size, percent_gaps: Int) -> F64 {
   lines = draw_lines(1 << 22, percent_gaps)
   (prices, rates) = (Column(money, lines.prices), Column(rate, lines.rates))
   times = Plan(:multiply, money, rate, :half_even, into: money)
   plus = Plan(:add, money, money, :half_even)
   minus = Plan(:subtract, plus.result_type(), money, :half_even, into: money)
   var gross = Results(money), total = Results(money), net = Results(money), taxed = Results(money)
-  time_each(lines.prices.size, () => {
+  time_each(lines.prices.size, 1, rounds, () => {
     for start in 0..lines.prices.size by batch_size {
       (price, factor) =
         (prices.rows(start, start + batch_size), rates.rows(start, start + batch_size))
@@ -51,13 +42,13 @@ fn time_chain(batch_size: Size, percent_gaps: Int) -> Text {
   })
 }
 
-fn time_batches(size: Size) -> Text {
+fn time_batches(size: Size) -> F64 {
   lines = draw_lines(size, 1)
   gross = Plan(:multiply, money, rate, :half_even, into: money)
     .run(Column(money, lines.prices), Column(rate, lines.rates))
   plus = Plan(:add, money, money, :half_even)
   var out = Results(money)
-  time_each(100_000, () => {
+  time_each(100_000, 1, rounds, () => {
     for k in 0..100_000 {
       start = size / 2 + k % 64 * 64
       batch = gross.column().rows(start, start + 64)
@@ -67,14 +58,14 @@ fn time_batches(size: Size) -> Text {
 }
 
 fn main() {
-  Console.print("{"ns for each row, with gaps in".pad_end(36)}    none      1%")
+  Console.print("{"ns for each row, with gaps in".pad_end(36)}     none       1%")
   for size in [1024, 4096, 1 << 22] {
     name = "batches of {size.with_commas()}"
-    Console.print("{name.pad_end(36)}{time_chain(size, 0)}{time_chain(size, 1)}")
+    Console.print("{name.pad_end(36)}{cell(time_chain(size, 0))}{cell(time_chain(size, 1))}")
   }
 
   for size in [10_000, 10_000_000] {
     name = "ns for 64 rows out of {size.with_commas()}"
-    Console.print("{name.pad_end(44)}{time_batches(size)}")
+    Console.print("{name.pad_end(45)}{cell(time_batches(size))}")
   }
 }

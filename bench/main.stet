@@ -4,9 +4,11 @@
 import decimals { Column, DecimalType, Operation, Plan, Results }
 import random { Rng }
 import ../tests/model
+import ./measure { cell, draw_values, time_each }
 
 const batch_size = 4096
 const batches = 500
+const rounds = 5
 
 // `digits` is how long the values really are, which is often less than their types allow.
 data Case {
@@ -43,41 +45,18 @@ const cases: List<Case> = [
   Case { operation: :multiply, left: (20, 2), right: (9, 4), into: (9, 2) },
 ]
 
-fn draw_batch(edit rng: Rng, digits: Int) -> List<i128> {
-  List.filled_by(batch_size, _ => {
-    var units: i128 = 0
-    for _ in 0..digits { units = units * 10 + rng.below(10) }
-    if rng.below(2) == 0 { units } else { -units }
-  })
-}
-
-// The time for each row in the best of five rounds, in nanoseconds.
-fn time_per_row<E>(rows: Int, work: fn() fails E) -> Text fails E {
-  var best = 1h
-  for _ in 0..5 {
-    start = Clock.monotonic()
-    work()
-    best = min(best, Clock.monotonic() - start)
-  }
-
-  (best.float_seconds() * 1e9 / F64(rows)).to_fixed(1).pad_start(8)
-}
-
 fn time_case(edit rng: Rng, case: Case) {
   (left, right) = (DecimalType(case.left.0, case.left.1), DecimalType(case.right.0, case.right.1))
   into = case.into.map(((precision, scale)) => DecimalType { precision, scale })
   plan = Plan(case.operation, left, right, :half_even, into)
   target = plan.result_type()
-  a = draw_batch(edit rng, min(case.digits, left.precision))
-  b = draw_batch(edit rng, min(case.digits, right.precision))
+  a = draw_values(edit rng, min(case.digits, left.precision), batch_size)
+  b = draw_values(edit rng, min(case.digits, right.precision), batch_size)
   (lefts, rights) = (Column(left, a), Column(right, b))
 
   var out = Results(target), answers = List<model.Answer>()
-  planned = time_per_row(batch_size * batches, () => {
-    for _ in 0..batches { plan.run_into(lefts, rights, edit out) }
-  })
-
-  plain = time_per_row(batch_size, () => {
+  planned = time_each(batch_size, batches, rounds, () => plan.run_into(lefts, rights, edit out))
+  plain = time_each(batch_size, 1, rounds, () => {
     answers = List.filled_by(
       batch_size,
       at => model.answer(case.operation, left, a[at], right, b[at], target, :half_even),
@@ -91,28 +70,24 @@ fn time_case(edit rng: Rng, case: Case) {
   name = "{case.operation} {left}, {right} -> {target}".replace("decimal", "")
   lengths = if case.digits < 38 { "{case.digits}" } else { "all" }
   check = if plan.checks_overflow() { "yes" } else { " no" }
-  Console.print(
-    "{name.pad_end(42)}{lengths.pad_start(3)}      {plan.width().words}    {check}{planned}{plain}"
-  )
+  row = "{name.pad_end(42)}{lengths.pad_start(3)}      {plan.width().words}    {check}"
+  Console.print("{row}{cell(planned)}{cell(plain)}")
 }
 
 fn main() {
   var rng = random.new(1)
-  Console.print("{"ns for each row".pad_end(39)}digits  words  check    plan   plain")
+  Console.print("{"ns for each row".pad_end(39)}digits  words  check     plan    plain")
   for case in cases { time_case(edit rng, case) }
 
   declared = DecimalType(38, 10)
-  values = draw_batch(edit rng, 38)
-  checking = time_per_row(batch_size * batches, () => {
-    for _ in 0..batches { _ = Column(declared, values) }
-  })
-
-  Console.print("{"checking a column".pad_end(59)}{checking}")
+  values = draw_values(edit rng, 38, batch_size)
+  checking = time_each(batch_size, batches, rounds, () => { _ = Column(declared, values) })
+  Console.print("{"checking a column".pad_end(59)}{cell(checking)}")
   plan = Plan(:multiply, declared, declared, :half_even, into: declared)
-  short = draw_batch(edit rng, 12)
+  short = draw_values(edit rng, 12, batch_size)
   var out = Results(declared)
   for size in [1, 20, 200] {
-    tiny = time_per_row(batch_size, () => {
+    tiny = time_each(batch_size, 1, rounds, () => {
       for at in 0..batch_size {
         column = Column(declared, short[at % 1024..][..size])
         plan.run_into(column, column, edit out)
@@ -120,13 +95,12 @@ fn main() {
     })
 
     Console.print(
-      "{"checking and multiplying {size.with_noun("row", "rows")}, in all".pad_end(59)}{tiny}"
+      "{"checking and multiplying {size.with_noun("row", "rows")}, in all".pad_end(59)}{cell(tiny)}"
     )
   }
 
-  planning = time_per_row(batches, () => {
-    for _ in 0..batches { _ = Plan(:multiply, declared, declared, :half_even) }
-  })
+  planning =
+    time_each(1, batches, rounds, () => { _ = Plan(:multiply, declared, declared, :half_even) })
 
-  Console.print("{"making a plan, once".pad_end(59)}{planning}")
+  Console.print("{"making a plan, once".pad_end(59)}{cell(planning)}")
 }

@@ -4,6 +4,7 @@
 
 import decimals { Column, Conversion, DecimalType, Plan, Results }
 import random { Rng }
+import ./measure { nanoseconds_each }
 
 const batch_size = 4096
 
@@ -112,23 +113,24 @@ fn Plans.new() -> Plans {
   }
 }
 
-// What a run leaves behind. The first run also takes a digest, and isn't timed.
-type Tally {
+// Each step's time, and how many gaps there were. The first run also takes a digest, and isn't
+// timed.
+type Meter {
   takes_digest: Bool,
   digest: u64 = 0,
-  without_result: Int = 0,
+  gaps: Int = 0,
   times: [Duration; 12] = [0s; 12],
   last: MonotonicTime,
 }
 
-fn Tally.lap(edit self, step: Step) {
+fn Meter.lap(edit self, step: Step) {
   now = Clock.monotonic()
   @times[Int(step)] += now - @last
   @last = now
 }
 
-fn Tally.note(edit self, step: Step, results: Results) {
-  @without_result += results.overflowed.size + results.divided_by_zero.size
+fn Meter.note(edit self, step: Step, results: Results) {
+  @gaps += results.overflowed.size + results.divided_by_zero.size
   if @takes_digest {
     for units in results.values {
       @mix(u64.wrap(units))
@@ -142,11 +144,11 @@ fn Tally.note(edit self, step: Step, results: Results) {
   @lap(step)
 }
 
-fn Tally.mix(edit self, n: u64) {
+fn Meter.mix(edit self, n: u64) {
   @digest = (@digest ^ n).rotate_left(29) *% 0x9e37_79b9_7f4a_7c15
 }
 
-fn run_batches(lines: Lines, edit tally: Tally) {
+fn run_batches(lines: Lines, edit meter: Meter) {
   plans = Plans()
   var gross = Results(money), discount = Results(money), net = Results(money)
   var unit_price = Results(money), left_over = Results(money), foreign = Results(money)
@@ -160,34 +162,34 @@ fn run_batches(lines: Lines, edit tally: Tally) {
     discount_rates = Column(discount_type, lines.discount_rates[start..end])
     exchange_rates = Column(exchange_type, lines.exchange_rates[start..end])
     balances = Column(balance_type, lines.balances[start..end])
-    tally.lap(:checking)
+    meter.lap(:checking)
 
     plans.gross.run_into(prices, quantities, edit gross)
-    tally.note(:gross, gross)
+    meter.note(:gross, gross)
     plans.discount.run_into(gross.column(), discount_rates, edit discount)
-    tally.note(:discount, discount)
+    meter.note(:discount, discount)
     plans.net.run_into(gross.column(), discount.column(), edit net)
-    tally.note(:net, net)
+    meter.note(:net, net)
     plans.unit_price.run_into(net.column(), quantities, edit unit_price)
-    tally.note(:unit_price, unit_price)
+    meter.note(:unit_price, unit_price)
     plans.left_over.run_into(quantities, packs.rows(0, end - start), edit left_over)
-    tally.note(:left_over, left_over)
+    meter.note(:left_over, left_over)
     plans.foreign.run_into(net.column(), exchange_rates, edit foreign)
-    tally.note(:foreign, foreign)
+    meter.note(:foreign, foreign)
     plans.posted.run_into(foreign.column(), edit posted)
-    tally.note(:posted, posted)
+    meter.note(:posted, posted)
     plans.balance.run_into(balances, posted.column(), edit balance)
-    tally.note(:balance, balance)
+    meter.note(:balance, balance)
     plans.revalued.run_into(balance.column(), exchange_rates, edit revalued)
-    tally.note(:revalued, revalued)
+    meter.note(:revalued, revalued)
     plans.share.run_into(posted.column(), balance.column(), edit share)
-    tally.note(:share, share)
+    meter.note(:share, share)
     plans.cents.run_into(revalued.column(), edit cents)
-    tally.note(:cents, cents)
+    meter.note(:cents, cents)
   }
 }
 
-fn run_whole(lines: Lines, pack_sizes: [i128], edit tally: Tally) {
+fn run_whole(lines: Lines, pack_sizes: [i128], edit meter: Meter) {
   plans = Plans()
   prices = Column(price_type, lines.prices)
   quantities = Column(quantity_type, lines.quantities)
@@ -195,43 +197,43 @@ fn run_whole(lines: Lines, pack_sizes: [i128], edit tally: Tally) {
   exchange_rates = Column(exchange_type, lines.exchange_rates)
   balances = Column(balance_type, lines.balances)
   packs = Column(pack_type, pack_sizes)
-  tally.lap(:checking)
+  meter.lap(:checking)
 
   gross = plans.gross.run(prices, quantities)
-  tally.note(:gross, gross)
+  meter.note(:gross, gross)
   discount = plans.discount.run(gross.column(), discount_rates)
-  tally.note(:discount, discount)
+  meter.note(:discount, discount)
   net = plans.net.run(gross.column(), discount.column())
-  tally.note(:net, net)
-  tally.note(:unit_price, plans.unit_price.run(net.column(), quantities))
-  tally.note(:left_over, plans.left_over.run(quantities, packs))
+  meter.note(:net, net)
+  meter.note(:unit_price, plans.unit_price.run(net.column(), quantities))
+  meter.note(:left_over, plans.left_over.run(quantities, packs))
   foreign = plans.foreign.run(net.column(), exchange_rates)
-  tally.note(:foreign, foreign)
+  meter.note(:foreign, foreign)
   posted = plans.posted.run(foreign.column())
-  tally.note(:posted, posted)
+  meter.note(:posted, posted)
   balance = plans.balance.run(balances, posted.column())
-  tally.note(:balance, balance)
+  meter.note(:balance, balance)
   revalued = plans.revalued.run(balance.column(), exchange_rates)
-  tally.note(:revalued, revalued)
-  tally.note(:share, plans.share.run(posted.column(), balance.column()))
-  tally.note(:cents, plans.cents.run(revalued.column()))
+  meter.note(:revalued, revalued)
+  meter.note(:share, plans.share.run(posted.column(), balance.column()))
+  meter.note(:cents, plans.cents.run(revalued.column()))
 }
 
-fn measure<E>(name: Str, size: Size, runs: Int, run: fn(edit Tally) fails E) fails E {
-  var first = Tally { takes_digest: true, last: Clock.monotonic() }
+fn time_runs<E>(name: Str, size: Size, runs: Int, run: fn(edit Meter) fails E) fails E {
+  var first = Meter { takes_digest: true, last: Clock.monotonic() }
   run(edit first)
-  Console.print("{name}: digest {first.digest.hex(16)}, {first.without_result} without a result")
+  Console.print("{name}: digest {first.digest.hex(16)}, {first.gaps} without a result")
 
   start = Clock.monotonic()
-  var tally = Tally { takes_digest: false, last: start }
-  for _ in 0..runs { run(edit tally) }
+  var meter = Meter { takes_digest: false, last: start }
+  for _ in 0..runs { run(edit meter) }
   total = Clock.monotonic() - start
-  for step in Step.all { log_time(step.title, tally.times[Int(step)], size * runs) }
+  for step in Step.all { log_time(step.title, meter.times[Int(step)], size * runs) }
   log_time("{name}, in all", total, size * runs)
 }
 
 fn log_time(title: Str, time: Duration, lines: Int) {
-  each_line = (time.float_seconds() * 1e9 / F64(lines)).to_fixed(2)
+  each_line = nanoseconds_each(time, lines).to_fixed(2)
   _ = Stderr.write("{title.pad_end(26)}{each_line.pad_start(8)} ns a line\n")
 }
 
@@ -240,16 +242,16 @@ fn main() {
   size = args.get(1)?.to_int() else 10_000_000
   lines = draw_lines(size)
   if args.first() != "whole" {
-    measure("batches", size, 80_000_000 / size, (edit tally) => run_batches(lines, edit tally))
+    time_runs("batches", size, 80_000_000 / size, (edit meter) => run_batches(lines, edit meter))
   }
 
   if args.first() != "batches" {
     pack_sizes = List.filled_by(size, at => lines.packs[at % batch_size])
-    measure(
+    time_runs(
       "whole",
       size,
       20_000_000 / size,
-      (edit tally) => run_whole(lines, pack_sizes, edit tally),
+      (edit meter) => run_whole(lines, pack_sizes, edit meter),
     )
   }
 }

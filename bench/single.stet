@@ -2,6 +2,7 @@
 
 import decimals { Column, DecimalType, Operation, Plan, Results, Single }
 import random
+import ./measure { cell, time_each }
 
 const money = DecimalType { precision: 12, scale: 2 }
 const rate = DecimalType { precision: 5, scale: 4 }
@@ -18,14 +19,6 @@ const cases: List<Case> = [
   Case { name: "divide by 0", operation: :divide, left: money, right: money, units: 0 },
 ]
 
-// In nanoseconds for each row of a batch that has this size.
-fn time_per_row<E>(size: Size, work: fn() fails E) -> F64 fails E {
-  batches = (1 << 20).ceil_div(size)
-  start = Clock.monotonic()
-  for _ in 0..batches { work() }
-  (Clock.monotonic() - start).float_seconds() * 1e9 / F64(batches * size)
-}
-
 fn time_case(case: Case, size: Size) {
   var rng = random.new(1), out = Results(case.left)
   values = List.filled_by(size, _ => i128(rng.below(20_000_000_000) - 10_000_000_000))
@@ -34,25 +27,21 @@ fn time_case(case: Case, size: Size) {
   single = Single(case.right, case.units)
   plan = Plan(case.operation, case.left, case.right, :half_even, into: case.left)
 
-  // The two take turns, so that a busy spell slows both.
+  // The two take turns, a round at a time, so that a busy spell slows both.
+  calls = (1 << 20).ceil_div(size)
   var with_copies = F64.infinity(), with_single = F64.infinity()
   for _ in 0..25 {
-    with_copies =
-      min(with_copies, time_per_row(size, () => plan.run_into(column, copies, edit out)))
-    with_single = min(
-      with_single,
-      time_per_row(size, () => plan.run_single_right_into(column, single, edit out)),
-    )
+    first = time_each(size, calls, 1, () => plan.run_into(column, copies, edit out))
+    second = time_each(size, calls, 1, () => plan.run_single_right_into(column, single, edit out))
+    (with_copies, with_single) = (min(with_copies, first), min(with_single, second))
   }
 
-  name = "{case.name}, {size.with_commas()} rows".pad_end(32)
-  Console.print(
-    "{name}{with_copies.to_fixed(2).pad_start(8)}{with_single.to_fixed(2).pad_start(8)}"
-  )
+  name = "{case.name}, {size.with_commas()} rows"
+  Console.print("{name.pad_end(32)}{cell(with_copies)}{cell(with_single)}")
 }
 
 fn main() {
-  Console.print("{"ns for each row".pad_end(32)}  copies  single")
+  Console.print("{"ns for each row".pad_end(32)}   copies   single")
   for case in cases {
     for size in [64, 1024, 4096, 65_536, 10_000_000] { time_case(case, size) }
   }

@@ -3,29 +3,14 @@
 
 import decimals { Aggregation, Column, DecimalType, Plan, Results, Tally }
 import random { Rng }
+import ./measure { cell, draw_values, time_each }
 
 const rows_per_round = 1 << 22
 const limit = 100_000_000
 
-fn draw_values(edit rng: Rng, digits: Int, size: Size) -> List<i128> {
-  List.filled_by(size, _ => {
-    var units: i128 = 0
-    for _ in 0..digits { units = units * 10 + rng.below(10) }
-    if rng.below(2) == 0 { units } else { -units }
-  })
-}
-
-// The best of many rounds, in nanoseconds for each row of a batch that has this size.
-fn time_per_row<E>(size: Size, work: fn() fails E) -> Text fails E {
-  batches = rows_per_round / max(size, 64)
-  var best = 1h
-  for _ in 0..15 {
-    start = Clock.monotonic()
-    for _ in 0..batches { work() }
-    best = min(best, Clock.monotonic() - start)
-  }
-
-  (best.float_seconds() * 1e9 / F64(batches * size)).to_fixed(2).pad_start(9)
+// Repeats a batch of this size until it makes up a round.
+fn time_batch<E>(size: Size, work: fn() fails E) -> Text fails E {
+  cell(time_each(size, rows_per_round / max(size, 64), 15, work))
 }
 
 fn time_one_group(edit rng: Rng, source: DecimalType, size: Size) {
@@ -34,10 +19,10 @@ fn time_one_group(edit rng: Rng, source: DecimalType, size: Size) {
   (left, right, zeros) = (Column(source, a), Column(source, b), List.filled(size, 0))
   plus = Plan(:add, source, source, :half_even)
   var out = Results(source), tally = Tally(Aggregation(:total, source, :half_even, limit), 1)
-  added = time_per_row(size, () => plus.run_into(left, right, edit out))
-  plain = time_per_row(size, () => tally.feed(left))
+  added = time_batch(size, () => plus.run_into(left, right, edit out))
+  plain = time_batch(size, () => tally.feed(left))
   tally.clear()
-  numbered = time_per_row(size, () => tally.feed(left, zeros))
+  numbered = time_batch(size, () => tally.feed(left, zeros))
   name = "{size.with_commas()} of {source}, {tally.plan.width().words.with_noun("word", "words")}"
   Console.print("{name.pad_end(40)}{added}{plain}{numbered}")
 }
@@ -47,12 +32,12 @@ fn time_groups(edit rng: Rng, source: DecimalType, groups: Size) {
   (column, numbers) = (Column(source, values), List.filled_by(values.size, _ => rng.below(groups)))
   var tally = Tally(Aggregation(:average, source, :half_even, limit), groups)
   var start = 0
-  feeding = time_per_row(4096, () => {
+  feeding = time_batch(4096, () => {
     tally.feed(column.rows(start, start + 4096), numbers[start..start + 4096])
     start = (start + 4096) % values.size
   })
 
-  reading = time_per_row(groups, () => { _ = tally.results() })
+  reading = time_batch(groups, () => { _ = tally.results() })
   name = "{groups.with_commas()} groups of {source}"
   Console.print("{name.pad_end(40)}{feeding}{reading}")
 }
