@@ -153,11 +153,8 @@ internal inline fn Inherited.apply(self, first: Size, edit values: [i128], edit 
   gaps.clear()
 
   // A part's lists are new, and would otherwise grow several times.
-  gaps.overflowed.reserve(@left.overflowed.size + @right.overflowed.size + own.overflowed.size)
-  gaps.divided_by_zero.reserve(
-    @left.divided_by_zero.size + @right.divided_by_zero.size + own.divided_by_zero.size
-  )
-
+  gaps.overflowed.reserve(max(@left.overflowed.size, @right.overflowed.size))
+  gaps.divided_by_zero.reserve(max(@left.divided_by_zero.size, @right.divided_by_zero.size))
   merge(self, own.view(first), edit values, edit gaps)
 }
 
