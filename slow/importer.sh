@@ -16,7 +16,7 @@ stet add "$package" acme/decimals
 # tallies and single values.
 cat > src/main.stet <<'PROGRAM'
 import acme/decimals {
-  Aggregation, Column, Conversion, DecimalType, Operation, Plan, Results, Tally, batch_of,
+  Aggregation, Column, Conversion, DecimalType, Operation, Plan, Results, Single, Tally, batch_of,
   floats_follow_ieee, result_type,
 }
 
@@ -28,6 +28,10 @@ fn plan_for(operation: Operation, left: DecimalType, right: DecimalType, roundin
 }
 
 fn calculate(plan: Plan, left: Column, right: Column) -> Results {
+  claim succeeds
+    == (left.declared == plan.left
+      and right.declared == plan.right
+      and left.values.size == right.values.size)
   claim if succeeds { result.declared == plan.result_type() }
   claim if succeeds and floats_follow_ieee() {
     result.are(plan.outcomes(left.outcomes(), right.outcomes()))
@@ -88,6 +92,16 @@ fn share_out(plan: Plan, lines: Column, totals: Results) -> Results {
   plan.run_single_right(lines, totals.pick(0))
 }
 
+// What's accepted and who's blamed, in an importer's own words.
+fn tax(plan: Plan, prices: Column, rate: Single, edit out: Results) {
+  claim succeeds == (prices.declared == plan.left and rate.declared == plan.right)
+  claim if fails :wrong_single_type(planned, given) {
+    prices.declared == plan.left and planned == plan.right and given == rate.declared
+  }
+
+  plan.run_single_right_into(prices, rate, edit out)
+}
+
 fn are_amounts(declared: DecimalType, values: [i128]) -> Bool {
   claim result == values.all(units => declared.holds(units))
 
@@ -104,7 +118,8 @@ fn main() {
   times = Plan(:multiply, money, money, :half_even, into: money)
   billed = bill(times, plan_for(:add, money, money, :half_even), column, column, column)
   sums = add_up(Aggregation(:total, money, :half_even, limit: 2), column, column, [1])
-  shares = share_out(plan_for(:divide, money, sums.declared, :half_even), column, sums)
+  var shares = share_out(plan_for(:divide, money, sums.declared, :half_even), column, sums)
+  tax(times, column, Single(money, 108), edit shares)
   Console.print("{billed.overflowed} {shares.values} {are_amounts(money, rounded.values)}")
 }
 PROGRAM
