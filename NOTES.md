@@ -27,9 +27,8 @@ A gap is a row, or a tally's group, that has no result. A single value counts as
 - A remainder's plan may be wider than it needs, though no result changes.
 - An average is planned like a division, so its width holds the sum with the zeros that the result's places add. Six more places can make it wider than the total of the same column.
 - Two columns are equal if they have the same type, the same values and the same gaps, for the same reasons. A column can't be the key of a Map or a Set, and a pattern that takes one apart has to end with `..`.
-- Columns that have both a wrong type and different sizes are refused for the type.
 - A batch with several faults is refused for the first of these: its type, how many group numbers it has, a missing group, the limit.
 - An empty list of group numbers isn't the same as giving none. It's refused, unless the column is empty too.
 - A tally may have no groups yet. Then it refuses any row, even with no group numbers, since group 0 is missing. A negative group is always missing.
-- A gap that's fed to a tally counts toward the limit, and has to name a group that exists. That group is listed for the gap's reason, even if its other rows would overflow.
+- A gap that's fed to a tally counts toward the limit, and has to name a group that exists.
 - A single value that's a gap lists nothing on an empty column, which has no rows to list.
