@@ -36,7 +36,6 @@ proof fn gaps_join(
   require after.divided_by_zero == before.divided_by_zero + own.divided_by_zero
   claim after.view().lists(outcomes, end)
 
-  unfold are_gaps_of(own, outcomes, start, end)
   positions_join(outcomes, outcomes[start..end], :overflowed, 0, start, end - start)
   positions_join(outcomes, outcomes[start..end], :divided_by_zero, 0, start, end - start)
 }
